@@ -1,0 +1,20 @@
+# Notes
+
+## Open questions about the spec
+- **Which way do corrections flow?** With no shared history there's nothing to merge against, so one
+  end is the sender and the receiver's text becomes a copy of the sender's. Corrections that only
+  the receiver had are lost.
+- **What is one exchange?** It's taken to be one message from the sender and the receiver's reply.
+- **Who deals with a lossy link?** The caller does. The package makes and reads messages, and expects
+  them whole, once and in order. If they aren't, a sync may fail, but the rules below still hold.
+
+## Rules that must always hold
+1. My transcript is replaced only by a text whose whole-text checksum matches the sender's. Until
+   then, and after any failure, it's just as it was.
+2. Over a sound link I end up with the sender's text byte for byte, special letters included.
+3. If our texts are already the same, we finish in one exchange.
+4. One dropped or extra byte is mended from a checksum, wherever it is.
+5. A piece is sent outright when that costs less than more questions, so a sync never costs much
+   more than sending the text would.
+6. The traffic that's reported is the traffic that crossed the link.
+7. No message, however damaged, crashes either end or makes it fill its memory.
