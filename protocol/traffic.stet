@@ -1,0 +1,10 @@
+// What has crossed the link, counting only the bytes of the messages themselves.
+pub data Traffic {
+  from_sender: Int = 0,
+  from_receiver: Int = 0,
+
+  // An exchange is a message from the sender and the receiver's reply, so one round trip.
+  exchanges: Int = 0,
+}
+
+pub fn Traffic.total(self) -> Int { @from_sender + @from_receiver }

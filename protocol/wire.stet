@@ -1,0 +1,79 @@
+// The messages that cross the link.
+//
+// The sender begins with a greeting:
+//
+//   1 byte    the version of this format
+//   16 bytes  the whole-text checksum
+//   the rest  the text's size, in LEB128
+
+import leb128
+import sha256
+
+const version = 1
+const checksum_size = 16
+
+// No list can be longer.
+const max_text_size = 1 << 48
+
+pub type Problem = malformed | unknown_version(u8) | checksum_mismatch | already_over
+
+pub Problem is Shown {
+  fn text(self) -> Text {
+    match self {
+      :malformed => "the message is damaged or out of turn"
+      :unknown_version(theirs) => "the sender speaks version {theirs}, and this end {version}"
+      :checksum_mismatch => "the text didn't match its checksum even when it was sent outright"
+      :already_over => "a message came after the sync was over"
+    }
+  }
+}
+
+// The first half of a text's SHA-256.
+pub type Checksum = [u8; checksum_size]
+
+pub fn checksum_of(text: [u8]) -> Checksum { checksum_at(sha256.sha256(text), 0) }
+
+fn checksum_at(bytes: [u8], at: Size) -> Checksum {
+  require at + checksum_size <= bytes.size
+
+  var checksum = [u8(0); checksum_size]
+  checksum[..].copy_from(bytes[at..at + checksum_size])
+  checksum
+}
+
+pub data Greeting { checksum: Checksum, size: Size }
+
+pub fn Greeting.of(text: [u8]) -> Greeting {
+  Greeting { checksum: checksum_of(text), size: text.size }
+}
+
+pub fn Greeting.encode(self) -> List<u8> {
+  var message: List<u8> = [version]
+  message.extend(@checksum)
+  leb128.put(edit message, u64(@size))
+  message
+}
+
+pub fn Greeting.decode(message: [u8]) -> Greeting fails Problem {
+  theirs = message.first() else fail :malformed
+  if theirs != version { fail :unknown_version(theirs) }
+
+  var at = 1 + checksum_size
+  if message.size <= at { fail :malformed }
+  size = leb128.read(message, edit at) else fail :malformed
+  if at != message.size or size > max_text_size { fail :malformed }
+  Greeting { checksum: checksum_at(message, 1), size: Int(size) }
+}
+
+// What the receiver says to each message.
+pub type Reply = done | outright
+
+pub fn Reply.encode(self) -> List<u8> { [u8(self is :outright)] }
+
+pub fn Reply.decode(message: [u8]) -> Reply fails Problem {
+  match message {
+    [0] => :done
+    [1] => :outright
+    else => fail :malformed
+  }
+}

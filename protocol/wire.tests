@@ -1,0 +1,20 @@
+import codec
+
+test "a greeting, worked by hand" {
+  // This is the start of the SHA-256 of "abc", from FIPS 180.
+  expect codec.hex(Greeting.of("abc").encode()) == "01" + "ba7816bf8f01cfea414140de5dae2223" + "03"
+}
+
+test "a greeting reads back" (text: List<u8>) {
+  expect Greeting.decode(Greeting.of(text).encode()) == Greeting.of(text)
+}
+
+test "a greeting is refused if it's cut short, too long, too large or of another version" {
+  message = Greeting.of("Iñupiaq".repeat(100)).encode()
+  for size in 0..message.size { expect Greeting.decode(message[..size]) fails :malformed }
+  expect Greeting.decode(message + [0]) fails :malformed
+  expect Greeting.decode(concat([[2], message[1..]])) fails :unknown_version(2)
+
+  huge = Greeting { ..Greeting.of(""), size: max_text_size + 1 }
+  expect Greeting.decode(huge.encode()) fails :malformed
+}
