@@ -1,7 +1,9 @@
 // The end whose text is out of date. This is the only module that can replace that text.
 
+import ./questions { Question, Reply }
+import ./span { Span }
 import ./traffic { Traffic }
-import ./wire { Greeting, Problem, Reply, checksum_of }
+import ./wire { Greeting, Problem, checksum_of }
 
 type Stage = waiting | mending(Greeting) | done | failed
 
@@ -36,11 +38,12 @@ fn Receiver.greet(edit self, message: [u8]) -> List<u8> fails Problem {
   greeting = Greeting.decode(message)
   if checksum_of(@text) == greeting.checksum {
     @stage = :done
-    return Reply.done.encode()
+    return Reply.done.encode([])
   }
 
   @stage = :mending(greeting)
-  Reply.outright.encode()
+  whole = Span.whole(greeting.size)
+  Reply.more([Question { span: whole, ask: :outright }]).encode([whole])
 }
 
 fn Receiver.adopt(edit self, draft: [u8], greeting: Greeting) -> List<u8> fails Problem {
@@ -52,5 +55,5 @@ fn Receiver.adopt(edit self, draft: [u8], greeting: Greeting) -> List<u8> fails 
 
   @text = copy draft
   @stage = :done
-  Reply.done.encode()
+  Reply.done.encode([])
 }

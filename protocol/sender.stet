@@ -1,6 +1,8 @@
 // The end that has the corrected text. It makes no decisions, and just answers what it's asked.
 
-import ./wire { Greeting, Problem, Reply }
+import ./questions { Question, Reply }
+import ./span { Span }
+import ./wire { Greeting, Problem }
 
 pub type Sender { text: List<u8>, greeting: Greeting, is_confirmed: Bool = false }
 
@@ -16,11 +18,12 @@ pub fn Sender.first_message(self) -> List<u8> { @greeting.encode() }
 // that's refused changes nothing.
 pub fn Sender.receive(edit self, reply: [u8]) -> List<u8>? fails Problem {
   if @is_confirmed { fail :already_over }
-  match Reply.decode(reply) {
+  match Reply.decode(reply, [Span.whole(@text.size)], @text.size) {
     :done => {
       @is_confirmed = true
       none
     }
-    :outright => copy @text
+    :more([Question { ask: :outright, .. }]) => copy @text
+    else => fail :malformed
   }
 }

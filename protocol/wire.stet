@@ -1,4 +1,4 @@
-// The messages that cross the link.
+// What all messages share, and the first of them. questions.stet has the receiver's replies.
 //
 // The sender begins with a greeting:
 //
@@ -8,6 +8,7 @@
 
 import leb128
 import sha256
+import cursor/low_bits { Writer }
 
 const version = 1
 const checksum_size = 16
@@ -65,15 +66,10 @@ pub fn Greeting.decode(message: [u8]) -> Greeting fails Problem {
   Greeting { checksum: checksum_at(message, 1), size: Int(size) }
 }
 
-// What the receiver says to each message.
-pub type Reply = done | outright
+// Writes a field of any width that a Reader can read, where `Writer.put` stops at 32 bits.
+pub fn put_bits(edit out: Writer, value: Int, width: Int) {
+  require 0 <= width <= 57
 
-pub fn Reply.encode(self) -> List<u8> { [u8(self is :outright)] }
-
-pub fn Reply.decode(message: [u8]) -> Reply fails Problem {
-  match message {
-    [0] => :done
-    [1] => :outright
-    else => fail :malformed
-  }
+  out.put(value, min(width, 32))
+  if width > 32 { out.put(value >> 32, width - 32) }
 }

@@ -1,0 +1,144 @@
+// The receiver's replies, each of which is a batch of questions about pieces of the sender's text.
+//
+// Both ends know the *parts* that the last answers were about, so a reply never gives a position.
+// It's a string of bits, lowest first, and padded with zeros to a whole byte. It begins with the
+// code of a Kind, and unless that's `done`, the code of a Mark follows for each part. A case's code
+// is as many zeros as its position in its type, and then a one. The mark `split` is followed by one
+// less than the number of parts to split into, in Elias's gamma code.
+
+import cursor
+import cursor/low_bits { Reader, Writer }
+import ./span { Span }
+import ./wire { Problem, put_bits }
+
+// An anchor is at least one 64-bit word, and has to lie within its part.
+pub const min_part_size = 8
+
+pub type PartCount = Int where 2 <= it <= 1 << 48
+
+pub type Ask = outright | repair | split(PartCount)
+
+// A question covers one part, or several that are next to each other.
+pub data Question { span: Span, ask: Ask }
+
+// After a restart there's just one part, which is the whole text.
+pub type Reply = more(List<Question>) | restart(Question) | done
+
+type Kind = more | restart | done
+
+// `joined` adds a part to the question about the part before it.
+type Mark = settled | split | outright | repair | joined
+
+// Returns the parts that the reply after the answers to these questions has to mark.
+pub fn parts_after(questions: [Question]) -> List<Span> {
+  var parts = List<Span>()
+  for question in questions {
+    match question.ask {
+      :outright => {}
+      :repair => parts.push(question.span)
+      :split(count) => for index in 0..count { parts.push(question.span.part(index, count)) }
+    }
+  }
+
+  parts
+}
+
+// The questions have to be in order, and to start and end where parts do.
+pub fn Reply.encode(self, parts: [Span]) -> List<u8> {
+  var out = Writer.new()
+  match self {
+    :more(questions) => {
+      out.unary(u32(Int(Kind.more)))
+      put_marks(edit out, questions, parts)
+    }
+    :restart(question) => {
+      out.unary(u32(Int(Kind.restart)))
+      put_ask(edit out, question.ask)
+    }
+    :done => out.unary(u32(Int(Kind.done)))
+  }
+
+  out.finish()
+}
+
+fn put_marks(edit out: Writer, questions: [Question], parts: [Span]) {
+  var next = 0, asked_until = 0
+  for part in parts {
+    if questions.get(next) is some(question) and question.span.start == part.start {
+      put_ask(edit out, question.ask)
+      asked_until = question.span.end
+      next += 1
+    } else {
+      put_mark(edit out, if part.start < asked_until { :joined } else { :settled })
+    }
+  }
+
+  if next < questions.size { panic("a question doesn't start where a part does") }
+}
+
+fn put_mark(edit out: Writer, mark: Mark) { out.unary(u32(Int(mark))) }
+
+fn put_ask(edit out: Writer, ask: Ask) {
+  match ask {
+    :outright => put_mark(edit out, :outright)
+    :repair => put_mark(edit out, :repair)
+    :split(count) => {
+      put_mark(edit out, :split)
+      width = u64(count - 1).bit_width() - 1
+      out.unary(u32(width))
+      put_bits(edit out, count - 1 - (1 << width), width)
+    }
+  }
+}
+
+// Accepts only questions that can be answered about a text of `text_size` bytes with these parts.
+pub fn Reply.decode(message: [u8], parts: [Span], text_size: Size) -> Reply fails Problem {
+  var input = low_bits.reader(message)
+  reply = read_reply(edit input, parts, text_size) catch cursor.Error(_) { fail Problem.malformed }
+  if input.align() != 0 or input.remaining() > 0 { fail :malformed }
+  reply
+}
+
+fn read_reply(edit input: Reader, parts: [Span], text_size: Size) -> Reply {
+  match Kind.all.get(input.unary()) else fail Problem.malformed {
+    :more => :more(read_questions(edit input, parts))
+    :restart => :restart(read_questions(edit input, [Span.whole(text_size)])[0])
+    :done => :done
+  }
+}
+
+// Returns at least one question.
+fn read_questions(edit input: Reader, parts: [Span]) -> List<Question> {
+  var questions = List<Question>()
+  for span in parts {
+    mark = Mark.all.get(input.unary()) else fail Problem.malformed
+    match mark {
+      :settled => {}
+      :split => questions.push(Question { span, ask: :split(read_count(edit input)) })
+      :outright => questions.push(Question { span, ask: :outright })
+      :repair => questions.push(Question { span, ask: :repair })
+      :joined => {
+        last = questions.pop() else fail Problem.malformed
+        if last.span.end != span.start { fail Problem.malformed }
+        questions.push(Question { ..last, span: Span { start: last.span.start, end: span.end } })
+      }
+    }
+  }
+
+  if questions.is_empty() or not questions.all(can_answer) { fail Problem.malformed }
+  questions
+}
+
+fn read_count(edit input: Reader) -> PartCount {
+  width = input.unary()
+  if width >= 48 { fail Problem.malformed }
+  (1 << width) + input.unsigned(width) + 1
+}
+
+fn can_answer(question: Question) -> Bool {
+  match question.ask {
+    :outright => true
+    :repair => question.span.size() > 0
+    :split(count) => question.span.size() / count >= min_part_size
+  }
+}
