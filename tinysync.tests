@@ -1,3 +1,5 @@
+import ./protocol/vt
+
 const story = "Aġviq tikitchuq Utqiaġviŋmun. Siḷa alappaaq. Aŋun sikł̣aqaqtuq. Akłaq niġiruq.\n"
 
 test "any text becomes any other" (corrected: List<u8>, stale: List<u8>) {
@@ -9,6 +11,31 @@ test "identical texts finish in one exchange" {
   outcome = sync(text, text)
   expect outcome.text == text.bytes
   expect outcome.traffic.exchanges == 1 and outcome.traffic.total() <= 24
+}
+
+test "one dropped or extra byte is mended in two exchanges, wherever it is" {
+  corrected = story.repeat(4).bytes
+  for at in 0..corrected.size {
+    short = concat([corrected[..at], corrected[at + 1..]])
+    long = concat([corrected[..at], "q", corrected[at..]])
+    for stale in [short, long] {
+      outcome = sync(corrected, stale)
+      expect outcome.text == corrected
+      expect outcome.traffic == Traffic { from_sender: 24, from_receiver: 2, exchanges: 2 }
+    }
+  }
+}
+
+test "a wrong repair that passes its check is caught by the checksum, and mended again" {
+  corrected = story.repeat(4).bytes
+  stale = concat([corrected[..100], "??", corrected[103..]])
+
+  // This greeting has the checksum of the corrected text, and the check of the wrong repair.
+  wrong = vt.restore_dropped(stale, vt.syndrome_of(corrected)) else panic("there's no repair")
+  greeting = wire.Greeting { ..wire.Greeting.of(wrong), checksum: wire.checksum_of(corrected) }
+  var near = Sender.new(copy corrected), far = Receiver.new(stale)
+  run_from(greeting.encode(), edit near, edit far)
+  expect far.text == corrected and far.traffic.restarts == 1
 }
 
 test "the traffic is what crossed the link, and the text changes only at the end" {

@@ -1,11 +1,11 @@
 // The end whose text is out of date. This is the only module that can replace that text.
 
-import ./questions { Question, Reply }
-import ./span { Span }
+import ./mending { Mending }
+import ./questions { Reply }
 import ./traffic { Traffic }
-import ./wire { Greeting, Problem, checksum_of }
+import ./wire { Checksum, Greeting, Problem, checksum_of }
 
-type Stage = waiting | mending(Greeting) | done | failed
+type Stage = waiting | mending(Checksum, Mending) | done(Checksum) | failed
 
 pub type Receiver {
   // The text that the receiver began with, until it's done, and then the sender's.
@@ -17,17 +17,12 @@ pub type Receiver {
 pub fn Receiver.new(take text: List<u8>) -> Receiver { Receiver { text } }
 
 // Whether the text is known to match the sender's.
-pub fn Receiver.is_done(self) -> Bool { @stage is :done }
+pub fn Receiver.is_done(self) -> Bool { @stage is :done(_) }
 
 // Returns the reply to send back, which has to be sent even when the receiver is done. After
 // :checksum_mismatch the sync is over. Any other failure changes nothing.
 pub fn Receiver.receive(edit self, message: [u8]) -> List<u8> fails Problem {
-  reply = match @stage {
-    :waiting => @greet(message)
-    :mending(greeting) => @adopt(message, greeting)
-    :done | :failed => fail :already_over
-  }
-
+  reply = if @stage is :waiting { @greet(message) } else { @mend(message) }
   @traffic.from_sender += message.size
   @traffic.from_receiver += reply.size
   @traffic.exchanges += 1
@@ -36,24 +31,37 @@ pub fn Receiver.receive(edit self, message: [u8]) -> List<u8> fails Problem {
 
 fn Receiver.greet(edit self, message: [u8]) -> List<u8> fails Problem {
   greeting = Greeting.decode(message)
-  if checksum_of(@text) == greeting.checksum {
-    @stage = :done
+  if @text.size == greeting.size and checksum_of(@text) == greeting.checksum {
+    @stage = :done(greeting.checksum)
     return Reply.done.encode([])
   }
 
-  @stage = :mending(greeting)
-  whole = Span.whole(greeting.size)
-  Reply.more([Question { span: whole, ask: :outright }]).encode([whole])
+  (mending, reply) = Mending.begin(greeting, @text.size)
+  @stage = :mending(greeting.checksum, mending)
+  reply
 }
 
-fn Receiver.adopt(edit self, draft: [u8], greeting: Greeting) -> List<u8> fails Problem {
-  if draft.size != greeting.size { fail :malformed }
-  if checksum_of(draft) != greeting.checksum {
+fn Receiver.mend(edit self, message: [u8]) -> List<u8> fails Problem {
+  if edit @stage is :mending(wanted, mending) {
+    draft = match mending.advance(@text, message) {
+      :ask(reply) => return reply
+      :drafted(draft) => draft
+    }
+
+    if checksum_of(draft) == wanted {
+      @text = draft
+      @stage = :done(wanted)
+      return Reply.done.encode([])
+    }
+
+    if mending.restart(draft) is some(reply) {
+      @traffic.restarts += 1
+      return reply
+    }
+
     @stage = :failed
     fail :checksum_mismatch
   }
 
-  @text = copy draft
-  @stage = :done
-  Reply.done.encode([])
+  fail :already_over
 }

@@ -1,14 +1,24 @@
 // The end that has the corrected text. It makes no decisions, and just answers what it's asked.
 
-import ./questions { Question, Reply }
+import ./answers { Round }
+import ./check { Attempt, last_attempt }
+import ./questions { Question, Reply, parts_after }
 import ./span { Span }
 import ./wire { Greeting, Problem }
 
-pub type Sender { text: List<u8>, greeting: Greeting, is_confirmed: Bool = false }
+pub type Sender {
+  text: List<u8>,
+  greeting: Greeting,
+
+  // The parts that the next reply will mark.
+  parts: List<Span>,
+  attempt: Attempt = 0,
+  is_confirmed: Bool = false,
+}
 
 pub fn Sender.new(take text: List<u8>) -> Sender {
   greeting = Greeting.of(text)
-  Sender { text, greeting }
+  Sender { text, greeting, parts: [Span.whole(greeting.size)] }
 }
 
 // Returns the message that begins a sync.
@@ -18,12 +28,21 @@ pub fn Sender.first_message(self) -> List<u8> { @greeting.encode() }
 // that's refused changes nothing.
 pub fn Sender.receive(edit self, reply: [u8]) -> List<u8>? fails Problem {
   if @is_confirmed { fail :already_over }
-  match Reply.decode(reply, [Span.whole(@text.size)], @text.size) {
+  match Reply.decode(reply, @parts, @text.size) {
+    :more(questions) => @answer(questions)
+    :restart(question) => {
+      if @attempt == last_attempt { fail :malformed }
+      @attempt += 1
+      @answer([question])
+    }
     :done => {
       @is_confirmed = true
       none
     }
-    :more([Question { ask: :outright, .. }]) => copy @text
-    else => fail :malformed
   }
+}
+
+fn Sender.answer(edit self, take questions: List<Question>) -> List<u8> {
+  @parts = parts_after(questions)
+  Round { attempt: @attempt, questions }.answer(@text)
 }

@@ -5,6 +5,9 @@ pub data Traffic {
 
   // An exchange is a message from the sender and the receiver's reply, so one round trip.
   exchanges: Int = 0,
+
+  // How many drafts failed the whole-text checksum, and were mended again.
+  restarts: Int = 0,
 }
 
 pub fn Traffic.total(self) -> Int { @from_sender + @from_receiver }

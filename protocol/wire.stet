@@ -1,17 +1,20 @@
-// What all messages share, and the first of them. questions.stet has the receiver's replies.
+// What all messages share, and the first of them. questions.stet and answers.stet have the rest.
 //
 // The sender begins with a greeting:
 //
 //   1 byte    the version of this format
 //   16 bytes  the whole-text checksum
+//   2 bytes   the check of the whole text as one piece, low byte first, for trying a repair
 //   the rest  the text's size, in LEB128
 
 import leb128
 import sha256
 import cursor/low_bits { Writer }
+import ./check { Check }
 
 const version = 1
 const checksum_size = 16
+const check_width = 16
 
 // No list can be longer.
 const max_text_size = 1 << 48
@@ -42,15 +45,16 @@ fn checksum_at(bytes: [u8], at: Size) -> Checksum {
   checksum
 }
 
-pub data Greeting { checksum: Checksum, size: Size }
+pub data Greeting { checksum: Checksum, check: Check, size: Size }
 
 pub fn Greeting.of(text: [u8]) -> Greeting {
-  Greeting { checksum: checksum_of(text), size: text.size }
+  Greeting { checksum: checksum_of(text), check: Check.of(text, 0, check_width), size: text.size }
 }
 
 pub fn Greeting.encode(self) -> List<u8> {
   var message: List<u8> = [version]
   message.extend(@checksum)
+  message.put_le16(u16(@check.value))
   leb128.put(edit message, u64(@size))
   message
 }
@@ -59,11 +63,12 @@ pub fn Greeting.decode(message: [u8]) -> Greeting fails Problem {
   theirs = message.first() else fail :malformed
   if theirs != version { fail :unknown_version(theirs) }
 
-  var at = 1 + checksum_size
-  if message.size <= at { fail :malformed }
+  value = message.le16(1 + checksum_size) else fail :malformed
+  check = Check { attempt: 0, width: check_width, value }
+  var at = 1 + checksum_size + 2
   size = leb128.read(message, edit at) else fail :malformed
   if at != message.size or size > max_text_size { fail :malformed }
-  Greeting { checksum: checksum_at(message, 1), size: Int(size) }
+  Greeting { checksum: checksum_at(message, 1), check, size: Int(size) }
 }
 
 // Writes a field of any width that a Reader can read, where `Writer.put` stops at 32 bits.

@@ -1,8 +1,8 @@
 import codec
 
 test "a greeting, worked by hand" {
-  // This is the start of the SHA-256 of "abc", from FIPS 180.
-  expect codec.hex(Greeting.of("abc").encode()) == "01" + "ba7816bf8f01cfea414140de5dae2223" + "03"
+  // The SHA-256 of "abc" is from FIPS 180, and its XXH64 is 0x44bc2cf5ad770999.
+  expect codec.hex(Greeting.of("abc").encode()) == "01ba7816bf8f01cfea414140de5dae2223bc4403"
 }
 
 test "a greeting reads back" (text: List<u8>) {

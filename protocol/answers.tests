@@ -1,0 +1,29 @@
+import ./span { Span }
+
+const text: [u8; 8] = [200, 1, 1, 7, 100, 'a', 'b', 'c']
+
+fn repair_then_outright() -> Round {
+  Round {
+    attempt: 0,
+    questions: [
+      Question { span: Span { start: 0, end: 5 }, ask: :repair },
+      Question { span: Span { start: 6, end: 8 }, ask: :outright },
+    ],
+  }
+}
+
+test "answers, worked by hand" {
+  message = repair_then_outright().answer(text)
+  expect message == ['b', 'c', 53, 4]
+  answers = repair_then_outright().read_answers(message)
+  expect answers == [:repair(Syndrome { sum: 53, weight: 4 }), :outright("bc")]
+}
+
+test "answers of the wrong size, or with an impossible weight or padding, are refused" {
+  round = repair_then_outright()
+  message = round.answer(text)
+  for size in 0..message.size { expect round.read_answers(message[..size]) fails :malformed }
+  expect round.read_answers(message + [0]) fails :malformed
+  expect round.read_answers(['b', 'c', 53, 5]) fails :malformed
+  expect round.read_answers(['b', 'c', 53, 0b1100]) fails :malformed
+}
