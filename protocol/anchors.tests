@@ -1,0 +1,44 @@
+import random
+
+fn noise(seed: Int, size: Size) -> List<u8> {
+  var rng = random.new(seed)
+  rng.bytes(size)
+}
+
+// The piece is cut every 1,000 bytes.
+fn places_in(stale: [u8], piece: [u8]) -> List<Size?> {
+  locate(stale, piece.size, anchors_of(piece, piece.size / 1000))
+}
+
+test "anchors follow the drift of small edits" {
+  piece = noise(1, 4000)
+  expect places_in(piece, piece) == [1000, 2000, 3000]
+  stale = concat([piece[..500], piece[503..2500], "extra", piece[2500..]])
+  expect places_in(stale, piece) == [997, 1997, 3002]
+}
+
+test "an edit to an anchor loses only that anchor" {
+  piece = noise(1, 4000)
+  expect places_in(concat([piece[..2003], piece[2004..]]), piece) == [1000, none, 2999]
+}
+
+test "anchors are found beyond a long passage that was added or removed" {
+  piece = noise(1, 4000)
+  expect places_in(concat([piece[..1500], piece[2500..]]), piece) == [1000, none, 2000]
+  expect places_in(concat([piece[..1500], noise(2, 5000), piece[1500..]]), piece)
+    == [1000, 7000, 8000]
+}
+
+test "in a text that repeats, the nearest match is chosen" {
+  piece = "aya ya yaŋa! ".repeat(300).bytes[..4000]
+  expect places_in(piece[2..], piece) == [998, 1998, 2998]
+}
+
+test "whatever the anchors, places are in order and inside the piece" (
+  stale: List<u8>,
+  piece: List<u8>,
+) {
+  if piece.size < 16 { return }
+  found = locate(stale, piece.size, anchors_of(piece, piece.size / 8)).filter_map(place => place)
+  expect found.is_sorted() and found.all(at => at < stale.size)
+}
