@@ -1,3 +1,4 @@
+import ./bench/samples
 import ./protocol/vt
 
 const story = "Aġviq tikitchuq Utqiaġviŋmun. Siḷa alappaaq. Aŋun sikł̣aqaqtuq. Akłaq niġiruq.\n"
@@ -24,6 +25,39 @@ test "one dropped or extra byte is mended in two exchanges, wherever it is" {
       expect outcome.traffic == Traffic { from_sender: 24, from_receiver: 2, exchanges: 2 }
     }
   }
+}
+
+test "scattered corrections are mended" (seed: u32, size: u16, count: u8) {
+  corrected = samples.transcript(seed, size / 4)
+  stale = samples.misspelled(corrected, seed, count, each(samples.Slips.all))
+  expect sync(corrected, stale).text == corrected
+}
+
+test "a correction costs tens of bytes, and all of them share a few round trips" {
+  corrected = samples.transcript(1, 100_000)
+  stale = samples.misspelled(corrected, 1, 100, each(samples.Slips.all))
+  outcome = sync(corrected, stale)
+  expect outcome.text == corrected
+  expect outcome.traffic.total() <= 100 * 90 and outcome.traffic.exchanges <= 16
+}
+
+test "special letters come through byte for byte" {
+  // The last two pairs are one letter written in two ways, and neither is normalized to the other.
+  (right, wrong) = each(
+    ("ġ", "g"),
+    ("ŋ", "ng"),
+    ("ł", "l"),
+    ("ł̣", "ł"),
+    ("ḷ", ""),
+    ("ñ", "n\u{303}"),
+    ("l\u{323}", "ḷ"),
+  )
+
+  around = story.repeat(10)
+  corrected = "{around}a{right}a{around}"
+  stale = "{around}a{wrong}a{around}"
+  expect sync(corrected, stale).text == corrected.bytes
+  expect sync(stale, corrected).text == stale.bytes
 }
 
 test "a wrong repair that passes its check is caught by the checksum, and mended again" {

@@ -5,18 +5,29 @@
 // padded to a whole byte:
 //
 //   repair   the syndrome's sum in 8 bits, and its weight in as many as the piece's last offset has
+//   split    an anchor for each cut, and then a check for each part
 
 import cursor
 import cursor/low_bits { Reader, Writer }
-import ./check { Attempt }
-import ./questions { Question }
+import ./anchors { anchor_width, anchors_of }
+import ./check { Attempt, Check, Width }
+import ./questions { PartCount, Question }
 import ./vt { Syndrome }
 import ./wire { Problem, put_bits }
 
 // One batch of questions, and what else both ends need to agree on its answers' layout.
 pub data Round { attempt: Attempt, questions: List<Question> }
 
-pub type Answer = outright([u8]) | repair(Syndrome)
+pub data Division { anchors: List<Int>, checks: List<Check> }
+
+pub type Answer = outright([u8]) | repair(Syndrome) | split(Division)
+
+// Checks widen as a round grows, so that a false match anywhere in it stays unlikely.
+pub fn check_width(attempt: Attempt, question_count: Size) -> Width {
+  if attempt == 0 { min(11 + u64(question_count).bit_width(), 48) } else { 48 }
+}
+
+fn Round.check_width(self) -> Width { check_width(@attempt, @questions.size) }
 
 pub fn Round.answer(self, text: [u8]) -> List<u8> {
   var message = List<u8>()
@@ -34,7 +45,16 @@ pub fn Round.answer(self, text: [u8]) -> List<u8> {
         put_bits(edit out, syndrome.sum, 8)
         put_bits(edit out, syndrome.weight, weight_width(piece.size))
       }
-      :split(_) => fail Problem.malformed
+      :split(count) => {
+        for anchor in anchors_of(piece, count) {
+          put_bits(edit out, anchor, anchor_width(piece.size))
+        }
+
+        for index in 0..count {
+          check = Check.of(question.span.part(index, count).of(text), @attempt, @check_width())
+          put_bits(edit out, check.value, check.width)
+        }
+      }
     }
   }
 
@@ -55,7 +75,7 @@ pub fn Round.read_answers(self, message: [u8]) -> List<Answer> fails Problem {
           at += size
         }
         :repair => answers.push(:repair(read_syndrome(edit input, size)))
-        :split(_) => fail Problem.malformed
+        :split(count) => answers.push(:split(@read_division(edit input, size, count)))
       }
     }
   } catch cursor.Error(_) {
@@ -71,6 +91,18 @@ fn read_syndrome(edit input: Reader, size: Size) -> Syndrome {
   weight = input.unsigned(weight_width(size))
   if weight >= size { fail Problem.malformed }
   Syndrome { sum: u8(sum), weight }
+}
+
+fn Round.read_division(self, edit input: Reader, size: Size, count: PartCount) -> Division {
+  var division = Division { anchors: [], checks: [] }
+  for _ in 1..count { division.anchors.push(input.unsigned(anchor_width(size))) }
+
+  width = @check_width()
+  for _ in 0..count {
+    division.checks.push(Check { attempt: @attempt, width, value: input.unsigned(width) })
+  }
+
+  division
 }
 
 fn weight_width(size: Size) -> Int { u64(size - 1).bit_width() }

@@ -27,3 +27,12 @@ test "answers of the wrong size, or with an impossible weight or padding, are re
   expect round.read_answers(['b', 'c', 53, 5]) fails :malformed
   expect round.read_answers(['b', 'c', 53, 0b1100]) fails :malformed
 }
+
+test "a division reads back" (piece: List<u8>, attempt: Attempt) {
+  if piece.size < 24 { return }
+  span = Span.whole(piece.size)
+  round = Round { attempt, questions: [Question { span, ask: :split(3) }] }
+  message = round.answer(piece)
+  checks = List.filled_by(3, i => Check.of(span.part(i, 3).of(piece), attempt, round.check_width()))
+  expect round.read_answers(message) == [:split(Division { anchors: anchors_of(piece, 3), checks })]
+}

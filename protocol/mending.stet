@@ -2,9 +2,10 @@
 
 import ./answers { Round }
 import ./check { Attempt, last_attempt }
+import ./divide { divide }
 import ./draft { Draft }
 import ./piece { Piece }
-import ./questions { Question, Reply, parts_after }
+import ./questions { Ask, Question, Reply, parts_after }
 import ./span { Span }
 import ./vt { Syndrome }
 import ./wire { Greeting, Problem }
@@ -41,7 +42,7 @@ pub fn Mending.restart(edit self, take failed_draft: List<u8>) -> List<u8>? {
 }
 
 fn Mending.of_whole(piece: Piece, attempt: Attempt, take failed_draft: List<u8>?) -> Mending {
-  round = Round { attempt, questions: [question_about(piece)] }
+  round = Round { attempt, questions: [question_about(piece, attempt)] }
   Mending { round, pieces: [piece], draft: Draft.new(), failed_draft }
 }
 
@@ -61,12 +62,13 @@ pub fn Mending.advance(edit self, text: [u8], message: [u8]) -> Progress fails P
           open.push(Piece { ..piece, check: none })
         }
       }
+      :split(division) => open.append(divide(piece, division, stale, edit @draft))
     }
   }
 
   if open.is_empty() { return :drafted(@draft.finish(stale)) }
   parts = parts_after(@round.questions)
-  @round.questions = open.map(question_about)
+  @round.questions = open.map(piece => question_about(piece, @round.attempt))
   @pieces = open
   :ask(Reply.more(@round.questions).encode(parts))
 }
@@ -86,7 +88,14 @@ fn repaired(piece: Piece, stale: [u8], syndrome: Syndrome) -> List<u8>? {
   if check.matches(bytes) { bytes } else { none }
 }
 
-fn question_about(piece: Piece) -> Question {
-  can_repair = piece.seems_one_edit() and piece.span.size() > 0
-  Question { span: piece.span, ask: if can_repair { :repair } else { :outright } }
+fn question_about(piece: Piece, attempt: Attempt) -> Question {
+  ask: Ask = if piece.seems_one_edit() and piece.span.size() > 0 {
+    :repair
+  } else if attempt < last_attempt and piece.span.size() >= 32 and piece.part_count < 4 {
+    :split(4)
+  } else {
+    :outright
+  }
+
+  Question { span: piece.span, ask }
 }

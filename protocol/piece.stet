@@ -9,6 +9,9 @@ pub data Piece {
 
   // The check that a repair has to pass, or none if a repair isn't worth trying.
   check: Check?,
+
+  // How many of the last division's parts this is. It's more than one if anchors were lost.
+  part_count: Size = 1,
 }
 
 // How many more bytes the sender has than the receiver.

@@ -1,0 +1,71 @@
+// Made-up transcripts and slips, for the tests and the benchmark. The words are random syllables in
+// the Iñupiaq alphabet, and not the language.
+
+import random { Rng }
+
+const consonants: List<Text> = [
+  "ch", "g", "ġ", "k", "l", "ḷ", "ł", "ł̣", "m", "n", "ñ", "ŋ", "p", "q", "r", "s", "t", "v", "y",
+]
+
+const vowels: List<Text> = ["a", "i", "u", "aa", "ii", "uu", "ai", "ia", "ua"]
+
+// A few words are very common, and one sentence in twenty is a refrain.
+pub fn transcript(seed: Int, size: Size) -> List<u8> {
+  var rng = random.new(seed)
+  words = List.filled_by(min(size, 5000) + 1, _ => word(edit rng))
+  refrain = sentence(words, edit rng)
+  var text = List<u8>()
+  while text.size < size {
+    if rng.below(20) == 0 { text.extend(refrain) } else { text.extend(sentence(words, edit rng)) }
+  }
+
+  text.truncate(size)
+  text
+}
+
+fn word(edit rng: Rng) -> Text {
+  var text = ""
+  for _ in 0..rng.between(2, 6) {
+    text.add(consonants[rng.below(consonants.size)])
+    text.add(vowels[rng.below(vowels.size)])
+  }
+
+  text
+}
+
+fn sentence(words: [Text], edit rng: Rng) -> Text {
+  var text = ""
+  for left in reverse 0..rng.between(3, 9) {
+    text.add(words[Int(F64(words.size).pow(rng.float()).to_int_clamped(1, words.size)) - 1])
+    text.add(if left > 0 { " " } else { ".\n" })
+  }
+
+  text
+}
+
+// `bytes` drops or adds one byte. `letters` writes one byte for two, as g for ġ does, or the other
+// way round. `mixed` is any change of up to three bytes.
+pub type Slips = bytes | letters | mixed
+
+// Returns the text with up to `count` slips, at random places.
+pub fn misspelled(text: [u8], seed: Int, count: Size, slips: Slips) -> List<u8> {
+  var rng = random.stream(seed, 1)
+  places = List.filled_by(count, _ => rng.below(text.size + 1)).sorted()
+  var stale = List<u8>(), from = 0
+  for at in places {
+    if at < from { continue }
+    coin = rng.below(2)
+    (dropped, added) = match slips {
+      :bytes => (coin, 1 - coin)
+      :letters => (1 + coin, 2 - coin)
+      :mixed => (rng.below(4), rng.below(4))
+    }
+
+    stale.extend(text[from..at])
+    for _ in 0..added { stale.push(u8(rng.between('a', 'z'))) }
+    from = min(at + dropped, text.size)
+  }
+
+  stale.extend(text[from..])
+  stale
+}

@@ -1,0 +1,51 @@
+import random
+import ./anchors { anchors_of }
+
+fn sample() -> List<u8> {
+  var rng = random.new(1)
+  rng.bytes(400)
+}
+
+// Divides the sample in four. Returns the start, end and growth of each piece that's left open, and
+// whether it would be repaired.
+fn left_open(stale: [u8]) -> List<(Int, Int, Int, Bool)> {
+  text = sample()
+  span = Span.whole(text.size)
+  checks = List.filled_by(4, i => Check.of(span.part(i, 4).of(text), 0, 32))
+  piece = Piece { span, stale: Span.whole(stale.size), check: none }
+  var draft = Draft.new()
+  open = divide(piece, Division { anchors: anchors_of(text, 4), checks }, stale, edit draft)
+
+  // What was kept, and what's still open, make up the text.
+  for each in open { draft.put(each.span.start, each.span.of(text)) }
+  expect draft.finish(stale) == text
+  open.map(it => (it.span.start, it.span.end, it.growth(), it.seems_one_edit()))
+}
+
+test "only the parts with edits stay open" {
+  text = sample()
+  expect left_open(text) == []
+  expect left_open(concat([text[..50], text[51..250], "!", text[250..]]))
+    == [(0, 100, 1, true), (200, 300, -1, true)]
+}
+
+test "a part that matches makes up for a lost anchor" {
+  text = sample()
+  expect left_open(concat([text[..102], text[103..350], text[351..]]))
+    == [(100, 200, 1, true), (300, 400, 1, true)]
+}
+
+test "two damaged parts with no anchor between them become one piece" {
+  text = sample()
+  expect left_open(concat([text[..50], text[51..102], text[103..]])) == [(0, 200, 2, false)]
+  expect left_open([]) == [(0, 400, 400, false)]
+}
+
+test "an edit that a repair has failed on isn't offered for repair again" {
+  text = sample()
+  expect left_open(concat([text[..150], "?", text[152..]])) == [(100, 200, 1, false)]
+}
+
+test "stale text beyond either end is dropped" {
+  expect left_open(concat(["before", sample(), "after"])) == []
+}
