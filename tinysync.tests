@@ -41,6 +41,30 @@ test "a correction costs tens of bytes, and all of them share a few round trips"
   expect outcome.traffic.total() <= 100 * 90 and outcome.traffic.exchanges <= 16
 }
 
+test "no sync costs much more than sending the text" {
+  size = each(0, 1, 30, 200, 3000, 30_000)
+  corrected = samples.transcript(1, size)
+  gap = each(2, 8, 16, 24, 32, 64)
+  stale = each(samples.misspelled(corrected, 1, size / gap, :mixed), samples.transcript(gap, size))
+  outcome = sync(corrected, stale, Options { round_trip_cost: each(0, 64) })
+  expect outcome.text == corrected
+  expect outcome.traffic.total() <= size + size / 4 + 100
+}
+
+test "a text that the receiver has none of is sent outright at once" {
+  traffic = sync(story.repeat(100), "").traffic
+  expect traffic.exchanges == 2 and traffic.total() <= 100 * story.size + 24
+}
+
+test "costlier round trips mean fewer of them" {
+  corrected = samples.transcript(1, 100_000)
+  stale = samples.misspelled(corrected, 1, 20, :mixed)
+  usual = sync(corrected, stale).traffic
+  hurried = sync(corrected, stale, Options { round_trip_cost: 2000 }).traffic
+  expect hurried.exchanges <= 5 < usual.exchanges and usual.total() < hurried.total()
+  expect sync(corrected, stale, Options { round_trip_cost: u32.max_value() }).traffic.exchanges == 2
+}
+
 test "special letters come through byte for byte" {
   // The last two pairs are one letter written in two ways, and neither is normalized to the other.
   (right, wrong) = each(

@@ -11,7 +11,7 @@ import cursor
 import cursor/low_bits { Reader, Writer }
 import ./anchors { anchor_width, anchors_of }
 import ./check { Attempt, Check, Width }
-import ./questions { PartCount, Question }
+import ./questions { Ask, PartCount, Question }
 import ./vt { Syndrome }
 import ./wire { Problem, put_bits }
 
@@ -28,6 +28,15 @@ pub fn check_width(attempt: Attempt, question_count: Size) -> Width {
 }
 
 fn Round.check_width(self) -> Width { check_width(@attempt, @questions.size) }
+
+// Returns the size of the answer about a piece of `size` bytes.
+pub fn answer_bits(size: Size, ask: Ask, check_bits: Width) -> Int {
+  match ask {
+    :outright => 8 * size
+    :repair => 8 + weight_width(size)
+    :split(count) => (count - 1) * anchor_width(size) + count * check_bits
+  }
+}
 
 pub fn Round.answer(self, text: [u8]) -> List<u8> {
   var message = List<u8>()

@@ -36,3 +36,13 @@ test "a division reads back" (piece: List<u8>, attempt: Attempt) {
   checks = List.filled_by(3, i => Check.of(span.part(i, 3).of(piece), attempt, round.check_width()))
   expect round.read_answers(message) == [:split(Division { anchors: anchors_of(piece, 3), checks })]
 }
+
+test "the sizes that a plan goes by are those of the answers" {
+  size = each(40, 64, 65, 1000)
+  ask = each(Ask.outright, Ask.repair, Ask.split(2), Ask.split(5))
+
+  // Eight answers of any size in bits come to that many bytes.
+  question = Question { span: Span.whole(size), ask }
+  round = Round { attempt: each(0, 1), questions: List.filled(8, question) }
+  expect round.answer(List.filled(size, u8(1))).size == answer_bits(size, ask, round.check_width())
+}

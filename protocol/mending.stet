@@ -1,34 +1,46 @@
 // The receiver's work between the greeting and a finished draft.
 
-import ./answers { Round }
+import ./answers { Answer, Round }
 import ./check { Attempt, last_attempt }
 import ./divide { divide }
 import ./draft { Draft }
 import ./piece { Piece }
-import ./questions { Ask, Question, Reply, parts_after }
+import ./plan { Terms, plan }
+import ./questions { Reply, max_mark_bits, parts_after }
 import ./span { Span }
 import ./vt { Syndrome }
 import ./wire { Greeting, Problem }
 
 pub type Mending {
+  round_trip_cost: u32,
+
   // The questions that are waiting for answers, and the piece that each is about.
   round: Round,
-  pieces: List<Piece>,
+  pieces: List<Piece> = [],
 
+  // The bytes that this attempt may still use, in both directions.
+  budget: Int,
   draft: Draft,
 
   // A draft that failed the checksum is still nearly right, so the next attempt starts from it.
-  failed_draft: List<u8>?,
+  failed_draft: List<u8>? = none,
 }
 
 pub type Progress = ask(List<u8>) | drafted(List<u8>)
 
 // Returns the mending, and the reply to the greeting.
-pub fn Mending.begin(greeting: Greeting, stale_size: Size) -> (Mending, List<u8>) {
+pub fn Mending.begin(
+  greeting: Greeting,
+  stale_size: Size,
+  round_trip_cost: u32,
+) -> (Mending, List<u8>) {
   whole = Span.whole(greeting.size)
-  piece = Piece { span: whole, stale: Span.whole(stale_size), check: greeting.check }
-  mending = Mending.of_whole(piece, 0, none)
-  reply = Reply.more(mending.round.questions).encode([whole])
+  var mending = Mending.new(0, whole.size(), round_trip_cost)
+  mending.ask_about(
+    [Piece { span: whole, stale: Span.whole(stale_size), check: greeting.check }],
+    1,
+  )
+  reply = mending.send(:more(mending.round.questions), [whole])
   (mending, reply)
 }
 
@@ -36,41 +48,70 @@ pub fn Mending.begin(greeting: Greeting, stale_size: Size) -> (Mending, List<u8>
 pub fn Mending.restart(edit self, take failed_draft: List<u8>) -> List<u8>? {
   if @round.attempt == last_attempt { return none }
   whole = Span.whole(failed_draft.size)
-  piece = Piece { span: whole, stale: whole, check: none }
-  self = Mending.of_whole(piece, @round.attempt + 1, failed_draft)
-  Reply.restart(@round.questions[0]).encode([])
+  self = Mending.new(@round.attempt + 1, whole.size(), @round_trip_cost)
+  @failed_draft = failed_draft
+  @ask_about([Piece { span: whole, stale: whole, check: none }], 1)
+  @send(:restart(@round.questions[0]), [whole])
 }
 
-fn Mending.of_whole(piece: Piece, attempt: Attempt, take failed_draft: List<u8>?) -> Mending {
-  round = Round { attempt, questions: [question_about(piece, attempt)] }
-  Mending { round, pieces: [piece], draft: Draft.new(), failed_draft }
+// However the texts differ, questions may add only a quarter to the cost of sending one outright.
+// The 64 bytes let a short text have a few too.
+fn Mending.new(attempt: Attempt, size: Size, round_trip_cost: u32) -> Mending {
+  round = Round { attempt, questions: [] }
+  Mending { round_trip_cost, round, budget: size + size / 4 + 64, draft: Draft.new() }
 }
 
 // Takes in the sender's answers. A message that's refused changes nothing.
 pub fn Mending.advance(edit self, text: [u8], message: [u8]) -> Progress fails Problem {
   answers = @round.read_answers(message)
+  @budget -= message.size
   stale = if @failed_draft is some(failed) { failed[..] } else { text }
+  open = apply(answers, @pieces, stale, edit @draft)
+  if open.is_empty() { return :drafted(@draft.finish(stale)) }
+
+  parts = parts_after(@round.questions)
+  @ask_about(open, parts.size)
+  :ask(@send(:more(@round.questions), parts))
+}
+
+fn Mending.ask_about(edit self, take pieces: List<Piece>, parts_to_mark: Size) {
+  // Enough of the budget is always kept back to send every open piece outright.
+  kept_back = 8 * pieces.sum(piece => piece.span.size()) + max_mark_bits * parts_to_mark
+  terms = Terms {
+    attempt: @round.attempt,
+    round_trip_bits: 8 * Int(@round_trip_cost),
+    spare_bits: 8 * @budget - kept_back,
+  }
+
+  @round.questions = plan(pieces, terms)
+  @pieces = pieces
+}
+
+fn Mending.send(edit self, reply: Reply, parts: [Span]) -> List<u8> {
+  message = reply.encode(parts)
+  @budget -= message.size
+  message
+}
+
+// Adds what the answers settle to the draft, and returns the pieces that are still open.
+fn apply(answers: [Answer], pieces: [Piece], stale: [u8], edit draft: Draft) -> List<Piece> {
   var open = List<Piece>()
   for i, answer in answers {
-    piece = @pieces[i]
+    piece = pieces[i]
     match answer {
-      :outright(bytes) => @draft.put(piece.span.start, bytes)
+      :outright(bytes) => draft.put(piece.span.start, bytes)
       :repair(syndrome) => {
         if repaired(piece, stale, syndrome) is some(bytes) {
-          @draft.put(piece.span.start, bytes)
+          draft.put(piece.span.start, bytes)
         } else {
           open.push(Piece { ..piece, check: none })
         }
       }
-      :split(division) => open.append(divide(piece, division, stale, edit @draft))
+      :split(division) => open.append(divide(piece, division, stale, edit draft))
     }
   }
 
-  if open.is_empty() { return :drafted(@draft.finish(stale)) }
-  parts = parts_after(@round.questions)
-  @round.questions = open.map(piece => question_about(piece, @round.attempt))
-  @pieces = open
-  :ask(Reply.more(@round.questions).encode(parts))
+  open
 }
 
 // A piece with several edits usually has a repair too, but a wrong one, which its check catches.
@@ -86,16 +127,4 @@ fn repaired(piece: Piece, stale: [u8], syndrome: Syndrome) -> List<u8>? {
 
   check = try piece.check
   if check.matches(bytes) { bytes } else { none }
-}
-
-fn question_about(piece: Piece, attempt: Attempt) -> Question {
-  ask: Ask = if piece.seems_one_edit() and piece.span.size() > 0 {
-    :repair
-  } else if attempt < last_attempt and piece.span.size() >= 32 and piece.part_count < 4 {
-    :split(4)
-  } else {
-    :outright
-  }
-
-  Question { span: piece.span, ask }
 }

@@ -29,15 +29,33 @@ type Kind = more | restart | done
 // `joined` adds a part to the question about the part before it.
 type Mark = settled | split | outright | repair | joined
 
+// The longest code of a mark, leaving out a split's count.
+pub const max_mark_bits = 5
+
+// Returns the size of the code for a question about one part.
+pub fn Ask.bits(self) -> Int {
+  match self {
+    :outright => Int(Mark.outright) + 1
+    :repair => Int(Mark.repair) + 1
+    :split(count) => Int(Mark.split) + 2 * u64(count - 1).bit_width()
+  }
+}
+
+// Returns how many parts the answer leaves for the next reply to mark.
+pub fn Ask.parts_left(self) -> Size {
+  match self {
+    :outright => 0
+    :repair => 1
+    :split(count) => count
+  }
+}
+
 // Returns the parts that the reply after the answers to these questions has to mark.
 pub fn parts_after(questions: [Question]) -> List<Span> {
   var parts = List<Span>()
   for question in questions {
-    match question.ask {
-      :outright => {}
-      :repair => parts.push(question.span)
-      :split(count) => for index in 0..count { parts.push(question.span.part(index, count)) }
-    }
+    count = question.ask.parts_left()
+    for index in 0..count { parts.push(question.span.part(index, count)) }
   }
 
   parts

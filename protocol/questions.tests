@@ -59,3 +59,10 @@ test "a reply that makes no sense is refused" {
   expect Reply.decode([0b1_1_10_1], halves, 40) fails :malformed  // The parts are too small.
   expect Reply.decode([0b1000_10], [], 0) fails :malformed  // It repairs an empty text.
 }
+
+test "the sizes that a plan goes by are those of the codes" (ask: Ask) {
+  var out = Writer.new()
+  put_ask(edit out, ask)
+  expect ask.bits() == 8 * out.out.size + out.pending
+  expect max_mark_bits == Mark.all.size
+}

@@ -7,14 +7,23 @@ import ./wire { Checksum, Greeting, Problem, checksum_of }
 
 type Stage = waiting | mending(Checksum, Mending) | done(Checksum) | failed
 
+pub data Options {
+  // What one round trip is worth, in bytes. A higher cost gives fewer exchanges and more traffic.
+  // The default is about the size of two packets' headers.
+  round_trip_cost: u32 = 64,
+}
+
 pub type Receiver {
   // The text that the receiver began with, until it's done, and then the sender's.
   pub readonly text: List<u8>,
   pub readonly traffic: Traffic = Traffic {},
+  options: Options,
   stage: Stage = :waiting,
 }
 
-pub fn Receiver.new(take text: List<u8>) -> Receiver { Receiver { text } }
+pub fn Receiver.new(take text: List<u8>, options: Options = Options {}) -> Receiver {
+  Receiver { text, options }
+}
 
 // Whether the text is known to match the sender's.
 pub fn Receiver.is_done(self) -> Bool { @stage is :done(_) }
@@ -36,7 +45,7 @@ fn Receiver.greet(edit self, message: [u8]) -> List<u8> fails Problem {
     return Reply.done.encode([])
   }
 
-  (mending, reply) = Mending.begin(greeting, @text.size)
+  (mending, reply) = Mending.begin(greeting, @text.size, @options.round_trip_cost)
   @stage = :mending(greeting.checksum, mending)
   reply
 }

@@ -1,0 +1,84 @@
+// Chooses what to ask about each open piece, by what the answers would cost. Costs are in bits.
+
+import ./answers { answer_bits, check_width }
+import ./check { Attempt, Width, last_attempt }
+import ./piece { Piece }
+import ./questions { Ask, Question, max_mark_bits, min_part_size }
+
+// About what each part of a split adds to its answer.
+const typical_part_bits = 32
+
+// Fewer parts than this save almost no bytes, and take more round trips.
+const usual_part_count = 4
+
+pub data Terms {
+  attempt: Attempt,
+  round_trip_bits: Size,
+
+  // The most that this round may cost beyond the pieces' own bytes.
+  spare_bits: Int,
+}
+
+// Returns a question for each piece.
+pub fn plan(pieces: [Piece], terms: Terms) -> List<Question> {
+  require pieces.size > 0
+
+  width = check_width(terms.attempt, pieces.size)
+
+  // While few pieces are open, a round trip costs more than its questions, so it pays to ask more.
+  widest = max(usual_part_count, terms.round_trip_bits / (typical_part_bits * pieces.size))
+  questions = pieces.map(piece => Question { span: piece.span, ask: choose(piece, widest, width) })
+
+  var saving = 0, overhead = 0
+  for i, question in questions {
+    if question.ask is :outright { continue }
+    saving += outright_bits(pieces[i]) - expected_bits(pieces[i], question.ask, width)
+    overhead += overhead_bits(pieces[i], question.ask, width)
+  }
+
+  // A split is sure to need another round trip, where repairs are about as likely to finish as not.
+  has_split = questions.any(question => question.ask is :split(_))
+  saving -= if has_split { terms.round_trip_bits } else { terms.round_trip_bits / 2 }
+  if terms.attempt < last_attempt and saving >= 0 and overhead <= terms.spare_bits {
+    return questions
+  }
+
+  pieces.map(piece => Question { span: piece.span, ask: :outright })
+}
+
+fn choose(piece: Piece, widest: Size, width: Width) -> Ask {
+  ask = best_question(piece, widest) else return :outright
+  if outright_bits(piece) < expected_bits(piece, ask, width) { :outright } else { ask }
+}
+
+// Returns the question that's most likely to help, or none if the piece is too small for any.
+fn best_question(piece: Piece, widest: Size) -> Ask? {
+  size = piece.span.size()
+  if size > 0 and piece.seems_one_edit() { return :repair }
+
+  // With one edit, the parts' overhead and the part that's left cost least when they're equal.
+  balanced = (8 * size / typical_part_bits).isqrt()
+
+  // Where anchors were lost, new ones have to be closer together, and in other places.
+  count = max(min(balanced, widest), 3 * piece.part_count - 1)
+  if count >= 2 and size / count >= min_part_size { :split(count) } else { none }
+}
+
+fn outright_bits(piece: Piece) -> Int { 8 * piece.span.size() }
+
+// The cost of the question, and of then sending what it's likely to leave open.
+fn expected_bits(piece: Piece, ask: Ask, width: Width) -> Int {
+  size = piece.span.size()
+  var left_open = max(piece.growth(), 0)
+  if ask is :split(count) {
+    // A run of parts that lost all its anchors is probably new text, apart from its two ends.
+    left_open = max(left_open, max(size / count, size - 2 * size / piece.part_count))
+  }
+
+  overhead_bits(piece, ask, width) + 8 * left_open
+}
+
+// The cost of the question, of its answer, and of marking its parts in the next reply.
+fn overhead_bits(piece: Piece, ask: Ask, width: Width) -> Int {
+  ask.bits() + answer_bits(piece.span.size(), ask, width) + max_mark_bits * ask.parts_left()
+}

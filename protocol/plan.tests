@@ -1,0 +1,40 @@
+import ./check { Check }
+import ./span { Span }
+
+const easy = Terms { attempt: 0, round_trip_bits: 0, spare_bits: 1 << 40 }
+
+fn piece_of(size: Size, stale_size: Size) -> Piece {
+  Piece { span: Span.whole(size), stale: Span.whole(stale_size), check: Check.of("", 0, 16) }
+}
+
+fn asks(pieces: [Piece], terms: Terms) -> List<Ask> { plan(pieces, terms).map(it => it.ask) }
+
+test "each piece gets the question that suits it, in one batch" {
+  pieces = [piece_of(500, 499), piece_of(500, 501), piece_of(500, 500), piece_of(500, 490)]
+  expect asks(pieces, easy) == [:repair, :repair, :split(4), :split(4)]
+}
+
+test "a piece is sent outright if it's tiny, or if the receiver has almost none of it" {
+  pieces = [piece_of(0, 1), piece_of(2, 1), piece_of(12, 12), piece_of(9000, 0), piece_of(9000, 9)]
+  expect asks(pieces, easy).all(ask => ask is :outright)
+}
+
+test "pieces are sent outright when another round trip would cost more" {
+  costly = Terms { ..easy, round_trip_bits: 8 * 100 }
+  expect asks([piece_of(100, 100)], easy) == [:split(4)]
+  expect asks([piece_of(100, 100)], costly) == [:outright]
+  expect asks([piece_of(100, 100), piece_of(100, 100)], costly) == [:split(5), :split(5)]
+  expect asks([piece_of(100, 99)], costly) == [:repair]
+  expect asks([piece_of(50, 49)], costly) == [:outright]
+}
+
+test "lost anchors are replaced by closer ones, until the text seems to be new" {
+  unplaced = Piece { ..piece_of(10_000, 10_000), check: none }
+  expect asks([Piece { ..unplaced, part_count: 4 }], easy) == [:split(11)]
+  expect asks([Piece { ..unplaced, part_count: 100 }], easy) == [:outright]
+}
+
+test "nothing is asked on the last attempt, or when there are no bits to spare" {
+  expect asks([piece_of(500, 499)], Terms { ..easy, attempt: last_attempt }) == [:outright]
+  expect asks([piece_of(500, 499)], Terms { ..easy, spare_bits: 10 }) == [:outright]
+}
