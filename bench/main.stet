@@ -1,0 +1,50 @@
+// Prints the traffic and time of syncs of made-up transcripts.
+
+import tinysync
+import ./samples
+
+fn main() {
+  Console.print("{"case".pad_end(44)}      bytes  of text  exchanges  restarts       ms")
+  for (size, count) in [(10_000, 10), (100_000, 1), (100_000, 100), (100_000, 2000)] {
+    corrected = samples.transcript(1, size)
+    for slips in samples.Slips.all {
+      stale = samples.misspelled(corrected, 1, count, slips)
+      measure("{size / 1000} KB, {count} slips of {slips}", corrected, stale)
+    }
+  }
+
+  text = samples.transcript(1, 100_000)
+  other = samples.transcript(2, 100_000)
+  measure("100 KB, identical", text, text)
+  measure("100 KB, unrelated", text, other)
+  measure("100 KB, 5 KB of it new", text, concat([text[..40_000], text[45_000..]]))
+  measure("100 KB, 5 KB removed", text, concat([text[..40_000], other[..5000], text[40_000..]]))
+  measure("100 KB, first 20 KB moved to the end", text, concat([text[80_000..], text[..80_000]]))
+
+  large = samples.transcript(1, 100_000_000)
+  measure("100 MB, identical", large, large)
+  measure("100 MB, unrelated", large, samples.transcript(2, large.size))
+  for count in [1, 100_000] {
+    measure("100 MB, {count} slips of bytes", large, samples.misspelled(large, 1, count, :bytes))
+  }
+}
+
+fn measure(name: Str, corrected: [u8], stale: [u8]) {
+  start = Clock.monotonic()
+  outcome = tinysync.sync(corrected, stale)
+  elapsed = Clock.monotonic() - start
+  if outcome.text != corrected { panic("the texts differ after a sync") }
+
+  traffic = outcome.traffic
+  percent = 100.0 * F64(traffic.total()) / F64(corrected.size)
+  columns = [
+    name.pad_end(44),
+    traffic.total().with_commas().pad_start(11),
+    "{percent.to_fixed(2)}%".pad_start(9),
+    "{traffic.exchanges}".pad_start(11),
+    "{traffic.restarts}".pad_start(10),
+    (1000.0 * elapsed.float_seconds()).to_fixed(2).pad_start(9),
+  ]
+
+  Console.print(columns.join(""))
+}
