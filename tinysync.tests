@@ -51,6 +51,21 @@ test "no sync costs much more than sending the text" {
   expect outcome.traffic.total() <= size + size / 4 + 100
 }
 
+test "a passage that's added, removed or moved costs about its own size at most" {
+  text = samples.transcript(1, 50_000)
+  other = samples.transcript(2, 5000)
+  (stale, new_bytes) = each(
+    (concat([text[..20_000], text[25_000..]]), 5000),
+    (concat([text[..20_000], other, text[20_000..]]), 0),
+    (concat([other, text, other]), 0),
+    (concat([text[45_000..], text[..45_000]]), 5000),
+    (concat([text[5000..], text[..5000]]), 5000),
+  )
+
+  outcome = sync(text, stale)
+  expect outcome.text == text and outcome.traffic.total() <= new_bytes + 1000
+}
+
 test "a text that the receiver has none of is sent outright at once" {
   traffic = sync(story.repeat(100), "").traffic
   expect traffic.exchanges == 2 and traffic.total() <= 100 * story.size + 24

@@ -33,6 +33,21 @@ pub fn locate(stale: [u8], piece_size: Size, anchors: [Int]) -> List<Size?> {
     if place is some(at) { (drift, from) = (at - cut, at + 1) }
   }
 
+  // One lost anchor was probably hit by an edit, but a run of them may have drifted out of reach.
+  var first = 0
+  for end in 0..=places.size {
+    if end < places.size and places[end] is none { continue }
+    if end - first >= 2 {
+      start = if places.get(first - 1) is some(some(at)) { at + 1 } else { 0 }
+      stop = if places.get(end) is some(some(at)) { at } else { stale.size }
+      for sighting in layout.find_far(stale[start..stop], anchors[first..end]) {
+        places[first + sighting.index] = start + sighting.at
+      }
+    }
+
+    first = end + 1
+  }
+
   places
 }
 
@@ -83,4 +98,56 @@ fn Layout.find_near(self, stale: [u8], anchor: Int, from: Int, expected: Int) ->
   }
 
   none
+}
+
+// An anchor, by its position in a list, and where it was found.
+data Sighting { index: Size, at: Size }
+
+// Looks through all of `text` in one pass. An anchor that matches in two places could be in either,
+// and one that no other supports may be a stock phrase, so neither is returned.
+fn Layout.find_far(self, text: [u8], anchors: [Int]) -> List<Sighting> {
+  // Nearly every offset is ruled out by this table, without a search of the map.
+  mask = (1 << min(u64(anchors.size).bit_width() + 7, @width)) - 1
+  var may_match = List.filled(mask + 1, false)
+  for anchor in anchors { may_match[anchor & mask] = true }
+
+  var matches = Map.of(anchors, anchor => (anchor, Matches.nowhere))
+  for at in 0..text.size - @window + 1 {
+    hash = @hash_at(text, at)
+    if may_match[hash & mask] and edit matches.get(hash) is some(seen) {
+      seen = if seen is :nowhere { :once(at) } else { :often }
+    }
+  }
+
+  var sightings = List<Sighting>()
+  for index, anchor in anchors {
+    if matches.get(anchor) is some(:once(at)) { sightings.push(Sighting { index, at }) }
+  }
+
+  chain = longest_in_order(sightings)
+  if chain.size >= 2 { chain } else { [] }
+}
+
+type Matches = nowhere | once(Size) | often
+
+// Returns as many of the sightings as can be kept with their places rising. Those that are left out
+// are false, or in passages that have moved.
+fn longest_in_order(sightings: [Sighting]) -> List<Sighting> {
+  // ends[n] is the sighting that ends a chain of n + 1 at the earliest place.
+  var ends = List<Size>(), previous = List<Size?>()
+  for i, sighting in sightings {
+    length = ends.partition_point(end => sightings[end].at < sighting.at)
+    previous.push(ends.get(length - 1))
+    if length == ends.size { ends.push(i) } else { ends[length] = i }
+  }
+
+  var chain = List<Sighting>(), link = ends.last()
+  for _ in ends {
+    i = link else panic("a chain is shorter than its place in `ends` says")
+    chain.push(sightings[i])
+    link = previous[i]
+  }
+
+  chain.reverse()
+  chain
 }

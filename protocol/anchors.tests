@@ -29,6 +29,39 @@ test "anchors are found beyond a long passage that was added or removed" {
     == [1000, 7000, 8000]
 }
 
+test "anchors that have drifted far from both ends are found" {
+  piece = noise(1, 4000)
+  expect places_in(concat([noise(2, 700), piece, noise(3, 900)]), piece) == [1700, 2700, 3700]
+}
+
+test "when a passage has moved, the larger side keeps its anchors" {
+  piece = noise(1, 6000)
+  expect places_in(concat([piece[2500..], piece[..2500]]), piece) == [none, none, 500, 1500, 2500]
+}
+
+test "a distant match is ignored if it's alone, or one of several" {
+  piece = noise(1, 4000)
+  expect places_in(concat([noise(2, 300), piece[3000..3100], noise(3, 3600)]), piece)
+    == [none, none, none]
+  expect places_in(concat([piece[500..3500], piece[500..3500], noise(2, 300)]), piece)
+    == [none, none, none]
+}
+
+test "the chain is as long as any that's in order" (places: List<u8>) {
+  var longest = List<Int>()
+  for i, at in places {
+    before = List.filled_by(i, j => if places[j] < at { longest[j] } else { 0 })
+    longest.push(1 + (before.max() else 0))
+  }
+
+  sightings = List.filled_by(places.size, index => Sighting { index, at: places[index] })
+  chain = longest_in_order(sightings)
+  expect chain.size == (longest.max() else 0) and chain.all(it => sightings.has(it))
+  for i in 1..chain.size {
+    expect chain[i - 1].index < chain[i].index and chain[i - 1].at < chain[i].at
+  }
+}
+
 test "in a text that repeats, the nearest match is chosen" {
   piece = "aya ya yaŋa! ".repeat(300).bytes[..4000]
   expect places_in(piece[2..], piece) == [998, 1998, 2998]
