@@ -66,6 +66,16 @@ test "a passage that's added, removed or moved costs about its own size at most"
   expect outcome.text == text and outcome.traffic.total() <= new_bytes + 1000
 }
 
+// In each of these, a stock phrase once passed for an anchor, and doubled the traffic or worse.
+test "repeated phrases don't lead the anchors astray" {
+  crowded = samples.transcript(167, 100_000)
+  expect sync(crowded, samples.misspelled(crowded, 167, 2000, :bytes)).traffic.total() <= 32_000
+  moved = samples.transcript(14, 100_000)
+  expect sync(moved, concat([moved[80_000..], moved[..80_000]])).traffic.total() <= 21_000
+  grown = samples.transcript(186, 100_000)
+  expect sync(grown, concat([grown[..74_400], grown[79_400..]])).traffic.total() <= 6000
+}
+
 test "a text that the receiver has none of is sent outright at once" {
   traffic = sync(story.repeat(100), "").traffic
   expect traffic.exchanges == 2 and traffic.total() <= 100 * story.size + 24

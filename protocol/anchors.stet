@@ -23,29 +23,27 @@ pub fn anchors_of(piece: [u8], count: PartCount) -> List<Int> {
 // are in order. They're only good guesses, which the parts' checks confirm.
 pub fn locate(stale: [u8], piece_size: Size, anchors: [Int]) -> List<Size?> {
   layout = Layout.of(piece_size, anchors.size + 1)
-  var places = List<Size?>(), drift = 0, from = 0
+  end_drift = stale.size - piece_size
+  var places = List<Size?>(), drift = 0, from = 0, is_doubtful = false
   for index, anchor in anchors {
     // A passage that was added or removed leaves the anchors after it in step with the piece's end.
     cut = layout.cut(index)
     place = layout.find_near(stale, anchor, from, cut + drift)
-      else layout.find_near(stale, anchor, from, cut + stale.size - piece_size)
-    places.push(place)
-    if place is some(at) { (drift, from) = (at - cut, at + 1) }
-  }
-
-  // One lost anchor was probably hit by an edit, but a run of them may have drifted out of reach.
-  var first = 0
-  for end in 0..=places.size {
-    if end < places.size and places[end] is none { continue }
-    if end - first >= 2 {
-      start = if places.get(first - 1) is some(some(at)) { at + 1 } else { 0 }
-      stop = if places.get(end) is some(some(at)) { at } else { stale.size }
-      for sighting in layout.find_far(stale[start..stop], anchors[first..end]) {
-        places[first + sighting.index] = start + sighting.at
-      }
+      else layout.find_near(stale, anchor, from, cut + end_drift)
+    if place is some(at) {
+      if (at - cut - drift).abs() > layout.reach { is_doubtful = true }
+      (drift, from) = (at - cut, at + 1)
+    } else if places.last() is some(none) {
+      is_doubtful = true
     }
 
-    first = end + 1
+    places.push(place)
+  }
+
+  // One lost anchor was probably hit by an edit. But a run of them may have drifted out of reach,
+  // and where the drift jumps, a repeated phrase may have stood in for an anchor in a new passage.
+  if is_doubtful or (end_drift - drift).abs() > layout.reach {
+    return layout.locate_far(stale, anchors) else places
   }
 
   places
@@ -60,7 +58,8 @@ data Layout {
   // How many bytes an anchor spans. A longer window repeats less often in a text.
   window: Int,
 
-  // How far from its expected place an anchor is looked for.
+  // How far from its expected place an anchor is first looked for. Edits in both directions add up
+  // like a random walk, and a wider search would only find more repeated phrases.
   reach: Int,
 } where window >= 8
 
@@ -73,7 +72,7 @@ fn Layout.of(piece_size: Size, count: PartCount) -> Layout {
     count,
     width: anchor_width(piece_size),
     window: (part_size / 16).clamp(8, 32),
-    reach: 8 + part_size / 8,
+    reach: 4 + part_size.isqrt(),
   }
 }
 
@@ -103,9 +102,42 @@ fn Layout.find_near(self, stale: [u8], anchor: Int, from: Int, expected: Int) ->
 // An anchor, by its position in a list, and where it was found.
 data Sighting { index: Size, at: Size }
 
-// Looks through all of `text` in one pass. An anchor that matches in two places could be in either,
-// and one that no other supports may be a stock phrase, so neither is returned.
-fn Layout.find_far(self, text: [u8], anchors: [Int]) -> List<Sighting> {
+// Places the anchors that match just once in the whole piece. Returns none unless two of them
+// agree, since one alone may be a stock phrase.
+fn Layout.locate_far(self, stale: [u8], anchors: [Int]) -> List<Size?>? {
+  matches = @find_everywhere(stale, anchors)
+  var sightings = List<Sighting>()
+  for index, anchor in anchors {
+    if matches.get(anchor) is some(:once(at)) { sightings.push(Sighting { index, at }) }
+  }
+
+  chain = @without_spikes(longest_in_order(sightings), stale.size - @piece.size())
+  if chain.size < 2 { return none }
+  var places = List<Size?>.filled(anchors.size, none)
+  for sighting in chain { places[sighting.index] = sighting.at }
+  places
+}
+
+// Drops each sighting whose drift is well outside those on both sides of it. A false one would
+// leave one neighboring piece with too little of the stale text, and the other with too much.
+fn Layout.without_spikes(self, chain: [Sighting], end_drift: Int) -> List<Sighting> {
+  var kept = List<Sighting>()
+  for i, sighting in chain {
+    before = kept.last().map(it => @drift_of(it)) else 0
+    after = chain.get(i + 1).map(it => @drift_of(it)) else end_drift
+    if min(before, after) - @reach <= @drift_of(sighting) <= max(before, after) + @reach {
+      kept.push(sighting)
+    }
+  }
+
+  kept
+}
+
+fn Layout.drift_of(self, sighting: Sighting) -> Int { sighting.at - @cut(sighting.index) }
+
+type Matches = nowhere | once(Size) | often
+
+fn Layout.find_everywhere(self, text: [u8], anchors: [Int]) -> Map<Int, Matches> {
   // Nearly every offset is ruled out by this table, without a search of the map.
   mask = (1 << min(u64(anchors.size).bit_width() + 7, @width)) - 1
   var may_match = List.filled(mask + 1, false)
@@ -119,16 +151,8 @@ fn Layout.find_far(self, text: [u8], anchors: [Int]) -> List<Sighting> {
     }
   }
 
-  var sightings = List<Sighting>()
-  for index, anchor in anchors {
-    if matches.get(anchor) is some(:once(at)) { sightings.push(Sighting { index, at }) }
-  }
-
-  chain = longest_in_order(sightings)
-  if chain.size >= 2 { chain } else { [] }
+  matches
 }
-
-type Matches = nowhere | once(Size) | often
 
 // Returns as many of the sightings as can be kept with their places rising. Those that are left out
 // are false, or in passages that have moved.

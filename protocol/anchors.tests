@@ -47,6 +47,12 @@ test "a distant match is ignored if it's alone, or one of several" {
     == [none, none, none]
 }
 
+test "a distant match is ignored if the anchors on both sides disagree with it" {
+  piece = noise(1, 6000)
+  stale = concat([piece[..1500], piece[3000..3100], noise(2, 2900), piece[4500..]])
+  expect places_in(stale, piece) == [1000, none, none, none, 5000]
+}
+
 test "the chain is as long as any that's in order" (places: List<u8>) {
   var longest = List<Int>()
   for i, at in places {

@@ -7,17 +7,19 @@ import ./draft { Draft }
 import ./piece { Piece }
 import ./span { Span }
 
-// The parts from `first` up to `end`, which lie between two anchors that were found.
+// The parts from `first` up to `end`, and the stale text that seems to correspond to them.
 data Stretch { first: Size, end: Size, stale: Span }
 
 // Adds the parts that match to the draft, and returns the pieces that are left, in order.
 pub fn divide(piece: Piece, division: Division, stale: [u8], edit draft: Draft) -> List<Piece> {
-  places = locate(piece.stale.of(stale), piece.span.size(), division.anchors)
+  // A check is surer than an anchor, so the parts at the piece's ends are tried first.
+  whole = Stretch { first: 0, end: division.checks.size, stale: piece.stale }
+  middle = trim(whole, piece.span, division.checks, stale, edit draft) else return []
+
   var open = List<Piece>()
-  for stretch in stretches(piece.stale, places) {
-    if trim(stretch, piece.span, division.checks, stale, edit draft) is some(rest) {
-      open.push(rest)
-    }
+  for stretch in between_anchors(middle, piece, division.anchors, stale) {
+    rest = trim(stretch, piece.span, division.checks, stale, edit draft) else continue
+    open.push(piece_of(rest, piece.span, division.checks))
   }
 
   // This has all of the edits of a piece that couldn't be repaired, so it can't be repaired either.
@@ -28,21 +30,31 @@ pub fn divide(piece: Piece, division: Division, stale: [u8], edit draft: Draft) 
   open
 }
 
-fn stretches(stale: Span, places: [Size?]) -> List<Stretch> {
-  var found = List<Stretch>(), first = 0, start = stale.start
-  for index, place in places {
-    end = stale.start + (place else continue)
-    found.push(Stretch { first, end: index + 1, stale: Span { start, end } })
-    (first, start) = (index + 1, end)
+fn between_anchors(middle: Stretch, piece: Piece, anchors: [Int], stale: [u8]) -> List<Stretch> {
+  if middle.end - middle.first == 1 { return [middle] }
+
+  places = locate(piece.stale.of(stale), piece.span.size(), anchors)
+  var stretches = List<Stretch>(), rest = middle
+  for cut in middle.first + 1..middle.end {
+    at = piece.stale.start + (places[cut - 1] else continue)
+    if at < rest.stale.start or at > rest.stale.end { continue }
+    stretches.push(Stretch { ..rest, end: cut, stale: Span { ..rest.stale, end: at } })
+    rest = Stretch { ..rest, first: cut, stale: Span { ..rest.stale, start: at } }
   }
 
-  found.push(Stretch { first, end: places.size + 1, stale: Span { start, end: stale.end } })
-  found
+  stretches.push(rest)
+  stretches
 }
 
-// Takes matching parts off both ends of the stretch, and returns what's left as one piece. A part
+// Takes matching parts off both ends of the stretch, and returns what's left of it. A part
 // that matches shows where the next one starts, so this makes up for most anchors that an edit hit.
-fn trim(stretch: Stretch, whole: Span, checks: [Check], stale: [u8], edit draft: Draft) -> Piece? {
+fn trim(
+  stretch: Stretch,
+  whole: Span,
+  checks: [Check],
+  stale: [u8],
+  edit draft: Draft,
+) -> Stretch? {
   var first = stretch.first, end = stretch.end, rest = stretch.stale
   while first < end {
     part = whole.part(first, checks.size)
@@ -64,10 +76,14 @@ fn trim(stretch: Stretch, whole: Span, checks: [Check], stale: [u8], edit draft:
     end -= 1
   }
 
-  if first == end { return none }
+  if first == end { none } else { Stretch { first, end, stale: rest } }
+}
+
+fn piece_of(stretch: Stretch, whole: Span, checks: [Check]) -> Piece {
+  Stretch { first, end, stale } = stretch
   Piece {
     span: Span { start: whole.cut(first, checks.size), end: whole.cut(end, checks.size) },
-    stale: rest,
+    stale,
     check: if end - first == 1 { checks[first] } else { none },
     part_count: end - first,
   }
