@@ -38,7 +38,7 @@ test "a correction costs tens of bytes, and all of them share a few round trips"
   stale = samples.misspelled(corrected, 1, 100, each(samples.Slips.all))
   outcome = sync(corrected, stale)
   expect outcome.text == corrected
-  expect outcome.traffic.total() <= 100 * 90 and outcome.traffic.exchanges <= 16
+  expect outcome.traffic.total() <= 100 * 90 and outcome.traffic.exchanges <= 10
 }
 
 test "no sync costs much more than sending the text" {

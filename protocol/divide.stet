@@ -27,6 +27,10 @@ pub fn divide(piece: Piece, division: Division, stale: [u8], edit draft: Draft) 
     open[0].check = none
   }
 
+  if open.sum(it => it.span.size()) == piece.span.size() {
+    for edit each in open { each.is_crowded = true }
+  }
+
   open
 }
 

@@ -12,6 +12,9 @@ pub data Piece {
 
   // How many of the last division's parts this is. It's more than one if anchors were lost.
   part_count: Size = 1,
+
+  // Whether every part of the last division was damaged, so that this likely holds many edits.
+  is_crowded: Bool = false,
 }
 
 // How many more bytes the sender has than the receiver.

@@ -11,6 +11,9 @@ const typical_part_bits = 32
 // Fewer parts than this save almost no bytes, and take more round trips.
 const usual_part_count = 4
 
+// Among many edits, so few parts would all be damaged again.
+const crowded_part_count = 8
+
 pub data Terms {
   attempt: Attempt,
   round_trip_bits: Size,
@@ -26,7 +29,7 @@ pub fn plan(pieces: [Piece], terms: Terms) -> List<Question> {
   width = check_width(terms.attempt, pieces.size)
 
   // While few pieces are open, a round trip costs more than its questions, so it pays to ask more.
-  widest = max(usual_part_count, terms.round_trip_bits / (typical_part_bits * pieces.size))
+  widest = terms.round_trip_bits / (typical_part_bits * pieces.size)
   questions = pieces.map(piece => Question { span: piece.span, ask: choose(piece, widest, width) })
 
   var saving = 0, overhead = 0
@@ -58,9 +61,10 @@ fn best_question(piece: Piece, widest: Size) -> Ask? {
 
   // With one edit, the parts' overhead and the part that's left cost least when they're equal.
   balanced = (8 * size / typical_part_bits).isqrt()
+  most = max(widest, if piece.is_crowded { crowded_part_count } else { usual_part_count })
 
   // Where anchors were lost, new ones have to be closer together, and in other places.
-  count = max(min(balanced, widest), 3 * piece.part_count - 1)
+  count = max(min(balanced, most), 3 * piece.part_count - 1)
   if count >= 2 and size / count >= min_part_size { :split(count) } else { none }
 }
 

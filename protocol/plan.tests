@@ -14,6 +14,10 @@ test "each piece gets the question that suits it, in one batch" {
   expect asks(pieces, easy) == [:repair, :repair, :split(4), :split(4)]
 }
 
+test "a piece that's crowded with edits is split more finely" {
+  expect asks([Piece { ..piece_of(500, 490), is_crowded: true }], easy) == [:split(8)]
+}
+
 test "a piece is sent outright if it's tiny, or if the receiver has almost none of it" {
   pieces = [piece_of(0, 1), piece_of(2, 1), piece_of(12, 12), piece_of(9000, 0), piece_of(9000, 9)]
   expect asks(pieces, easy).all(ask => ask is :outright)
