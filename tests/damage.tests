@@ -1,0 +1,96 @@
+// What happens when the link, or the other end, can't be trusted.
+
+import tinysync { Options, Receiver, Sender }
+import ../bench/samples
+import ../protocol/wire { Greeting }
+
+type Harm = flip(u16) | cut(u8) | append(u8) | replace(List<u8>) | repeat_last
+
+fn harmed(message: [u8], last: [u8], harm: Harm) -> List<u8> {
+  var bytes = copy message
+  match harm {
+    :flip(bit) => if bytes.size > 0 { bytes[bit / 8 % message.size] ^= u8(1) << (bit % 8) }
+    :cut(size) => bytes.truncate(size)
+    :append(byte) => bytes.push(byte)
+    :replace(other) => bytes = other
+    :repeat_last => bytes = copy last
+  }
+
+  bytes
+}
+
+// Syncs two texts that need splits, repairs and outright pieces. Messages in both directions are
+// counted together, and the one at `turn` is harmed. Returns the receiver when either end stops.
+fn sync_harming(turn: Int, harm: Harm) -> Receiver {
+  corrected = samples.transcript(3, 600)
+  stale = concat([corrected[..90], corrected[91..300], "??", corrected[301..]])
+  var sender = Sender.new(corrected), receiver = Receiver.new(stale, Options { round_trip_cost: 0 })
+  var message = sender.first_message(), reply = List<u8>(), last_message = List<u8>()
+  for exchange in 0..100 {
+    arrived = if turn == 2 * exchange { harmed(message, last_message, harm) } else { message }
+    last_reply = reply
+    reply = receiver.receive(arrived) catch _ {
+      expect receiver.text == stale or receiver.is_done()
+      return receiver
+    }
+
+    expect receiver.text == if receiver.is_done() { corrected } else { stale }
+    returned = if turn == 2 * exchange + 1 { harmed(reply, last_reply, harm) } else { reply }
+    last_message = message
+    message = (sender.receive(returned) catch _ { return receiver }) else return receiver
+  }
+
+  panic("the sync didn't end")
+}
+
+type Turn = Int where 0 <= it < 14
+
+test "a harmed message leaves the old text or the right one" (turn: Turn, harm: Harm) {
+  _ = sync_harming(turn, harm)
+}
+
+test "so does a flip of any one bit" {
+  set_time_limit(120s)
+  exchanges = sync_harming(-1, :repeat_last).traffic.exchanges
+  var recovered = 0
+  for turn in 0..2 * exchanges {
+    for bit in 0..8 * 32 {
+      receiver = sync_harming(turn, :flip(u16(bit)))
+      if receiver.is_done() and receiver.traffic.restarts > 0 { recovered += 1 }
+    }
+  }
+
+  // A flip in a piece that's sent outright can only be caught by the whole-text checksum.
+  expect recovered > 0
+}
+
+test "after refusing a message, each end still accepts the real one" {
+  corrected = samples.transcript(3, 5000)
+  stale = samples.misspelled(corrected, 3, 10, :mixed)
+  var sender = Sender.new(corrected), receiver = Receiver.new(stale)
+  var message = sender.first_message()
+  loop {
+    expect receiver.receive(message[..message.size - 1]) fails :malformed
+    expect receiver.receive(message + [0]) fails :malformed
+    reply = receiver.receive(message)
+    expect sender.receive(reply[..reply.size - 1]) fails :malformed
+    expect sender.receive(reply + [0]) fails :malformed
+    message = sender.receive(reply) else break
+  }
+
+  expect receiver.text == corrected
+  expect receiver.traffic == tinysync.sync(corrected, stale).traffic
+}
+
+test "no room is taken for a size that's only announced" {
+  var receiver = Receiver.new(samples.transcript(3, each(0, 5000)))
+  _ = receiver.receive(Greeting { ..Greeting.of(""), size: 1 << 48 }.encode())
+  expect receiver.receive("short") fails :malformed
+}
+
+test "a sender allows only two restarts" {
+  var sender = Sender.new(copy "aġviq".bytes)
+  restart: [u8; 1] = [0b100_10]
+  for _ in 0..2 { expect sender.receive(restart) == copy "aġviq".bytes }
+  expect sender.receive(restart) fails :malformed
+}
