@@ -50,6 +50,14 @@ pub fn plan(pieces: [Piece], terms: Terms) -> List<Question> {
 }
 
 fn choose(piece: Piece, widest: Size, width: Width) -> Ask {
+  // A question is asked exactly when it's expected to cost no more than the piece's own bytes.
+  claim (result is :outright)
+    == (best_question(piece, widest) is not some(best)
+      or 8 * piece.span.size() < expected_bits(piece, best, width))
+
+  // A question is never asked if its answer alone would be as long as the piece.
+  claim result is :outright or answer_bits(piece.span.size(), result, width) < 8 * piece.span.size()
+
   ask = best_question(piece, widest) else return :outright
   if outright_bits(piece) < expected_bits(piece, ask, width) { :outright } else { ask }
 }

@@ -3,7 +3,7 @@
 import ./mending { Mending }
 import ./questions { Reply }
 import ./traffic { Traffic }
-import ./wire { Checksum, Greeting, Problem, checksum_of }
+import ./wire { Checksum, Greeting, Problem, announces, checksum_of }
 
 type Stage = waiting | mending(Checksum, Mending) | done(Checksum) | failed
 
@@ -20,6 +20,15 @@ pub type Receiver {
   options: Options,
   stage: Stage = :waiting,
 }
+  claim if @stage is :done(wanted) { checksum_of(@text) == wanted }
+
+// The checksum from the sender's greeting, unless there's been none or the sync has failed.
+pub spec fn Receiver.wanted(self) -> Checksum? {
+  match @stage {
+    :mending(wanted, _) | :done(wanted) => wanted
+    :waiting | :failed => none
+  }
+}
 
 pub fn Receiver.new(take text: List<u8>, options: Options = Options {}) -> Receiver {
   Receiver { text, options }
@@ -31,6 +40,33 @@ pub fn Receiver.is_done(self) -> Bool { @stage is :done(_) }
 // Returns the reply to send back, which has to be sent even when the receiver is done. After
 // :checksum_mismatch the sync is over. Any other failure changes nothing.
 pub fn Receiver.receive(edit self, message: [u8]) -> List<u8> fails Problem {
+  // The text is only ever replaced by one with the checksum that the greeting gave.
+  claim @text == old @text
+    or (succeeds and @is_done() and checksum_of(@text) == (old self).wanted())
+  claim if old @stage is :waiting and succeeds {
+    @wanted() is some(wanted) and wanted[..] == message[1..17]
+  }
+
+  claim old @stage is :waiting or @stage is :failed or @wanted() == (old self).wanted()
+  claim if old @stage is not :waiting { @stage is not :waiting }
+
+  // A greeting for the text that's already here finishes the sync.
+  claim if old @stage is :waiting and announces(message, checksum_of(old @text), old @text.size) {
+    succeeds and @is_done() and @text == old @text
+  }
+
+  // Once it's done, it stays done.
+  claim if (old self).is_done() { fails and @is_done() and @text == old @text }
+
+  // Each message that's accepted, and its reply, is counted once.
+  claim if succeeds {
+    @traffic.from_sender == old @traffic.from_sender + message.size
+      and @traffic.from_receiver == old @traffic.from_receiver + result.size
+      and @traffic.exchanges == old @traffic.exchanges + 1
+  } else {
+    @traffic == old @traffic
+  }
+
   reply = if @stage is :waiting { @greet(message) } else { @mend(message) }
   @traffic.from_sender += message.size
   @traffic.from_receiver += reply.size

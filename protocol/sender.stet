@@ -8,7 +8,6 @@ import ./wire { Greeting, Problem }
 
 pub type Sender {
   text: List<u8>,
-  greeting: Greeting,
 
   // The parts that the next reply will mark.
   parts: List<Span>,
@@ -17,12 +16,12 @@ pub type Sender {
 }
 
 pub fn Sender.new(take text: List<u8>) -> Sender {
-  greeting = Greeting.of(text)
-  Sender { text, greeting, parts: [Span.whole(greeting.size)] }
+  whole = Span.whole(text.size)
+  Sender { text, parts: [whole] }
 }
 
 // Returns the message that begins a sync.
-pub fn Sender.first_message(self) -> List<u8> { @greeting.encode() }
+pub fn Sender.first_message(self) -> List<u8> { Greeting.of(@text).encode() }
 
 // Returns the next message to send, or none if the reply says that the texts now match. A reply
 // that's refused changes nothing.

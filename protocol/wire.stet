@@ -15,6 +15,8 @@ import ./check { Check }
 const version = 1
 const checksum_size = 16
 const check_width = 16
+const check_offset = 1 + checksum_size
+const size_offset = check_offset + check_width / 8
 
 // No list can be longer.
 const max_text_size = 1 << 48
@@ -51,21 +53,41 @@ pub fn Greeting.of(text: [u8]) -> Greeting {
   Greeting { checksum: checksum_of(text), check: Check.of(text, 0, check_width), size: text.size }
 }
 
+// Whether the message is a well-formed greeting for a text with this checksum and size.
+pub spec fn announces(message: [u8], checksum: Checksum, size: Int) -> Bool {
+  message.size > size_offset
+    and message[0] == version
+    and message[1..check_offset] == checksum[..]
+    and leb128.end(message[size_offset..], 0) == message.size - size_offset
+    and leb128.first(message[size_offset..]) == size
+    and size <= max_text_size
+}
+
 pub fn Greeting.encode(self) -> List<u8> {
+  claim if @size <= max_text_size { announces(result, @checksum, @size) }
+
   var message: List<u8> = [version]
   message.extend(@checksum)
   message.put_le16(u16(@check.value))
   leb128.put(edit message, u64(@size))
+  proof leb128.reads_back(message[size_offset..], u64(@size))
   message
 }
 
 pub fn Greeting.decode(message: [u8]) -> Greeting fails Problem {
+  claim if succeeds { announces(message, result.checksum, result.size) }
+  claim every checksum: Checksum, size: Int {
+    if announces(message, checksum, size) {
+      succeeds and result.checksum == checksum and result.size == size
+    }
+  }
+
   theirs = message.first() else fail :malformed
   if theirs != version { fail :unknown_version(theirs) }
 
-  value = message.le16(1 + checksum_size) else fail :malformed
+  value = message.le16(check_offset) else fail :malformed
   check = Check { attempt: 0, width: check_width, value }
-  var at = 1 + checksum_size + 2
+  var at = size_offset
   size = leb128.read(message, edit at) else fail :malformed
   if at != message.size or size > max_text_size { fail :malformed }
   Greeting { checksum: checksum_at(message, 1), check, size: Int(size) }
