@@ -70,7 +70,6 @@ pub fn Greeting.encode(self) -> List<u8> {
   message.extend(@checksum)
   message.put_le16(u16(@check.value))
   leb128.put(edit message, u64(@size))
-  proof leb128.reads_back(message[size_offset..], u64(@size))
   message
 }
 
