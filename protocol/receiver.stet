@@ -48,7 +48,7 @@ pub fn Receiver.receive(edit self, message: [u8]) -> List<u8> fails Problem {
   }
 
   claim old @stage is :waiting or @stage is :failed or @wanted() == (old self).wanted()
-  claim if old @stage is not :waiting { @stage is not :waiting }
+  claim (@stage is :waiting) == (old @stage is :waiting and fails)
 
   // A greeting for the text that's already here finishes the sync.
   claim if old @stage is :waiting and announces(message, checksum_of(old @text), old @text.size) {
