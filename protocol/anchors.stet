@@ -15,6 +15,8 @@ pub fn anchor_width(piece_size: Size) -> Width {
 
 // Returns an anchor for each cut between the piece's parts.
 pub fn anchors_of(piece: [u8], count: PartCount) -> List<Int> {
+  require piece.size / count >= min_part_size
+
   layout = Layout.of(piece.size, count)
   List.filled_by(count - 1, index => layout.hash_at(piece, layout.cut(index)))
 }
@@ -22,6 +24,8 @@ pub fn anchors_of(piece: [u8], count: PartCount) -> List<Int> {
 // Returns where each anchor is in the stale piece, or none for one that isn't found. The places
 // are in order. They're only good guesses, which the parts' checks confirm.
 pub fn locate(stale: [u8], piece_size: Size, anchors: [Int]) -> List<Size?> {
+  require anchors.size > 0, piece_size / (anchors.size + 1) >= min_part_size
+
   layout = Layout.of(piece_size, anchors.size + 1)
   end_drift = stale.size - piece_size
   var places = List<Size?>(), drift = 0, from = 0, is_doubtful = false

@@ -39,6 +39,8 @@ pub fn answer_bits(size: Size, ask: Ask, check_bits: Width) -> Int {
 }
 
 pub fn Round.answer(self, text: [u8]) -> List<u8> {
+  require @questions.all(question => question.span.end <= text.size)
+
   var message = List<u8>()
   for question in @questions {
     if question.ask is :outright { message.extend(question.span.of(text)) }

@@ -12,6 +12,8 @@ data Stretch { first: Size, end: Size, stale: Span }
 
 // Adds the parts that match to the draft, and returns the pieces that are left, in order.
 pub fn divide(piece: Piece, division: Division, stale: [u8], edit draft: Draft) -> List<Piece> {
+  require piece.stale.end <= stale.size, division.checks.size == division.anchors.size + 1
+
   // A check is surer than an anchor, so the parts at the piece's ends are tried first.
   whole = Stretch { first: 0, end: division.checks.size, stale: piece.stale }
   middle = trim(whole, piece.span, division.checks, stale, edit draft) else return []

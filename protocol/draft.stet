@@ -25,6 +25,8 @@ pub fn Draft.put(edit self, at: Size, bytes: [u8]) {
 
 // Returns the text, and leaves the draft empty.
 pub fn Draft.finish(edit self, stale: [u8]) -> List<u8> {
+  require @patches.all(patch => patch.source is :fresh or patch.span.end <= stale.size)
+
   @patches.sort_by_int(patch => patch.at)
   var text = List<u8>()
   text.reserve(@patches.sum(patch => patch.span.size()))

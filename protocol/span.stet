@@ -5,7 +5,11 @@ pub fn Span.whole(size: Size) -> Span { Span { start: 0, end: size } }
 
 pub fn Span.size(self) -> Size { @end - @start }
 
-pub fn Span.of(self, text: [u8]) -> [u8] { text[@start..@end] }
+pub fn Span.of(self, text: [u8]) -> [u8] {
+  require @end <= text.size
+
+  text[@start..@end]
+}
 
 // Returns where part `index` starts when the span is divided into `count` nearly equal parts. Part
 // `count` starts at the span's end.
