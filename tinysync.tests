@@ -51,6 +51,23 @@ test "no sync costs much more than sending the text" {
   expect outcome.traffic.total() <= size + size / 4 + 100
 }
 
+// Slips this close together leave a few parts whole, so more questions keep looking worthwhile and
+// only the budget stops them.
+test "evenly spaced slips don't lure a sync past its budget" {
+  size = each(1000, 3000, 10_000)
+  gap = each(8, 10, 12, 14, 16)
+  slip = each("", "?", "??")
+  corrected = samples.transcript(1, size)
+  var stale = List<u8>()
+  for at, byte in corrected {
+    if at % gap == gap - 1 { stale.extend(slip) } else { stale.push(byte) }
+  }
+
+  outcome = sync(corrected, stale, Options { round_trip_cost: each(0, 64) })
+  expect outcome.text == corrected and outcome.traffic.restarts == 0
+  expect outcome.traffic.total() <= size + size / 4 + 100
+}
+
 test "a passage that's added, removed or moved costs about its own size at most" {
   text = samples.transcript(1, 50_000)
   other = samples.transcript(2, 5000)
