@@ -1,4 +1,6 @@
 import ./bench/samples
+import ./protocol/answers
+import ./protocol/check { Check }
 import ./protocol/vt
 
 const story = "Aġviq tikitchuq Utqiaġviŋmun. Siḷa alappaaq. Aŋun sikł̣aqaqtuq. Akłaq niġiruq.\n"
@@ -136,6 +138,22 @@ test "a wrong repair that passes its check is caught by the checksum, and mended
   var near = Sender.new(copy corrected), far = Receiver.new(stale)
   run_from(greeting.encode(), edit near, edit far)
   expect far.text == corrected and far.traffic.restarts == 1
+}
+
+test "a slip that passes a part's check is found by the restart's checks, and mended cheaply" {
+  corrected = samples.transcript(1, 4000)
+  part = corrected[..1000]
+  first_check = Check.of(part, 0, answers.check_width(0, 1))
+  var stale = copy corrected
+  for number in 0..1 << 16 {
+    stale.store_le16(500, u16(number))
+    if stale != corrected and first_check.matches(stale[..part.size]) { break }
+  }
+
+  // With round trips free, the first question splits the text in four.
+  outcome = sync(corrected, stale, Options { round_trip_cost: 0 })
+  expect outcome.text == corrected and outcome.traffic.restarts == 1
+  expect outcome.traffic.total() <= 400
 }
 
 test "the traffic is what crossed the link, and the text changes only at the end" {

@@ -27,6 +27,12 @@ pub fn check_width(attempt: Attempt, question_count: Size) -> Width {
   if attempt == 0 { min(11 + u64(question_count).bit_width(), 48) } else { 48 }
 }
 
+// A restart's checks are wider than those of any round before it, short of 2^36 questions.
+pub proof fn restarts_check_harder(attempt: Attempt, first_count: Size, later_count: Size) {
+  require attempt > 0, first_count < 1 << 36
+  claim check_width(attempt, later_count) > check_width(0, first_count)
+}
+
 fn Round.check_width(self) -> Width { check_width(@attempt, @questions.size) }
 
 // Returns the size of the answer about a piece of `size` bytes.
