@@ -50,6 +50,15 @@ pub fn Receiver.receive(edit self, message: [u8]) -> List<u8> fails Problem {
   claim old @stage is :waiting or @stage is :failed or @wanted() == (old self).wanted()
   claim (@stage is :waiting) == (old @stage is :waiting and fails)
 
+  // A refused message changes nothing at all. A mismatch ends the sync, and changes nothing else.
+  claim if fails :checksum_mismatch {
+    identical(self, Receiver { ..old self, stage: :failed })
+  } else if fails {
+    identical(self, old self)
+  }
+
+  claim (fails :already_over) == (old @stage is :done(_) | :failed)
+
   // A greeting for the text that's already here finishes the sync.
   claim if old @stage is :waiting and announces(message, checksum_of(old @text), old @text.size) {
     succeeds and @is_done() and @text == old @text

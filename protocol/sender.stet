@@ -26,6 +26,13 @@ pub fn Sender.first_message(self) -> List<u8> { Greeting.of(@text).encode() }
 // Returns the next message to send, or none if the reply says that the texts now match. A reply
 // that's refused changes nothing.
 pub fn Sender.receive(edit self, reply: [u8]) -> List<u8>? fails Problem {
+  claim if fails { identical(self, old self) }
+  claim @text == old @text
+
+  // It stops only when it's told that the texts match, and then refuses everything.
+  claim @is_confirmed == (old @is_confirmed or (succeeds and result is none))
+  claim (fails :already_over) == old @is_confirmed
+
   if @is_confirmed { fail :already_over }
   match Reply.decode(reply, @parts, @text.size) {
     :more(questions) => @answer(questions)
