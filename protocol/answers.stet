@@ -7,13 +7,12 @@
 //   repair   the syndrome's sum in 8 bits, and its weight in as many as the piece's last offset has
 //   split    an anchor for each cut, and then a check for each part
 
-import cursor
-import cursor/low_bits { Reader, Writer }
 import ./anchors { anchor_width, anchors_of }
+import ./bits { Reader, Writer }
 import ./check { Attempt, Check, Width }
 import ./questions { Ask, PartCount, Question }
 import ./vt { Syndrome }
-import ./wire { Problem, put_bits }
+import ./wire { Problem }
 
 // One batch of questions, and what else both ends need to agree on its answers' layout.
 pub data Round { attempt: Attempt, questions: List<Question> }
@@ -52,24 +51,22 @@ pub fn Round.answer(self, text: [u8]) -> List<u8> {
     if question.ask is :outright { message.extend(question.span.of(text)) }
   }
 
-  var out = Writer.append_to(message)
+  var out = Writer.new(message)
   for question in @questions {
     piece = question.span.of(text)
     match question.ask {
       :outright => {}
       :repair => {
         syndrome = vt.syndrome_of(piece)
-        put_bits(edit out, syndrome.sum, 8)
-        put_bits(edit out, syndrome.weight, weight_width(piece.size))
+        out.put(syndrome.sum, 8)
+        out.put(syndrome.weight, weight_width(piece.size))
       }
       :split(count) => {
-        for anchor in anchors_of(piece, count) {
-          put_bits(edit out, anchor, anchor_width(piece.size))
-        }
+        for anchor in anchors_of(piece, count) { out.put(anchor, anchor_width(piece.size)) }
 
         for index in 0..count {
           check = Check.of(question.span.part(index, count).of(text), @attempt, @check_width())
-          put_bits(edit out, check.value, check.width)
+          out.put(check.value, check.width)
         }
       }
     }
@@ -81,42 +78,38 @@ pub fn Round.answer(self, text: [u8]) -> List<u8> {
 // Returns an answer for each question.
 pub fn Round.read_answers(self, message: [u8]) -> List<Answer> fails Problem {
   outright_size = @questions.sum(it => if it.ask is :outright { it.span.size() } else { 0 })
-  var input = low_bits.reader(message.slice(outright_size, message.size) else fail :malformed)
-  var answers = List<Answer>(), at = 0
-  {
-    for question in @questions {
-      size = question.span.size()
-      match question.ask {
-        :outright => {
-          answers.push(:outright(message[at..at + size]))
-          at += size
-        }
-        :repair => answers.push(:repair(read_syndrome(edit input, size)))
-        :split(count) => answers.push(:split(@read_division(edit input, size, count)))
+  if outright_size > message.size { fail :malformed }
+  var input = Reader.new(message, outright_size), answers = List<Answer>(), at = 0
+  for question in @questions {
+    size = question.span.size()
+    match question.ask {
+      :outright => {
+        answers.push(:outright(message[at..at + size]))
+        at += size
       }
+      :repair => answers.push(:repair(read_syndrome(edit input, size)))
+      :split(count) => answers.push(:split(@read_division(edit input, size, count)))
     }
-  } catch cursor.Error(_) {
-    fail Problem.malformed
   }
 
-  if input.align() != 0 or input.remaining() > 0 { fail :malformed }
+  input.finish()
   answers
 }
 
 fn read_syndrome(edit input: Reader, size: Size) -> Syndrome {
-  sum = input.unsigned(8)
-  weight = input.unsigned(weight_width(size))
+  sum = input.read(8)
+  weight = input.read(weight_width(size))
   if weight >= size { fail Problem.malformed }
   Syndrome { sum: u8(sum), weight }
 }
 
 fn Round.read_division(self, edit input: Reader, size: Size, count: PartCount) -> Division {
   var division = Division { anchors: [], checks: [] }
-  for _ in 1..count { division.anchors.push(input.unsigned(anchor_width(size))) }
+  for _ in 1..count { division.anchors.push(input.read(anchor_width(size))) }
 
   width = @check_width()
   for _ in 0..count {
-    division.checks.push(Check { attempt: @attempt, width, value: input.unsigned(width) })
+    division.checks.push(Check { attempt: @attempt, width, value: input.read(width) })
   }
 
   division

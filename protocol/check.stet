@@ -10,7 +10,7 @@ pub type Attempt = Int where 0 <= it <= last_attempt
 
 pub type Width = Int where 1 <= it <= 56
 
-pub data Check { attempt: Attempt, width: Width, value: Int }
+pub data Check { attempt: Attempt, width: Width, value: Int } where 0 <= value < 1 << width
 
 pub fn Check.of(piece: [u8], attempt: Attempt, width: Width) -> Check {
   Check { attempt, width, value: Int(xxh.xxh64(piece, u64(attempt)) >> (64 - width)) }

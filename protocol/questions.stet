@@ -6,10 +6,9 @@
 // is as many zeros as its position in its type, and then a one. The mark `split` is followed by one
 // less than the number of parts to split into, in Elias's gamma code.
 
-import cursor
-import cursor/low_bits { Reader, Writer }
+import ./bits { Reader, Writer }
 import ./span { Span }
-import ./wire { Problem, put_bits }
+import ./wire { Problem }
 
 // An anchor is at least one 64-bit word, and has to lie within its part.
 pub const min_part_size = 8
@@ -63,17 +62,17 @@ pub fn parts_after(questions: [Question]) -> List<Span> {
 
 // The questions have to be in order, and to start and end where parts do.
 pub fn Reply.encode(self, parts: [Span]) -> List<u8> {
-  var out = Writer.new()
+  var out = Writer.new([])
   match self {
     :more(questions) => {
-      out.unary(u32(Int(Kind.more)))
+      out.put_unary(Int(Kind.more))
       put_marks(edit out, questions, parts)
     }
     :restart(question) => {
-      out.unary(u32(Int(Kind.restart)))
+      out.put_unary(Int(Kind.restart))
       put_ask(edit out, question.ask)
     }
-    :done => out.unary(u32(Int(Kind.done)))
+    :done => out.put_unary(Int(Kind.done))
   }
 
   out.finish()
@@ -94,7 +93,7 @@ fn put_marks(edit out: Writer, questions: [Question], parts: [Span]) {
   if next < questions.size { panic("a question doesn't start where a part does") }
 }
 
-fn put_mark(edit out: Writer, mark: Mark) { out.unary(u32(Int(mark))) }
+fn put_mark(edit out: Writer, mark: Mark) { out.put_unary(Int(mark)) }
 
 fn put_ask(edit out: Writer, ask: Ask) {
   match ask {
@@ -103,22 +102,22 @@ fn put_ask(edit out: Writer, ask: Ask) {
     :split(count) => {
       put_mark(edit out, :split)
       width = u64(count - 1).bit_width() - 1
-      out.unary(u32(width))
-      put_bits(edit out, count - 1 - (1 << width), width)
+      out.put_unary(width)
+      out.put(count - 1 - (1 << width), width)
     }
   }
 }
 
 // Accepts only questions that can be answered about a text of `text_size` bytes with these parts.
 pub fn Reply.decode(message: [u8], parts: [Span], text_size: Size) -> Reply fails Problem {
-  var input = low_bits.reader(message)
-  reply = read_reply(edit input, parts, text_size) catch cursor.Error(_) { fail Problem.malformed }
-  if input.align() != 0 or input.remaining() > 0 { fail :malformed }
+  var input = Reader.new(message, 0)
+  reply = read_reply(edit input, parts, text_size)
+  input.finish()
   reply
 }
 
 fn read_reply(edit input: Reader, parts: [Span], text_size: Size) -> Reply {
-  match Kind.all.get(input.unary()) else fail Problem.malformed {
+  match Kind.all[input.read_unary(Kind.all.size)] {
     :more => :more(read_questions(edit input, parts))
     :restart => :restart(read_questions(edit input, [Span.whole(text_size)])[0])
     :done => :done
@@ -129,7 +128,7 @@ fn read_reply(edit input: Reader, parts: [Span], text_size: Size) -> Reply {
 fn read_questions(edit input: Reader, parts: [Span]) -> List<Question> {
   var questions = List<Question>()
   for span in parts {
-    mark = Mark.all.get(input.unary()) else fail Problem.malformed
+    mark = Mark.all[input.read_unary(Mark.all.size)]
     match mark {
       :settled => {}
       :split => questions.push(Question { span, ask: :split(read_count(edit input)) })
@@ -148,9 +147,8 @@ fn read_questions(edit input: Reader, parts: [Span]) -> List<Question> {
 }
 
 fn read_count(edit input: Reader) -> PartCount {
-  width = input.unary()
-  if width >= 48 { fail Problem.malformed }
-  (1 << width) + input.unsigned(width) + 1
+  width = input.read_unary(48)
+  (1 << width) + input.read(width) + 1
 }
 
 fn can_answer(question: Question) -> Bool {

@@ -61,8 +61,9 @@ test "a reply that makes no sense is refused" {
 }
 
 test "the sizes that a plan goes by are those of the codes" (ask: Ask) {
-  var out = Writer.new()
-  put_ask(edit out, ask)
-  expect ask.bits() == 8 * out.out.size + out.pending
+  // Eight codes of any size in bits come to that many bytes.
+  var out = Writer.new([])
+  for _ in 0..8 { put_ask(edit out, ask) }
+  expect ask.bits() == out.finish().size
   expect max_mark_bits == Mark.all.size
 }

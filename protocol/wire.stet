@@ -9,7 +9,6 @@
 
 import leb128
 import sha256
-import cursor/low_bits { Writer }
 import ./check { Check }
 
 const version = 1
@@ -47,7 +46,7 @@ fn checksum_at(bytes: [u8], at: Size) -> Checksum {
   checksum
 }
 
-pub data Greeting { checksum: Checksum, check: Check, size: Size }
+pub data Greeting { checksum: Checksum, check: Check, size: Size } where check.width == check_width
 
 pub fn Greeting.of(text: [u8]) -> Greeting {
   Greeting { checksum: checksum_of(text), check: Check.of(text, 0, check_width), size: text.size }
@@ -90,12 +89,4 @@ pub fn Greeting.decode(message: [u8]) -> Greeting fails Problem {
   size = leb128.read(message, edit at) else fail :malformed
   if at != message.size or size > max_text_size { fail :malformed }
   Greeting { checksum: checksum_at(message, 1), check, size: Int(size) }
-}
-
-// Writes a field of any width that a Reader can read, where `Writer.put` stops at 32 bits.
-pub fn put_bits(edit out: Writer, value: Int, width: Int) {
-  require 0 <= width <= 57
-
-  out.put(value, min(width, 32))
-  if width > 32 { out.put(value >> 32, width - 32) }
 }
