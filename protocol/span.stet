@@ -1,3 +1,5 @@
+must not panic
+
 // A run of a text's bytes, from `start` up to but not including `end`.
 pub data Span { start: Size, end: Size } where start <= end
 
@@ -15,10 +17,49 @@ pub fn Span.of(self, text: [u8]) -> [u8] {
 // `count` starts at the span's end.
 pub fn Span.cut(self, index: Int, count: Int) -> Size {
   require count > 0, 0 <= index <= count
+  claim @start <= result <= @end
+  claim (index > 0 or result == @start) and (index < count or result == @end)
 
   @start + index * (@size() / count) + min(index, @size() % count)
 }
 
 pub fn Span.part(self, index: Int, count: Int) -> Span {
+  require 0 <= index < count
+  claim result.start == @cut(index, count) and result.end == @cut(index + 1, count)
+  claim @start <= result.start and result.end <= @end and result.size() >= @size() / count
+
   Span { start: @cut(index, count), end: @cut(index + 1, count) }
+}
+
+pub spec fn Span.parts(self, count: Size) -> [Span] {
+  claim result.size == count
+
+  range_list(0, count).map(index => @part(index, count))
+}
+
+pub proof fn cuts_rise(span: Span, early: Int, late: Int, count: Int) {
+  require 0 < count <= 1 << 56, 0 <= early <= late <= count
+  claim span.cut(late, count) - span.cut(early, count) >= (late - early) * (span.size() / count)
+}
+
+// Whether each span comes before the next, with no overlap. Only the last may be empty.
+pub spec fn are_in_order(spans: [Span]) -> Bool {
+  every j in 0..spans.size {
+    every i in 0..j { spans[i].start < spans[i].end <= spans[j].start }
+  }
+}
+
+pub spec fn are_inside(spans: [Span], text_size: Int) -> Bool {
+  are_in_order(spans) and every span in spans { span.end <= text_size }
+}
+
+// Whether the span is one of the parts, or several that are next to each other.
+pub spec fn Span.is_made_of(self, parts: [Span]) -> Bool {
+  (any part in parts { part.start == @start and part.end <= @end })
+    and (any part in parts { part.end == @end })
+    and every at in @start..@end { is_in_a_part(at, parts) }
+}
+
+pub spec fn is_in_a_part(at: Int, parts: [Span]) -> Bool {
+  any part in parts { part.start <= at < part.end }
 }
