@@ -4,9 +4,11 @@
 // start, and an anchor's *drift* is how much later it comes in the stale piece than in the
 // sender's.
 
+must not panic
+
 import ./check { Width }
 import ./questions { PartCount, min_part_size }
-import ./span { Span }
+import ./span { Span, cuts_rise }
 
 // A larger piece has more places for a false match, and more to lose by one.
 pub fn anchor_width(piece_size: Size) -> Width {
@@ -16,6 +18,7 @@ pub fn anchor_width(piece_size: Size) -> Width {
 // Returns an anchor for each cut between the piece's parts.
 pub fn anchors_of(piece: [u8], count: PartCount) -> List<Int> {
   require piece.size / count >= min_part_size
+  claim result.size == count - 1
 
   layout = Layout.of(piece.size, count)
   List.filled_by(count - 1, index => layout.hash_at(piece, layout.cut(index)))
@@ -24,12 +27,15 @@ pub fn anchors_of(piece: [u8], count: PartCount) -> List<Int> {
 // Returns where each anchor is in the stale piece, or none for one that isn't found. The places
 // are in order. They're only good guesses, which the parts' checks confirm.
 pub fn locate(stale: [u8], piece_size: Size, anchors: [Int]) -> List<Size?> {
-  require anchors.size > 0, piece_size / (anchors.size + 1) >= min_part_size
+  require 0 < anchors.size < 1 << 48, piece_size / (anchors.size + 1) >= min_part_size
+  claim result.size == anchors.size
 
   layout = Layout.of(piece_size, anchors.size + 1)
   end_drift = stale.size - piece_size
   var places = List<Size?>(), drift = 0, from = 0, is_doubtful = false
   for index, anchor in anchors {
+    invariant places.size == index and from >= 0 and -piece_size <= drift <= stale.size
+
     // A passage that was added or removed leaves the anchors after it in step with the piece's end.
     cut = layout.cut(index)
     place = layout.find_near(stale, anchor, from, cut + drift)
@@ -64,11 +70,13 @@ data Layout {
 
   // How far from its expected place an anchor is first looked for. Edits in both directions add up
   // like a random walk, and a wider search would only find more repeated phrases.
-  reach: Int,
-} where window >= 8
+  reach: Size,
+} where 8 <= window <= 32
 
 fn Layout.of(piece_size: Size, count: PartCount) -> Layout {
   require piece_size / count >= min_part_size
+  claim result.piece == Span.whole(piece_size) and result.count == count
+  claim result.window <= piece_size / count
 
   part_size = piece_size / count
   Layout {
@@ -80,11 +88,19 @@ fn Layout.of(piece_size: Size, count: PartCount) -> Layout {
   }
 }
 
-fn Layout.cut(self, anchor_index: Int) -> Size { @piece.cut(anchor_index + 1, @count) }
+fn Layout.cut(self, anchor_index: Int) -> Size {
+  require 0 <= anchor_index < @count - 1
+  claim result + @piece.size() / @count <= @piece.end
+
+  proof cuts_rise(@piece, anchor_index + 1, @count, @count)
+  @piece.cut(anchor_index + 1, @count)
+}
 
 // Only the window's first and last words are hashed. That's quick to do at every offset of a
 // search, and an edit between them that keeps the size doesn't lose the anchor.
 inline fn Layout.hash_at(self, text: [u8], at: Int) -> Int {
+  require 0 <= at <= text.size - @window
+
   first = text.load_le64(at) *% 0x9e37_79b9_7f4a_7c15
   last = text.load_le64(at + @window - 8)
   Int(((first.rotate_left(29) ^ last) *% 0xbf58_476d_1ce4_e5b9) >> (64 - @width))
@@ -92,7 +108,10 @@ inline fn Layout.hash_at(self, text: [u8], at: Int) -> Int {
 
 // Returns the match that's nearest to `expected`, and not before `from`. Stories repeat their
 // phrases, so the first match is often the wrong one.
-fn Layout.find_near(self, stale: [u8], anchor: Int, from: Int, expected: Int) -> Size? {
+fn Layout.find_near(self, stale: [u8], anchor: Int, from: Size, expected: Int) -> Size? {
+  require -(1 << 58) <= expected <= 1 << 58
+  claim if result is some(at) { at < stale.size }
+
   last = stale.size - @window
   for distance in 0..=@reach {
     for at in [expected + distance, expected - distance] {
@@ -109,6 +128,9 @@ data Sighting { index: Size, at: Size }
 // Places the anchors that match just once in the whole piece. Returns none unless two of them
 // agree, since one alone may be a stock phrase.
 fn Layout.locate_far(self, stale: [u8], anchors: [Int]) -> List<Size?>? {
+  require anchors.size == @count - 1
+  claim if result is some(places) { places.size == anchors.size }
+
   matches = @find_everywhere(stale, anchors)
   var sightings = List<Sighting>()
   for index, anchor in anchors {
@@ -125,6 +147,10 @@ fn Layout.locate_far(self, stale: [u8], anchors: [Int]) -> List<Size?>? {
 // Drops each sighting whose drift is well outside those on both sides of it. A false one would
 // leave one neighboring piece with too little of the stale text, and the other with too much.
 fn Layout.without_spikes(self, chain: [Sighting], end_drift: Int) -> List<Sighting> {
+  proved require every sighting in chain { sighting.index < @count - 1 }
+  require -(1 << 56) <= end_drift <= 1 << 56
+  claim every sighting in result { sighting.index < @count - 1 }
+
   var kept = List<Sighting>()
   for i, sighting in chain {
     before = kept.last().map(it => @drift_of(it)) else 0
@@ -137,7 +163,11 @@ fn Layout.without_spikes(self, chain: [Sighting], end_drift: Int) -> List<Sighti
   kept
 }
 
-fn Layout.drift_of(self, sighting: Sighting) -> Int { sighting.at - @cut(sighting.index) }
+fn Layout.drift_of(self, sighting: Sighting) -> Int {
+  require sighting.index < @count - 1
+
+  sighting.at - @cut(sighting.index)
+}
 
 type Matches = nowhere | once(Size) | often
 
@@ -161,16 +191,31 @@ fn Layout.find_everywhere(self, text: [u8], anchors: [Int]) -> Map<Int, Matches>
 // Returns as many of the sightings as can be kept with their places rising. Those that are left out
 // are false, or in passages that have moved.
 fn longest_in_order(sightings: [Sighting]) -> List<Sighting> {
+  claim every sighting in result { sightings.has(sighting) }
+
   // ends[n] is the sighting that ends a chain of n + 1 at the earliest place.
   var ends = List<Size>(), previous = List<Size?>()
+  spec var earlier = List<Int>()  // How many sightings come before each in its chain.
   for i, sighting in sightings {
+    invariant previous.size == i and earlier.size == i
+    invariant every n, end in ends { end < i and earlier[end] == n }
+    invariant every k in 0..i {
+      earlier[k] == 0
+        or (previous[k] is some(link) and link < i and earlier[link] == earlier[k] - 1)
+    }
+
     length = ends.partition_point(end => sightings[end].at < sighting.at)
+    spec earlier = earlier + [length]
     previous.push(ends.get(length - 1))
     if length == ends.size { ends.push(i) } else { ends[length] = i }
   }
 
   var chain = List<Sighting>(), link = ends.last()
-  for _ in ends {
+  for n in 0..ends.size {
+    invariant n == ends.size
+      or (link is some(next) and next < sightings.size and earlier[next] == ends.size - 1 - n)
+    invariant every sighting in chain { sightings.has(sighting) }
+
     i = link else panic("a chain is shorter than its place in `ends` says")
     chain.push(sightings[i])
     link = previous[i]
