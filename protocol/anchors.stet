@@ -113,7 +113,11 @@ fn Layout.find_near(self, stale: [u8], anchor: Int, from: Size, expected: Int) -
   claim if result is some(at) { at < stale.size }
 
   last = stale.size - @window
-  for distance in 0..=@reach {
+
+  // The reach follows from the size that the sender announced, and may go far beyond the text.
+  nearest = max(max(from - expected, expected - last), 0)
+  farthest = min(max(last - expected, expected - from), @reach)
+  for distance in nearest..=farthest {
     for at in [expected + distance, expected - distance] {
       if from <= at <= last and @hash_at(stale, at) == anchor { return at }
     }
