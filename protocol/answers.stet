@@ -7,12 +7,17 @@
 //   repair   the syndrome's sum in 8 bits, and its weight in as many as the piece's last offset has
 //   split    an anchor for each cut, and then a check for each part
 
+must not panic
+
+part proofs/answers
+
 import ./anchors { anchor_width, anchors_of }
-import ./bits { Reader, Writer }
+import ./bits { FieldWidth, Reader, Writer, bits_of, field, holds, is_padding }
 import ./check { Attempt, Check, Width }
-import ./questions { Ask, PartCount, Question }
-import ./vt { Syndrome }
-import ./wire { Problem }
+import ./questions { Ask, PartCount, Question, can_answer, can_answer_all, min_part_size, spans_of }
+import ./span { Span, sizes_add_up }
+import ./vt { Syndrome, has_syndrome, weight_of }
+import ./wire { Problem, max_text_size }
 
 // One batch of questions, and what else both ends need to agree on its answers' layout.
 pub data Round { attempt: Attempt, questions: List<Question> }
@@ -36,6 +41,8 @@ fn Round.check_width(self) -> Width { check_width(@attempt, @questions.size) }
 
 // Returns the size of the answer about a piece of `size` bytes.
 pub fn answer_bits(size: Size, ask: Ask, check_bits: Width) -> Int {
+  claim result >= 0
+
   match ask {
     :outright => 8 * size
     :repair => 8 + weight_width(size)
@@ -43,44 +50,154 @@ pub fn answer_bits(size: Size, ask: Ask, check_bits: Width) -> Int {
   }
 }
 
+// The size of the answers to the first `count` questions, without any padding.
+pub spec fn Round.bits_until(self, count: Int) -> Int {
+  require 0 <= count <= @questions.size
+
+  @questions[..count].sum(it => answer_bits(it.span.size(), it.ask, @check_width()))
+}
+
+pub spec fn Round.answer_size(self) -> Int { (@bits_until(@questions.size) + 7) / 8 }
+
+// Whether the message answers these questions about this text. The values of a split's anchors and
+// checks are left open, since wrong ones only cost traffic.
+pub spec fn Round.is_answered_by(self, message: [u8], text: [u8]) -> Bool {
+  can_answer_all(@questions, text.size)
+    and message.size == @answer_size()
+    and @has_pieces(message, text, @questions.size)
+    and @has_syndromes(bits_of(message), text, @questions.size)
+    and is_padding(bits_of(message)[@start_of_field(@questions.size)..])
+}
+
+// Whether this is the kind of answer that the question asks for, and of the right size.
+pub spec fn Answer.suits(self, question: Question) -> Bool {
+  match self {
+    :outright(bytes) => question.ask is :outright and bytes.size == question.span.size()
+    :repair(_) => question.ask is :repair
+    :split(division) => question.ask is :split(count)
+      and division.checks.size == count
+      and division.anchors.size == count - 1
+  }
+}
+
+pub spec fn Answer.is_true_of(self, piece: [u8]) -> Bool {
+  match self {
+    :outright(bytes) => bytes == piece
+    :repair(syndrome) => has_syndrome(piece, syndrome)
+    :split(_) => true
+  }
+}
+
+pub spec fn piece_of(question: Question, text: [u8]) -> [u8] {
+  text[min(question.span.start, text.size)..min(question.span.end, text.size)]
+}
+
 pub fn Round.answer(self, text: [u8]) -> List<u8> {
-  require @questions.all(question => question.span.end <= text.size)
+  proved require can_answer_all(@questions, text.size)
+  claim @is_answered_by(result, text)
 
   var message = List<u8>()
-  for question in @questions {
+  for i, question in @questions {
+    invariant message.size == @start_of_piece(i) and @has_pieces(message, text, i)
+
+    proof pieces_grow(self, message, text, i)
     if question.ask is :outright { message.extend(question.span.of(text)) }
   }
 
+  spec pieces = message
   var out = Writer.new(message)
-  for question in @questions {
-    piece = question.span.of(text)
+  for i, question in @questions {
+    invariant out.bits().size == @start_of_field(i) and @has_syndromes(out.bits(), text, i)
+    invariant pieces.is_prefix_of(out.bytes())
+
+    spec before = out.bits()
     match question.ask {
       :outright => {}
-      :repair => {
-        syndrome = vt.syndrome_of(piece)
-        out.put(syndrome.sum, 8)
-        out.put(syndrome.weight, weight_width(piece.size))
-      }
-      :split(count) => {
-        for anchor in anchors_of(piece, count) { out.put(anchor, anchor_width(piece.size)) }
-
-        for index in 0..count {
-          check = Check.of(question.span.part(index, count).of(text), @attempt, @check_width())
-          out.put(check.value, check.width)
-        }
-      }
+      :repair => put_syndrome(edit out, question.span.of(text))
+      :split(count) => @put_division(edit out, question.span.of(text), count)
     }
+
+    proof syndromes_stay(self, before, out.bits(), text, i)
   }
 
-  out.finish()
+  spec bits = out.bits()
+  answers = out.finish()
+  proof syndromes_stay(self, bits, bits_of(answers), text, @questions.size)
+  proof pieces_stay(self, pieces, answers, text, @questions.size)
+  proof fields_follow_pieces(self, @questions.size)
+  answers
+}
+
+fn put_syndrome(edit out: Writer, piece: [u8]) {
+  require piece.size > 0
+  claim out.bits() == (old out).bits() + syndrome_code(piece)
+  claim (old out).bytes().is_prefix_of(out.bytes())
+
+  syndrome = vt.syndrome_of(piece)
+  out.put(syndrome.sum, 8)
+  out.put(syndrome.weight, weight_width(piece.size))
+}
+
+fn Round.put_division(self, edit out: Writer, piece: [u8], count: PartCount) {
+  require piece.size / count >= min_part_size
+  claim out.bits().size
+    == (old out).bits().size + answer_bits(piece.size, :split(count), @check_width())
+  claim (old out).bits().is_prefix_of(out.bits()) and (old out).bytes().is_prefix_of(out.bytes())
+
+  for i, anchor in anchors_of(piece, count) {
+    invariant out.bits().size == (old out).bits().size + i * anchor_width(piece.size)
+    invariant (old out).bits().is_prefix_of(out.bits())
+      and (old out).bytes().is_prefix_of(out.bytes())
+
+    out.put(anchor, anchor_width(piece.size))
+  }
+
+  spec anchored = out.bits().size
+  for index in 0..count {
+    invariant out.bits().size == anchored + index * @check_width()
+    invariant (old out).bits().is_prefix_of(out.bits())
+      and (old out).bytes().is_prefix_of(out.bytes())
+
+    part = Span.whole(piece.size).part(index, count)
+    check = Check.of(part.of(piece), @attempt, @check_width())
+    out.put(check.value, check.width)
+  }
 }
 
 // Returns an answer for each question.
 pub fn Round.read_answers(self, message: [u8]) -> List<Answer> fails Problem {
-  outright_size = @questions.sum(it => if it.ask is :outright { it.span.size() } else { 0 })
+  proved require can_answer_all(@questions, max_text_size)
+  claim if succeeds {
+    message.size == @answer_size()
+      and result.size == @questions.size
+      and every i, answer in result { answer.suits(@questions[i]) }
+  } else {
+    fails :malformed
+  }
+
+  // The sender's answers are accepted, and each piece and syndrome arrives as it was.
+  claim every text: List<u8> {
+    if @is_answered_by(message, text) {
+      succeeds and every i, answer in result { answer.is_true_of(piece_of(@questions[i], text)) }
+    }
+  }
+
+  proof fields_follow_pieces(self, @questions.size)
+  proof pieces_fit(self)
+  outright_size = @questions.sum(outright_size_of)
   if outright_size > message.size { fail :malformed }
   var input = Reader.new(message, outright_size), answers = List<Answer>(), at = 0
-  for question in @questions {
+  for i, question in @questions {
+    invariant input.message == message and input.position == @start_of_field(i)
+    invariant at == @start_of_piece(i) and answers.size == i
+    invariant every k, answer in answers { answer.suits(@questions[k]) }
+    invariant every text: List<u8> {
+      if @is_answered_by(message, text) {
+        every k, answer in answers { answer.is_true_of(piece_of(@questions[k], text)) }
+      }
+    }
+
+    proof starts_rise(self, i + 1, @questions.size)
     size = question.span.size()
     match question.ask {
       :outright => {
@@ -96,7 +213,23 @@ pub fn Round.read_answers(self, message: [u8]) -> List<Answer> fails Problem {
   answers
 }
 
+fn outright_size_of(question: Question) -> Size {
+  if question.ask is :outright { question.span.size() } else { 0 }
+}
+
 fn read_syndrome(edit input: Reader, size: Size) -> Syndrome {
+  claim input.message == old input.message and (succeeds or fails Problem.malformed)
+  claim if succeeds {
+    input.position == old input.position + 8 + weight_width(size)
+  }
+
+  claim every piece: List<u8> {
+    if piece.size == size > 0
+        and holds(bits_of(input.message), old input.position, syndrome_code(piece)) {
+      succeeds and has_syndrome(piece, result)
+    }
+  }
+
   sum = input.read(8)
   weight = input.read(weight_width(size))
   if weight >= size { fail Problem.malformed }
@@ -104,15 +237,39 @@ fn read_syndrome(edit input: Reader, size: Size) -> Syndrome {
 }
 
 fn Round.read_division(self, edit input: Reader, size: Size, count: PartCount) -> Division {
+  spec end = old input.position + answer_bits(size, :split(count), @check_width())
+  claim input.message == old input.message
+  claim if end > 8 * input.message.size {
+    fails Problem.malformed
+  } else {
+    succeeds
+      and input.position == end
+      and result.anchors.size == count - 1
+      and result.checks.size == count
+  }
+
   var division = Division { anchors: [], checks: [] }
-  for _ in 1..count { division.anchors.push(input.read(anchor_width(size))) }
+  for i in 0..count - 1 {
+    invariant input.message == old input.message and division.anchors.size == i
+    invariant input.position == old input.position + i * anchor_width(size)
+
+    division.anchors.push(input.read(anchor_width(size)))
+  }
 
   width = @check_width()
-  for _ in 0..count {
+  for i in 0..count {
+    invariant input.message == old input.message and division.checks.size == i
+    invariant input.position == end - (count - i) * width
+
     division.checks.push(Check { attempt: @attempt, width, value: input.read(width) })
   }
 
   division
 }
 
-fn weight_width(size: Size) -> Int { u64(size - 1).bit_width() }
+// Returns how many bits a piece's last offset has. An empty piece is never repaired.
+fn weight_width(size: Size) -> FieldWidth {
+  claim size <= 1 << result and result <= size
+
+  if size == 0 { 0 } else { u64(size - 1).bit_width() }
+}

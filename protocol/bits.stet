@@ -44,6 +44,11 @@ pub spec fn spells(message: [u8], bits: [Int]) -> Bool {
   bits.is_prefix_of(bits_of(message)) and is_padding(bits_of(message)[bits.size..])
 }
 
+// Whether `code` is at this position in `bits`.
+pub spec fn holds(bits: [Int], at: Int, code: [Int]) -> Bool {
+  0 <= at <= bits.size - code.size and bits[at..at + code.size] == code
+}
+
 pub type Writer { inner: low_bits.Writer }
 
 pub spec fn Writer.bits(self) -> [Int] {
@@ -51,9 +56,12 @@ pub spec fn Writer.bits(self) -> [Int] {
     .map(at => written_bit(@inner.out, @inner.out.size, @inner.buffer, at))
 }
 
+// The bytes that are already final.
+pub spec fn Writer.bytes(self) -> [u8] { @inner.out }
+
 // Returns a writer whose bits will follow these bytes.
 pub fn Writer.new(take start: List<u8>) -> Writer {
-  claim result.bits() == bits_of(start)
+  claim result.bits() == bits_of(start) and result.bytes() == start
 
   Writer { inner: low_bits.Writer.append_to(start) }
 }
@@ -61,6 +69,7 @@ pub fn Writer.new(take start: List<u8>) -> Writer {
 pub fn Writer.put(edit self, value: Int, width: FieldWidth) {
   claim if 0 <= value < 1 << width { @bits() == (old self).bits() + field(value, width) }
   claim @bits().size == (old self).bits().size + width and (old self).bits().is_prefix_of(@bits())
+  claim (old self).bytes().is_prefix_of(@bytes())
 
   @put_short(value, min(width, 32))
   if width > 32 { @put_short(value >> 32, width - 32) }
@@ -71,6 +80,7 @@ inline fn Writer.put_short(edit self, value: Int, width: Int) {
   require 0 <= width <= 32
   claim if value >= 0 { @bits() == (old self).bits() + field(value, width) }
   claim @bits().size == (old self).bits().size + width and (old self).bits().is_prefix_of(@bits())
+  claim (old self).bytes().is_prefix_of(@bytes())
 
   spec start = @inner.position()
   @inner.put(value, width)
@@ -89,7 +99,7 @@ pub fn Writer.put_unary(edit self, zeros: Int) {
 }
 
 pub fn Writer.finish(take self) -> List<u8> {
-  claim spells(result, (old self).bits())
+  claim spells(result, (old self).bits()) and (old self).bytes().is_prefix_of(result)
 
   spec before = @inner
   @inner.align()

@@ -11,7 +11,7 @@ must not panic
 part proofs/questions
 
 import ./bits { Reader, Writer, field, spells, unary }
-import ./span { Span, are_in_order, are_inside, is_in_a_part }
+import ./span { Span, are_in_order, are_inside, division_is_in_order, is_in_a_part }
 import ./wire { Problem }
 
 // An anchor is at least one 64-bit word, and has to lie within its part.

@@ -1,9 +1,11 @@
 // The end that has the corrected text. It makes no decisions, and just answers what it's asked.
 
-import ./answers { Round }
+must not panic
+
+import ./answers { Round, answers_are_short }
 import ./check { Attempt, last_attempt }
-import ./questions { Question, Reply, parts_after }
-import ./span { Span }
+import ./questions { Question, Reply, can_answer_all, parts_after, parts_are_in_order, parts_of }
+import ./span { Span, are_inside }
 import ./wire { Greeting, Problem }
 
 pub type Sender {
@@ -14,6 +16,7 @@ pub type Sender {
   attempt: Attempt = 0,
   is_confirmed: Bool = false,
 }
+  claim are_inside(@parts, @text.size)
 
 pub fn Sender.new(take text: List<u8>) -> Sender {
   whole = Span.whole(text.size)
@@ -28,6 +31,9 @@ pub fn Sender.first_message(self) -> List<u8> { Greeting.of(@text).encode() }
 pub fn Sender.receive(edit self, reply: [u8]) -> List<u8>? fails Problem {
   claim if fails { identical(self, old self) }
   claim @text == old @text
+
+  // No reply, however hostile, draws an answer of more than twice the text.
+  claim if succeeds and result is some(message) { message.size <= 2 * @text.size }
 
   // It stops only when it's told that the texts match, and then refuses everything.
   claim @is_confirmed == (old @is_confirmed or (succeeds and result is none))
@@ -49,6 +55,12 @@ pub fn Sender.receive(edit self, reply: [u8]) -> List<u8>? fails Problem {
 }
 
 fn Sender.answer(edit self, take questions: List<Question>) -> List<u8> {
-  @parts = parts_after(questions)
-  Round { attempt: @attempt, questions }.answer(@text)
+  proved require can_answer_all(questions, @text.size)
+  claim result.size <= 2 * @text.size
+
+  round = Round { attempt: @attempt, questions }
+  proof parts_are_in_order(round.questions, @text.size)
+  proof answers_are_short(round, @text.size)
+  @parts = parts_after(round.questions)
+  round.answer(@text)
 }

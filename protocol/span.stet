@@ -63,3 +63,26 @@ pub spec fn Span.is_made_of(self, parts: [Span]) -> Bool {
 pub spec fn is_in_a_part(at: Int, parts: [Span]) -> Bool {
   any part in parts { part.start <= at < part.end }
 }
+
+// Spans that don't overlap add up to no more than the text that they're in.
+pub proof fn sizes_add_up(spans: [Span], text_size: Int) {
+  require are_inside(spans, text_size), text_size >= 0
+  claim spans.sum(span => span.size()) <= text_size
+  decreases spans.size
+
+  if spans.size > 1 {
+    sizes_add_up(spans[..spans.size - 1], spans[spans.size - 1].start)
+  }
+}
+
+pub proof fn division_is_in_order(span: Span, count: Size) {
+  require count > 0, span.size() / count > 0
+  claim are_in_order(span.parts(count))
+  claim every part in span.parts(count) { span.start <= part.start < part.end <= span.end }
+
+  prove every j in 0..count {
+    every i in 0..j { span.part(i, count).end <= span.part(j, count).start }
+  } by {
+    cuts_rise(span, i + 1, j, count)
+  }
+}

@@ -15,9 +15,13 @@ pub data Syndrome { sum: u8, weight: Size }
 
 // The definition of a syndrome, which the code is proved against.
 pub spec fn has_syndrome(text: [u8], syndrome: Syndrome) -> Bool {
-  text.size > 0
-    and syndrome.sum == text.sum() % 256
-    and syndrome.weight == weight_before(text, text.size) % text.size
+  text.size > 0 and syndrome.sum == text.sum() % 256 and syndrome.weight == weight_of(text)
+}
+
+pub spec fn weight_of(text: [u8]) -> Int {
+  claim 0 <= result < max(text.size, 1)
+
+  weight_before(text, text.size) % max(text.size, 1)
 }
 
 // The sum of the positions before `end` at which the text rises.

@@ -18,7 +18,7 @@ const check_offset = 1 + checksum_size
 const size_offset = check_offset + check_width / 8
 
 // No list can be longer.
-const max_text_size = 1 << 48
+pub const max_text_size = 1 << 48
 
 pub type Problem = malformed | unknown_version(u8) | checksum_mismatch | already_over
 

@@ -140,3 +140,24 @@ proof fn marking_follows(questions: [Question], parts: [Span], i: Int) {
     questions[next].span.is_made_of(parts)
   }
 }
+
+pub proof fn parts_are_in_order(questions: [Question], text_size: Int) {
+  require are_in_order(spans_of(questions))
+  require every question in questions { question.span.end <= text_size and can_answer(question) }
+  claim are_in_order(parts_of(questions))
+  claim every part in parts_of(questions) { part.start < part.end <= text_size }
+  claim parts_of(questions).size == questions.sum(question => question.ask.parts_left())
+  decreases questions.size
+
+  if questions.last() is some(last) {
+    spec earlier = questions[..questions.size - 1]
+    spec count = last.ask.parts_left()
+    prove every i, question in earlier {
+      spans_of(questions)[i].end <= spans_of(questions)[earlier.size].start
+    }
+
+    parts_are_in_order(earlier, last.span.start)
+    prove parts_of(questions) == parts_of(earlier) + last.span.parts(count)
+    if count > 0 { division_is_in_order(last.span, count) }
+  }
+}
