@@ -17,7 +17,7 @@ fn left_open(stale: [u8], text: [u8]) -> List<(Int, Int, Int, Bool)> {
 
   // What was kept, and what's still open, make up the text.
   for each in open { draft.put(each.span.start, each.span.of(text)) }
-  expect draft.finish(stale) == text
+  expect draft.finish(stale, text.size) == text
   open.map(it => (it.span.start, it.span.end, it.growth(), it.seems_one_edit()))
 }
 

@@ -14,6 +14,9 @@ import ./wire { Greeting, Problem }
 pub type Mending {
   round_trip_cost: u32,
 
+  // The size of the sender's text.
+  size: Size,
+
   // The questions that are waiting for answers, and the piece that each is about.
   round: Round,
   pieces: List<Piece> = [],
@@ -58,7 +61,7 @@ pub fn Mending.restart(edit self, take failed_draft: List<u8>) -> List<u8>? {
 // The 64 bytes let a short text have a few too.
 fn Mending.new(attempt: Attempt, size: Size, round_trip_cost: u32) -> Mending {
   round = Round { attempt, questions: [] }
-  Mending { round_trip_cost, round, budget: size + size / 4 + 64, draft: Draft.new() }
+  Mending { round_trip_cost, size, round, budget: size + size / 4 + 64, draft: Draft.new() }
 }
 
 // Takes in the sender's answers. A message that's refused changes nothing.
@@ -67,7 +70,7 @@ pub fn Mending.advance(edit self, text: [u8], message: [u8]) -> Progress fails P
   @budget -= message.size
   stale = if @failed_draft is some(failed) { failed[..] } else { text }
   open = apply(answers, @pieces, stale, edit @draft)
-  if open.is_empty() { return :drafted(@draft.finish(stale)) }
+  if open.is_empty() { return :drafted(@draft.finish(stale, @size)) }
 
   parts = parts_after(@round.questions)
   @ask_about(open, parts.size)

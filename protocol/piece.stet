@@ -1,5 +1,6 @@
 import ./check { Check }
-import ./span { Span }
+import ./span { Span, are_inside, sizes_add_up, total_size }
+import ./wire { max_text_size }
 
 // A run of the sender's text that the receiver doesn't have yet, and the run of the stale text
 // that seems to correspond to it.
@@ -15,9 +16,25 @@ pub data Piece {
 
   // Whether every part of the last division was damaged, so that this likely holds many edits.
   is_crowded: Bool = false,
-}
+} where part_count > 0 and span.end <= max_text_size
+
+pub spec fn open_spans(pieces: [Piece]) -> [Span] { pieces.map(piece => piece.span) }
+
+pub spec fn stale_spans(pieces: [Piece]) -> [Span] { pieces.map(piece => piece.stale) }
 
 // How many more bytes the sender has than the receiver.
 pub fn Piece.growth(self) -> Int { @span.size() - @stale.size() }
 
 pub fn Piece.seems_one_edit(self) -> Bool { @check is not none and @growth().abs() == 1 }
+
+// How many of the sender's bytes are in these pieces.
+pub fn open_size(pieces: [Piece]) -> Size {
+  proved require are_inside(open_spans(pieces), max_text_size)
+  claim result == total_size(open_spans(pieces)) and result <= max_text_size
+
+  proof sizes_add_up(open_spans(pieces), max_text_size)
+  prove pieces.sum(size_of) == total_size(open_spans(pieces))
+  pieces.sum(size_of)
+}
+
+fn size_of(piece: Piece) -> Size { piece.span.size() }

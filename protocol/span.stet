@@ -42,6 +42,14 @@ pub proof fn cuts_rise(span: Span, early: Int, late: Int, count: Int) {
   claim span.cut(late, count) - span.cut(early, count) >= (late - early) * (span.size() / count)
 }
 
+// How many of the span's bytes come before this position. Spans cover a text exactly once if these
+// add up to the text's own, at every position.
+pub spec fn Span.size_before(self, at: Int) -> Int { min(at, @end) - min(at, @start) }
+
+pub spec fn total_before(spans: [Span], at: Int) -> Int { spans.sum(span => span.size_before(at)) }
+
+pub spec fn total_size(spans: [Span]) -> Int { spans.sum(span => span.size()) }
+
 // Whether each span comes before the next, with no overlap. Only the last may be empty.
 pub spec fn are_in_order(spans: [Span]) -> Bool {
   every j in 0..spans.size {
@@ -50,7 +58,7 @@ pub spec fn are_in_order(spans: [Span]) -> Bool {
 }
 
 pub spec fn are_inside(spans: [Span], text_size: Int) -> Bool {
-  are_in_order(spans) and every span in spans { span.end <= text_size }
+  are_in_order(spans) and all_end_by(spans, text_size)
 }
 
 // Whether the span is one of the parts, or several that are next to each other.
@@ -60,6 +68,17 @@ pub spec fn Span.is_made_of(self, parts: [Span]) -> Bool {
     and every at in @start..@end { is_in_a_part(at, parts) }
 }
 
+// Whether the spans are in order inside `whole`, and each is made of some of these parts.
+pub spec fn are_runs(spans: [Span], whole: Span, parts: [Span]) -> Bool {
+  are_in_order(spans) and every span in spans {
+    whole.start <= span.start < span.end <= whole.end and span.is_made_of(parts)
+  }
+}
+
+pub spec fn all_end_by(spans: [Span], end: Int) -> Bool {
+  every span in spans { span.end <= end }
+}
+
 pub spec fn is_in_a_part(at: Int, parts: [Span]) -> Bool {
   any part in parts { part.start <= at < part.end }
 }
@@ -67,7 +86,7 @@ pub spec fn is_in_a_part(at: Int, parts: [Span]) -> Bool {
 // Spans that don't overlap add up to no more than the text that they're in.
 pub proof fn sizes_add_up(spans: [Span], text_size: Int) {
   require are_inside(spans, text_size), text_size >= 0
-  claim spans.sum(span => span.size()) <= text_size
+  claim total_size(spans) <= text_size
   decreases spans.size
 
   if spans.size > 1 {
@@ -85,4 +104,38 @@ pub proof fn division_is_in_order(span: Span, count: Size) {
   } by {
     cuts_rise(span, i + 1, j, count)
   }
+}
+
+pub proof fn more_parts_change_nothing(span: Span, before: [Span], parts: [Span], after: [Span]) {
+  require span.is_made_of(parts)
+  claim span.is_made_of(before + parts + after)
+
+  spec all = before + parts + after
+  prove every i, part in parts { all[before.size + i] == part }
+}
+
+proof fn run_covers(whole: Span, first: Int, end: Int, count: Size) {
+  require 0 <= first <= end <= count, count > 0
+  claim every at in whole.cut(first, count)..whole.cut(end, count) {
+    is_in_a_part(at, whole.parts(count))
+  }
+
+  decreases end - first
+
+  if first < end {
+    run_covers(whole, first, end - 1, count)
+    prove whole.parts(count)[end - 1] == whole.part(end - 1, count)
+  }
+}
+
+// The span from one cut to a later one is made of the parts between them.
+pub proof fn run_is_made_of_parts(run: Span, whole: Span, first: Int, end: Int, count: Size) {
+  require 0 <= first < end <= count
+  require run.start == whole.cut(first, count), run.end == whole.cut(end, count)
+  claim run.is_made_of(whole.parts(count))
+
+  run_covers(whole, first, end, count)
+  cuts_rise(whole, first + 1, end, count)
+  prove whole.parts(count)[first].start == run.start and whole.parts(count)[first].end <= run.end
+  prove whole.parts(count)[end - 1].end == run.end
 }
