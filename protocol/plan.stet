@@ -1,9 +1,13 @@
 // Chooses what to ask about each open piece, by what the answers would cost. Costs are in bits.
 
+must not panic
+
 import ./answers { answer_bits, check_width }
 import ./check { Attempt, Width, last_attempt }
-import ./piece { Piece }
-import ./questions { Ask, Question, max_mark_bits, min_part_size }
+import ./piece { Piece, open_spans }
+import ./questions { Ask, Question, can_answer, max_mark_bits, min_part_size, spans_of }
+import ./span { are_inside, sizes_add_up, total_size }
+import ./wire { max_text_size }
 
 // About what each part of a split adds to its answer.
 const typical_part_bits = 32
@@ -22,9 +26,38 @@ pub data Terms {
   spare_bits: Int,
 }
 
+// Whether each question is about its piece, and can be answered and acted on.
+pub spec fn are_about(questions: [Question], pieces: [Piece]) -> Bool {
+  questions.size == pieces.size and every i, question in questions {
+    question.span == pieces[i].span
+      and can_answer(question)
+      and (question.ask is not :repair or pieces[i].seems_one_edit())
+  }
+}
+
+pub spec fn are_all_outright(questions: [Question]) -> Bool {
+  every question in questions { question.ask is :outright }
+}
+
+// What a question costs beyond its piece's own bytes, if those are all sent in the end.
+pub spec fn overhead_of(question: Question, width: Width) -> Int {
+  if question.ask is :outright { return 0 }
+  question.ask.bits()
+    + answer_bits(question.span.size(), question.ask, width)
+    + max_mark_bits * question.ask.parts_left()
+}
+
 // Returns a question for each piece.
 pub fn plan(pieces: [Piece], terms: Terms) -> List<Question> {
   require pieces.size > 0
+  proved require are_inside(open_spans(pieces), max_text_size)
+  claim are_about(result, pieces)
+
+  // Everything is asked for outright in the last attempt, or if questions wouldn't fit the budget.
+  claim are_all_outright(result)
+    or (terms.attempt < last_attempt
+      and result.sum(it => overhead_of(it, check_width(terms.attempt, pieces.size)))
+        <= terms.spare_bits)
 
   width = check_width(terms.attempt, pieces.size)
 
@@ -33,7 +66,14 @@ pub fn plan(pieces: [Piece], terms: Terms) -> List<Question> {
   questions = pieces.map(piece => Question { span: piece.span, ask: choose(piece, widest, width) })
 
   var saving = 0, overhead = 0
+  proof sizes_add_up(open_spans(pieces), max_text_size)
   for i, question in questions {
+    spec size_so_far = total_size(open_spans(pieces)[..i])
+
+    invariant 0 <= overhead <= 8 * size_so_far and 0 <= saving <= 8 * size_so_far
+    invariant overhead == questions[..i].sum(it => overhead_of(it, width))
+
+    prove total_size(open_spans(pieces)[..i + 1]) <= total_size(open_spans(pieces))
     if question.ask is :outright { continue }
     saving += outright_bits(pieces[i]) - expected_bits(pieces[i], question.ask, width)
     overhead += overhead_bits(pieces[i], question.ask, width)
@@ -58,6 +98,10 @@ fn choose(piece: Piece, widest: Size, width: Width) -> Ask {
   // A question is never asked if its answer alone would be as long as the piece.
   claim result is :outright or answer_bits(piece.span.size(), result, width) < 8 * piece.span.size()
 
+  claim can_answer(Question { span: piece.span, ask: result })
+  claim result is not :repair or piece.seems_one_edit()
+  claim result is :outright or expected_bits(piece, result, width) <= 8 * piece.span.size()
+
   ask = best_question(piece, widest) else return :outright
   if outright_bits(piece) < expected_bits(piece, ask, width) { :outright } else { ask }
 }
@@ -80,6 +124,8 @@ fn outright_bits(piece: Piece) -> Int { 8 * piece.span.size() }
 
 // The cost of the question, and of then sending what it's likely to leave open.
 fn expected_bits(piece: Piece, ask: Ask, width: Width) -> Int {
+  claim result >= overhead_bits(piece, ask, width)
+
   size = piece.span.size()
   var left_open = max(piece.growth(), 0)
   if ask is :split(count) {
@@ -92,5 +138,7 @@ fn expected_bits(piece: Piece, ask: Ask, width: Width) -> Int {
 
 // The cost of the question, of its answer, and of marking its parts in the next reply.
 fn overhead_bits(piece: Piece, ask: Ask, width: Width) -> Int {
+  claim 0 <= result < 1 << 60
+
   ask.bits() + answer_bits(piece.span.size(), ask, width) + max_mark_bits * ask.parts_left()
 }
