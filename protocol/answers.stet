@@ -14,7 +14,9 @@ part proofs/answers
 import ./anchors { anchor_width, anchors_of }
 import ./bits { FieldWidth, Reader, Writer, bits_of, field, holds, is_padding }
 import ./check { Attempt, Check, Width }
-import ./questions { Ask, PartCount, Question, can_answer, can_answer_all, min_part_size, spans_of }
+import ./questions {
+  Ask, PartCount, Question, Reply, can_answer, can_answer_all, min_part_size, spans_of,
+}
 import ./span { Span, sizes_add_up }
 import ./vt { Syndrome, has_syndrome, weight_of }
 import ./wire { Problem, max_text_size }
@@ -67,6 +69,23 @@ pub spec fn Round.is_answered_by(self, message: [u8], text: [u8]) -> Bool {
     and @has_pieces(message, text, @questions.size)
     and @has_syndromes(bits_of(message), text, @questions.size)
     and is_padding(bits_of(message)[@start_of_field(@questions.size)..])
+}
+
+// Whether the reply asks these questions of a sender that has these parts, and was in this attempt.
+pub spec fn Round.is_asked_by(
+  self,
+  reply: [u8],
+  parts: [Span],
+  attempt: Int,
+  text_size: Int,
+) -> Bool {
+  if @attempt == attempt {
+    return Reply.more(@questions).is_said_by(reply, parts, text_size)
+  }
+
+  @attempt == attempt + 1
+    and @questions.size == 1
+    and Reply.restart(@questions[0]).is_said_by(reply, parts, text_size)
 }
 
 // Whether this is the kind of answer that the question asks for, and of the right size.

@@ -1,35 +1,75 @@
 // The receiver's work between the greeting and a finished draft.
 
-import ./answers { Answer, Round }
+must not panic
+
+part proofs/mending
+
+import ./answers { Answer, Round, answer_bits, check_width }
 import ./check { Attempt, last_attempt }
 import ./divide { divide }
 import ./draft { Draft }
-import ./piece { Piece }
-import ./plan { Terms, plan }
-import ./questions { Reply, max_mark_bits, parts_after }
-import ./span { Span }
+import ./piece { Piece, open_size, open_spans, stale_spans }
+import ./plan { Terms, are_about, are_all_outright, overhead_of, plan }
+import ./questions {
+  Question, Reply, can_answer_all, code_bits_of, max_mark_bits, parts_after, parts_are_in_order,
+  parts_of, spans_of,
+}
+import ./span {
+  Span, all_end_by, are_in_order, are_inside, are_runs, more_parts_change_nothing, total_before,
+  total_size,
+}
 import ./vt { Syndrome }
-import ./wire { Greeting, Problem }
+import ./wire { Greeting, Problem, max_text_size }
 
 pub type Mending {
   round_trip_cost: u32,
 
   // The size of the sender's text.
-  size: Size,
+  pub readonly size: Size,
 
   // The questions that are waiting for answers, and the piece that each is about.
-  round: Round,
+  pub readonly round: Round,
   pieces: List<Piece> = [],
 
   // The bytes that this attempt may still use, in both directions.
-  budget: Int,
+  pub readonly budget: Int,
   draft: Draft,
 
   // A draft that failed the checksum is still nearly right, so the next attempt starts from it.
   failed_draft: List<u8>? = none,
-}
+} where size <= max_text_size
 
 pub type Progress = ask(List<u8>) | drafted(List<u8>)
+
+// A plan doesn't allow for the padding of messages, so an attempt can end this far over its budget.
+pub const max_overdraft = 3
+
+// However the texts differ, questions may add only a quarter to the cost of sending one outright.
+// The 64 bytes let a short text have a few too.
+pub fn budget_for(size: Size) -> Int { size + size / 4 + 64 }
+
+// What holds whenever questions are waiting for answers, if the receiver's own text has this size.
+pub spec fn Mending.is_sound(self, text_size: Int) -> Bool {
+  can_answer_all(@round.questions, @size)
+    and are_about(@round.questions, @pieces)
+    and @can_finish_from(@pieces, text_size)
+    and -max_overdraft <= @budget <= budget_for(@size)
+    and can_pay_for(@round, @budget)
+}
+
+// Whether the draft and these pieces cover the sender's text exactly once, and refer only to stale
+// bytes that exist.
+spec fn Mending.can_finish_from(self, pieces: [Piece], text_size: Int) -> Bool {
+  stale_size = if @failed_draft is some(failed) { failed.size } else { text_size }
+  all_end_by(stale_spans(pieces), stale_size)
+    and @draft.keeps_within(stale_size)
+    and every at: Int {
+      @draft.size_before(at) + total_before(open_spans(pieces), at) == min(at, @size) - min(at, 0)
+    }
+}
+
+// The bytes in the draft, and the stale bytes that may yet go into it.
+pub spec fn Mending.held(self) -> Int { @draft.size() + total_size(stale_spans(@pieces)) }
 
 // Returns the mending, and the reply to the greeting.
 pub fn Mending.begin(
@@ -37,49 +77,96 @@ pub fn Mending.begin(
   stale_size: Size,
   round_trip_cost: u32,
 ) -> (Mending, List<u8>) {
+  require greeting.size <= max_text_size
+  spec mending_after = result.0
+  spec sent = result.1
+  claim mending_after.is_sound(stale_size) and mending_after.held() == stale_size
+  claim mending_after.size == greeting.size and mending_after.round.attempt == 0
+  claim sent.size > 0 and mending_after.budget == budget_for(greeting.size) - sent.size
+
   whole = Span.whole(greeting.size)
   var mending = Mending.new(0, whole.size(), round_trip_cost)
-  mending.ask_about(
-    [Piece { span: whole, stale: Span.whole(stale_size), check: greeting.check }],
-    1,
-  )
-  reply = mending.send(:more(mending.round.questions), [whole])
+  piece = Piece { span: whole, stale: Span.whole(stale_size), check: greeting.check }
+  reply = mending.ask_about([piece], [whole])
   (mending, reply)
 }
 
 // Begins another attempt and returns the reply that says so, or none if that was the last.
 pub fn Mending.restart(edit self, take failed_draft: List<u8>) -> List<u8>? {
+  require failed_draft.size == @size
+  claim (result is none) == (old @round.attempt == last_attempt)
+  claim if result is some(reply) {
+    (every text_size: Size { @is_sound(text_size) })
+      and @size == old @size
+      and @held() == @size
+      and @round.attempt == old @round.attempt + 1
+      and reply.size > 0
+      and @budget == budget_for(@size) - reply.size
+  }
+
   if @round.attempt == last_attempt { return none }
-  whole = Span.whole(failed_draft.size)
-  self = Mending.new(@round.attempt + 1, whole.size(), @round_trip_cost)
+  whole = Span.whole(@size)
+  self = Mending.new(@round.attempt + 1, @size, @round_trip_cost)
   @failed_draft = failed_draft
-  @ask_about([Piece { span: whole, stale: whole, check: none }], 1)
-  @send(:restart(@round.questions[0]), [whole])
+  @ask_about([Piece { span: whole, stale: whole, check: none }], [whole], is_restart: true)
 }
 
-// However the texts differ, questions may add only a quarter to the cost of sending one outright.
-// The 64 bytes let a short text have a few too.
 fn Mending.new(attempt: Attempt, size: Size, round_trip_cost: u32) -> Mending {
+  require size <= max_text_size
+
   round = Round { attempt, questions: [] }
-  Mending { round_trip_cost, size, round, budget: size + size / 4 + 64, draft: Draft.new() }
+  Mending { round_trip_cost, size, round, budget: budget_for(size), draft: Draft.new() }
 }
 
 // Takes in the sender's answers. A message that's refused changes nothing.
 pub fn Mending.advance(edit self, text: [u8], message: [u8]) -> Progress fails Problem {
+  proved require @is_sound(text.size)
+  claim if fails { fails :malformed and identical(self, old self) }
+  claim @size == old @size and @round.attempt == old @round.attempt
+  claim if succeeds and result is :ask(reply) {
+    @is_sound(text.size)
+      and reply.size > 0
+      and @budget == old @budget - message.size - reply.size
+      and @held() <= (old self).held() + message.size
+  }
+
+  claim if succeeds and result is :drafted(draft) {
+    draft.size == @size <= (old self).held() + message.size
+      and old @budget - message.size >= -max_overdraft
+  }
+
   answers = @round.read_answers(message)
+  proof answers_are_paid_for(@round, @budget, @size)
   @budget -= message.size
   stale = if @failed_draft is some(failed) { failed[..] } else { text }
-  open = apply(answers, @pieces, stale, edit @draft)
+  open = apply(answers, proof_only(@round), @pieces, stale, edit @draft)
   if open.is_empty() { return :drafted(@draft.finish(stale, @size)) }
 
   parts = parts_after(@round.questions)
-  @ask_about(open, parts.size)
-  :ask(@send(:more(@round.questions), parts))
+  proof parts_are_in_order(@round.questions, @size)
+  :ask(@ask_about(open, parts))
 }
 
-fn Mending.ask_about(edit self, take pieces: List<Piece>, parts_to_mark: Size) {
+// Plans the next round, and returns the reply that asks for it.
+fn Mending.ask_about(
+  edit self,
+  take pieces: List<Piece>,
+  parts: [Span],
+  is_restart: Bool = false,
+) -> List<u8> {
+  proved require pieces.size > 0 and are_inside(open_spans(pieces), @size) and are_in_order(parts)
+  proved require every span in open_spans(pieces) { span.is_made_of(parts) }
+  proved require not is_restart or (pieces.size == 1 and parts.size == 1)
+  proved require @budget <= budget_for(@size)
+  proved require 8 * @budget >= 8 * total_size(open_spans(pieces)) + max_mark_bits * parts.size - 16
+  claim identical(self, Mending { ..old self, round: @round, pieces: old pieces, budget: @budget })
+  claim @round.attempt == old @round.attempt
+  claim can_answer_all(@round.questions, @size) and are_about(@round.questions, @pieces)
+  claim result.size > 0 and @budget == old @budget - result.size
+  claim @budget >= -max_overdraft and can_pay_for(@round, @budget)
+
   // Enough of the budget is always kept back to send every open piece outright.
-  kept_back = 8 * pieces.sum(piece => piece.span.size()) + max_mark_bits * parts_to_mark
+  kept_back = 8 * open_size(pieces) + max_mark_bits * parts.size
   terms = Terms {
     attempt: @round.attempt,
     round_trip_bits: 8 * Int(@round_trip_cost),
@@ -88,38 +175,85 @@ fn Mending.ask_about(edit self, take pieces: List<Piece>, parts_to_mark: Size) {
 
   @round.questions = plan(pieces, terms)
   @pieces = pieces
-}
+  prove spans_of(@round.questions) == open_spans(@pieces)
+  proof costs_add_up(@round)
 
-fn Mending.send(edit self, reply: Reply, parts: [Span]) -> List<u8> {
+  reply: Reply = if is_restart { :restart(@round.questions[0]) } else { :more(@round.questions) }
   message = reply.encode(parts)
   @budget -= message.size
   message
 }
 
 // Adds what the answers settle to the draft, and returns the pieces that are still open.
-fn apply(answers: [Answer], pieces: [Piece], stale: [u8], edit draft: Draft) -> List<Piece> {
+fn apply(
+  answers: [Answer],
+  round: ProofOnly<Round>,
+  pieces: [Piece],
+  stale: [u8],
+  edit draft: Draft,
+) -> List<Piece> {
+  proved require are_about(round.questions, pieces) and are_in_order(spans_of(round.questions))
+  proved require answers.size == pieces.size
+    and every i, answer in answers { answer.suits(round.questions[i]) }
+  proved require all_end_by(stale_spans(pieces), stale.size) and draft.keeps_within(stale.size)
+  claim is_left_after(result, round, pieces.size)
+  claim is_accounted_for(result, pieces, round.bits_until(pieces.size), old draft, draft)
+  claim all_end_by(stale_spans(result), stale.size) and draft.keeps_within(stale.size)
+
   var open = List<Piece>()
   for i, answer in answers {
-    piece = pieces[i]
-    match answer {
-      :outright(bytes) => draft.put(piece.span.start, bytes)
-      :repair(syndrome) => {
-        if repaired(piece, stale, syndrome) is some(bytes) {
-          draft.put(piece.span.start, bytes)
-        } else {
-          open.push(Piece { ..piece, check: none })
-        }
-      }
-      :split(division) => open.append(divide(piece, division, stale, edit draft))
-    }
+    invariant is_left_after(open, round, i)
+    invariant is_accounted_for(open, pieces[..i], round.bits_until(i), old draft, draft)
+    invariant all_end_by(stale_spans(open), stale.size) and draft.keeps_within(stale.size)
+
+    prove stale_spans(pieces)[i].end <= stale.size
+    spec before = draft
+    left = settle(pieces[i], proof_only(round.questions[i]), answer, stale, edit draft)
+    proof left_grows(open, left, round, i)
+    proof account_grows(open, left, pieces, round, i, old draft, before, draft)
+    open.append(left)
   }
 
   open
 }
 
+// The same, for one answer.
+fn settle(
+  piece: Piece,
+  question: ProofOnly<Question>,
+  answer: Answer,
+  stale: [u8],
+  edit draft: Draft,
+) -> List<Piece> {
+  proved require are_about([question], [piece]) and answer.suits(question)
+  proved require piece.stale.end <= stale.size and draft.keeps_within(stale.size)
+  claim are_runs(open_spans(result), piece.span, piece.span.parts(question.ask.parts_left()))
+  claim is_accounted_for(
+    result,
+    [piece],
+    answer_bits(piece.span.size(), question.ask, 1),
+    old draft,
+    draft,
+  )
+  claim all_end_by(stale_spans(result), stale.size) and draft.keeps_within(stale.size)
+
+  match answer {
+    :outright(bytes) => draft.put(piece.span.start, bytes)
+    :repair(syndrome) => {
+      prove piece.span.parts(1) == [piece.span]
+      bytes = repaired(piece, stale, syndrome) else return [Piece { ..piece, check: none }]
+      draft.put(piece.span.start, bytes)
+    }
+    :split(division) => return divide(piece, division, stale, edit draft)
+  }
+
+  []
+}
+
 // A piece with several edits usually has a repair too, but a wrong one, which its check catches.
 fn repaired(piece: Piece, stale: [u8], syndrome: Syndrome) -> List<u8>? {
-  require piece.seems_one_edit()
+  require piece.seems_one_edit(), piece.span.size() > 0, piece.stale.end <= stale.size
+  claim if result is some(bytes) { bytes.size == piece.span.size() }
 
   damaged = piece.stale.of(stale)
   bytes = try if piece.growth() > 0 {

@@ -129,13 +129,22 @@ pub spec fn Reply.code(self, parts: [Span]) -> [Int] {
 
 pub fn Reply.encode(self, parts: [Span]) -> List<u8> {
   proved require if self is :more(questions) { can_mark(questions, parts) }
-  claim spells(result, @code(parts))
+  claim spells(result, @code(parts)) and result.size > 0
+
+  // Its kind and its padding take at most 9 bits.
+  claim 8 * result.size
+    <= 9 + match self {
+      :more(questions) => max_mark_bits * parts.size + questions.sum(code_bits_of)
+      :restart(question) => max_mark_bits + code_bits_of(question)
+      :done => 1
+    }
 
   var out = Writer.new([])
   match self {
     :more(questions) => {
       out.put_unary(Int(Kind.more))
       put_marks(edit out, questions, parts)
+      proof marks_are_short(questions, parts, 0)
     }
     :restart(question) => {
       out.put_unary(Int(Kind.restart))

@@ -1,6 +1,9 @@
 // The end whose text is out of date. This is the only module that can replace that text.
 
-import ./mending { Mending }
+must not panic
+
+import ./check { last_attempt }
+import ./mending { Mending, max_overdraft }
 import ./questions { Reply }
 import ./traffic { Traffic }
 import ./wire { Checksum, Greeting, Problem, announces, checksum_of }
@@ -21,6 +24,27 @@ pub type Receiver {
   stage: Stage = :waiting,
 }
   claim if @stage is :done(wanted) { checksum_of(@text) == wanted }
+
+  // Whatever messages arrive, the traffic stays within its limit for the size that was announced.
+  claim @traffic.restarts <= last_attempt and @traffic.exchanges <= @traffic.from_receiver
+  claim match @stage {
+    :waiting => @traffic == Traffic {}
+    :mending(_, mending) => mending.is_sound(@text.size)
+      and mending.held() <= @text.size + @traffic.from_sender
+      and mending.round.attempt == @traffic.restarts
+      and @traffic.total() + mending.budget + max_overdraft
+        < traffic_limit(mending.size, @traffic.restarts)
+    :done(_) => @traffic.total() <= traffic_limit(@text.size, @traffic.restarts)
+    :failed => true
+  }
+
+// Each attempt may cost a quarter more than the text, and 100 bytes.
+pub spec fn traffic_limit(size: Int, restarts: Int) -> Int {
+  attempt_limit = size + size / 4 + 100
+  attempt_limit
+    + (if restarts > 0 { attempt_limit } else { 0 })
+    + (if restarts > 1 { attempt_limit } else { 0 })
+}
 
 // The checksum from the sender's greeting, unless there's been none or the sync has failed.
 pub spec fn Receiver.wanted(self) -> Checksum? {
@@ -76,41 +100,42 @@ pub fn Receiver.receive(edit self, message: [u8]) -> List<u8> fails Problem {
     @traffic == old @traffic
   }
 
-  reply = if @stage is :waiting { @greet(message) } else { @mend(message) }
-  @traffic.from_sender += message.size
-  @traffic.from_receiver += reply.size
-  @traffic.exchanges += 1
-  reply
+  // The text grows by no more than the bytes that have arrived, whatever size was announced.
+  claim @text.size <= old @text.size + @traffic.from_sender
+
+  if @stage is :waiting { @greet(message) } else { @mend(message) }
 }
 
 fn Receiver.greet(edit self, message: [u8]) -> List<u8> fails Problem {
+  require @stage is :waiting
+
   greeting = Greeting.decode(message)
   if @text.size == greeting.size and checksum_of(@text) == greeting.checksum {
     @stage = :done(greeting.checksum)
-    return Reply.done.encode([])
+    return counted(edit @traffic, message, Reply.done.encode([]))
   }
 
   (mending, reply) = Mending.begin(greeting, @text.size, @options.round_trip_cost)
   @stage = :mending(greeting.checksum, mending)
-  reply
+  counted(edit @traffic, message, reply)
 }
 
 fn Receiver.mend(edit self, message: [u8]) -> List<u8> fails Problem {
   if edit @stage is :mending(wanted, mending) {
     draft = match mending.advance(@text, message) {
-      :ask(reply) => return reply
+      :ask(reply) => return counted(edit @traffic, message, reply)
       :drafted(draft) => draft
     }
 
     if checksum_of(draft) == wanted {
       @text = draft
       @stage = :done(wanted)
-      return Reply.done.encode([])
+      return counted(edit @traffic, message, Reply.done.encode([]))
     }
 
     if mending.restart(draft) is some(reply) {
       @traffic.restarts += 1
-      return reply
+      return counted(edit @traffic, message, reply)
     }
 
     @stage = :failed
@@ -118,4 +143,12 @@ fn Receiver.mend(edit self, message: [u8]) -> List<u8> fails Problem {
   }
 
   fail :already_over
+}
+
+// Adds an exchange to the traffic, and returns its reply.
+inline fn counted(edit traffic: Traffic, message: [u8], take reply: List<u8>) -> List<u8> {
+  traffic.from_sender += message.size
+  traffic.from_receiver += reply.size
+  traffic.exchanges += 1
+  reply
 }

@@ -16,6 +16,7 @@ const checksum_size = 16
 const check_width = 16
 const check_offset = 1 + checksum_size
 const size_offset = check_offset + check_width / 8
+pub const max_greeting_size = size_offset + leb128.max_size
 
 // No list can be longer.
 pub const max_text_size = 1 << 48
@@ -73,7 +74,10 @@ pub fn Greeting.encode(self) -> List<u8> {
 }
 
 pub fn Greeting.decode(message: [u8]) -> Greeting fails Problem {
-  claim if succeeds { announces(message, result.checksum, result.size) }
+  claim if succeeds {
+    announces(message, result.checksum, result.size) and message.size <= max_greeting_size
+  }
+
   claim every checksum: Checksum, size: Int {
     if announces(message, checksum, size) {
       succeeds and result.checksum == checksum and result.size == size

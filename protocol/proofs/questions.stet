@@ -161,3 +161,17 @@ pub proof fn parts_are_in_order(questions: [Question], text_size: Int) {
     if count > 0 { division_is_in_order(last.span, count) }
   }
 }
+
+// What a question's code costs beyond the mark that its first part would have anyway.
+pub spec fn code_bits_of(question: Question) -> Int {
+  if question.ask is :outright { 0 } else { question.ask.bits() }
+}
+
+proof fn marks_are_short(questions: [Question], parts: [Span], i: Int) {
+  require 0 <= i <= parts.size
+  claim marks_from(questions, parts, i).size
+    <= max_mark_bits * (parts.size - i) + questions[begun(questions, parts, i)..].sum(code_bits_of)
+  decreases parts.size - i
+
+  if i < parts.size { marks_are_short(questions, parts, i + 1) }
+}
