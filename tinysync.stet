@@ -4,6 +4,8 @@
 
 pub module
 
+must not panic
+
 import ./protocol/receiver
 import ./protocol/sender
 import ./protocol/traffic
@@ -19,20 +21,32 @@ pub data Outcome { text: List<u8>, traffic: Traffic }
 
 // Runs both ends in one process, and returns the receiver's new text and the traffic it took.
 pub fn sync(corrected: [u8], stale: [u8], options: Options = Options {}) -> Outcome fails Problem {
-  claim if succeeds { wire.checksum_of(result.text) == wire.checksum_of(corrected) }
+  // Any two texts finish. Nothing is lost between the ends here, so it never fails.
+  claim terminates
+  claim succeeds
+    and wire.checksum_of(result.text) == wire.checksum_of(corrected)
+    and result.text.size == corrected.size
   claim if corrected == stale {
     succeeds and result.text == stale and result.traffic.exchanges == 1
   }
 
+  // Each of up to three attempts costs at most a quarter more than the text, and 100 bytes.
+  claim succeeds and result.traffic.restarts <= 2
+  claim succeeds
+    and result.traffic.total()
+      <= (result.traffic.restarts + 1) * (corrected.size + corrected.size / 4 + 100)
+
   var near = Sender.new(copy corrected), far = Receiver.new(copy stale, options)
-  var reply = far.receive(near.first_message())
-  while not far.is_done() {
-    invariant far.wanted() == wire.checksum_of(corrected)
+  var message = near.first_message()
+  loop {
+    invariant near.corrected() == corrected and far.awaits(message, near)
     invariant if corrected == stale {
-      far.is_done() and far.text == stale and far.traffic.exchanges == 1
+      far.wanted() is none and far.text == stale and far.traffic.exchanges == 0
     }
 
-    reply = far.receive(near.receive(reply) else panic("the sender finished before the receiver"))
+    decreases receiver.traffic_limit(corrected.size, 2) - far.traffic.total()
+
+    message = near.receive(far.receive(message)) else break
   }
 
   Outcome { text: far.text, traffic: far.traffic }

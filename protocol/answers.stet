@@ -64,10 +64,12 @@ pub spec fn Round.answer_size(self) -> Int { (@bits_until(@questions.size) + 7) 
 // Whether the message answers these questions about this text. The values of a split's anchors and
 // checks are left open, since wrong ones only cost traffic.
 pub spec fn Round.is_answered_by(self, message: [u8], text: [u8]) -> Bool {
+  opaque
   can_answer_all(@questions, text.size)
     and message.size == @answer_size()
     and @has_pieces(message, text, @questions.size)
     and @has_syndromes(bits_of(message), text, @questions.size)
+    and @start_of_field(@questions.size) <= 8 * message.size
     and is_padding(bits_of(message)[@start_of_field(@questions.size)..])
 }
 

@@ -55,6 +55,11 @@ pub spec fn Mending.is_sound(self, text_size: Int) -> Bool {
     and @can_finish_from(@pieces, text_size)
     and -max_overdraft <= @budget <= budget_for(@size)
     and can_pay_for(@round, @budget)
+    and (@round.attempt < last_attempt or @is_asking_for_all())
+}
+
+spec fn Mending.is_asking_for_all(self) -> Bool {
+  @draft.is_empty() and @round.questions == [Question { span: Span.whole(@size), ask: :outright }]
 }
 
 // Whether the draft and these pieces cover the sender's text exactly once, and refer only to stale
@@ -82,6 +87,7 @@ pub fn Mending.begin(
   spec sent = result.1
   claim mending_after.is_sound(stale_size) and mending_after.held() == stale_size
   claim mending_after.size == greeting.size and mending_after.round.attempt == 0
+  claim mending_after.round.is_asked_by(sent, [Span.whole(greeting.size)], 0, greeting.size)
   claim sent.size > 0 and mending_after.budget == budget_for(greeting.size) - sent.size
 
   whole = Span.whole(greeting.size)
@@ -100,6 +106,8 @@ pub fn Mending.restart(edit self, take failed_draft: List<u8>) -> List<u8>? {
       and @size == old @size
       and @held() == @size
       and @round.attempt == old @round.attempt + 1
+      and @round.questions.size == 1
+      and Reply.restart(@round.questions[0]).is_said_by(reply, [Span.whole(@size)], @size)
       and reply.size > 0
       and @budget == budget_for(@size) - reply.size
   }
@@ -125,6 +133,7 @@ pub fn Mending.advance(edit self, text: [u8], message: [u8]) -> Progress fails P
   claim @size == old @size and @round.attempt == old @round.attempt
   claim if succeeds and result is :ask(reply) {
     @is_sound(text.size)
+      and @round.is_asked_by(reply, parts_of(old @round.questions), @round.attempt, @size)
       and reply.size > 0
       and @budget == old @budget - message.size - reply.size
       and @held() <= (old self).held() + message.size
@@ -133,6 +142,14 @@ pub fn Mending.advance(edit self, text: [u8], message: [u8]) -> Progress fails P
   claim if succeeds and result is :drafted(draft) {
     draft.size == @size <= (old self).held() + message.size
       and old @budget - message.size >= -max_overdraft
+  }
+
+  // The sender's answers are accepted, and in the last attempt the draft is the sender's text.
+  claim every corrected: List<u8> {
+    if corrected.size == @size and (old @round).is_answered_by(message, corrected) {
+      succeeds
+        and (@round.attempt < last_attempt or (result is :drafted(draft) and draft == corrected))
+    }
   }
 
   answers = @round.read_answers(message)
@@ -156,12 +173,19 @@ fn Mending.ask_about(
 ) -> List<u8> {
   proved require pieces.size > 0 and are_inside(open_spans(pieces), @size) and are_in_order(parts)
   proved require every span in open_spans(pieces) { span.is_made_of(parts) }
-  proved require not is_restart or (pieces.size == 1 and parts.size == 1)
+  proved require not is_restart or (open_spans(pieces) == parts == [Span.whole(@size)])
   proved require @budget <= budget_for(@size)
   proved require 8 * @budget >= 8 * total_size(open_spans(pieces)) + max_mark_bits * parts.size - 16
   claim identical(self, Mending { ..old self, round: @round, pieces: old pieces, budget: @budget })
   claim @round.attempt == old @round.attempt
   claim can_answer_all(@round.questions, @size) and are_about(@round.questions, @pieces)
+  claim @round.attempt < last_attempt or are_all_outright(@round.questions)
+  claim if is_restart {
+    Reply.restart(@round.questions[0]).is_said_by(result, parts, @size)
+  } else {
+    Reply.more(@round.questions).is_said_by(result, parts, @size)
+  }
+
   claim result.size > 0 and @budget == old @budget - result.size
   claim @budget >= -max_overdraft and can_pay_for(@round, @budget)
 
@@ -199,12 +223,16 @@ fn apply(
   claim is_left_after(result, round, pieces.size)
   claim is_accounted_for(result, pieces, round.bits_until(pieces.size), old draft, draft)
   claim all_end_by(stale_spans(result), stale.size) and draft.keeps_within(stale.size)
+  claim if (old draft).is_empty() and answers is [:outright(bytes)] { draft.is_just(bytes) }
 
   var open = List<Piece>()
   for i, answer in answers {
     invariant is_left_after(open, round, i)
     invariant is_accounted_for(open, pieces[..i], round.bits_until(i), old draft, draft)
     invariant all_end_by(stale_spans(open), stale.size) and draft.keeps_within(stale.size)
+    invariant if (old draft).is_empty() and answers is [:outright(bytes)] {
+      if i == 0 { draft.is_empty() } else { draft.is_just(bytes) }
+    }
 
     prove stale_spans(pieces)[i].end <= stale.size
     spec before = draft
@@ -236,6 +264,7 @@ fn settle(
     draft,
   )
   claim all_end_by(stale_spans(result), stale.size) and draft.keeps_within(stale.size)
+  claim if (old draft).is_empty() and answer is :outright(bytes) { draft.is_just(bytes) }
 
   match answer {
     :outright(bytes) => draft.put(piece.span.start, bytes)

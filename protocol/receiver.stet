@@ -5,6 +5,7 @@ must not panic
 import ./check { last_attempt }
 import ./mending { Mending, max_overdraft }
 import ./questions { Reply }
+import ./sender { Sender }
 import ./traffic { Traffic }
 import ./wire { Checksum, Greeting, Problem, announces, checksum_of }
 
@@ -54,6 +55,32 @@ pub spec fn Receiver.wanted(self) -> Checksum? {
   }
 }
 
+// Whether the two ends are in step, and this message is on its way from the sender.
+pub spec fn Receiver.awaits(self, message: [u8], sender: Sender) -> Bool {
+  match @stage {
+    :waiting => sender.has_greeted(message)
+    :mending(_, mending) =>
+      @is_after(sender.corrected()) and sender.has_answered(mending.round, message)
+    :done(_) | :failed => false
+  }
+}
+
+// Whether they're in step, and this reply is on its way back.
+pub spec fn Receiver.has_replied(self, reply: [u8], sender: Sender) -> Bool {
+  @is_after(sender.corrected())
+    and if @stage is :mending(_, mending) {
+      sender.is_asked(mending.round, reply)
+    } else {
+      sender.is_told_done(reply)
+    }
+}
+
+// Whether the greeting gave this text's checksum and size.
+spec fn Receiver.is_after(self, corrected: [u8]) -> Bool {
+  @wanted() == checksum_of(corrected)
+    and corrected.size == if @stage is :mending(_, mending) { mending.size } else { @text.size }
+}
+
 pub fn Receiver.new(take text: List<u8>, options: Options = Options {}) -> Receiver {
   Receiver { text, options }
 }
@@ -99,6 +126,13 @@ pub fn Receiver.receive(edit self, message: [u8]) -> List<u8> fails Problem {
   } else {
     @traffic == old @traffic
   }
+
+  // Over a sound link, it accepts each of the sender's messages, and the two stay in step.
+  claim every sender: Sender {
+    if (old self).awaits(message, sender) { succeeds and @has_replied(result, sender) }
+  }
+
+  claim if succeeds { result.size > 0 }
 
   // The text grows by no more than the bytes that have arrived, whatever size was announced.
   claim @text.size <= old @text.size + @traffic.from_sender

@@ -6,7 +6,7 @@ import ./answers { Round, answers_are_short }
 import ./check { Attempt, last_attempt }
 import ./questions { Question, Reply, can_answer_all, parts_after, parts_are_in_order, parts_of }
 import ./span { Span, are_inside }
-import ./wire { Greeting, Problem }
+import ./wire { Greeting, Problem, announces, checksum_of }
 
 pub type Sender {
   text: List<u8>,
@@ -17,6 +17,33 @@ pub type Sender {
   is_confirmed: Bool = false,
 }
   claim are_inside(@parts, @text.size)
+
+pub spec fn Sender.corrected(self) -> [u8] { @text }
+
+// Whether the sender is new, and this is its greeting.
+internal spec fn Sender.has_greeted(self, message: [u8]) -> Bool {
+  not @is_confirmed
+    and @attempt == 0
+    and @parts == [Span.whole(@text.size)]
+    and announces(message, checksum_of(@text), @text.size)
+}
+
+// Whether the sender's last message was this one, and answered these questions.
+internal spec fn Sender.has_answered(self, round: Round, message: [u8]) -> Bool {
+  not @is_confirmed
+    and @attempt == round.attempt
+    and @parts == parts_of(round.questions)
+    and round.is_answered_by(message, @text)
+}
+
+// Whether this reply asks the sender these questions.
+internal spec fn Sender.is_asked(self, round: Round, reply: [u8]) -> Bool {
+  not @is_confirmed and round.is_asked_by(reply, @parts, @attempt, @text.size)
+}
+
+internal spec fn Sender.is_told_done(self, reply: [u8]) -> Bool {
+  not @is_confirmed and Reply.done.is_said_by(reply, @parts, @text.size)
+}
 
 pub fn Sender.new(take text: List<u8>) -> Sender {
   whole = Span.whole(text.size)
@@ -31,6 +58,14 @@ pub fn Sender.first_message(self) -> List<u8> { Greeting.of(@text).encode() }
 pub fn Sender.receive(edit self, reply: [u8]) -> List<u8>? fails Problem {
   claim if fails { identical(self, old self) }
   claim @text == old @text
+
+  // It understands what a receiver says, and answers what was asked.
+  claim if (old self).is_told_done(reply) { succeeds and result is none }
+  claim every round: Round {
+    if (old self).is_asked(round, reply) {
+      succeeds and result is some(message) and @has_answered(round, message)
+    }
+  }
 
   // No reply, however hostile, draws an answer of more than twice the text.
   claim if succeeds and result is some(message) { message.size <= 2 * @text.size }
