@@ -9,6 +9,7 @@ must not panic
 import ./protocol/receiver
 import ./protocol/sender
 import ./protocol/traffic
+import ./protocol/vt
 import ./protocol/wire
 
 pub type Sender = sender.Sender
@@ -30,6 +31,13 @@ pub fn sync(corrected: [u8], stale: [u8], options: Options = Options {}) -> Outc
     succeeds and result.text == stale and result.traffic.exchanges == 1
   }
 
+  // One dropped or extra byte is mended in two exchanges, unless the text is very short.
+  spec is_repairable =
+    vt.is_one_byte_off(stale, corrected) and corrected.size >= options.round_trip_cost / 2 + 10
+  claim if is_repairable {
+    succeeds and result.text == corrected and result.traffic.exchanges == 2
+  }
+
   // Each of up to three attempts costs at most a quarter more than the text, and 100 bytes.
   claim succeeds and result.traffic.restarts <= 2
   claim succeeds
@@ -40,6 +48,7 @@ pub fn sync(corrected: [u8], stale: [u8], options: Options = Options {}) -> Outc
   var message = near.first_message()
   loop {
     invariant near.corrected() == corrected and far.awaits(message, near)
+    invariant if is_repairable { far.needs_one_repair(corrected) }
     invariant if corrected == stale {
       far.wanted() is none and far.text == stale and far.traffic.exchanges == 0
     }

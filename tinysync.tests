@@ -29,6 +29,11 @@ test "one dropped or extra byte is mended in two exchanges, wherever it is" {
   }
 }
 
+test "a text of 42 bytes is long enough to be repaired, and one of 20 is sent whole" {
+  expect sync(story.bytes[..42], story.bytes[1..42]).traffic.from_sender == 20 + 2
+  expect sync(story.bytes[..20], story.bytes[1..20]).traffic.from_sender == 20 + 20
+}
+
 test "scattered corrections are mended" (seed: u32, size: u16, count: u8) {
   corrected = samples.transcript(seed, size / 4)
   stale = samples.misspelled(corrected, seed, count, each(samples.Slips.all))

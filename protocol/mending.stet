@@ -18,7 +18,7 @@ import ./span {
   Span, all_end_by, are_in_order, are_inside, are_runs, more_parts_change_nothing, total_before,
   total_size,
 }
-import ./vt { Syndrome }
+import ./vt { Syndrome, has_syndrome, is_one_byte_off }
 import ./wire { Greeting, Problem, max_text_size }
 
 pub type Mending {
@@ -73,6 +73,31 @@ spec fn Mending.can_finish_from(self, pieces: [Piece], text_size: Int) -> Bool {
     }
 }
 
+// Whether a text of this size, if it's one byte off, is repaired and not just sent.
+pub spec fn is_worth_repairing(size: Int, round_trip_cost: Int) -> Bool {
+  size >= round_trip_cost / 2 + 10
+}
+
+// Whether all that's left is one repair, which will turn the stale text into the corrected one.
+pub spec fn Mending.is_one_repair_from(self, stale: [u8], corrected: [u8]) -> Bool {
+  @failed_draft is none
+    and @draft.is_empty()
+    and @round.questions == [Question { span: Span.whole(@size), ask: :repair }]
+    and @pieces is [piece]
+    and piece.stale.start == 0
+    and piece.stale.end == stale.size
+    and can_repair(piece, stale, corrected)
+}
+
+// Whether the piece's stale bytes are one byte off from these, which pass its check.
+spec fn can_repair(piece: Piece, stale: [u8], bytes: [u8]) -> Bool {
+  piece.stale.end <= stale.size
+    and bytes.size == piece.span.size()
+    and is_one_byte_off(stale[piece.stale.start..piece.stale.end], bytes)
+    and piece.check is some(check)
+    and check.matches(bytes)
+}
+
 // The bytes in the draft, and the stale bytes that may yet go into it.
 pub spec fn Mending.held(self) -> Int { @draft.size() + total_size(stale_spans(@pieces)) }
 
@@ -89,6 +114,15 @@ pub fn Mending.begin(
   claim mending_after.size == greeting.size and mending_after.round.attempt == 0
   claim mending_after.round.is_asked_by(sent, [Span.whole(greeting.size)], 0, greeting.size)
   claim sent.size > 0 and mending_after.budget == budget_for(greeting.size) - sent.size
+  claim every stale: List<u8>, corrected: List<u8> {
+    if stale.size == stale_size
+        and corrected.size == greeting.size
+        and is_one_byte_off(stale, corrected)
+        and greeting.check.matches(corrected)
+        and is_worth_repairing(corrected.size, round_trip_cost) {
+      mending_after.is_one_repair_from(stale, corrected)
+    }
+  }
 
   whole = Span.whole(greeting.size)
   var mending = Mending.new(0, whole.size(), round_trip_cost)
@@ -144,11 +178,14 @@ pub fn Mending.advance(edit self, text: [u8], message: [u8]) -> Progress fails P
       and old @budget - message.size >= -max_overdraft
   }
 
-  // The sender's answers are accepted, and in the last attempt the draft is the sender's text.
+  // The sender's answers are accepted. In the last attempt, or after the one repair that was
+  // needed, the draft is the sender's text.
   claim every corrected: List<u8> {
     if corrected.size == @size and (old @round).is_answered_by(message, corrected) {
       succeeds
-        and (@round.attempt < last_attempt or (result is :drafted(draft) and draft == corrected))
+        and if @round.attempt == last_attempt or (old self).is_one_repair_from(text, corrected) {
+          result is :drafted(draft) and draft == corrected
+        }
     }
   }
 
@@ -180,6 +217,15 @@ fn Mending.ask_about(
   claim @round.attempt == old @round.attempt
   claim can_answer_all(@round.questions, @size) and are_about(@round.questions, @pieces)
   claim @round.attempt < last_attempt or are_all_outright(@round.questions)
+  claim if old pieces is [piece]
+      and piece.seems_one_edit()
+      and @round.attempt == 0
+      and parts.size == 1
+      and old @budget == budget_for(@size)
+      and is_worth_repairing(piece.span.size(), @round_trip_cost) {
+    @round.questions[0].ask is :repair
+  }
+
   claim if is_restart {
     Reply.restart(@round.questions[0]).is_said_by(result, parts, @size)
   } else {
@@ -223,15 +269,21 @@ fn apply(
   claim is_left_after(result, round, pieces.size)
   claim is_accounted_for(result, pieces, round.bits_until(pieces.size), old draft, draft)
   claim all_end_by(stale_spans(result), stale.size) and draft.keeps_within(stale.size)
-  claim if (old draft).is_empty() and answers is [:outright(bytes)] { draft.is_just(bytes) }
+  claim every bytes: List<u8> {
+    if (old draft).is_empty() and answers is [answer] and yields(answer, pieces[0], stale, bytes) {
+      result.is_empty() and draft.is_just(bytes)
+    }
+  }
 
   var open = List<Piece>()
   for i, answer in answers {
     invariant is_left_after(open, round, i)
     invariant is_accounted_for(open, pieces[..i], round.bits_until(i), old draft, draft)
     invariant all_end_by(stale_spans(open), stale.size) and draft.keeps_within(stale.size)
-    invariant if (old draft).is_empty() and answers is [:outright(bytes)] {
-      if i == 0 { draft.is_empty() } else { draft.is_just(bytes) }
+    invariant every bytes: List<u8> {
+      if (old draft).is_empty() and answers is [only] and yields(only, pieces[0], stale, bytes) {
+        open.is_empty() and if i == 0 { draft.is_empty() } else { draft.is_just(bytes) }
+      }
     }
 
     prove stale_spans(pieces)[i].end <= stale.size
@@ -245,7 +297,13 @@ fn apply(
   open
 }
 
-// The same, for one answer.
+// Whether the answer is sure to settle its piece as these bytes.
+spec fn yields(answer: Answer, piece: Piece, stale: [u8], bytes: [u8]) -> Bool {
+  answer.is_true_of(bytes)
+    and (answer is :outright(_) or (answer is :repair(_) and can_repair(piece, stale, bytes)))
+}
+
+// Adds what one answer settles to the draft, and returns what's still open of its piece.
 fn settle(
   piece: Piece,
   question: ProofOnly<Question>,
@@ -264,7 +322,11 @@ fn settle(
     draft,
   )
   claim all_end_by(stale_spans(result), stale.size) and draft.keeps_within(stale.size)
-  claim if (old draft).is_empty() and answer is :outright(bytes) { draft.is_just(bytes) }
+  claim every bytes: List<u8> {
+    if yields(answer, piece, stale, bytes) {
+      result.is_empty() and (not (old draft).is_empty() or draft.is_just(bytes))
+    }
+  }
 
   match answer {
     :outright(bytes) => draft.put(piece.span.start, bytes)
@@ -283,14 +345,11 @@ fn settle(
 fn repaired(piece: Piece, stale: [u8], syndrome: Syndrome) -> List<u8>? {
   require piece.seems_one_edit(), piece.span.size() > 0, piece.stale.end <= stale.size
   claim if result is some(bytes) { bytes.size == piece.span.size() }
-
-  damaged = piece.stale.of(stale)
-  bytes = try if piece.growth() > 0 {
-    vt.restore_dropped(damaged, syndrome)
-  } else {
-    vt.remove_extra(damaged, syndrome)
+  claim every bytes: List<u8> {
+    if can_repair(piece, stale, bytes) and has_syndrome(bytes, syndrome) { result == bytes }
   }
 
+  bytes = try vt.repair(piece.stale.of(stale), piece.span.size(), syndrome)
   check = try piece.check
   if check.matches(bytes) { bytes } else { none }
 }

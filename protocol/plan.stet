@@ -18,6 +18,9 @@ const usual_part_count = 4
 // Among many edits, so few parts would all be damaged again.
 const crowded_part_count = 8
 
+// The most that a repair is expected to cost, with its marks and the byte that it may restore.
+const max_repair_bits = 73
+
 pub data Terms {
   attempt: Attempt,
   round_trip_bits: Size,
@@ -59,6 +62,13 @@ pub fn plan(pieces: [Piece], terms: Terms) -> List<Question> {
       and result.sum(it => overhead_of(it, check_width(terms.attempt, pieces.size)))
         <= terms.spare_bits)
 
+  // A lone piece that's one byte off is repaired, unless it's too short to be worth a round trip.
+  claim if pieces is [piece] and piece.seems_one_edit() and terms.attempt < last_attempt {
+    result[0].ask is :repair
+      or 8 * piece.span.size() < terms.round_trip_bits / 2 + max_repair_bits
+      or terms.spare_bits < max_repair_bits
+  }
+
   width = check_width(terms.attempt, pieces.size)
 
   // While few pieces are open, a round trip costs more than its questions, so it pays to ask more.
@@ -71,6 +81,10 @@ pub fn plan(pieces: [Piece], terms: Terms) -> List<Question> {
     spec size_so_far = total_size(open_spans(pieces)[..i])
 
     invariant 0 <= overhead <= 8 * size_so_far and 0 <= saving <= 8 * size_so_far
+    invariant if i == 1 and questions[0].ask is :repair {
+      saving == outright_bits(pieces[0]) - expected_bits(pieces[0], :repair, width)
+    }
+
     invariant overhead == questions[..i].sum(it => overhead_of(it, width))
 
     prove total_size(open_spans(pieces)[..i + 1]) <= total_size(open_spans(pieces))

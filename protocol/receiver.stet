@@ -3,10 +3,11 @@
 must not panic
 
 import ./check { last_attempt }
-import ./mending { Mending, max_overdraft }
+import ./mending { Mending, is_worth_repairing, max_overdraft }
 import ./questions { Reply }
 import ./sender { Sender }
 import ./traffic { Traffic }
+import ./vt { is_one_byte_off }
 import ./wire { Checksum, Greeting, Problem, announces, checksum_of }
 
 type Stage = waiting | mending(Checksum, Mending) | done(Checksum) | failed
@@ -75,6 +76,17 @@ pub spec fn Receiver.has_replied(self, reply: [u8], sender: Sender) -> Bool {
     }
 }
 
+// Whether one repair will bring the text up to date, with nothing but the greeting before it.
+pub spec fn Receiver.needs_one_repair(self, corrected: [u8]) -> Bool {
+  match @stage {
+    :waiting => is_one_byte_off(@text, corrected)
+      and is_worth_repairing(corrected.size, @options.round_trip_cost)
+    :mending(_, mending) => @traffic.exchanges == 1 and mending.is_one_repair_from(@text, corrected)
+    :done(_) => @traffic.exchanges == 2 and @text == corrected
+    :failed => false
+  }
+}
+
 // Whether the greeting gave this text's checksum and size.
 spec fn Receiver.is_after(self, corrected: [u8]) -> Bool {
   @wanted() == checksum_of(corrected)
@@ -130,6 +142,12 @@ pub fn Receiver.receive(edit self, message: [u8]) -> List<u8> fails Problem {
   // Over a sound link, it accepts each of the sender's messages, and the two stay in step.
   claim every sender: Sender {
     if (old self).awaits(message, sender) { succeeds and @has_replied(result, sender) }
+  }
+
+  claim every sender: Sender {
+    if (old self).awaits(message, sender) and (old self).needs_one_repair(sender.corrected()) {
+      @needs_one_repair(sender.corrected())
+    }
   }
 
   claim if succeeds { result.size > 0 }

@@ -6,7 +6,7 @@ import ./answers { Round, answers_are_short }
 import ./check { Attempt, last_attempt }
 import ./questions { Question, Reply, can_answer_all, parts_after, parts_are_in_order, parts_of }
 import ./span { Span, are_inside }
-import ./wire { Greeting, Problem, announces, checksum_of }
+import ./wire { Greeting, Problem, greets_with }
 
 pub type Sender {
   text: List<u8>,
@@ -25,7 +25,7 @@ internal spec fn Sender.has_greeted(self, message: [u8]) -> Bool {
   not @is_confirmed
     and @attempt == 0
     and @parts == [Span.whole(@text.size)]
-    and announces(message, checksum_of(@text), @text.size)
+    and greets_with(message, @text)
 }
 
 // Whether the sender's last message was this one, and answered these questions.

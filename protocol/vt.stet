@@ -43,6 +43,12 @@ pub spec fn inserted(text: [u8], at: Int, byte: u8) -> [u8] {
   text[..at] + [byte] + text[at..]
 }
 
+// Whether `stale` is the text with one byte dropped, or with one extra.
+pub spec fn is_one_byte_off(stale: [u8], text: [u8]) -> Bool {
+  (any at in 0..text.size { stale == text.without(at) })
+    or any at in 0..stale.size { text == stale.without(at) }
+}
+
 // Positions within a block fit in 16 bits, and so does their sum, which keeps vector lanes narrow.
 const block_size = 256
 
@@ -114,19 +120,26 @@ pub fn remove_extra(long: [u8], wanted: Syndrome) -> List<u8>? {
   text
 }
 
+// Returns the text with this size and syndrome that's one byte off from `stale`, or none if there
+// isn't one.
+pub fn repair(stale: [u8], size: Size, wanted: Syndrome) -> List<u8>? {
+  require size > 0, size == stale.size + 1 or size == stale.size - 1
+  claim if result is some(text) { text.size == size }
+  claim every text: List<u8> {
+    if text.size == size and is_one_byte_off(stale, text) and has_syndrome(text, wanted) {
+      result == text
+    }
+  } by {
+    prove every at in 0..text.size { inserted(text.without(at), at, text[at]) == text }
+  }
+
+  if size > stale.size { restore_dropped(stale, wanted) } else { remove_extra(stale, wanted) }
+}
+
 // A text's own syndrome undoes any one dropped byte, and any one extra byte.
-pub proof fn undoes_one_edit(text: [u8], at: Int, short: [u8], long: [u8], extra: u8) {
-  require text.size > 0, 0 <= at <= text.size
-  claim if at < text.size and short == text.without(at) {
-    restore_dropped(short, syndrome_of(text)) is some(mended) and mended == text
-  }
-
-  claim if long == inserted(text, at, extra) {
-    remove_extra(long, syndrome_of(text)) is some(mended) and mended == text
-  }
-
-  prove if at < text.size { inserted(text.without(at), at, text[at]) == text }
-  prove inserted(text, at, extra).without(at) == text
+pub proof fn undoes_one_edit(stale: [u8], text: [u8]) {
+  require text.size > 0, is_one_byte_off(stale, text)
+  claim repair(stale, text.size, syndrome_of(text)) is some(mended) and mended == text
 }
 
 // Whether putting `byte` in at `at` adds `shift` to the weight.

@@ -37,7 +37,11 @@ pub Problem is Shown {
 // The first half of a text's SHA-256.
 pub type Checksum = [u8; checksum_size]
 
-pub fn checksum_of(text: [u8]) -> Checksum { checksum_at(sha256.sha256(text), 0) }
+pub fn checksum_of(text: [u8]) -> Checksum {
+  claim result[..] == sha256.sha256(text)[..16]
+
+  checksum_at(sha256.sha256(text), 0)
+}
 
 fn checksum_at(bytes: [u8], at: Size) -> Checksum {
   require at + checksum_size <= bytes.size
@@ -63,7 +67,14 @@ pub spec fn announces(message: [u8], checksum: Checksum, size: Int) -> Bool {
     and size <= max_text_size
 }
 
+// Whether the message is this text's own greeting.
+pub spec fn greets_with(message: [u8], text: [u8]) -> Bool {
+  announces(message, checksum_of(text), text.size)
+    and message.le16(check_offset) == u16(Greeting.of(text).check.value)
+}
+
 pub fn Greeting.encode(self) -> List<u8> {
+  claim result.le16(check_offset) == u16(@check.value)
   claim if @size <= max_text_size { announces(result, @checksum, @size) }
 
   var message: List<u8> = [version]
@@ -82,6 +93,10 @@ pub fn Greeting.decode(message: [u8]) -> Greeting fails Problem {
     if announces(message, checksum, size) {
       succeeds and result.checksum == checksum and result.size == size
     }
+  }
+
+  claim every text: List<u8> {
+    if greets_with(message, text) { succeeds and result.check.matches(text) }
   }
 
   theirs = message.first() else fail :malformed
