@@ -4,6 +4,7 @@
 
 pub module
 
+// This covers all of protocol/, and the libraries that it calls.
 must not panic
 
 import ./protocol/receiver

@@ -4,8 +4,6 @@
 // start, and an anchor's *drift* is how much later it comes in the stale piece than in the
 // sender's.
 
-must not panic
-
 import ./check { Width }
 import ./questions { PartCount, min_part_size }
 import ./span { Span, cuts_rise }

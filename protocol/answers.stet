@@ -7,8 +7,6 @@
 //   repair   the syndrome's sum in 8 bits, and its weight in as many as the piece's last offset has
 //   split    an anchor for each cut, and then a check for each part
 
-must not panic
-
 part proofs/answers
 
 import ./anchors { anchor_width, anchors_of }

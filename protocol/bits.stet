@@ -4,8 +4,6 @@
 // Each kind of field has a spec function that gives its bits. Its writer claims to append those,
 // and its reader claims that if they come next, it returns the same value and moves past them.
 
-must not panic
-
 part proofs/bits
 
 import cursor/low_bits { bit_at, number_at, written_bit, written_number }

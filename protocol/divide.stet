@@ -1,7 +1,5 @@
 // Turns the answer to a split into parts that the receiver already has, and smaller open pieces.
 
-must not panic
-
 import ./anchors { locate }
 import ./answers { Division }
 import ./check { Check }

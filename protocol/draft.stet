@@ -2,8 +2,6 @@
 //
 // It takes room only for what has arrived, and not for the size that the sender announced.
 
-must not panic
-
 import ./span { Span }
 
 type Source = stale | fresh

@@ -1,7 +1,5 @@
 // The receiver's work between the greeting and a finished draft.
 
-must not panic
-
 part proofs/mending
 
 import ./answers { Answer, Round, answer_bits, check_width }

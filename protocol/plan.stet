@@ -1,7 +1,5 @@
 // Chooses what to ask about each open piece, by what the answers would cost. Costs are in bits.
 
-must not panic
-
 import ./answers { answer_bits, check_width }
 import ./check { Attempt, Width, last_attempt }
 import ./piece { Piece, open_spans }

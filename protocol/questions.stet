@@ -6,8 +6,6 @@
 // is as many zeros as its position in its type, and then a one. The mark `split` is followed by one
 // less than the number of parts to split into, in Elias's gamma code.
 
-must not panic
-
 part proofs/questions
 
 import ./bits { Reader, Writer, field, spells, unary }

@@ -1,7 +1,5 @@
 // The end whose text is out of date. This is the only module that can replace that text.
 
-must not panic
-
 import ./check { last_attempt }
 import ./mending { Mending, is_worth_repairing, max_overdraft }
 import ./questions { Reply }
@@ -103,6 +101,8 @@ pub fn Receiver.is_done(self) -> Bool { @stage is :done(_) }
 // Returns the reply to send back, which has to be sent even when the receiver is done. After
 // :checksum_mismatch the sync is over. Any other failure changes nothing.
 pub fn Receiver.receive(edit self, message: [u8]) -> List<u8> fails Problem {
+  claim terminates
+
   // The text is only ever replaced by one with the checksum that the greeting gave.
   claim @text == old @text
     or (succeeds and @is_done() and checksum_of(@text) == (old self).wanted())

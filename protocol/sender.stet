@@ -1,7 +1,5 @@
 // The end that has the corrected text. It makes no decisions, and just answers what it's asked.
 
-must not panic
-
 import ./answers { Round, answers_are_short }
 import ./check { Attempt, last_attempt }
 import ./questions { Question, Reply, can_answer_all, parts_after, parts_are_in_order, parts_of }
@@ -56,6 +54,7 @@ pub fn Sender.first_message(self) -> List<u8> { Greeting.of(@text).encode() }
 // Returns the next message to send, or none if the reply says that the texts now match. A reply
 // that's refused changes nothing.
 pub fn Sender.receive(edit self, reply: [u8]) -> List<u8>? fails Problem {
+  claim terminates
   claim if fails { identical(self, old self) }
   claim @text == old @text
 

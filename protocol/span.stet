@@ -1,5 +1,3 @@
-must not panic
-
 // A run of a text's bytes, from `start` up to but not including `end`.
 pub data Span { start: Size, end: Size } where start <= end
 

@@ -6,8 +6,6 @@
 // rises, which says where. No two texts of one size and syndrome can lose or gain a byte and become
 // the same text.
 
-must not panic
-
 part proofs/vt
 
 // `sum` is modulo 256, and `weight` is modulo the text's size.
