@@ -6,7 +6,7 @@
 
 import ./check { Width }
 import ./questions { PartCount, min_part_size }
-import ./span { Span, cuts_rise }
+import ./span { Span }
 
 // A larger piece has more places for a false match, and more to lose by one.
 pub fn anchor_width(piece_size: Size) -> Width {
@@ -90,7 +90,6 @@ fn Layout.cut(self, anchor_index: Int) -> Size {
   require 0 <= anchor_index < @count - 1
   claim result + @piece.size() / @count <= @piece.end
 
-  proof cuts_rise(@piece, anchor_index + 1, @count, @count)
   @piece.cut(anchor_index + 1, @count)
 }
 

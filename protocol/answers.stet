@@ -12,9 +12,7 @@ part proofs/answers
 import ./anchors { anchor_width, anchors_of }
 import ./bits { FieldWidth, Reader, Writer, bits_of, field, holds, is_padding }
 import ./check { Attempt, Check, Width }
-import ./questions {
-  Ask, PartCount, Question, Reply, can_answer, can_answer_all, min_part_size, spans_of,
-}
+import ./questions { Ask, PartCount, Question, Reply, can_answer_all, min_part_size, spans_of }
 import ./span { Span, sizes_add_up }
 import ./vt { Syndrome, has_syndrome, weight_of }
 import ./wire { Problem, max_text_size }
@@ -123,26 +121,18 @@ pub fn Round.answer(self, text: [u8]) -> List<u8> {
     if question.ask is :outright { message.extend(question.span.of(text)) }
   }
 
-  spec pieces = message
   var out = Writer.new(message)
   for i, question in @questions {
     invariant out.bits().size == @start_of_field(i) and @has_syndromes(out.bits(), text, i)
-    invariant pieces.is_prefix_of(out.bytes())
 
-    spec before = out.bits()
     match question.ask {
       :outright => {}
       :repair => put_syndrome(edit out, question.span.of(text))
       :split(count) => @put_division(edit out, question.span.of(text), count)
     }
-
-    proof syndromes_stay(self, before, out.bits(), text, i)
   }
 
-  spec bits = out.bits()
   answers = out.finish()
-  proof syndromes_stay(self, bits, bits_of(answers), text, @questions.size)
-  proof pieces_stay(self, pieces, answers, text, @questions.size)
   proof fields_follow_pieces(self, @questions.size)
   answers
 }
@@ -165,8 +155,6 @@ fn Round.put_division(self, edit out: Writer, piece: [u8], count: PartCount) {
 
   for i, anchor in anchors_of(piece, count) {
     invariant out.bits().size == (old out).bits().size + i * anchor_width(piece.size)
-    invariant (old out).bits().is_prefix_of(out.bits())
-      and (old out).bytes().is_prefix_of(out.bytes())
 
     out.put(anchor, anchor_width(piece.size))
   }
@@ -174,8 +162,6 @@ fn Round.put_division(self, edit out: Writer, piece: [u8], count: PartCount) {
   spec anchored = out.bits().size
   for index in 0..count {
     invariant out.bits().size == anchored + index * @check_width()
-    invariant (old out).bits().is_prefix_of(out.bits())
-      and (old out).bytes().is_prefix_of(out.bytes())
 
     part = Span.whole(piece.size).part(index, count)
     check = Check.of(part.of(piece), @attempt, @check_width())
@@ -269,7 +255,6 @@ fn Round.read_division(self, edit input: Reader, size: Size, count: PartCount) -
 
   var division = Division { anchors: [], checks: [] }
   for i in 0..count - 1 {
-    invariant input.message == old input.message and division.anchors.size == i
     invariant input.position == old input.position + i * anchor_width(size)
 
     division.anchors.push(input.read(anchor_width(size)))
@@ -277,7 +262,6 @@ fn Round.read_division(self, edit input: Reader, size: Size, count: PartCount) -
 
   width = @check_width()
   for i in 0..count {
-    invariant input.message == old input.message and division.checks.size == i
     invariant input.position == end - (count - i) * width
 
     division.checks.push(Check { attempt: @attempt, width, value: input.read(width) })

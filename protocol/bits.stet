@@ -166,9 +166,7 @@ pub fn Reader.read_unary(edit self, limit: Size) -> Int fails Problem {
 
   for zeros in 0..limit {
     invariant @message == old @message and @position == old @position + zeros
-    invariant every at in 0..zeros { (old self).rest()[at] == 0 }
 
-    prove if @rest().size > 0 { @rest()[0] == (old self).rest()[zeros] }
     if @read(1) == 1 { return zeros }
   }
 

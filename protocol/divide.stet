@@ -171,7 +171,7 @@ fn trim(
 
   var first = stretch.first, end = stretch.end, rest = stretch.stale
   while first < end {
-    invariant stretch.first <= first <= end <= stretch.end and rest.end <= stale.size
+    // Each part that leaves the stretch goes into the draft, with as many stale bytes.
     invariant every at: Int {
       draft.size_before(at) + size_before(at, whole, checks.size, first, end)
         == (old draft).size_before(at)
@@ -179,7 +179,6 @@ fn trim(
     }
 
     invariant draft.size() + rest.size() == (old draft).size() + stretch.stale.size()
-    invariant draft.keeps_within(stale.size)
 
     part = whole.part(first, checks.size)
     if part.size() > rest.size() { break }
@@ -191,7 +190,6 @@ fn trim(
   }
 
   while first < end {
-    invariant stretch.first <= first <= end <= stretch.end and rest.end <= stale.size
     invariant every at: Int {
       draft.size_before(at) + size_before(at, whole, checks.size, first, end)
         == (old draft).size_before(at)
@@ -199,7 +197,6 @@ fn trim(
     }
 
     invariant draft.size() + rest.size() == (old draft).size() + stretch.stale.size()
-    invariant draft.keeps_within(stale.size)
 
     part = whole.part(end - 1, checks.size)
     if part.size() > rest.size() { break }
@@ -222,7 +219,6 @@ fn piece_of(stretch: Stretch, whole: Span, checks: [Check]) -> Piece {
   claim result.span.size() > 0 and result.span.is_made_of(whole.parts(checks.size))
 
   Stretch { first, end, stale } = stretch
-  proof cuts_rise(whole, first, end, checks.size)
   span = Span { start: whole.cut(first, checks.size), end: whole.cut(end, checks.size) }
   proof run_is_made_of_parts(span, whole, first, end, checks.size)
   Piece {

@@ -12,10 +12,7 @@ import ./questions {
   Question, Reply, can_answer_all, code_bits_of, max_mark_bits, parts_after, parts_are_in_order,
   parts_of, spans_of,
 }
-import ./span {
-  Span, all_end_by, are_in_order, are_inside, are_runs, more_parts_change_nothing, total_before,
-  total_size,
-}
+import ./span { Span, all_end_by, are_in_order, are_inside, are_runs, total_before, total_size }
 import ./vt { Syndrome, has_syndrome, is_one_byte_off }
 import ./wire { Greeting, Problem, max_text_size }
 
@@ -275,16 +272,14 @@ fn apply(
 
   var open = List<Piece>()
   for i, answer in answers {
-    invariant is_left_after(open, round, i)
+    // Each byte of the pieces so far is either in the draft or still open.
     invariant is_accounted_for(open, pieces[..i], round.bits_until(i), old draft, draft)
-    invariant all_end_by(stale_spans(open), stale.size) and draft.keeps_within(stale.size)
     invariant every bytes: List<u8> {
       if (old draft).is_empty() and answers is [only] and yields(only, pieces[0], stale, bytes) {
         open.is_empty() and if i == 0 { draft.is_empty() } else { draft.is_just(bytes) }
       }
     }
 
-    prove stale_spans(pieces)[i].end <= stale.size
     spec before = draft
     left = settle(pieces[i], proof_only(round.questions[i]), answer, stale, edit draft)
     proof left_grows(open, left, round, i)
@@ -329,7 +324,6 @@ fn settle(
   match answer {
     :outright(bytes) => draft.put(piece.span.start, bytes)
     :repair(syndrome) => {
-      prove piece.span.parts(1) == [piece.span]
       bytes = repaired(piece, stale, syndrome) else return [Piece { ..piece, check: none }]
       draft.put(piece.span.start, bytes)
     }

@@ -3,7 +3,7 @@
 import ./answers { answer_bits, check_width }
 import ./check { Attempt, Width, last_attempt }
 import ./piece { Piece, open_spans }
-import ./questions { Ask, Question, can_answer, max_mark_bits, min_part_size, spans_of }
+import ./questions { Ask, Question, can_answer, max_mark_bits, min_part_size }
 import ./span { are_inside, sizes_add_up, total_size }
 import ./wire { max_text_size }
 

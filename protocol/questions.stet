@@ -9,7 +9,7 @@
 part proofs/questions
 
 import ./bits { Reader, Writer, field, spells, unary }
-import ./span { Span, are_in_order, are_inside, division_is_in_order, is_in_a_part }
+import ./span { Span, are_in_order, are_inside, division_is_in_order }
 import ./wire { Problem }
 
 // An anchor is at least one 64-bit word, and has to lie within its part.

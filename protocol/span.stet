@@ -96,20 +96,6 @@ pub proof fn division_is_in_order(span: Span, count: Size) {
   require count > 0, span.size() / count > 0
   claim are_in_order(span.parts(count))
   claim every part in span.parts(count) { span.start <= part.start < part.end <= span.end }
-
-  prove every j in 0..count {
-    every i in 0..j { span.part(i, count).end <= span.part(j, count).start }
-  } by {
-    cuts_rise(span, i + 1, j, count)
-  }
-}
-
-pub proof fn more_parts_change_nothing(span: Span, before: [Span], parts: [Span], after: [Span]) {
-  require span.is_made_of(parts)
-  claim span.is_made_of(before + parts + after)
-
-  spec all = before + parts + after
-  prove every i, part in parts { all[before.size + i] == part }
 }
 
 proof fn run_covers(whole: Span, first: Int, end: Int, count: Size) {
@@ -133,7 +119,6 @@ pub proof fn run_is_made_of_parts(run: Span, whole: Span, first: Int, end: Int, 
   claim run.is_made_of(whole.parts(count))
 
   run_covers(whole, first, end, count)
-  cuts_rise(whole, first + 1, end, count)
   prove whole.parts(count)[first].start == run.start and whole.parts(count)[first].end <= run.end
   prove whole.parts(count)[end - 1].end == run.end
 }

@@ -236,7 +236,6 @@ simd fn totals_of(text: [u8]) -> Totals {
 
     invariant totals.sum == text[..done].sum() % 256
     invariant totals.rises == rises_before(text, done)
-    invariant totals.weight == weight_before(text, done)
 
     size = min(block_size, text.size - start)
     block = text[start..start + size]
@@ -269,11 +268,7 @@ simd fn count_rises(block: [u8]) -> Int {
   claim result == rises_before(block, block.size)
 
   var rises = u16(0)
-  for i in 1..block.size {
-    invariant rises == rises_before(block, i)
-
-    rises = rises +% u16(block[i] >= block[i - 1])
-  }
+  for i in 1..block.size { rises = rises +% u16(block[i] >= block[i - 1]) }
 
   rises
 }

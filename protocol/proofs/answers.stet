@@ -51,25 +51,9 @@ spec fn Round.has_syndromes(self, bits: [Int], text: [u8], count: Int) -> Bool {
   }
 }
 
-proof fn pieces_stay(round: Round, before: [u8], after: [u8], text: [u8], count: Int) {
-  require 0 <= count <= round.questions.size,
-    round.has_pieces(before, text, count),
-    before.is_prefix_of(after)
-  claim round.has_pieces(after, text, count)
-}
-
 proof fn pieces_grow(round: Round, before: [u8], text: [u8], count: Int) {
   require 0 <= count < round.questions.size, round.has_pieces(before, text, count)
   claim round.has_pieces(before + piece_of(round.questions[count], text), text, count)
-
-  pieces_stay(round, before, before + piece_of(round.questions[count], text), text, count)
-}
-
-proof fn syndromes_stay(round: Round, before: [Int], after: [Int], text: [u8], count: Int) {
-  require 0 <= count <= round.questions.size,
-    round.has_syndromes(before, text, count),
-    before.is_prefix_of(after)
-  claim round.has_syndromes(after, text, count)
 }
 
 proof fn fields_follow_pieces(round: Round, count: Int) {

@@ -80,20 +80,9 @@ proof fn left_grows(open: [Piece], left: [Piece], round: Round, i: Int) {
   claim is_left_after(open + left, round, i + 1)
 
   spec earlier = parts_of(round.questions[..i])
-  prove parts_of(round.questions[..i + 1]) == earlier + parts
   prove open_spans(open + left) == open_spans(open) + open_spans(left)
-  prove if i > 0 {
-    spans_of(round.questions)[i - 1].end <= spans_of(round.questions)[i].start
-  }
-
-  prove every span in open_spans(open) { span.is_made_of(earlier + parts) } by {
-    more_parts_change_nothing(span, [], earlier, parts)
-  }
-
-  prove every span in open_spans(left) { span.is_made_of(earlier + parts) } by {
-    more_parts_change_nothing(span, earlier, parts, [])
-  }
-
+  prove every span in open_spans(open) { span.is_made_of(earlier + parts) }
+  prove every span in open_spans(left) { span.is_made_of(earlier + parts) }
   runs_add_up(open_spans(left), question.span, parts)
 }
 
@@ -103,10 +92,7 @@ proof fn runs_add_up(spans: [Span], whole: Span, parts: [Span]) {
   claim spans.size == 0 or total_size(spans) <= spans[spans.size - 1].end - whole.start
   decreases spans.size
 
-  if spans.size > 0 {
-    prove spans[0].is_made_of(parts)
-    runs_add_up(spans[..spans.size - 1], whole, parts)
-  }
+  if spans.size > 0 { runs_add_up(spans[..spans.size - 1], whole, parts) }
 }
 
 // Whether the draft gained just the bytes of `pieces` that aren't still open, and took them from

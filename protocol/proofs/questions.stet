@@ -97,13 +97,6 @@ proof fn marking_keeps_up(questions: [Question], parts: [Span], count: Int) {
   decreases count
 
   if count > 0 { marking_keeps_up(questions, parts, count - 1) }
-  prove if can_mark(questions, parts) and next < questions.size {
-    questions[next].span.is_made_of(parts)
-  }
-
-  prove if can_mark(questions, parts) and 0 < next < questions.size {
-    spans_of(questions)[next - 1].start < spans_of(questions)[next].start
-  }
 }
 
 // A question that's under way either goes on through this part, or ended before it.
@@ -124,21 +117,6 @@ proof fn marking_follows(questions: [Question], parts: [Span], i: Int) {
   claim if can_mark(questions, parts) and marking_of(questions, parts, i) is :ask(_) {
     parts[i].end <= questions[next].span.end
   }
-
-  marking_keeps_up(questions, parts, i)
-  if can_mark(questions, parts) and next > 0 {
-    spec span = questions[next - 1].span
-    prove span.is_made_of(parts)
-    prove if parts[i - 1].end < span.end { is_in_a_part(parts[i - 1].end, parts) }
-    prove if parts[i - 1].end < span.end { parts[i - 1].end == parts[i].start }
-    prove if next < questions.size {
-      spans_of(questions)[next - 1].end <= spans_of(questions)[next].start
-    }
-  }
-
-  prove if can_mark(questions, parts) and next < questions.size {
-    questions[next].span.is_made_of(parts)
-  }
 }
 
 pub proof fn parts_are_in_order(questions: [Question], text_size: Int) {
@@ -152,12 +130,8 @@ pub proof fn parts_are_in_order(questions: [Question], text_size: Int) {
   if questions.last() is some(last) {
     spec earlier = questions[..questions.size - 1]
     spec count = last.ask.parts_left()
-    prove every i, question in earlier {
-      spans_of(questions)[i].end <= spans_of(questions)[earlier.size].start
-    }
 
     parts_are_in_order(earlier, last.span.start)
-    prove parts_of(questions) == parts_of(earlier) + last.span.parts(count)
     if count > 0 { division_is_in_order(last.span, count) }
   }
 }

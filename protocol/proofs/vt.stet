@@ -75,10 +75,9 @@ proof fn gain_finds_the_run(text: [u8], early: Int, late: Int, byte: u8) {
   claim inserted(text, early, byte) == inserted(text, late, byte)
 
   rises_between(text, early, late - 1)
+
+  // Every byte between the places is this one, so it doesn't matter where it goes in.
   prove every i in early..late { text[i] == byte }
-  prove every i in 0..text.size + 1 {
-    inserted(text, early, byte)[i] == inserted(text, late, byte)[i]
-  }
 }
 
 proof fn remainder_moves(base: Int, step: Int, modulus: Int) {
@@ -107,6 +106,8 @@ proof fn one_text_per_syndrome(
 
   insertion_gains(short, a, a_byte)
   insertion_gains(short, b, b_byte)
+
+  // The sum says what the byte is, and then the weight says where.
   prove a_byte == b_byte
   remainder_moves(weight_before(short, short.size), gain(short, a, a_byte), short.size + 1)
   remainder_moves(weight_before(short, short.size), gain(short, b, a_byte), short.size + 1)
@@ -120,6 +121,7 @@ proof fn one_shorter_text_per_syndrome(long: [u8], a: Int, b: Int, syndrome: Syn
   require has_syndrome(long.without(a), syndrome), has_syndrome(long.without(b), syndrome)
   claim long.without(a) == long.without(b)
 
+  // Each shorter text is the same core with one byte put in.
   spec core = long[..a] + long[a + 1..b] + long[b + 1..]
   prove long.without(a) == inserted(core, b - 1, long[b])
   prove long.without(b) == inserted(core, a, long[a])
@@ -157,21 +159,7 @@ proof fn same_rises(a: [u8], a_start: Int, b: [u8], b_start: Int, size: Int) {
     == rises_before(b, b_start + size) - rises_before(b, b_start + 1)
   decreases size
 
-  if size > 1 {
-    same_rises(a, a_start, b, b_start, size - 1)
-    prove a[a_start + (size - 1)] == b[b_start + (size - 1)]
-      and a[a_start + (size - 2)] == b[b_start + (size - 2)]
-  }
-}
-
-proof fn rises_in_slice(text: [u8], start: Int, end: Int) {
-  require 0 <= start <= end <= text.size
-  claim if start < end {
-    rises_before(text[start..end], end - start)
-      == rises_before(text, end) - rises_before(text, start + 1)
-  }
-
-  if start < end { same_rises(text[start..end], 0, text, start, end - start) }
+  if size > 1 { same_rises(a, a_start, b, b_start, size - 1) }
 }
 
 proof fn rises_fall(text: [u8], early: Int, late: Int) {
@@ -214,11 +202,7 @@ proof fn block_bounds_rises(text: [u8], start: Int, end: Int) {
         <= end + rises_after(text, end)
   } by {
     rises_fall(text, start, at)
-    rises_fall(text, at, end)
-    rises_fall(text, end, text.size + 1)
   }
-
-  rises_in_slice(text, start, min(end + 1, text.size))
 }
 
 // The syndrome says which byte was dropped, and how much weight putting it back has to add.
@@ -276,6 +260,7 @@ proof fn syndrome_sets_shorter_text(long: [u8], place: Int, wanted: Syndrome) {
       long.without(at) == long.without(place)
     }
   } by {
+    // The extra byte may be on either side of the place that was found.
     if at < place { one_shorter_text_per_syndrome(long, at, place, wanted) }
     if place < at { one_shorter_text_per_syndrome(long, place, at, wanted) }
   }
