@@ -29,13 +29,13 @@ pub fn check_width(attempt: Attempt, question_count: Size) -> Width {
   if attempt == 0 { min(11 + u64(question_count).bit_width(), 48) } else { 48 }
 }
 
-// A restart's checks are wider than those of any round before it, short of 2^36 questions.
-pub proof fn restarts_check_harder(attempt: Attempt, first_count: Size, later_count: Size) {
-  require attempt > 0, first_count < 1 << 36
-  claim check_width(attempt, later_count) > check_width(0, first_count)
-}
-
 fn Round.check_width(self) -> Width { check_width(@attempt, @questions.size) }
+
+// A restart's checks are wider than those of the first attempt, short of 2^36 questions in a round.
+pub proof fn restarts_check_harder(first: Round, later: Round) {
+  require first.attempt == 0, later.attempt > 0, first.questions.size < 1 << 36
+  claim later.check_width() > first.check_width()
+}
 
 // Returns the size of the answer about a piece of `size` bytes.
 pub fn answer_bits(size: Size, ask: Ask, check_bits: Width) -> Int {

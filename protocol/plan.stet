@@ -48,6 +48,11 @@ pub spec fn overhead_of(question: Question, width: Width) -> Int {
     + max_mark_bits * question.ask.parts_left()
 }
 
+spec fn is_worth_asking(piece: Piece, ask: Ask, width: Width) -> Bool {
+  expected_bits(piece, ask, width) <= 8 * piece.span.size()
+    and answer_bits(piece.span.size(), ask, width) < 8 * piece.span.size()
+}
+
 // Returns a question for each piece.
 pub fn plan(pieces: [Piece], terms: Terms) -> List<Question> {
   require pieces.size > 0
@@ -59,6 +64,12 @@ pub fn plan(pieces: [Piece], terms: Terms) -> List<Question> {
     or (terms.attempt < last_attempt
       and result.sum(it => overhead_of(it, check_width(terms.attempt, pieces.size)))
         <= terms.spare_bits)
+
+  // Each question is expected to cost no more than its piece would, and has a shorter answer.
+  claim every i, question in result {
+    question.ask is :outright
+      or is_worth_asking(pieces[i], question.ask, check_width(terms.attempt, pieces.size))
+  }
 
   // A lone piece that's one byte off is repaired, unless it's too short to be worth a round trip.
   claim if pieces is [piece] and piece.seems_one_edit() and terms.attempt < last_attempt {
