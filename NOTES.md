@@ -18,12 +18,13 @@
    more than sending the text would.
 6. The traffic that's reported is the traffic that crossed the link.
 7. No message, however damaged, crashes either end or makes it fill its memory.
+8. Any two builds that speak the same version can sync with each other.
 
 ## Other rules
 - Pieces are compared by short checks, so up to about one sync in fifty builds a draft that fails the
   whole-text checksum. The receiver then restarts from that draft with wider checks. If that fails
   too, it asks for the text outright, and after that it fails with `:checksum_mismatch`.
-- Each restart has its own allowance of a quarter more than the text.
+- Each restart has its own allowance of a quarter more than the text, plus 100 bytes.
 - The open pieces are all sent outright once another round would save less than `round_trip_cost`.
   So a very short text is sent whole, even if it's just one byte off.
 - Traffic leaves out the link's own framing, and any message that the receiver refused.

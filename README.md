@@ -36,7 +36,7 @@ themselves. You carry their messages, whole, once and in order:
 | `receiver.text` | The old text until `is_done()`, and then the sender's. A sync goes one way, so edits that only the receiver had are lost. |
 | `receiver.traffic` | Bytes `from_sender` and `from_receiver`, their `total()`, `exchanges` (round trips) and `restarts`. |
 | `Options { round_trip_cost: 64 }` | The last argument of `sync` or `Receiver.new`. It's what a round trip is worth in bytes, so raise it on a slow link to get fewer exchanges for more traffic. |
-| `Problem` | How a call fails. After `:malformed`, `:unknown_version` or `:already_over`, nothing has changed. `:checksum_mismatch` ends the sync, and the receiver keeps its old text. |
+| `Problem` | How a call fails. After `:malformed`, `:unknown_version` or `:already_over`, nothing has changed. `:checksum_mismatch` ends the sync, and the receiver keeps its old text. `sync` never fails. |
 
 Messages aren't encrypted or signed, so use a link whose other end you trust.
 
@@ -63,25 +63,46 @@ Changing g to ġ replaces one byte with two, which the checksum can't undo, so i
 is compressed, and a passage that has moved is sent again.
 
 ## What's proved
-These are about calls that return. That they do, without a crash, is only tested.
-- Whatever messages arrive, the receiver's text changes only to one that has the whole-text checksum
-  from the sender's first message, and a failure leaves it as it was. The proof rests on the receiver
-  comparing the checksums in every sync. The checksum is the first 16 bytes of the text's SHA-256,
-  which is only tested.
-- The text that `sync` returns has the corrected text's checksum.
-- `sync` finishes identical texts in one exchange.
-- The receiver's traffic counts each message that it accepts, and each reply, once.
-- The choice for each piece is to send it outright whenever that's cheaper than the estimated cost
-  of asking, or the question's answer would be as long as the piece. The estimate, and how those
-  choices are put into a round, are only tested.
+The proofs rely on the claims of Stet's std, cursor and xxh packages, and on there being enough
+memory.
+
+Over a sound link, as in `sync`, for any two texts and any options:
+- The sync finishes and doesn't fail. The receiver then has a text with the size and the whole-text
+  checksum of the sender's.
+- Identical texts finish in one exchange.
+- One dropped or extra byte is mended exactly, in two exchanges, wherever it is. That's for a text of
+  at least 42 bytes, or in general `round_trip_cost / 2 + 10`. The Varshamov-Tenengolts repair itself
+  is proved for any text that isn't empty.
+- There are at most two restarts, and the traffic is at most a quarter more than the text, plus 100
+  bytes, for each attempt.
+
+Whatever messages arrive, however damaged or hostile:
+- Neither end crashes, and `receive` always returns.
+- The receiver's text changes only to one that has the checksum from the sender's first message. This
+  rule is checked on every sync, and the proof is that nothing gets around that check.
+- A message that's refused changes nothing at either end. `:checksum_mismatch` ends the sync, and
+  changes nothing else.
+- The receiver's traffic counts each message that it accepts, and each reply, once. It stays within
+  the limit above, for the size that was announced.
+- The receiver's new text, and its draft of it, are never longer than its old text plus the bytes that
+  have arrived. No answer from the sender is more than twice as long as its text.
+- A round's plan asks for a piece outright whenever that's cheaper than the estimated cost of a
+  question, or the question's answer would be as long as the piece.
+- A restart's checks are wider than the first attempt's, short of 2^36 questions in one round.
+
+The checksum is the first 16 bytes of the text's SHA-256. Apart from identical texts and one-byte
+repairs, getting the sender's text *byte for byte* rests on no other text having the same checksum,
+which can't be proved.
 
 ## What's only tested
-- Texts that differ do end up the same, byte for byte.
-- One dropped or extra byte is undone wherever it is. That's tried on every short text of three
-  letters, at every position of longer ones, and against a plain search.
-- A sync with no restart costs at most a quarter more than the text, plus 100 bytes.
-- Damaged, repeated or hostile messages crash neither end, and a size that's only announced takes no
-  memory.
+- Texts with several differences are cheap to sync, and seldom need a restart. That depends on the
+  anchors and checks finding what the texts share, and on the estimates of cost. The proofs would
+  allow such a text to be sent whole.
+- A restart's checks are different hashes from the ones that were fooled.
+- The bytes of version 1 don't change from build to build. tests/version_1.tests has recordings.
+- A size that's only announced takes no memory and no time. Nothing proves a limit on the time that a
+  message takes, or on the working memory beyond the texts above.
+- The SHA-256 that std gives is the standard one, by one known value.
 
 The message formats are described at the top of wire.stet, questions.stet and answers.stet, in
 protocol/.
