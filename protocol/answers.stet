@@ -110,6 +110,8 @@ pub spec fn piece_of(question: Question, text: [u8]) -> [u8] {
 }
 
 pub fn Round.answer(self, text: [u8]) -> List<u8> {
+  // This one also runs, since the thorough tests pass in damaged texts.
+  require @questions.all(question => question.span.end <= text.size)
   proved require can_answer_all(@questions, text.size)
   claim @is_answered_by(result, text)
 

@@ -32,9 +32,9 @@ pub spec fn accounts_for(piece: Piece, open: [Piece], before: Draft, after: Draf
 
 // Adds the parts that match to the draft, and returns the pieces that are left, in order.
 pub fn divide(piece: Piece, division: Division, stale: [u8], edit draft: Draft) -> List<Piece> {
-  proved require 1 < division.checks.size == division.anchors.size + 1
+  require piece.stale.end <= stale.size, 1 < division.checks.size == division.anchors.size + 1
   proved require piece.span.size() / division.checks.size >= min_part_size
-  proved require piece.stale.end <= stale.size and draft.keeps_within(stale.size)
+  proved require draft.keeps_within(stale.size)
   claim accounts_for(piece, result, old draft, draft)
   claim are_runs(open_spans(result), piece.span, piece.span.parts(division.checks.size))
   claim all_end_by(stale_spans(result), stale.size) and draft.keeps_within(stale.size)

@@ -69,7 +69,8 @@ pub fn Draft.put(edit self, at: Size, bytes: [u8]) {
 // Returns the text, and leaves the draft empty. The patches have to cover its `size` bytes exactly
 // once.
 pub fn Draft.finish(edit self, stale: [u8], size: Size) -> List<u8> {
-  proved require @keeps_within(stale.size)
+  // This one also runs, since the thorough tests pass in damaged texts.
+  require @patches.all(patch => patch.source is :fresh or patch.span.end <= stale.size)
   proved require every at: Int { @size_before(at) == min(at, size) - min(at, 0) }
   claim result.size == size and size == (old self).size()
   claim every bytes: List<u8> {
