@@ -114,6 +114,18 @@ test "costlier round trips mean fewer of them" {
   expect sync(corrected, stale, Options { round_trip_cost: u32.max_value() }).traffic.exchanges == 2
 }
 
+test "a short piece is sent outright beside the repairs, and doesn't cost another round trip" {
+  corrected = samples.transcript(1, 10_000)
+  var stale = copy corrected
+  stale[9100] = '?'
+  for at in [7100, 5100, 3100, 1100] { _ = stale.remove(at) }
+
+  // The first question leaves five pieces of 200 bytes, and four of them can be repaired.
+  outcome = sync(corrected, stale, Options { round_trip_cost: 500 })
+  expect outcome.text == corrected and outcome.traffic.exchanges == 3
+  expect outcome.traffic.total() <= 500
+}
+
 test "special letters come through byte for byte" {
   // The last two pairs are one letter written in two ways, and neither is normalized to the other.
   (right, wrong) = each(
