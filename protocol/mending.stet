@@ -7,7 +7,7 @@ import ./check { Attempt, last_attempt }
 import ./divide { divide }
 import ./draft { Draft }
 import ./piece { Piece, open_size, open_spans, stale_spans }
-import ./plan { Terms, are_about, are_all_outright, overhead_of, plan }
+import ./plan { Terms, are_about, are_all_outright, overhead_of, plan, splits_pay }
 import ./questions {
   Question, Reply, can_answer_all, code_bits_of, max_mark_bits, parts_after, parts_are_in_order,
   parts_of, spans_of,
@@ -17,7 +17,7 @@ import ./vt { Syndrome, has_syndrome, is_one_byte_off }
 import ./wire { Greeting, Problem, max_text_size }
 
 pub type Mending {
-  round_trip_cost: u32,
+  pub readonly round_trip_cost: u32,
 
   // The size of the sender's text.
   pub readonly size: Size,
@@ -50,6 +50,7 @@ pub spec fn Mending.is_sound(self, text_size: Int) -> Bool {
     and @can_finish_from(@pieces, text_size)
     and -max_overdraft <= @budget <= budget_for(@size)
     and can_pay_for(@round, @budget)
+    and splits_pay(@round.questions, @round.attempt, 8 * @round_trip_cost)
     and (@round.attempt < last_attempt or @is_asking_for_all())
 }
 
@@ -107,6 +108,7 @@ pub fn Mending.begin(
   spec sent = result.1
   claim mending_after.is_sound(stale_size) and mending_after.held() == stale_size
   claim mending_after.size == greeting.size and mending_after.round.attempt == 0
+  claim mending_after.round_trip_cost == round_trip_cost
   claim mending_after.round.is_asked_by(sent, [Span.whole(greeting.size)], 0, greeting.size)
   claim sent.size > 0 and mending_after.budget == budget_for(greeting.size) - sent.size
   claim every stale: List<u8>, corrected: List<u8> {
@@ -133,6 +135,7 @@ pub fn Mending.restart(edit self, take failed_draft: List<u8>) -> List<u8>? {
   claim if result is some(reply) {
     (every text_size: Size { @is_sound(text_size) })
       and @size == old @size
+      and @round_trip_cost == old @round_trip_cost
       and @held() == @size
       and @round.attempt == old @round.attempt + 1
       and @round.questions.size == 1
@@ -160,6 +163,7 @@ pub fn Mending.advance(edit self, text: [u8], message: [u8]) -> Progress fails P
   proved require @is_sound(text.size)
   claim if fails { fails :malformed and identical(self, old self) }
   claim @size == old @size and @round.attempt == old @round.attempt
+  claim @round_trip_cost == old @round_trip_cost
   claim if succeeds and result is :ask(reply) {
     @is_sound(text.size)
       and @round.is_asked_by(reply, parts_of(old @round.questions), @round.attempt, @size)
@@ -211,6 +215,7 @@ fn Mending.ask_about(
   claim identical(self, Mending { ..old self, round: @round, pieces: old pieces, budget: @budget })
   claim @round.attempt == old @round.attempt
   claim can_answer_all(@round.questions, @size) and are_about(@round.questions, @pieces)
+  claim splits_pay(@round.questions, @round.attempt, 8 * @round_trip_cost)
   claim @round.attempt < last_attempt or are_all_outright(@round.questions)
   claim if old pieces is [piece]
       and piece.seems_one_edit()

@@ -53,6 +53,22 @@ spec fn is_worth_asking(piece: Piece, ask: Ask, width: Width) -> Bool {
     and answer_bits(piece.span.size(), ask, width) < 8 * piece.span.size()
 }
 
+// Whether the pieces that are split, if any, would cost at least as much outright as their
+// questions, their answers and the round trip that has to follow.
+pub spec fn splits_pay(questions: [Question], attempt: Attempt, round_trip_bits: Int) -> Bool {
+  (every question in questions { question.ask is not :split(_) })
+    or questions.sum(it => most_saved_by_split(it, check_width(attempt, questions.size)))
+      >= round_trip_bits
+}
+
+spec fn most_saved_by_split(question: Question, width: Width) -> Int {
+  if question.ask is :split(_) {
+    8 * question.span.size() - overhead_of(question, width)
+  } else {
+    0
+  }
+}
+
 // Returns a question for each piece.
 pub fn plan(pieces: [Piece], terms: Terms) -> List<Question> {
   require pieces.size > 0
@@ -70,6 +86,9 @@ pub fn plan(pieces: [Piece], terms: Terms) -> List<Question> {
     question.ask is :outright
       or is_worth_asking(pieces[i], question.ask, check_width(terms.attempt, pieces.size))
   }
+
+  // No round trip is spent on pieces that are cheaper to send, whatever else the round asks.
+  claim splits_pay(result, terms.attempt, terms.round_trip_bits)
 
   // A lone piece that's one byte off is repaired, unless it's too short to be worth a round trip.
   claim if pieces is [piece] and piece.seems_one_edit() and terms.attempt < last_attempt {

@@ -25,6 +25,9 @@ pub type Receiver {
 }
   claim if @stage is :done(wanted) { checksum_of(@text) == wanted }
 
+  // Each round's questions are weighed against the cost of a round trip that the caller chose.
+  claim if @stage is :mending(_, mending) { mending.round_trip_cost == @options.round_trip_cost }
+
   // Whatever messages arrive, the traffic stays within its limit for the size that was announced.
   claim @traffic.restarts <= last_attempt and @traffic.exchanges <= @traffic.from_receiver
   claim match @stage {
