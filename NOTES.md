@@ -25,7 +25,9 @@
   whole-text checksum. The receiver then restarts from that draft with wider checks. If that fails
   too, it asks for the text outright, and after that it fails with `:checksum_mismatch`.
 - Each restart has its own allowance of a quarter more than the text, plus 100 bytes.
-- The open pieces are all sent outright once another round would save less than `round_trip_cost`.
-  So a very short text is sent whole, even if it's just one byte off.
+- The pieces that need dividing are sent outright once another round would save less than
+  `round_trip_cost` on them. Repairs may well finish in the round that asks for them, so when nothing
+  is divided they have to save half of it. So a very short text is sent whole, even if it's just one
+  byte off.
 - Traffic leaves out the link's own framing, and any message that the receiver refused.
 - A Sender or a Receiver serves one sync. To try again after a broken link, make new ones.

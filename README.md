@@ -53,11 +53,11 @@ These are from bench/main.stet, on made-up transcripts. The times are for both e
 |-|-|-:|-:|-:|
 | 100 KB | none | 23 | 1 | 0.1 ms |
 | 100 KB | 1 dropped or extra byte | 28 | 2 | 0.2 ms |
-| 100 KB | 100 dropped or extra bytes | 1,407 | 9 | 0.3 ms |
+| 100 KB | 100 dropped or extra bytes | 1,400 | 8 | 0.3 ms |
 | 100 KB | 100 changes like g to ġ | 5,734 | 10 | 0.4 ms |
 | 100 KB | a new passage of 5 KB | 5,454 | 5 | 0.2 ms |
 | 100 KB | an unrelated text | 101,087 | 5 | 0.5 ms |
-| 100 MB | 100,000 dropped or extra bytes | 1,901,402 | 15 | 0.4 s |
+| 100 MB | 100,000 dropped or extra bytes | 1,901,417 | 14 | 0.4 s |
 
 Changing g to ġ replaces one byte with two, which the checksum can't undo, so it costs more. Nothing
 is compressed, and a passage that has moved is sent again.
@@ -88,6 +88,8 @@ Whatever messages arrive, however damaged or hostile:
   have arrived. No answer from the sender is more than twice as long as its text.
 - A round's plan asks for a piece outright whenever that's cheaper than the estimated cost of a
   question, or the question's answer would be as long as the piece.
+- Pieces are divided only if sending them would cost at least as much as their questions, their
+  answers and `round_trip_cost` together. Weighing repairs against a round trip is only tested.
 - A restart's checks are wider than the first attempt's, short of 2^36 questions in one round.
 
 The checksum is the first 16 bytes of the text's SHA-256. Apart from identical texts and one-byte

@@ -103,32 +103,36 @@ pub fn plan(pieces: [Piece], terms: Terms) -> List<Question> {
   widest = terms.round_trip_bits / (typical_part_bits * pieces.size)
   questions = pieces.map(piece => Question { span: piece.span, ask: choose(piece, widest, width) })
 
-  var saving = 0, overhead = 0
+  var split_saving = 0, repair_saving = 0, overhead = 0
   proof sizes_add_up(open_spans(pieces), max_text_size)
   for i, question in questions {
     spec size_so_far = total_size(open_spans(pieces)[..i])
 
-    invariant 0 <= overhead <= 8 * size_so_far and 0 <= saving <= 8 * size_so_far
+    invariant 0 <= overhead <= 8 * size_so_far
+    invariant 0 <= split_saving <= 8 * size_so_far and 0 <= repair_saving <= 8 * size_so_far
     invariant if i == 1 and questions[0].ask is :repair {
-      saving == outright_bits(pieces[0]) - expected_bits(pieces[0], :repair, width)
+      repair_saving == outright_bits(pieces[0]) - expected_bits(pieces[0], :repair, width)
     }
 
     invariant overhead == questions[..i].sum(it => overhead_of(it, width))
+    invariant split_saving <= questions[..i].sum(it => most_saved_by_split(it, width))
 
     prove total_size(open_spans(pieces)[..i + 1]) <= total_size(open_spans(pieces))
     if question.ask is :outright { continue }
-    saving += outright_bits(pieces[i]) - expected_bits(pieces[i], question.ask, width)
+    saving = outright_bits(pieces[i]) - expected_bits(pieces[i], question.ask, width)
+    if question.ask is :repair { repair_saving += saving } else { split_saving += saving }
     overhead += overhead_bits(pieces[i], question.ask, width)
   }
 
-  // A split is sure to need another round trip, where repairs are about as likely to finish as not.
-  has_split = questions.any(question => question.ask is :split(_))
-  saving -= if has_split { terms.round_trip_bits } else { terms.round_trip_bits / 2 }
-  if terms.attempt < last_attempt and saving >= 0 and overhead <= terms.spare_bits {
-    return questions
-  }
+  // A split is sure to need another round trip, so the splits have to pay for it by themselves.
+  may_ask = terms.attempt < last_attempt and overhead <= terms.spare_bits
+  if may_ask and split_saving >= terms.round_trip_bits { return questions }
 
-  pieces.map(piece => Question { span: piece.span, ask: :outright })
+  // Repairs are about as likely to finish as not.
+  keeps_repairs = may_ask and repair_saving >= terms.round_trip_bits / 2
+  questions.map(it => {
+    if keeps_repairs and it.ask is :repair { it } else { Question { ..it, ask: :outright } }
+  })
 }
 
 fn choose(piece: Piece, widest: Size, width: Width) -> Ask {

@@ -32,6 +32,15 @@ test "pieces are sent outright when another round trip would cost more" {
   expect asks([piece_of(50, 49)], costly) == [:outright]
 }
 
+test "splits have to pay for a round trip by themselves, and repairs for half of one" {
+  costly = Terms { ..easy, round_trip_bits: 8 * 100 }
+  expect asks([piece_of(5000, 4999), piece_of(100, 100)], costly) == [:repair, :outright]
+  expect asks([piece_of(5000, 4999), piece_of(200, 200)], costly) == [:repair, :split(7)]
+  expect asks([piece_of(20, 19), piece_of(200, 200)], costly) == [:repair, :split(7)]
+  expect asks([piece_of(60, 59), piece_of(40, 40)], costly) == [:repair, :outright]
+  expect asks([piece_of(50, 49), piece_of(100, 100)], costly) == [:outright, :outright]
+}
+
 test "lost anchors are replaced by closer ones, until the text seems to be new" {
   unplaced = Piece { ..piece_of(10_000, 10_000), check: none }
   expect asks([Piece { ..unplaced, part_count: 4 }], easy) == [:split(11)]
