@@ -3,7 +3,10 @@
 // Tuning the receiver's choices doesn't, but keep the old recordings for the sender's tests.
 
 import codec
+import sha256
 import tinysync { Options, Receiver, Sender }
+import ../protocol/anchors { anchor_width }
+import ../protocol/answers { check_width }
 
 // The recordings depend on this text, so it's not shared with other tests.
 fn word_list(size: Size) -> List<u8> {
@@ -92,4 +95,36 @@ test "the answers about pieces of each size, and in each attempt, are as recorde
   expect sender.receive([0b0_10_10_1]) == bytes_of(first_split)
   expect sender.receive([0b0_10_10_10]) == bytes_of(second_split)
   expect sender.receive([0b1000_10]) == bytes_of(third_repair)
+}
+
+// The checks' width depends on how many questions there are. The answers are too long to
+// write out, so each digest is the start of their SHA-256.
+test "rounds of many questions are as recorded" {
+  (count, first_reply, digest) = each(
+    (8, "e5", "b8ce27c664490562"),
+    (100, "058e", "dd1ce86e83fddf2a"),
+    (5000, "05808703", "d123c5b8216e5f4a"),
+    (70_000, "0500f81601", "a4fc788c74631f4c"),
+  )
+
+  // The first reply asks for `count` parts, and the second for each of those in two.
+  var sender = Sender.new(word_list(16 * count))
+  first = sender.receive(bytes_of(first_reply)) else panic("the sender stopped")
+  second = sender.receive(halve_each(count)) else panic("the sender stopped")
+  expect codec.hex(sha256.sha256(first + second)[..8]) == digest
+}
+
+// The bit for `more`, and then the bits 0, 1 and 1 for each part.
+fn halve_each(part_count: Size) -> List<u8> {
+  var reply = List.filled(3 * part_count / 8 + 1, u8(0))
+  for bit in 0..=3 * part_count {
+    if bit % 3 != 1 { reply[bit / 8] |= u8(1) << (bit % 8) }
+  }
+
+  reply
+}
+
+test "the widths for pieces and rounds that are too large to record haven't changed" {
+  expect [24, 30, 36, 37, 48].map(power => anchor_width(1 << power)) == [37, 46, 55, 56, 56]
+  expect [20, 28, 35, 36, 45].map(power => check_width(0, 1 << power)) == [32, 40, 47, 48, 48]
 }
