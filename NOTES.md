@@ -1,6 +1,11 @@
 # Notes
 
 ## Open questions about the spec
+- **Are fewer restarts worth a version 2?** Checks widen with a round's questions, but not with their
+  parts, and a raised `round_trip_cost` asks for many parts at once. With 10,000 slips in 10 MB, a cost
+  of 20,000 restarts four syncs in ten, each for about two more exchanges. The text still arrives
+  right. Widening the checks with the parts brought that to one in a hundred, for no more traffic,
+  but it changes the messages, so every village would have to upgrade at once. It's been left as is.
 - **Which way do corrections flow?** With no shared history there's nothing to merge against, so one
   end is the sender and the receiver's text becomes a copy of the sender's. Corrections that only
   the receiver had are lost.
@@ -21,9 +26,11 @@
 8. Any two builds that speak the same version can sync with each other.
 
 ## Other rules
-- Pieces are compared by short checks, so up to about one sync in fifty builds a draft that fails the
-  whole-text checksum. The receiver then restarts from that draft with wider checks. If that fails
-  too, it asks for the text outright, and after that it fails with `:checksum_mismatch`.
+- Pieces are compared by short checks, so a sync sometimes builds a draft that fails the whole-text
+  checksum. At the default cost that's about one sync in a hundred, or a few for a text of many
+  megabytes, and it's more at a higher cost. The receiver then restarts from that draft with wider
+  checks. If that fails too, it asks for the text outright, and after that it fails with
+  `:checksum_mismatch`.
 - Each restart has its own allowance of a quarter more than the text, plus 100 bytes.
 - The pieces that need dividing are sent outright once another round would save less than
   `round_trip_cost` on them. Repairs may well finish in the round that asks for them, so when nothing

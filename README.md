@@ -97,9 +97,9 @@ repairs, getting the sender's text *byte for byte* rests on no other text having
 which can't be proved.
 
 ## What's only tested
-- Texts with several differences are cheap to sync, and seldom need a restart. That depends on the
-  anchors and checks finding what the texts share, and on the estimates of cost. The proofs would
-  allow such a text to be sent whole.
+- Texts with several differences are cheap to sync, and at the default `round_trip_cost` they seldom
+  need a restart. That depends on the anchors and checks finding what the texts share, and on the
+  estimates of cost. The proofs would allow such a text to be sent whole.
 - A restart's checks are different hashes from the ones that were fooled.
 - The bytes of version 1 don't change from build to build. tests/version_1.tests has recordings.
 - A size that's only announced takes no memory and no time. Nothing proves a limit on the time that a

@@ -48,6 +48,17 @@ test "a correction costs tens of bytes, and all of them share a few round trips"
   expect outcome.traffic.total() <= 100 * 90 and outcome.traffic.exchanges <= 10
 }
 
+test "at the default cost, a sync seldom needs a restart" {
+  corrected = samples.transcript(1, 10_000)
+  slips = each(samples.Slips.all)
+  var restarts = 0
+  for seed in 0..300 {
+    restarts += sync(corrected, samples.misspelled(corrected, seed, 100, slips)).traffic.restarts
+  }
+
+  expect restarts <= 300 / 50
+}
+
 test "no sync costs much more than sending the text" {
   size = each(0, 1, 30, 200, 3000, 30_000)
   corrected = samples.transcript(1, size)

@@ -24,7 +24,8 @@ pub data Division { anchors: List<Int>, checks: List<Check> }
 
 pub type Answer = outright([u8]) | repair(Syndrome) | split(Division)
 
-// Checks widen as a round grows, so that a false match anywhere in it stays unlikely.
+// Checks widen with the number of questions, so that a false match anywhere in a round stays
+// unlikely while each split has few parts. NOTES.md has an open question about splits with many.
 pub fn check_width(attempt: Attempt, question_count: Size) -> Width {
   if attempt == 0 { min(11 + u64(question_count).bit_width(), 48) } else { 48 }
 }
