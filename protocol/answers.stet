@@ -110,6 +110,7 @@ pub spec fn piece_of(question: Question, text: [u8]) -> [u8] {
   text[min(question.span.start, text.size)..min(question.span.end, text.size)]
 }
 
+// allow(slow-guard): it goes through the questions anyway
 pub fn Round.answer(self, text: [u8]) -> List<u8> {
   // This one also runs, since the thorough tests pass in damaged texts.
   require @questions.all(question => question.span.end <= text.size)

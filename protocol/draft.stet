@@ -68,6 +68,7 @@ pub fn Draft.put(edit self, at: Size, bytes: [u8]) {
 
 // Returns the text, and leaves the draft empty. The patches have to cover its `size` bytes exactly
 // once.
+// allow(slow-guard): it goes through the patches anyway
 pub fn Draft.finish(edit self, stale: [u8], size: Size) -> List<u8> {
   // This one also runs, since the thorough tests pass in damaged texts.
   require @patches.all(patch => patch.source is :fresh or patch.span.end <= stale.size)
