@@ -39,6 +39,10 @@ pub fn sync(corrected: [u8], stale: [u8], options: Options = Options {}) -> Outc
     succeeds and result.text == corrected and result.traffic.exchanges == 2
   }
 
+  claim if options == Options {} and corrected.size >= 42 and vt.is_one_byte_off(stale, corrected) {
+    succeeds and result.text == corrected and result.traffic.exchanges == 2
+  }
+
   // Each of up to three attempts costs at most a quarter more than the text, and 100 bytes.
   claim succeeds and result.traffic.restarts <= 2
   claim succeeds
