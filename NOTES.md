@@ -12,6 +12,9 @@
 - **What is one exchange?** It's taken to be one message from the sender and the receiver's reply.
 - **Who deals with a lossy link?** The caller does. The package makes and reads messages, and expects
   them whole, once and in order. If they aren't, a sync may fail, but the rules below still hold.
+- **Should a failed sync's traffic count everything?** It leaves out the messages that the receiver
+  failed on. After `:checksum_mismatch` the last of those is the whole text, so the figure can be far
+  below what crossed the link. The alternative is to count them, and then a refusal changes something.
 
 ## Rules that must always hold
 1. My transcript is replaced only by a text whose whole-text checksum matches the sender's. Until
@@ -21,7 +24,8 @@
 4. One dropped or extra byte is mended from a checksum, wherever it is.
 5. A piece is sent outright when that costs less than more questions, so a sync never costs much
    more than sending the text would.
-6. The traffic that's reported is the traffic that crossed the link.
+6. The traffic that's reported is the traffic that crossed the link, apart from the link's own framing
+   and any message that the receiver failed on.
 7. No message, however damaged, crashes either end or makes it fill its memory.
 8. Any two builds that speak the same version can sync with each other.
 
@@ -36,5 +40,5 @@
   `round_trip_cost` on them. Repairs may well finish in the round that asks for them, so when nothing
   is divided they have to save half of it. So a very short text is sent whole, even if it's just one
   byte off.
-- Traffic leaves out the link's own framing, and any message that the receiver refused.
+- A receiver that fails has no reply, so the sender isn't told. The caller has to end its wait.
 - A Sender or a Receiver serves one sync. To try again after a broken link, make new ones.

@@ -19,7 +19,7 @@ Add the package with `stet add DIR village/tinysync`. `sync` runs both ends in o
     }
 
 Over a real link, one village has a `Sender` and the other a `Receiver`. They do no input or output
-themselves. You carry their messages, whole, once and in order:
+themselves. You carry their messages, whole, once and in order, even one that's empty:
 
     var sender = tinysync.Sender.new(copy corrected.bytes)
     var receiver = tinysync.Receiver.new(copy stale.bytes)
@@ -60,7 +60,8 @@ These are from bench/main.stet, on made-up transcripts. The times are for both e
 | 100 MB | 100,000 dropped or extra bytes | 1,901,417 | 14 | 0.4 s |
 
 Changing g to ġ replaces one byte with two, which the checksum can't undo, so it costs more. Nothing
-is compressed, and a passage that has moved is sent again.
+is compressed, and a passage that has moved is sent again. Anchors are hard to place in a text that's
+mostly one refrain, so many slips in one can cost several times as much, up to the whole text.
 
 ## What's proved
 The proofs rely on the claims of Stet's std, cursor and xxh packages, and on there being enough

@@ -116,6 +116,14 @@ test "a text that the receiver has none of is sent outright at once" {
   expect traffic.exchanges == 2 and traffic.total() <= 100 * story.size + 24
 }
 
+test "an empty text is sent as an empty message, which the link has to carry" {
+  var near = Sender.new([]), far = Receiver.new(copy story.bytes)
+  expect near.receive(far.receive(near.first_message())) == List<u8>()
+  expect not far.is_done()
+  expect near.receive(far.receive([])) is none
+  expect far.is_done() and far.text.is_empty()
+}
+
 test "costlier round trips mean fewer of them" {
   corrected = samples.transcript(1, 100_000)
   stale = samples.misspelled(corrected, 1, 20, :mixed)
