@@ -99,12 +99,7 @@ pub fn Writer.put_unary(edit self, zeros: Int) {
 pub fn Writer.finish(take self) -> List<u8> {
   claim spells(result, (old self).bits()) and (old self).bytes().is_prefix_of(result)
 
-  spec before = @inner
   @inner.align()
-  prove every at in before.position()..8 * @inner.out.size { bit_at(@inner.out, at) == 0 } by {
-    low_bits.unwritten_bit_is_zero(before.out, before.out.size, before.buffer, before.pending, at)
-  }
-
   @inner.finish()
 }
 

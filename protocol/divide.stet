@@ -178,6 +178,7 @@ fn trim(
           + size_before(at, whole, checks.size, stretch.first, stretch.end)
     }
 
+    // No stale byte is taken twice.
     invariant draft.size() + rest.size() == (old draft).size() + stretch.stale.size()
 
     part = whole.part(first, checks.size)

@@ -116,10 +116,6 @@ proof fn comes_next(patches: [Patch], i: Int, done: Size, size: Size) {
   claim patches[i].at == done
 
   spec start = patches[i].at
-  prove patched_before(patches, start)
-    == patched_before(patches[..i], start) + patched_before(patches[i..], start)
-  prove patched_before(patches, start + 1)
-    == patched_before(patches[..i], start + 1) + patched_before(patches[i..], start + 1)
 
   // No later patch can fill a gap before this one, and this one takes the byte at its start.
   prove patched_before(patches[i..], start) == 0 and patched_before(patches[i..], start + 1) > 0

@@ -123,6 +123,8 @@ proof fn one_shorter_text_per_syndrome(long: [u8], a: Int, b: Int, syndrome: Syn
 
   // Each shorter text is the same core with one byte put in.
   spec core = long[..a] + long[a + 1..b] + long[b + 1..]
+
+  // These say which byte each one has, and where.
   prove long.without(a) == inserted(core, b - 1, long[b])
   prove long.without(b) == inserted(core, a, long[a])
   one_text_per_syndrome(core, b - 1, long[b], a, long[a], syndrome)
@@ -162,14 +164,6 @@ proof fn same_rises(a: [u8], a_start: Int, b: [u8], b_start: Int, size: Int) {
   if size > 1 { same_rises(a, a_start, b, b_start, size - 1) }
 }
 
-proof fn rises_fall(text: [u8], early: Int, late: Int) {
-  require 0 <= early <= late
-  claim 0 <= rises_after(text, early) - rises_after(text, late) <= late - early
-  decreases late - early
-
-  if early < late { rises_fall(text, early, late - 1) }
-}
-
 // Whether an edit at `at` could shift the weight by this much.
 spec fn is_possible(text: [u8], at: Int, shift: Int) -> Bool {
   shift == 0
@@ -200,8 +194,6 @@ proof fn block_bounds_rises(text: [u8], start: Int, end: Int) {
       and start + rises_after(text, start)
         <= at + rises_after(text, at)
         <= end + rises_after(text, end)
-  } by {
-    rises_fall(text, start, at)
   }
 }
 
