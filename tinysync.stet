@@ -28,6 +28,7 @@ pub fn sync(corrected: [u8], stale: [u8], options: Options = Options {}) -> Outc
   claim succeeds
     and wire.checksum_of(result.text) == wire.checksum_of(corrected)
     and result.text.size == corrected.size
+    and result.traffic.refused == 0
   claim if corrected == stale {
     succeeds and result.text == stale and result.traffic.exchanges == 1
   }
@@ -53,6 +54,7 @@ pub fn sync(corrected: [u8], stale: [u8], options: Options = Options {}) -> Outc
   var message = near.first_message()
   loop {
     invariant near.corrected() == corrected and far.awaits(message, near)
+    invariant far.traffic.refused == 0
     invariant if is_repairable { far.needs_one_repair(corrected) }
     invariant if corrected == stale {
       far.wanted() is none and far.text == stale and far.traffic.exchanges == 0

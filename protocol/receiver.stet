@@ -4,7 +4,7 @@ import ./check { last_attempt }
 import ./mending { Mending, is_worth_repairing, max_overdraft }
 import ./questions { Reply }
 import ./sender { Sender }
-import ./traffic { Traffic }
+import ./traffic { Traffic, max_refused }
 import ./vt { is_one_byte_off }
 import ./wire { Checksum, Greeting, Problem, announces, checksum_of }
 
@@ -28,16 +28,19 @@ pub type Receiver {
   // Each round's questions are weighed against the cost of a round trip that the caller chose.
   claim if @stage is :mending(_, mending) { mending.round_trip_cost == @options.round_trip_cost }
 
-  // Whatever messages arrive, the traffic stays within its limit for the size that was announced.
+  claim @traffic.refused <= min(@traffic.from_sender, max_refused)
+
+  // Whatever messages arrive, the traffic that isn't refused stays within its limit for the size
+  // that was announced.
   claim @traffic.restarts <= last_attempt and @traffic.exchanges <= @traffic.from_receiver
   claim match @stage {
-    :waiting => @traffic == Traffic {}
+    :waiting => @traffic == Traffic { from_sender: @traffic.refused, refused: @traffic.refused }
     :mending(_, mending) => mending.is_sound(@text.size)
-      and mending.held() <= @text.size + @traffic.from_sender
+      and mending.held() <= @text.size + @traffic.accepted()
       and mending.round.attempt == @traffic.restarts
-      and @traffic.total() + mending.budget + max_overdraft
+      and @traffic.total() - @traffic.refused + mending.budget + max_overdraft
         < traffic_limit(mending.size, @traffic.restarts)
-    :done(_) => @traffic.total() <= traffic_limit(@text.size, @traffic.restarts)
+    :done(_) => @traffic.total() - @traffic.refused <= traffic_limit(@text.size, @traffic.restarts)
     :failed => true
   }
 
@@ -116,14 +119,15 @@ pub fn Receiver.receive(edit self, message: [u8]) -> List<u8> fails Problem {
   claim old @stage is :waiting or @stage is :failed or @wanted() == (old self).wanted()
   claim (@stage is :waiting) == (old @stage is :waiting and fails)
 
-  // A refused message changes nothing at all. A mismatch ends the sync, and changes nothing else.
+  // Apart from the traffic, a refused message changes nothing, and a mismatch only ends the sync.
   claim if fails :checksum_mismatch {
-    identical(self, Receiver { ..old self, stage: :failed })
+    identical(self, Receiver { ..old self, traffic: @traffic, stage: :failed })
   } else if fails {
-    identical(self, old self)
+    identical(self, Receiver { ..old self, traffic: @traffic })
   }
 
-  claim (fails :already_over) == (old @stage is :done(_) | :failed)
+  spec was_over = old @stage is :done(_) | :failed
+  claim (fails :already_over) == was_over
 
   // A greeting for the text that's already here finishes the sync.
   claim if old @stage is :waiting and announces(message, checksum_of(old @text), old @text.size) {
@@ -133,13 +137,26 @@ pub fn Receiver.receive(edit self, message: [u8]) -> List<u8> fails Problem {
   // Once it's done, it stays done.
   claim if (old self).is_done() { fails and @is_done() and @text == old @text }
 
-  // Each message that's accepted, and its reply, is counted once.
-  claim if succeeds {
+  // Until the sync is over, every byte that arrives is counted, however the call ends. The ceiling
+  // is the one that README.md gives.
+  spec ceiling = 1 << 55
+  claim if was_over {
+    @traffic == old @traffic
+  } else if succeeds or old @traffic.refused + message.size <= ceiling {
     @traffic.from_sender == old @traffic.from_sender + message.size
+  }
+
+  // A message is either part of an exchange or refused.
+  claim if succeeds {
+    @traffic.refused == old @traffic.refused
       and @traffic.from_receiver == old @traffic.from_receiver + result.size
       and @traffic.exchanges == old @traffic.exchanges + 1
-  } else {
-    @traffic == old @traffic
+  } else if not was_over {
+    @traffic.refused == min(old @traffic.refused + message.size, ceiling)
+      and @traffic.accepted() == (old @traffic).accepted()
+      and @traffic.from_receiver == old @traffic.from_receiver
+      and @traffic.exchanges == old @traffic.exchanges
+      and @traffic.restarts == old @traffic.restarts
   }
 
   // Over a sound link, it accepts each of the sender's messages, and the two stay in step.
@@ -155,8 +172,8 @@ pub fn Receiver.receive(edit self, message: [u8]) -> List<u8> fails Problem {
 
   claim if succeeds { result.size > 0 }
 
-  // The text grows by no more than the bytes that have arrived, whatever size was announced.
-  claim @text.size <= old @text.size + @traffic.from_sender
+  // The text grows by no more than the bytes that were accepted, whatever size was announced.
+  claim @text.size <= old @text.size + @traffic.accepted()
 
   if @stage is :waiting { @greet(message) } else { @mend(message) }
 }

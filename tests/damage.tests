@@ -1,6 +1,6 @@
 // What happens when the link, or the other end, can't be trusted.
 
-import tinysync { Options, Receiver, Sender }
+import tinysync { Options, Receiver, Sender, Traffic }
 import ../bench/samples
 import ../protocol/wire { Greeting }
 
@@ -80,6 +80,46 @@ test "after refusing a message, each end still accepts the real one" {
 
   expect receiver.text == corrected
   expect receiver.traffic == tinysync.sync(corrected, stale).traffic
+}
+
+// A receiver, with a meter on its link.
+type Metered { receiver: Receiver, seen: Traffic = Traffic {}, is_over: Bool = false }
+
+// Returns the receiver's reply, or none if it failed.
+fn Metered.deliver(edit self, message: [u8]) -> List<u8>? {
+  if @is_over {
+    expect @receiver.receive(message) fails :already_over
+    return none
+  }
+
+  @seen.from_sender += message.size
+  reply = @receiver.receive(message) catch problem {
+    @seen.refused += message.size
+    @is_over = problem is :checksum_mismatch
+    return none
+  }
+
+  @seen.from_receiver += reply.size
+  @seen.exchanges += 1
+  @is_over = @receiver.is_done()
+  reply
+}
+
+// Each message is sent until it gets a reply. A wrong checksum makes the sync end in a mismatch.
+test "the traffic is what a meter on the link shows, whatever arrives" (harms: List<Harm?>) {
+  corrected = samples.transcript(3, 600)
+  stale = samples.misspelled(corrected, 3, 3, :mixed)
+  var sender = Sender.new(corrected), link = Metered { receiver: Receiver.new(stale) }
+  var message = sender.first_message(), last_message = List<u8>()
+  message[1] ^= each(0, 1)
+  for harm in harms + List<Harm?>.filled(20, none) {
+    arrived = if harm is some(it) { harmed(message, last_message, it) } else { message }
+    reply = link.deliver(arrived)
+    expect Traffic { ..link.receiver.traffic, restarts: 0 } == link.seen
+    if reply is some(bytes) and (sender.receive(bytes) catch _ { none }) is some(next) {
+      last_message = replace(edit message, next)
+    }
+  }
 }
 
 test "no room is taken for a size that's only announced" {
