@@ -105,7 +105,8 @@ pub fn Receiver.new(take text: List<u8>, options: Options = Options {}) -> Recei
 pub fn Receiver.is_done(self) -> Bool { @stage is :done(_) }
 
 // Returns the reply to send back, which has to be sent even when the receiver is done. After
-// :checksum_mismatch the sync is over. Any other failure changes nothing.
+// :checksum_mismatch the sync is over. After :malformed or :unknown_version it can go on, and only
+// the traffic has changed.
 pub fn Receiver.receive(edit self, message: [u8]) -> List<u8> fails Problem {
   claim terminates
 
@@ -175,7 +176,10 @@ pub fn Receiver.receive(edit self, message: [u8]) -> List<u8> fails Problem {
   // The text grows by no more than the bytes that were accepted, whatever size was announced.
   claim @text.size <= old @text.size + @traffic.accepted()
 
-  if @stage is :waiting { @greet(message) } else { @mend(message) }
+  (if @stage is :waiting { @greet(message) } else { @mend(message) }) catch problem {
+    if problem is not :already_over { count_refused(edit @traffic, message) }
+    fail problem
+  }
 }
 
 fn Receiver.greet(edit self, message: [u8]) -> List<u8> fails Problem {
@@ -223,4 +227,12 @@ inline fn counted(edit traffic: Traffic, message: [u8], take reply: List<u8>) ->
   traffic.from_receiver += reply.size
   traffic.exchanges += 1
   reply
+}
+
+// Adds a message that got no reply to the traffic. At the ceiling both counts stop together, so
+// that their difference is still the bytes that were accepted.
+inline fn count_refused(edit traffic: Traffic, message: [u8]) {
+  size = min(message.size, max_refused - traffic.refused)
+  traffic.from_sender += size
+  traffic.refused += size
 }

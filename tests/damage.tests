@@ -68,10 +68,11 @@ test "after refusing a message, each end still accepts the real one" {
   corrected = samples.transcript(3, 5000)
   stale = samples.misspelled(corrected, 3, 10, :mixed)
   var sender = Sender.new(corrected), receiver = Receiver.new(stale)
-  var message = sender.first_message()
+  var message = sender.first_message(), refused = 0
   loop {
     expect receiver.receive(message[..message.size - 1]) fails :malformed
     expect receiver.receive(message + [0]) fails :malformed
+    refused += 2 * message.size
     reply = receiver.receive(message)
     expect sender.receive(reply[..reply.size - 1]) fails :malformed
     expect sender.receive(reply + [0]) fails :malformed
@@ -79,7 +80,8 @@ test "after refusing a message, each end still accepts the real one" {
   }
 
   expect receiver.text == corrected
-  expect receiver.traffic == tinysync.sync(corrected, stale).traffic
+  sound = tinysync.sync(corrected, stale).traffic
+  expect receiver.traffic == Traffic { ..sound, from_sender: sound.from_sender + refused, refused }
 }
 
 // A receiver, with a meter on its link.

@@ -1,8 +1,13 @@
 // What the receiver counts when a sync goes wrong.
 
-import tinysync { Receiver, Sender }
+import tinysync { Receiver, Sender, Traffic }
 
 const transcript = "aġviq aŋun iqaluk siḷa\n".repeat(1000).into_bytes()
+const one_byte_short = concat([transcript[..1150], transcript[1151..]])
+
+fn exchange(message: [u8], edit sender: Sender, edit receiver: Receiver) -> List<u8> {
+  sender.receive(receiver.receive(message)) else panic("the sync ended early")
+}
 
 // Flips a bit of the greeting's checksum, so that no draft can match it. Runs the first three
 // exchanges, and returns the fourth message, which is the whole text.
@@ -10,10 +15,7 @@ fn last_message_after_flip(edit receiver: Receiver) -> List<u8> {
   var sender = Sender.new(transcript)
   var message = sender.first_message()
   message[1] ^= 1
-  for _ in 0..3 {
-    message = sender.receive(receiver.receive(message)) else panic("the sync ended early")
-  }
-
+  for _ in 0..3 { message = exchange(message, edit sender, edit receiver) }
   message
 }
 
@@ -23,7 +25,68 @@ test "the message that fails the checksum is counted, and nothing after it is" {
   expect receiver.receive(message) fails :checksum_mismatch
   expect receiver.text == transcript and receiver.traffic.total() == 27_231
 
-  traffic = receiver.traffic
+  traffic = Traffic {
+    from_sender: 27_226,
+    refused: 27_000,
+    from_receiver: 5,
+    exchanges: 3,
+    restarts: 2,
+  }
+
+  expect receiver.traffic == traffic
   expect receiver.receive(message) fails :already_over
   expect receiver.traffic == traffic
+}
+
+test "only the last of several drafts that fail the checksum is refused" {
+  var receiver = Receiver.new([])
+  message = last_message_after_flip(edit receiver)
+  expect receiver.receive(message) fails :checksum_mismatch
+  expect receiver.text.is_empty()
+  expect receiver.traffic
+    == Traffic { from_sender: 54_160, refused: 27_000, from_receiver: 4, exchanges: 3, restarts: 2 }
+}
+
+test "a greeting of an unknown version is counted, and isn't an exchange" {
+  var sender = Sender.new(transcript), receiver = Receiver.new(one_byte_short)
+  var foreign = sender.first_message()
+  foreign[0] = 9
+  expect receiver.receive(foreign) fails :unknown_version(9)
+  expect receiver.traffic == Traffic { from_sender: 22, refused: 22 }
+
+  message = exchange(sender.first_message(), edit sender, edit receiver)
+  _ = receiver.receive(message)
+  expect receiver.is_done() and receiver.text == transcript
+  expect receiver.traffic
+    == Traffic { from_sender: 47, refused: 22, from_receiver: 2, exchanges: 2 }
+}
+
+test "a message that's cut short is counted, and one that comes after the end isn't" {
+  var sender = Sender.new(transcript), receiver = Receiver.new(one_byte_short)
+  message = exchange(sender.first_message(), edit sender, edit receiver)
+  expect receiver.receive(message[..message.size - 1]) fails :malformed
+  expect receiver.traffic == Traffic { from_sender: 24, refused: 2, from_receiver: 1, exchanges: 1 }
+
+  _ = receiver.receive(message)
+  expect receiver.is_done() and receiver.text == transcript
+  traffic = Traffic { from_sender: 27, refused: 2, from_receiver: 2, exchanges: 2 }
+  expect receiver.traffic == traffic
+  expect receiver.receive(message) fails :already_over
+  expect receiver.traffic == traffic
+}
+
+test "refused bytes use up no allowance" {
+  var sender = Sender.new(transcript), receiver = Receiver.new(one_byte_short)
+  message = exchange(sender.first_message(), edit sender, edit receiver)
+  for _ in 0..100 { expect receiver.receive([0; 1000]) fails :malformed }
+  _ = receiver.receive(message)
+  expect receiver.is_done() and receiver.text == transcript
+  expect receiver.traffic
+    == Traffic { from_sender: 100_025, refused: 100_000, from_receiver: 2, exchanges: 2 }
+}
+
+test "over a sound link, nothing is refused" {
+  outcome = tinysync.sync(transcript, one_byte_short)
+  expect outcome.text == transcript
+  expect outcome.traffic == Traffic { from_sender: 25, refused: 0, from_receiver: 2, exchanges: 2 }
 }
