@@ -1,5 +1,7 @@
 // The end whose text is out of date. This is the only module that can replace that text.
 
+part proofs/receiver
+
 import ./check { last_attempt }
 import ./mending { Mending, is_worth_repairing, max_overdraft }
 import ./questions { Reply }
@@ -124,7 +126,7 @@ pub fn Receiver.receive(edit self, message: [u8]) -> List<u8> fails Problem {
   claim if fails :checksum_mismatch {
     identical(self, Receiver { ..old self, traffic: @traffic, stage: :failed })
   } else if fails {
-    identical(self, Receiver { ..old self, traffic: @traffic })
+    @is_like(old self)
   }
 
   spec was_over = old @stage is :done(_) | :failed

@@ -1,6 +1,7 @@
 // What the receiver counts when a sync goes wrong.
 
 import tinysync { Receiver, Sender, Traffic }
+import ../bench/samples
 
 const transcript = "aġviq aŋun iqaluk siḷa\n".repeat(1000).into_bytes()
 const one_byte_short = concat([transcript[..1150], transcript[1151..]])
@@ -83,6 +84,22 @@ test "refused bytes use up no allowance" {
   expect receiver.is_done() and receiver.text == transcript
   expect receiver.traffic
     == Traffic { from_sender: 100_025, refused: 100_000, from_receiver: 2, exchanges: 2 }
+}
+
+test "a flood before every message of a long sync alters no reply" (seed: u32) {
+  corrected = samples.transcript(seed, 3000)
+  stale = samples.misspelled(corrected, seed, 20, :mixed)
+  flood = List.filled(10 * corrected.size, u8(0))
+  var sender = Sender.new(corrected), quiet = Receiver.new(stale), flooded = Receiver.new(stale)
+  var message = sender.first_message()
+  loop {
+    expect flooded.receive(flood) fails :malformed | :unknown_version(0)
+    reply = quiet.receive(message)
+    expect flooded.receive(message) == reply
+    message = sender.receive(reply) else break
+  }
+
+  expect flooded.is_done() and flooded.text == corrected
 }
 
 test "over a sound link, nothing is refused" {
