@@ -12,9 +12,6 @@
 - **What is one exchange?** It's taken to be one message from the sender and the receiver's reply.
 - **Who deals with a lossy link?** The caller does. The package makes and reads messages, and expects
   them whole, once and in order. If they aren't, a sync may fail, but the rules below still hold.
-- **Should a failed sync's traffic count everything?** It leaves out the messages that the receiver
-  failed on. After `:checksum_mismatch` the last of those is the whole text, so the figure can be far
-  below what crossed the link. The alternative is to count them, and then a refusal changes something.
 
 ## Rules that must always hold
 1. My transcript is replaced only by a text whose whole-text checksum matches the sender's. Until
@@ -24,10 +21,13 @@
 4. One dropped or extra byte is mended from a checksum, wherever it is.
 5. A piece is sent outright when that costs less than more questions, so a sync never costs much
    more than sending the text would.
-6. The traffic that's reported is the traffic that crossed the link, apart from the link's own framing
-   and any message that the receiver failed on.
+6. The traffic that I'm shown is every byte that reached my receiver before the sync was over, and
+   every byte that it replied, whether or not the sync worked. The link's own framing isn't counted,
+   and README.md gives the ceiling on refused bytes.
 7. No message, however damaged, crashes either end or makes it fill its memory.
 8. Any two builds that speak the same version can sync with each other.
+9. If the real message follows one that was refused as malformed or of an unknown version, the sync
+   goes on exactly as it would have.
 
 ## Other rules
 - Pieces are compared by short checks, so a sync sometimes builds a draft that fails the whole-text

@@ -34,9 +34,14 @@ themselves. You carry their messages, whole, once and in order, even one that's 
 | Name | What it is |
 |-|-|
 | `receiver.text` | The old text until `is_done()`, and then the sender's. A sync goes one way, so edits that only the receiver had are lost. |
-| `receiver.traffic` | Bytes `from_sender` and `from_receiver`, their `total()`, `exchanges` (round trips) and `restarts`. |
+| `receiver.traffic` | Bytes `from_sender` and `from_receiver`, their `total()`, `exchanges` (round trips) and `restarts`. `refused` is how many of the bytes in `from_sender` were in messages that the receiver failed on. |
 | `Options { round_trip_cost: 64 }` | The last argument of `sync` or `Receiver.new`. It's what a round trip is worth in bytes, so raise it on a slow link to get fewer exchanges for more traffic. |
-| `Problem` | How a call fails. After `:malformed`, `:unknown_version` or `:already_over`, nothing has changed. `:checksum_mismatch` ends the sync, and the receiver keeps its old text. `sync` never fails. |
+| `Problem` | How a call fails. After `:malformed` or `:unknown_version`, only the receiver's traffic has changed, and the sync can go on. `:checksum_mismatch` ends the sync, and the receiver keeps its old text. `:already_over` changes nothing. `sync` never fails. |
+
+The traffic counts every message that the receiver is given until the sync is done or has failed, and
+is then final. A message that fails with `:malformed`, `:unknown_version` or `:checksum_mismatch` is
+refused. It gets no reply, so it isn't an exchange. `refused` stops at 2^55 bytes (32 PiB), and refused
+bytes beyond that are left out of `from_sender` too.
 
 Messages aren't encrypted or signed, so use a link whose other end you trust.
 
@@ -68,8 +73,8 @@ The proofs rely on the claims of Stet's std, cursor and xxh packages, and on the
 memory.
 
 Over a sound link, as in `sync`, for any two texts and any options:
-- The sync finishes and doesn't fail. The receiver then has a text with the size and the whole-text
-  checksum of the sender's.
+- The sync finishes and doesn't fail, and `refused` is 0. The receiver then has a text with the size
+  and the whole-text checksum of the sender's.
 - Identical texts finish in one exchange.
 - One dropped or extra byte is mended exactly, in two exchanges, wherever it is. That's for a text of
   at least 42 bytes, or in general `round_trip_cost / 2 + 10`. The Varshamov-Tenengolts repair itself
@@ -81,12 +86,16 @@ Whatever messages arrive, however damaged or hostile:
 - Neither end crashes, and `receive` always returns.
 - The receiver's text changes only to one that has the checksum from the sender's first message. This
   rule is checked on every sync, and the proof is that nothing gets around that check.
-- A message that's refused changes nothing at either end. `:checksum_mismatch` ends the sync, and
-  changes nothing else.
-- The receiver's traffic counts each message that it accepts, and each reply, once. It stays within
-  the limit above, for the size that was announced.
+- The receiver's traffic counts each message and each reply once, up to the ceiling on refused bytes.
+  Once the sync is over, nothing changes.
+- A message that the receiver refuses adds its size to `from_sender` and `refused`, and changes
+  nothing else, except that `:checksum_mismatch` ends the sync. A reply that the sender refuses
+  changes nothing.
+- After `:malformed` or `:unknown_version`, the receiver gives every later message the reply or the
+  failure that it would have, and ends with the same text.
+- The traffic that wasn't refused stays within the limit above, for the size that was announced.
 - The receiver's new text, and its draft of it, are never longer than its old text plus the bytes that
-  have arrived. No answer from the sender is more than twice as long as its text.
+  it has accepted. No answer from the sender is more than twice as long as its text.
 - A round's plan asks for a piece outright whenever that's cheaper than the estimated cost of a
   question, or the question's answer would be as long as the piece.
 - Pieces are divided only if sending them would cost at least as much as their questions, their
