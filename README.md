@@ -35,7 +35,7 @@ themselves. You carry their messages, whole, once and in order, even one that's 
 |-|-|
 | `receiver.text` | The old text until `is_done()`, and then the sender's. A sync goes one way, so edits that only the receiver had are lost. |
 | `receiver.traffic` | Bytes `from_sender` and `from_receiver`, their `total()`, `exchanges` (round trips) and `restarts`. `refused` is how many of the bytes in `from_sender` were in messages that the receiver failed on. |
-| `Options { round_trip_cost: 64 }` | The last argument of `sync` or `Receiver.new`. It's what a round trip is worth in bytes, so raise it on a slow link to get fewer exchanges for more traffic. |
+| `Options { round_trip_cost: 64 }` | The last argument of `sync` or `Receiver.new`. It's what a round trip is worth in bytes, so raise it on a slow link to get fewer exchanges for more traffic. That makes restarts likelier on large texts: at 20,000, about 9% of syncs of 1 MB restart, and 35% of 10 MB (see "What it costs"). |
 | `Problem` | How a call fails. After `:malformed` or `:unknown_version`, only the receiver's traffic has changed, and the sync can go on. `:checksum_mismatch` ends the sync, and the receiver keeps its old text. `:already_over` changes nothing. `sync` never fails. |
 
 The traffic counts every message that the receiver is given until the sync is done or has failed, and
@@ -67,6 +67,15 @@ These are from bench/main.stet, on made-up transcripts. The times are for both e
 Changing g to ġ replaces one byte with two, which the checksum can't undo, so it costs more. Nothing
 is compressed, and a passage that has moved is sent again. Anchors are hard to place in a text that's
 mostly one refrain, so many slips in one can cost several times as much, up to the whole text.
+
+Raising `round_trip_cost` makes it likelier that a draft fails the whole-text checksum, and the sync
+restarts. The text still arrives right, and at a cost of 20,000 it takes about two more exchanges.
+This is how many syncs restarted, with a slip for every 1,000 bytes:
+
+| Text | Syncs at each cost | Cost 64 | Cost 2,000 | Cost 20,000 |
+|-|-:|-:|-:|-:|
+| 1 MB | 1,000 | 1% | 8% | 9% |
+| 10 MB | 400 | 2% | 14% | 35% |
 
 ## What's proved
 The proofs rely on the claims of Stet's std, cursor and xxh packages, and on there being enough
