@@ -18,11 +18,17 @@ pub type Receiver = receiver.Receiver
 pub type Options = receiver.Options
 pub type Traffic = traffic.Traffic
 pub type Problem = wire.Problem
+pub type Version = wire.Version
 
 pub data Outcome { text: List<u8>, traffic: Traffic }
 
 // Runs both ends in one process, and returns the receiver's new text and the traffic it took.
-pub fn sync(corrected: [u8], stale: [u8], options: Options = Options {}) -> Outcome fails Problem {
+pub fn sync(
+  corrected: [u8],
+  stale: [u8],
+  options: Options = Options {},
+  version: Version = 1,
+) -> Outcome fails Problem {
   // Any two texts finish. Nothing is lost between the ends here, so it never fails.
   claim terminates
   claim succeeds
@@ -50,7 +56,7 @@ pub fn sync(corrected: [u8], stale: [u8], options: Options = Options {}) -> Outc
     and result.traffic.total()
       <= (result.traffic.restarts + 1) * (corrected.size + corrected.size / 4 + 100)
 
-  var near = Sender.new(copy corrected), far = Receiver.new(copy stale, options)
+  var near = Sender.new(copy corrected, version), far = Receiver.new(copy stale, options)
   var message = near.first_message()
   loop {
     invariant near.corrected() == corrected and far.awaits(message, near)

@@ -6,12 +6,12 @@ import ./protocol/vt
 const story = "Aġviq tikitchuq Utqiaġviŋmun. Siḷa alappaaq. Aŋun sikł̣aqaqtuq. Akłaq niġiruq.\n"
 
 test "any text becomes any other" (corrected: List<u8>, stale: List<u8>) {
-  expect sync(corrected, stale).text == corrected
+  expect sync(corrected, stale, version: each(1, 2)).text == corrected
 }
 
 test "identical texts finish in one exchange" {
   text = each("", story, story.repeat(1000))
-  outcome = sync(text, text)
+  outcome = sync(text, text, version: each(1, 2))
   expect outcome.text == text.bytes
   expect outcome.traffic.exchanges == 1 and outcome.traffic.total() <= 24
 }
@@ -37,13 +37,13 @@ test "a text of 42 bytes is long enough to be repaired, and one of 20 is sent wh
 test "scattered corrections are mended" (seed: u32, size: u16, count: u8) {
   corrected = samples.transcript(seed, size / 4)
   stale = samples.misspelled(corrected, seed, count, each(samples.Slips.all))
-  expect sync(corrected, stale).text == corrected
+  expect sync(corrected, stale, version: each(1, 2)).text == corrected
 }
 
 test "a correction costs tens of bytes, and all of them share a few round trips" {
   corrected = samples.transcript(1, 100_000)
   stale = samples.misspelled(corrected, 1, 100, each(samples.Slips.all))
-  outcome = sync(corrected, stale)
+  outcome = sync(corrected, stale, version: each(1, 2))
   expect outcome.text == corrected
   expect outcome.traffic.total() <= 100 * 90 and outcome.traffic.exchanges <= 10
 }
@@ -51,9 +51,11 @@ test "a correction costs tens of bytes, and all of them share a few round trips"
 test "at the default cost, a sync seldom needs a restart" {
   corrected = samples.transcript(1, 10_000)
   slips = each(samples.Slips.all)
+  version = each(1, 2)
   var restarts = 0
   for seed in 0..300 {
-    restarts += sync(corrected, samples.misspelled(corrected, seed, 100, slips)).traffic.restarts
+    stale = samples.misspelled(corrected, seed, 100, slips)
+    restarts += sync(corrected, stale, version: version).traffic.restarts
   }
 
   expect restarts <= 300 / 50
@@ -64,7 +66,7 @@ test "no sync costs much more than sending the text" {
   corrected = samples.transcript(1, size)
   gap = each(2, 8, 16, 24, 32, 64)
   stale = each(samples.misspelled(corrected, 1, size / gap, :mixed), samples.transcript(gap, size))
-  outcome = sync(corrected, stale, Options { round_trip_cost: each(0, 64) })
+  outcome = sync(corrected, stale, Options { round_trip_cost: each(0, 64) }, each(1, 2))
   expect outcome.text == corrected
   expect outcome.traffic.total() <= size + size / 4 + 100
 }
@@ -81,7 +83,7 @@ test "evenly spaced slips don't lure a sync past its budget" {
     if at % gap == gap - 1 { stale.extend(slip) } else { stale.push(byte) }
   }
 
-  outcome = sync(corrected, stale, Options { round_trip_cost: each(0, 64) })
+  outcome = sync(corrected, stale, Options { round_trip_cost: each(0, 64) }, each(1, 2))
   expect outcome.text == corrected and outcome.traffic.restarts == 0
   expect outcome.traffic.total() <= size + size / 4 + 100
 }
@@ -97,7 +99,7 @@ test "a passage that's added, removed or moved costs about its own size at most"
     (concat([text[5000..], text[..5000]]), 5000),
   )
 
-  outcome = sync(text, stale)
+  outcome = sync(text, stale, version: each(1, 2))
   expect outcome.text == text and outcome.traffic.total() <= new_bytes + 1000
 }
 
@@ -112,12 +114,12 @@ test "repeated phrases don't lead the anchors astray" {
 }
 
 test "a text that the receiver has none of is sent outright at once" {
-  traffic = sync(story.repeat(100), "").traffic
+  traffic = sync(story.repeat(100), "", version: each(1, 2)).traffic
   expect traffic.exchanges == 2 and traffic.total() <= 100 * story.size + 24
 }
 
 test "an empty text is sent as an empty message, which the link has to carry" {
-  var near = Sender.new([]), far = Receiver.new(copy story.bytes)
+  var near = Sender.new([], each(1, 2)), far = Receiver.new(copy story.bytes)
   expect near.receive(far.receive(near.first_message())) == List<u8>()
   expect not far.is_done()
   expect near.receive(far.receive([])) is none
@@ -160,8 +162,9 @@ test "special letters come through byte for byte" {
   around = story.repeat(10)
   corrected = "{around}a{right}a{around}"
   stale = "{around}a{wrong}a{around}"
-  expect sync(corrected, stale).text == corrected.bytes
-  expect sync(stale, corrected).text == stale.bytes
+  version = each(1, 2)
+  expect sync(corrected, stale, version: version).text == corrected.bytes
+  expect sync(stale, corrected, version: version).text == stale.bytes
 }
 
 test "a wrong repair that passes its check is caught by the checksum, and mended again" {
@@ -195,7 +198,8 @@ test "a slip that passes a part's check is found by the restart's checks, and me
 test "the traffic is what crossed the link, and the text changes only at the end" {
   corrected = story.repeat(20)
   stale = corrected.replace("ḷ", "l")
-  var near = Sender.new(copy corrected.bytes), far = Receiver.new(copy stale.bytes)
+  version = each(1, 2)
+  var near = Sender.new(copy corrected.bytes, version), far = Receiver.new(copy stale.bytes)
   var message = near.first_message(), seen = Traffic {}
   loop {
     expect far.text == stale.bytes and not far.is_done()
@@ -207,14 +211,14 @@ test "the traffic is what crossed the link, and the text changes only at the end
   }
 
   expect far.text == corrected.bytes and far.is_done()
-  expect far.traffic == seen and sync(corrected, stale).traffic == seen
+  expect far.traffic == seen and sync(corrected, stale, version: version).traffic == seen
   expect far.receive(message) fails :already_over
   expect near.receive([0]) fails :already_over
 }
 
 test "a text that never matches its checksum is never adopted" {
   stale = story.replace("ġ", "g")
-  var near = Sender.new(copy story.bytes), far = Receiver.new(copy stale.bytes)
+  var near = Sender.new(copy story.bytes, each(1, 2)), far = Receiver.new(copy stale.bytes)
   var message = near.first_message()
   message[1] ^= 1
   expect run_from(message, edit near, edit far) fails :checksum_mismatch

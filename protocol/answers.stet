@@ -15,10 +15,10 @@ import ./check { Attempt, Check, Width }
 import ./questions { Ask, PartCount, Question, Reply, can_answer_all, min_part_size, spans_of }
 import ./span { Span, sizes_add_up }
 import ./vt { Syndrome, has_syndrome, weight_of }
-import ./wire { Problem, max_text_size }
+import ./wire { Problem, Version, max_text_size }
 
 // One batch of questions, and what else both ends need to agree on its answers' layout.
-pub data Round { attempt: Attempt, questions: List<Question> }
+pub data Round { version: Version, attempt: Attempt, questions: List<Question> }
 
 pub data Division { anchors: List<Int>, checks: List<Check> }
 

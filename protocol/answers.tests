@@ -4,6 +4,7 @@ const text: [u8; 8] = [200, 1, 1, 7, 100, 'a', 'b', 'c']
 
 fn repair_then_outright() -> Round {
   Round {
+    version: 1,
     attempt: 0,
     questions: [
       Question { span: Span { start: 0, end: 5 }, ask: :repair },
@@ -28,10 +29,10 @@ test "answers of the wrong size, or with an impossible weight or padding, are re
   expect round.read_answers(['b', 'c', 53, 0b1100]) fails :malformed
 }
 
-test "a division reads back" (piece: List<u8>, attempt: Attempt) {
+test "a division reads back" (piece: List<u8>, version: Version, attempt: Attempt) {
   if piece.size < 24 { return }
   span = Span.whole(piece.size)
-  round = Round { attempt, questions: [Question { span, ask: :split(3) }] }
+  round = Round { version, attempt, questions: [Question { span, ask: :split(3) }] }
   message = round.answer(piece)
   checks = List.filled_by(3, i => Check.of(span.part(i, 3).of(piece), attempt, round.check_width()))
   expect round.read_answers(message) == [:split(Division { anchors: anchors_of(piece, 3), checks })]
@@ -43,6 +44,6 @@ test "the sizes that a plan goes by are those of the answers" {
 
   // Eight answers of any size in bits come to that many bytes.
   question = Question { span: Span.whole(size), ask }
-  round = Round { attempt: each(0, 1), questions: List.filled(8, question) }
+  round = Round { version: each(1, 2), attempt: each(0, 1), questions: List.filled(8, question) }
   expect round.answer(List.filled(size, u8(1))).size == answer_bits(size, ask, round.check_width())
 }

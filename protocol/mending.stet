@@ -14,7 +14,7 @@ import ./questions {
 }
 import ./span { Span, all_end_by, are_in_order, are_inside, are_runs, total_before, total_size }
 import ./vt { Syndrome, has_syndrome, is_one_byte_off }
-import ./wire { Greeting, Problem, max_text_size }
+import ./wire { Greeting, Problem, Version, max_text_size }
 
 pub type Mending {
   pub readonly round_trip_cost: u32,
@@ -109,6 +109,7 @@ pub fn Mending.begin(
   claim mending_after.is_sound(stale_size) and mending_after.held() == stale_size
   claim mending_after.size == greeting.size and mending_after.round.attempt == 0
   claim mending_after.round_trip_cost == round_trip_cost
+  claim mending_after.round.version == greeting.version
   claim mending_after.round.is_asked_by(sent, [Span.whole(greeting.size)], 0, greeting.size)
   claim sent.size > 0 and mending_after.budget == budget_for(greeting.size) - sent.size
   claim every stale: List<u8>, corrected: List<u8> {
@@ -122,7 +123,7 @@ pub fn Mending.begin(
   }
 
   whole = Span.whole(greeting.size)
-  var mending = Mending.new(0, whole.size(), round_trip_cost)
+  var mending = Mending.new(greeting.version, 0, whole.size(), round_trip_cost)
   piece = Piece { span: whole, stale: Span.whole(stale_size), check: greeting.check }
   reply = mending.ask_about([piece], [whole])
   (mending, reply)
@@ -137,6 +138,7 @@ pub fn Mending.restart(edit self, take failed_draft: List<u8>) -> List<u8>? {
       and @size == old @size
       and @round_trip_cost == old @round_trip_cost
       and @held() == @size
+      and @round.version == old @round.version
       and @round.attempt == old @round.attempt + 1
       and @round.questions.size == 1
       and Reply.restart(@round.questions[0]).is_said_by(reply, [Span.whole(@size)], @size)
@@ -146,15 +148,15 @@ pub fn Mending.restart(edit self, take failed_draft: List<u8>) -> List<u8>? {
 
   if @round.attempt == last_attempt { return none }
   whole = Span.whole(@size)
-  self = Mending.new(@round.attempt + 1, @size, @round_trip_cost)
+  self = Mending.new(@round.version, @round.attempt + 1, @size, @round_trip_cost)
   @failed_draft = failed_draft
   @ask_about([Piece { span: whole, stale: whole, check: none }], [whole], is_restart: true)
 }
 
-fn Mending.new(attempt: Attempt, size: Size, round_trip_cost: u32) -> Mending {
+fn Mending.new(version: Version, attempt: Attempt, size: Size, round_trip_cost: u32) -> Mending {
   require size <= max_text_size
 
-  round = Round { attempt, questions: [] }
+  round = Round { version, attempt, questions: [] }
   Mending { round_trip_cost, size, round, budget: budget_for(size), draft: Draft.new() }
 }
 
@@ -163,7 +165,7 @@ pub fn Mending.advance(edit self, text: [u8], message: [u8]) -> Progress fails P
   proved require @is_sound(text.size)
   claim if fails { fails :malformed and identical(self, old self) }
   claim @size == old @size and @round.attempt == old @round.attempt
-  claim @round_trip_cost == old @round_trip_cost
+  claim @round_trip_cost == old @round_trip_cost and @round.version == old @round.version
   claim if succeeds and result is :ask(reply) {
     @is_sound(text.size)
       and @round.is_asked_by(reply, parts_of(old @round.questions), @round.attempt, @size)
@@ -213,7 +215,7 @@ fn Mending.ask_about(
   proved require @budget <= budget_for(@size)
   proved require 8 * @budget >= 8 * total_size(open_spans(pieces)) + max_mark_bits * parts.size - 16
   claim identical(self, Mending { ..old self, round: @round, pieces: old pieces, budget: @budget })
-  claim @round.attempt == old @round.attempt
+  claim @round.version == old @round.version and @round.attempt == old @round.attempt
   claim can_answer_all(@round.questions, @size) and are_about(@round.questions, @pieces)
   claim splits_pay(@round.questions, @round.attempt, 8 * @round_trip_cost)
   claim @round.attempt < last_attempt or are_all_outright(@round.questions)

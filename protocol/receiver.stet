@@ -8,7 +8,7 @@ import ./questions { Reply }
 import ./sender { Sender }
 import ./traffic { Traffic, max_refused }
 import ./vt { is_one_byte_off }
-import ./wire { Checksum, Greeting, Problem, announces, checksum_of }
+import ./wire { Checksum, Greeting, Problem, Version, announces, checksum_of }
 
 type Stage = waiting | mending(Checksum, Mending) | done(Checksum) | failed
 
@@ -22,6 +22,9 @@ pub type Receiver {
   // The text that the receiver began with, until it's done, and then the sender's.
   pub readonly text: List<u8>,
   pub readonly traffic: Traffic = Traffic {},
+
+  // The version of the first message that was accepted, or none if there hasn't been one.
+  pub readonly version: Version? = none,
   options: Options,
   stage: Stage = :waiting,
 }
@@ -29,6 +32,9 @@ pub type Receiver {
 
   // Each round's questions are weighed against the cost of a round trip that the caller chose.
   claim if @stage is :mending(_, mending) { mending.round_trip_cost == @options.round_trip_cost }
+
+  claim (@version is none) == (@stage is :waiting)
+  claim if @stage is :mending(_, mending) { @version == mending.round.version }
 
   claim @traffic.refused <= min(@traffic.from_sender, max_refused)
 
@@ -122,6 +128,16 @@ pub fn Receiver.receive(edit self, message: [u8]) -> List<u8> fails Problem {
   claim old @stage is :waiting or @stage is :failed or @wanted() == (old self).wanted()
   claim (@stage is :waiting) == (old @stage is :waiting and fails)
 
+  // The first message that's accepted sets the version, and nothing changes it afterward.
+  claim if old @version is none and succeeds {
+    @version is some(version) and version == message[0]
+  } else {
+    @version == old @version
+  }
+
+  claim (fails :unknown_version(_))
+    == (old @version is none and message.size > 0 and message[0] is not 1 | 2)
+
   // Apart from the traffic, a refused message changes nothing, and a mismatch only ends the sync.
   claim if fails :checksum_mismatch {
     identical(self, Receiver { ..old self, traffic: @traffic, stage: :failed })
@@ -188,6 +204,7 @@ fn Receiver.greet(edit self, message: [u8]) -> List<u8> fails Problem {
   require @stage is :waiting
 
   greeting = Greeting.decode(message)
+  @version = greeting.version
   if @text.size == greeting.size and checksum_of(@text) == greeting.checksum {
     @stage = :done(greeting.checksum)
     return counted(edit @traffic, message, Reply.done.encode([]))

@@ -4,10 +4,11 @@ import ./answers { Round, answers_are_short }
 import ./check { Attempt, last_attempt }
 import ./questions { Question, Reply, can_answer_all, parts_after, parts_are_in_order, parts_of }
 import ./span { Span, are_inside }
-import ./wire { Greeting, Problem, greets_with }
+import ./wire { Greeting, Problem, Version, greets_with }
 
 pub type Sender {
   text: List<u8>,
+  pub readonly version: Version,
 
   // The parts that the next reply will mark.
   parts: List<Span>,
@@ -24,11 +25,13 @@ internal spec fn Sender.has_greeted(self, message: [u8]) -> Bool {
     and @attempt == 0
     and @parts == [Span.whole(@text.size)]
     and greets_with(message, @text)
+    and message[0] == @version
 }
 
 // Whether the sender's last message was this one, and answered these questions.
 internal spec fn Sender.has_answered(self, round: Round, message: [u8]) -> Bool {
   not @is_confirmed
+    and @version == round.version
     and @attempt == round.attempt
     and @parts == parts_of(round.questions)
     and round.is_answered_by(message, @text)
@@ -36,27 +39,30 @@ internal spec fn Sender.has_answered(self, round: Round, message: [u8]) -> Bool 
 
 // Whether this reply asks the sender these questions.
 internal spec fn Sender.is_asked(self, round: Round, reply: [u8]) -> Bool {
-  not @is_confirmed and round.is_asked_by(reply, @parts, @attempt, @text.size)
+  not @is_confirmed
+    and @version == round.version
+    and round.is_asked_by(reply, @parts, @attempt, @text.size)
 }
 
 internal spec fn Sender.is_told_done(self, reply: [u8]) -> Bool {
   not @is_confirmed and Reply.done.is_said_by(reply, @parts, @text.size)
 }
 
-pub fn Sender.new(take text: List<u8>) -> Sender {
+// Every build understands version 1. One from before version 2 refuses that as :unknown_version.
+pub fn Sender.new(take text: List<u8>, version: Version = 1) -> Sender {
   whole = Span.whole(text.size)
-  Sender { text, parts: [whole] }
+  Sender { text, version, parts: [whole] }
 }
 
 // Returns the message that begins a sync.
-pub fn Sender.first_message(self) -> List<u8> { Greeting.of(@text).encode() }
+pub fn Sender.first_message(self) -> List<u8> { Greeting.of(@text, @version).encode() }
 
 // Returns the next message to send, or none if the reply says that the texts now match. A reply
 // that's refused changes nothing.
 pub fn Sender.receive(edit self, reply: [u8]) -> List<u8>? fails Problem {
   claim terminates
   claim if fails { identical(self, old self) }
-  claim @text == old @text
+  claim @text == old @text and @version == old @version
 
   // It understands what a receiver says, and answers what was asked.
   claim if (old self).is_told_done(reply) { succeeds and result is none }
@@ -92,7 +98,7 @@ fn Sender.answer(edit self, take questions: List<Question>) -> List<u8> {
   proved require can_answer_all(questions, @text.size)
   claim result.size <= 2 * @text.size
 
-  round = Round { attempt: @attempt, questions }
+  round = Round { version: @version, attempt: @attempt, questions }
   proof parts_are_in_order(round.questions, @text.size)
   proof answers_are_short(round, @text.size)
   @parts = parts_after(round.questions)

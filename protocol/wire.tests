@@ -5,15 +5,17 @@ test "a greeting, worked by hand" {
   expect codec.hex(Greeting.of("abc").encode()) == "01ba7816bf8f01cfea414140de5dae2223bc4403"
 }
 
-test "a greeting reads back" (text: List<u8>) {
-  expect Greeting.decode(Greeting.of(text).encode()) == Greeting.of(text)
+test "a greeting reads back" (text: List<u8>, version: Version) {
+  expect Greeting.decode(Greeting.of(text, version).encode()) == Greeting.of(text, version)
 }
 
 test "a greeting is refused if it's cut short, too long, too large or of another version" {
-  message = Greeting.of("Iñupiaq".repeat(100)).encode()
+  message = Greeting.of("Iñupiaq".repeat(100), each(1, 2)).encode()
   for size in 0..message.size { expect Greeting.decode(message[..size]) fails :malformed }
   expect Greeting.decode(message + [0]) fails :malformed
-  expect Greeting.decode(concat([[2], message[1..]])) fails :unknown_version(2)
+  for theirs in [u8(0), 3, 255] {
+    expect Greeting.decode(concat([[theirs], message[1..]])) fails :unknown_version(theirs)
+  }
 
   huge = Greeting { ..Greeting.of(""), size: max_text_size + 1 }
   expect Greeting.decode(huge.encode()) fails :malformed

@@ -1,6 +1,6 @@
 // What happens when the link, or the other end, can't be trusted.
 
-import tinysync { Options, Receiver, Sender, Traffic }
+import tinysync { Options, Receiver, Sender, Traffic, Version }
 import ../bench/samples
 import ../protocol/wire { Greeting }
 
@@ -21,10 +21,11 @@ fn harmed(message: [u8], last: [u8], harm: Harm) -> List<u8> {
 
 // Syncs two texts that need splits, repairs and outright pieces. Messages in both directions are
 // counted together, and the one at `turn` is harmed. Returns the receiver when either end stops.
-fn sync_harming(turn: Int, harm: Harm) -> Receiver {
+fn sync_harming(version: Version, turn: Int, harm: Harm) -> Receiver {
   corrected = samples.transcript(3, 600)
   stale = concat([corrected[..90], corrected[91..300], "??", corrected[301..]])
-  var sender = Sender.new(corrected), receiver = Receiver.new(stale, Options { round_trip_cost: 0 })
+  var sender = Sender.new(corrected, version)
+  var receiver = Receiver.new(stale, Options { round_trip_cost: 0 })
   var message = sender.first_message(), reply = List<u8>(), last_message = List<u8>()
   for exchange in 0..100 {
     arrived = if turn == 2 * exchange { harmed(message, last_message, harm) } else { message }
@@ -46,16 +47,17 @@ fn sync_harming(turn: Int, harm: Harm) -> Receiver {
 type Turn = Int where 0 <= it < 14
 
 test "a harmed message leaves the old text or the right one" (turn: Turn, harm: Harm) {
-  _ = sync_harming(turn, harm)
+  _ = sync_harming(each(1, 2), turn, harm)
 }
 
 test "so does a flip of any one bit" {
   set_time_limit(120s)
-  exchanges = sync_harming(-1, :repeat_last).traffic.exchanges
+  version = each(1, 2)
+  exchanges = sync_harming(version, -1, :repeat_last).traffic.exchanges
   var recovered = 0
   for turn in 0..2 * exchanges {
     for bit in 0..8 * 32 {
-      receiver = sync_harming(turn, :flip(u16(bit)))
+      receiver = sync_harming(version, turn, :flip(u16(bit)))
       if receiver.is_done() and receiver.traffic.restarts > 0 { recovered += 1 }
     }
   }
@@ -67,7 +69,8 @@ test "so does a flip of any one bit" {
 test "after refusing a message, each end still accepts the real one" {
   corrected = samples.transcript(3, 5000)
   stale = samples.misspelled(corrected, 3, 10, :mixed)
-  var sender = Sender.new(corrected), receiver = Receiver.new(stale)
+  version = each(1, 2)
+  var sender = Sender.new(corrected, version), receiver = Receiver.new(stale)
   var message = sender.first_message(), refused = 0
   loop {
     expect receiver.receive(message[..message.size - 1]) fails :malformed
@@ -80,7 +83,7 @@ test "after refusing a message, each end still accepts the real one" {
   }
 
   expect receiver.text == corrected
-  sound = tinysync.sync(corrected, stale).traffic
+  sound = tinysync.sync(corrected, stale, version: version).traffic
   expect receiver.traffic == Traffic { ..sound, from_sender: sound.from_sender + refused, refused }
 }
 
@@ -111,7 +114,7 @@ fn Metered.deliver(edit self, message: [u8]) -> List<u8>? {
 test "the traffic is what a meter on the link shows, whatever arrives" (harms: List<Harm?>) {
   corrected = samples.transcript(3, 600)
   stale = samples.misspelled(corrected, 3, 3, :mixed)
-  var sender = Sender.new(corrected), link = Metered { receiver: Receiver.new(stale) }
+  var sender = Sender.new(corrected, each(1, 2)), link = Metered { receiver: Receiver.new(stale) }
   var message = sender.first_message(), last_message = List<u8>()
   message[1] ^= each(0, 1)
   for harm in harms + List<Harm?>.filled(20, none) {
@@ -126,7 +129,7 @@ test "the traffic is what a meter on the link shows, whatever arrives" (harms: L
 
 test "no room is taken for a size that's only announced" {
   var receiver = Receiver.new(samples.transcript(3, each(0, 5000)))
-  _ = receiver.receive(Greeting { ..Greeting.of(""), size: 1 << 48 }.encode())
+  _ = receiver.receive(Greeting { ..Greeting.of("", each(1, 2)), size: 1 << 48 }.encode())
   expect receiver.receive("short") fails :malformed
 }
 
@@ -145,7 +148,7 @@ test "no time is taken for a size that's only announced" {
 }
 
 test "a sender allows only two restarts" {
-  var sender = Sender.new(copy "aġviq".bytes)
+  var sender = Sender.new(copy "aġviq".bytes, each(1, 2))
   restart: [u8; 1] = [0b100_10]
   for _ in 0..2 { expect sender.receive(restart) == copy "aġviq".bytes }
   expect sender.receive(restart) fails :malformed

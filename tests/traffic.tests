@@ -90,7 +90,8 @@ test "a flood before every message of a long sync alters no reply" (seed: u32) {
   corrected = samples.transcript(seed, 3000)
   stale = samples.misspelled(corrected, seed, 20, :mixed)
   flood = List.filled(10 * corrected.size, u8(0))
-  var sender = Sender.new(corrected), quiet = Receiver.new(stale), flooded = Receiver.new(stale)
+  var sender = Sender.new(corrected, each(1, 2))
+  var quiet = Receiver.new(stale), flooded = Receiver.new(stale)
   var message = sender.first_message()
   loop {
     expect flooded.receive(flood) fails :malformed | :unknown_version(0)

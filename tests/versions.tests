@@ -1,0 +1,66 @@
+// How the two ends come to speak the same version.
+
+import codec
+import tinysync { Problem, Receiver, Sender, Traffic }
+
+const transcript = "aġviq aŋun iqaluk siḷa\n".repeat(1000).into_bytes()
+const one_byte_short = concat([transcript[..1150], transcript[1151..]])
+
+// Returns each message and each reply, in hex.
+fn run_from(first: [u8], edit sender: Sender, edit receiver: Receiver) -> List<Text> {
+  var message = copy first, said = List<Text>()
+  loop {
+    reply = receiver.receive(message)
+    said += [codec.hex(message), codec.hex(reply)]
+    message = sender.receive(reply) else return said
+  }
+}
+
+test "unasked, both ends speak version 1 as they always have" {
+  var sender = Sender.new(transcript), receiver = Receiver.new(one_byte_short)
+  expect receiver.version is none
+  expect run_from(sender.first_message(), edit sender, edit receiver)
+    == ["01d55230d7378b0305b3db54bd1e1ae8ced923f8d201", "11", "40dc05", "04"]
+  expect receiver.text == transcript and receiver.version == 1
+  expect receiver.traffic == Traffic { from_sender: 25, from_receiver: 2, exchanges: 2 }
+}
+
+test "a receiver speaks the version that it's greeted in" {
+  version = each(1, 2)
+  var sender = Sender.new(transcript, version)
+  var receiver = Receiver.new(each(transcript, one_byte_short, []))
+  expect sender.first_message()[0] == version
+  _ = run_from(sender.first_message(), edit sender, edit receiver)
+  expect receiver.text == transcript and receiver.version == version
+}
+
+test "a first message that's refused sets no version, and a version 1 sender can follow" {
+  var receiver = Receiver.new(one_byte_short)
+  greeting = Sender.new(transcript, version: 2).first_message()
+  expect receiver.receive(concat([[3], greeting[1..]])) fails :unknown_version(3)
+  expect receiver.receive(greeting[..5]) fails :malformed
+  expect receiver.version is none
+
+  var sender = Sender.new(transcript, version: 1)
+  _ = run_from(sender.first_message(), edit sender, edit receiver)
+  expect receiver.is_done() and receiver.text == transcript and receiver.version == 1
+  expect receiver.traffic
+    == Traffic { from_sender: 52, refused: 27, from_receiver: 2, exchanges: 2 }
+}
+
+test "the version lasts through both restarts, and after a failure" {
+  version = each(1, 2)
+  var sender = Sender.new(transcript, version), receiver = Receiver.new(one_byte_short)
+  var greeting = sender.first_message()
+  greeting[1] ^= 1
+  expect run_from(greeting, edit sender, edit receiver) fails :checksum_mismatch
+  expect receiver.traffic.restarts == 2 and receiver.version == version
+
+  other = Sender.new(transcript, 3 - version).first_message()
+  expect receiver.receive(other) fails :already_over
+  expect receiver.version == version
+}
+
+test "the refusal of a version names both that are known" {
+  expect "{Problem.unknown_version(3)}" == "the sender speaks version 3, and this end 1 and 2"
+}
