@@ -25,27 +25,43 @@ pub data Division { anchors: List<Int>, checks: List<Check> }
 pub type Answer = outright([u8]) | repair(Syndrome) | split(Division)
 
 // Checks widen with the number of questions, so that a false match anywhere in a round stays
-// unlikely while each split has few parts. NOTES.md has an open question about splits with many.
+// unlikely while each split has few parts.
 pub fn check_width(attempt: Attempt, question_count: Size) -> Width {
   if attempt == 0 { min(11 + u64(question_count).bit_width(), 48) } else { 48 }
 }
 
-fn Round.check_width(self) -> Width { check_width(@attempt, @questions.size) }
+// How wide a round's checks are. None is narrower than `least`.
+pub data Widths { version: Version, least: Width }
+
+pub fn Widths.of(version: Version, attempt: Attempt, question_count: Size) -> Widths {
+  Widths { version, least: check_width(attempt, question_count) }
+}
+
+// Each part is another chance of a false match, so in version 2 a split's checks gain a bit
+// whenever its parts double beyond eight. They stop short of a restart's.
+pub fn Widths.for_split(self, count: PartCount) -> Width {
+  claim result >= @least and result <= max(@least, 47)
+
+  if @version == 1 { return @least }
+  max(@least, min(@least + u64((count - 1) / 8).bit_width(), 47))
+}
+
+pub fn Round.widths(self) -> Widths { Widths.of(@version, @attempt, @questions.size) }
 
 // A restart's checks are wider than those of the first attempt, short of 2^36 questions in a round.
 pub proof fn restarts_check_harder(first: Round, later: Round) {
   require first.attempt == 0, later.attempt > 0, first.questions.size < 1 << 36
-  claim later.check_width() > first.check_width()
+  claim every count: PartCount { later.widths().least > first.widths().for_split(count) }
 }
 
 // Returns the size of the answer about a piece of `size` bytes.
-pub fn answer_bits(size: Size, ask: Ask, check_bits: Width) -> Int {
+pub fn answer_bits(size: Size, ask: Ask, widths: Widths) -> Int {
   claim result >= 0
 
   match ask {
     :outright => 8 * size
     :repair => 8 + weight_width(size)
-    :split(count) => (count - 1) * anchor_width(size) + count * check_bits
+    :split(count) => (count - 1) * anchor_width(size) + count * widths.for_split(count)
   }
 }
 
@@ -53,7 +69,7 @@ pub fn answer_bits(size: Size, ask: Ask, check_bits: Width) -> Int {
 pub spec fn Round.bits_until(self, count: Int) -> Int {
   require 0 <= count <= @questions.size
 
-  @questions[..count].sum(it => answer_bits(it.span.size(), it.ask, @check_width()))
+  @questions[..count].sum(it => answer_bits(it.span.size(), it.ask, @widths()))
 }
 
 pub spec fn Round.answer_size(self) -> Int { (@bits_until(@questions.size) + 7) / 8 }
@@ -153,8 +169,7 @@ fn put_syndrome(edit out: Writer, piece: [u8]) {
 
 fn Round.put_division(self, edit out: Writer, piece: [u8], count: PartCount) {
   require piece.size / count >= min_part_size
-  claim out.bits().size
-    == (old out).bits().size + answer_bits(piece.size, :split(count), @check_width())
+  claim out.bits().size == (old out).bits().size + answer_bits(piece.size, :split(count), @widths())
   claim (old out).bits().is_prefix_of(out.bits()) and (old out).bytes().is_prefix_of(out.bytes())
 
   for i, anchor in anchors_of(piece, count) {
@@ -164,11 +179,12 @@ fn Round.put_division(self, edit out: Writer, piece: [u8], count: PartCount) {
   }
 
   spec anchored = out.bits().size
+  width = @widths().for_split(count)
   for index in 0..count {
-    invariant out.bits().size == anchored + index * @check_width()
+    invariant out.bits().size == anchored + index * width
 
     part = Span.whole(piece.size).part(index, count)
-    check = Check.of(part.of(piece), @attempt, @check_width())
+    check = Check.of(part.of(piece), @attempt, width)
     out.put(check.value, check.width)
   }
 }
@@ -246,7 +262,7 @@ fn read_syndrome(edit input: Reader, size: Size) -> Syndrome {
 }
 
 fn Round.read_division(self, edit input: Reader, size: Size, count: PartCount) -> Division {
-  spec end = old input.position + answer_bits(size, :split(count), @check_width())
+  spec end = old input.position + answer_bits(size, :split(count), @widths())
   claim input.message == old input.message
   claim if end > 8 * input.message.size {
     fails Problem.malformed
@@ -264,7 +280,7 @@ fn Round.read_division(self, edit input: Reader, size: Size, count: PartCount) -
     division.anchors.push(input.read(anchor_width(size)))
   }
 
-  width = @check_width()
+  width = @widths().for_split(count)
   for i in 0..count {
     invariant input.position == end - (count - i) * width
 

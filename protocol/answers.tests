@@ -34,7 +34,8 @@ test "a division reads back" (piece: List<u8>, version: Version, attempt: Attemp
   span = Span.whole(piece.size)
   round = Round { version, attempt, questions: [Question { span, ask: :split(3) }] }
   message = round.answer(piece)
-  checks = List.filled_by(3, i => Check.of(span.part(i, 3).of(piece), attempt, round.check_width()))
+  width = round.widths().least
+  checks = List.filled_by(3, i => Check.of(span.part(i, 3).of(piece), attempt, width))
   expect round.read_answers(message) == [:split(Division { anchors: anchors_of(piece, 3), checks })]
 }
 
@@ -45,5 +46,12 @@ test "the sizes that a plan goes by are those of the answers" {
   // Eight answers of any size in bits come to that many bytes.
   question = Question { span: Span.whole(size), ask }
   round = Round { version: each(1, 2), attempt: each(0, 1), questions: List.filled(8, question) }
-  expect round.answer(List.filled(size, u8(1))).size == answer_bits(size, ask, round.check_width())
+  expect round.answer(List.filled(size, u8(1))).size == answer_bits(size, ask, round.widths())
+}
+
+test "only in version 2 do a split's checks widen with its parts" {
+  counts = [2, 8, 9, 16, 17, 500, 1 << 48]
+  expect counts.all(count => Widths.of(1, 0, 1).for_split(count) == 12)
+  expect counts.map(count => Widths.of(2, 0, 1).for_split(count)) == [12, 12, 13, 13, 14, 18, 47]
+  expect counts.all(count => Widths.of(2, 1, 1).for_split(count) == 48)
 }

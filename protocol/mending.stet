@@ -2,7 +2,7 @@
 
 part proofs/mending
 
-import ./answers { Answer, Round, answer_bits, check_width }
+import ./answers { Answer, Round, Widths, answer_bits }
 import ./check { Attempt, last_attempt }
 import ./divide { divide }
 import ./draft { Draft }
@@ -50,7 +50,7 @@ pub spec fn Mending.is_sound(self, text_size: Int) -> Bool {
     and @can_finish_from(@pieces, text_size)
     and -max_overdraft <= @budget <= budget_for(@size)
     and can_pay_for(@round, @budget)
-    and splits_pay(@round.questions, @round.attempt, 8 * @round_trip_cost)
+    and splits_pay(@round.questions, @round.widths(), 8 * @round_trip_cost)
     and (@round.attempt < last_attempt or @is_asking_for_all())
 }
 
@@ -217,7 +217,7 @@ fn Mending.ask_about(
   claim identical(self, Mending { ..old self, round: @round, pieces: old pieces, budget: @budget })
   claim @round.version == old @round.version and @round.attempt == old @round.attempt
   claim can_answer_all(@round.questions, @size) and are_about(@round.questions, @pieces)
-  claim splits_pay(@round.questions, @round.attempt, 8 * @round_trip_cost)
+  claim splits_pay(@round.questions, @round.widths(), 8 * @round_trip_cost)
   claim @round.attempt < last_attempt or are_all_outright(@round.questions)
   claim if old pieces is [piece]
       and piece.seems_one_edit()
@@ -240,6 +240,7 @@ fn Mending.ask_about(
   // Enough of the budget is always kept back to send every open piece outright.
   kept_back = 8 * open_size(pieces) + max_mark_bits * parts.size
   terms = Terms {
+    version: @round.version,
     attempt: @round.attempt,
     round_trip_bits: 8 * Int(@round_trip_cost),
     spare_bits: 8 * @budget - kept_back,
@@ -317,7 +318,7 @@ fn settle(
   claim is_accounted_for(
     result,
     [piece],
-    answer_bits(piece.span.size(), question.ask, 1),
+    answer_bits(piece.span.size(), question.ask, narrowest),
     old draft,
     draft,
   )

@@ -1,11 +1,11 @@
 // Chooses what to ask about each open piece, by what the answers would cost. Costs are in bits.
 
-import ./answers { answer_bits, check_width }
-import ./check { Attempt, Width, last_attempt }
+import ./answers { Widths, answer_bits }
+import ./check { Attempt, last_attempt }
 import ./piece { Piece, open_spans }
 import ./questions { Ask, Question, can_answer, max_mark_bits, min_part_size }
 import ./span { are_inside, sizes_add_up, total_size }
-import ./wire { max_text_size }
+import ./wire { Version, max_text_size }
 
 // About what each part of a split adds to its answer.
 const typical_part_bits = 32
@@ -20,11 +20,16 @@ const crowded_part_count = 8
 const max_repair_bits = 73
 
 pub data Terms {
+  version: Version,
   attempt: Attempt,
   round_trip_bits: Size,
 
   // The most that this round may cost beyond the pieces' own bytes.
   spare_bits: Int,
+}
+
+fn Terms.widths_for(self, question_count: Size) -> Widths {
+  Widths.of(@version, @attempt, question_count)
 }
 
 // Whether each question is about its piece, and can be answered and acted on.
@@ -41,29 +46,28 @@ pub spec fn are_all_outright(questions: [Question]) -> Bool {
 }
 
 // What a question costs beyond its piece's own bytes, if those are all sent in the end.
-pub spec fn overhead_of(question: Question, width: Width) -> Int {
+pub spec fn overhead_of(question: Question, widths: Widths) -> Int {
   if question.ask is :outright { return 0 }
   question.ask.bits()
-    + answer_bits(question.span.size(), question.ask, width)
+    + answer_bits(question.span.size(), question.ask, widths)
     + max_mark_bits * question.ask.parts_left()
 }
 
-spec fn is_worth_asking(piece: Piece, ask: Ask, width: Width) -> Bool {
-  expected_bits(piece, ask, width) <= 8 * piece.span.size()
-    and answer_bits(piece.span.size(), ask, width) < 8 * piece.span.size()
+spec fn is_worth_asking(piece: Piece, ask: Ask, widths: Widths) -> Bool {
+  expected_bits(piece, ask, widths) <= 8 * piece.span.size()
+    and answer_bits(piece.span.size(), ask, widths) < 8 * piece.span.size()
 }
 
 // Whether the pieces that are split, if any, would cost at least as much outright as their
 // questions, their answers and the round trip that has to follow.
-pub spec fn splits_pay(questions: [Question], attempt: Attempt, round_trip_bits: Int) -> Bool {
+pub spec fn splits_pay(questions: [Question], widths: Widths, round_trip_bits: Int) -> Bool {
   (every question in questions { question.ask is not :split(_) })
-    or questions.sum(it => most_saved_by_split(it, check_width(attempt, questions.size)))
-      >= round_trip_bits
+    or questions.sum(it => most_saved_by_split(it, widths)) >= round_trip_bits
 }
 
-spec fn most_saved_by_split(question: Question, width: Width) -> Int {
+spec fn most_saved_by_split(question: Question, widths: Widths) -> Int {
   if question.ask is :split(_) {
-    8 * question.span.size() - overhead_of(question, width)
+    8 * question.span.size() - overhead_of(question, widths)
   } else {
     0
   }
@@ -78,17 +82,16 @@ pub fn plan(pieces: [Piece], terms: Terms) -> List<Question> {
   // Everything is asked for outright in the last attempt, or if questions wouldn't fit the budget.
   claim are_all_outright(result)
     or (terms.attempt < last_attempt
-      and result.sum(it => overhead_of(it, check_width(terms.attempt, pieces.size)))
-        <= terms.spare_bits)
+      and result.sum(it => overhead_of(it, terms.widths_for(pieces.size))) <= terms.spare_bits)
 
   // Each question is expected to cost no more than its piece would, and has a shorter answer.
   claim every i, question in result {
     question.ask is :outright
-      or is_worth_asking(pieces[i], question.ask, check_width(terms.attempt, pieces.size))
+      or is_worth_asking(pieces[i], question.ask, terms.widths_for(pieces.size))
   }
 
   // No round trip is spent on pieces that are cheaper to send, whatever else the round asks.
-  claim splits_pay(result, terms.attempt, terms.round_trip_bits)
+  claim splits_pay(result, terms.widths_for(pieces.size), terms.round_trip_bits)
 
   // A lone piece that's one byte off is repaired, unless it's too short to be worth a round trip.
   claim if pieces is [piece] and piece.seems_one_edit() and terms.attempt < last_attempt {
@@ -97,11 +100,11 @@ pub fn plan(pieces: [Piece], terms: Terms) -> List<Question> {
       or terms.spare_bits < max_repair_bits
   }
 
-  width = check_width(terms.attempt, pieces.size)
+  widths = terms.widths_for(pieces.size)
 
   // While few pieces are open, a round trip costs more than its questions, so it pays to ask more.
   widest = terms.round_trip_bits / (typical_part_bits * pieces.size)
-  questions = pieces.map(piece => Question { span: piece.span, ask: choose(piece, widest, width) })
+  questions = pieces.map(piece => Question { span: piece.span, ask: choose(piece, widest, widths) })
 
   var split_saving = 0, repair_saving = 0, overhead = 0
   proof sizes_add_up(open_spans(pieces), max_text_size)
@@ -111,17 +114,17 @@ pub fn plan(pieces: [Piece], terms: Terms) -> List<Question> {
     invariant 0 <= overhead <= 8 * size_so_far
     invariant 0 <= split_saving <= 8 * size_so_far and 0 <= repair_saving <= 8 * size_so_far
     invariant if i == 1 and questions[0].ask is :repair {
-      repair_saving == outright_bits(pieces[0]) - expected_bits(pieces[0], :repair, width)
+      repair_saving == outright_bits(pieces[0]) - expected_bits(pieces[0], :repair, widths)
     }
 
-    invariant overhead == questions[..i].sum(it => overhead_of(it, width))
-    invariant split_saving <= questions[..i].sum(it => most_saved_by_split(it, width))
+    invariant overhead == questions[..i].sum(it => overhead_of(it, widths))
+    invariant split_saving <= questions[..i].sum(it => most_saved_by_split(it, widths))
 
     prove total_size(open_spans(pieces)[..i + 1]) <= total_size(open_spans(pieces))
     if question.ask is :outright { continue }
-    saving = outright_bits(pieces[i]) - expected_bits(pieces[i], question.ask, width)
+    saving = outright_bits(pieces[i]) - expected_bits(pieces[i], question.ask, widths)
     if question.ask is :repair { repair_saving += saving } else { split_saving += saving }
-    overhead += overhead_bits(pieces[i], question.ask, width)
+    overhead += overhead_bits(pieces[i], question.ask, widths)
   }
 
   // A split is sure to need another round trip, so the splits have to pay for it by themselves.
@@ -135,21 +138,22 @@ pub fn plan(pieces: [Piece], terms: Terms) -> List<Question> {
   })
 }
 
-fn choose(piece: Piece, widest: Size, width: Width) -> Ask {
+fn choose(piece: Piece, widest: Size, widths: Widths) -> Ask {
   // A question is asked exactly when it's expected to cost no more than the piece's own bytes.
   claim (result is :outright)
     == (best_question(piece, widest) is not some(best)
-      or 8 * piece.span.size() < expected_bits(piece, best, width))
+      or 8 * piece.span.size() < expected_bits(piece, best, widths))
 
   // A question is never asked if its answer alone would be as long as the piece.
-  claim result is :outright or answer_bits(piece.span.size(), result, width) < 8 * piece.span.size()
+  claim result is :outright
+    or answer_bits(piece.span.size(), result, widths) < 8 * piece.span.size()
 
   claim can_answer(Question { span: piece.span, ask: result })
   claim result is not :repair or piece.seems_one_edit()
-  claim result is :outright or expected_bits(piece, result, width) <= 8 * piece.span.size()
+  claim result is :outright or expected_bits(piece, result, widths) <= 8 * piece.span.size()
 
   ask = best_question(piece, widest) else return :outright
-  if outright_bits(piece) < expected_bits(piece, ask, width) { :outright } else { ask }
+  if outright_bits(piece) < expected_bits(piece, ask, widths) { :outright } else { ask }
 }
 
 // Returns the question that's most likely to help, or none if the piece is too small for any.
@@ -169,8 +173,8 @@ fn best_question(piece: Piece, widest: Size) -> Ask? {
 fn outright_bits(piece: Piece) -> Int { 8 * piece.span.size() }
 
 // The cost of the question, and of then sending what it's likely to leave open.
-fn expected_bits(piece: Piece, ask: Ask, width: Width) -> Int {
-  claim result >= overhead_bits(piece, ask, width)
+fn expected_bits(piece: Piece, ask: Ask, widths: Widths) -> Int {
+  claim result >= overhead_bits(piece, ask, widths)
 
   size = piece.span.size()
   var left_open = max(piece.growth(), 0)
@@ -179,12 +183,12 @@ fn expected_bits(piece: Piece, ask: Ask, width: Width) -> Int {
     left_open = max(left_open, max(size / count, size - 2 * size / piece.part_count))
   }
 
-  overhead_bits(piece, ask, width) + 8 * left_open
+  overhead_bits(piece, ask, widths) + 8 * left_open
 }
 
 // The cost of the question, of its answer, and of marking its parts in the next reply.
-fn overhead_bits(piece: Piece, ask: Ask, width: Width) -> Int {
+fn overhead_bits(piece: Piece, ask: Ask, widths: Widths) -> Int {
   claim 0 <= result < 1 << 60
 
-  ask.bits() + answer_bits(piece.span.size(), ask, width) + max_mark_bits * ask.parts_left()
+  ask.bits() + answer_bits(piece.span.size(), ask, widths) + max_mark_bits * ask.parts_left()
 }

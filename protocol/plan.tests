@@ -1,7 +1,7 @@
 import ./check { Check }
 import ./span { Span }
 
-const easy = Terms { attempt: 0, round_trip_bits: 0, spare_bits: 1 << 40 }
+const easy = Terms { version: 1, attempt: 0, round_trip_bits: 0, spare_bits: 1 << 40 }
 
 fn piece_of(size: Size, stale_size: Size) -> Piece {
   Piece { span: Span.whole(size), stale: Span.whole(stale_size), check: Check.of("", 0, 16) }

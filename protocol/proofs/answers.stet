@@ -22,11 +22,7 @@ spec fn Round.start_of_field(self, i: Int) -> Int {
   if i == 0 { return 8 * @start_of_piece(@questions.size) }
   last = @questions[i - 1]
   @start_of_field(i - 1)
-    + if last.ask is :outright {
-      0
-    } else {
-      answer_bits(last.span.size(), last.ask, @check_width())
-    }
+    + if last.ask is :outright { 0 } else { answer_bits(last.span.size(), last.ask, @widths()) }
 }
 
 spec fn Round.has_pieces(self, message: [u8], text: [u8], count: Int) -> Bool {
@@ -89,6 +85,6 @@ pub proof fn answers_are_short(round: Round, text_size: Int) {
 
   sizes_add_up(spans_of(round.questions), text_size)
   prove every it in round.questions {
-    answer_bits(it.span.size(), it.ask, round.check_width()) <= 16 * it.span.size()
+    answer_bits(it.span.size(), it.ask, round.widths()) <= 16 * it.span.size()
   }
 }

@@ -19,12 +19,12 @@ spec fn can_pay_for(round: Round, budget: Int) -> Bool {
 
 proof fn costs_add_up(round: Round) {
   spec questions = round.questions
-  spec width = check_width(round.attempt, questions.size)
+  spec widths = round.widths()
   claim round.bits_until(questions.size) + questions.sum(kept_for) + questions.sum(code_bits_of)
-    == 8 * total_size(spans_of(questions)) + questions.sum(it => overhead_of(it, width))
+    == 8 * total_size(spans_of(questions)) + questions.sum(it => overhead_of(it, widths))
   claim round.bits_until(questions.size) >= 0 and questions.sum(kept_for) >= 0
   claim if are_all_outright(questions) {
-    questions.sum(code_bits_of) == 0 and questions.sum(it => overhead_of(it, width)) == 0
+    questions.sum(code_bits_of) == 0 and questions.sum(it => overhead_of(it, widths)) == 0
   }
 
   prove questions[..questions.size] == questions
@@ -95,6 +95,9 @@ proof fn runs_add_up(spans: [Span], whole: Span, parts: [Span]) {
   if spans.size > 0 { runs_add_up(spans[..spans.size - 1], whole, parts) }
 }
 
+// No answer is shorter than it would be with these checks.
+const narrowest = Widths { version: 1, least: 1 }
+
 // Whether the draft gained just the bytes of `pieces` that aren't still open, and took them from
 // their stale bytes or from answers of this size.
 spec fn is_accounted_for(
@@ -127,7 +130,7 @@ proof fn account_grows(
   require is_accounted_for(
     left,
     [pieces[i]],
-    answer_bits(pieces[i].span.size(), round.questions[i].ask, 1),
+    answer_bits(pieces[i].span.size(), round.questions[i].ask, narrowest),
     before,
     after,
   )
