@@ -4,8 +4,10 @@
 // outright come first, as they are. The other answers follow in order, as a string of bits that's
 // padded to a whole byte:
 //
-//   repair   the syndrome's sum in 8 bits, and its weight in as many as the piece's last offset has
-//   split    an anchor for each cut, and then a check for each part
+//   repair    the syndrome's sum in 8 bits, and its weight in as many as the piece's last offset
+//   slip      a residue, in 38 bits more than such a weight, and at most 88
+//   thorough  a syndrome as for a repair, and then a residue in 88 bits
+//   split     an anchor for each cut, and then a check for each part
 
 part proofs/answers
 
@@ -13,6 +15,7 @@ import ./anchors { anchor_width, anchors_of }
 import ./bits { FieldWidth, Reader, Writer, bits_of, field, holds, is_padding }
 import ./check { Attempt, Check, Width }
 import ./questions { Ask, PartCount, Question, Reply, can_answer_all, min_part_size, spans_of }
+import ./slips { Residue, ResidueWidth, max_width, modulus_of }
 import ./span { Span, sizes_add_up }
 import ./vt { Syndrome, has_syndrome, weight_of }
 import ./wire { Problem, Version, max_text_size }
@@ -22,7 +25,12 @@ pub data Round { version: Version, attempt: Attempt, questions: List<Question> }
 
 pub data Division { anchors: List<Int>, checks: List<Check> }
 
-pub type Answer = outright([u8]) | repair(Syndrome) | split(Division)
+pub type Answer =
+  | outright([u8])
+  | repair(Syndrome)
+  | slip(Residue)
+  | thorough(Syndrome, Residue)
+  | split(Division)
 
 // Checks widen with the number of questions, so that a false match anywhere in a round stays
 // unlikely while each split has few parts.
@@ -61,6 +69,8 @@ pub fn answer_bits(size: Size, ask: Ask, widths: Widths) -> Int {
   match ask {
     :outright => 8 * size
     :repair => 8 + weight_width(size)
+    :slip => slip_width(size)
+    :thorough => 8 + weight_width(size) + max_width
     :split(count) => (count - 1) * anchor_width(size) + count * widths.for_split(count)
   }
 }
@@ -108,6 +118,8 @@ pub spec fn Answer.suits(self, question: Question) -> Bool {
   match self {
     :outright(bytes) => question.ask is :outright and bytes.size == question.span.size()
     :repair(_) => question.ask is :repair
+    :slip(_) => question.ask is :slip
+    :thorough(_, _) => question.ask is :thorough
     :split(division) => question.ask is :split(count)
       and division.checks.size == count
       and division.anchors.size == count - 1
@@ -118,6 +130,9 @@ pub spec fn Answer.is_true_of(self, piece: [u8]) -> Bool {
   match self {
     :outright(bytes) => bytes == piece
     :repair(syndrome) => has_syndrome(piece, syndrome)
+    :thorough(syndrome, residue) =>
+      has_syndrome(piece, syndrome) and residue.width == max_width and residue.is_of(piece)
+    :slip(residue) => residue.is_of(piece)
     :split(_) => true
   }
 }
@@ -145,10 +160,16 @@ pub fn Round.answer(self, text: [u8]) -> List<u8> {
   for i, question in @questions {
     invariant out.bits().size == @start_of_field(i) and @has_syndromes(out.bits(), text, i)
 
+    piece = question.span.of(text)
     match question.ask {
       :outright => {}
-      :repair => put_syndrome(edit out, question.span.of(text))
-      :split(count) => @put_division(edit out, question.span.of(text), count)
+      :repair => put_syndrome(edit out, piece)
+      :slip => put_residue(edit out, piece, slip_width(piece.size))
+      :thorough => {
+        put_syndrome(edit out, piece)
+        put_residue(edit out, piece, max_width)
+      }
+      :split(count) => @put_division(edit out, piece, count)
     }
   }
 
@@ -165,6 +186,13 @@ fn put_syndrome(edit out: Writer, piece: [u8]) {
   syndrome = vt.syndrome_of(piece)
   out.put(syndrome.sum, 8)
   out.put(syndrome.weight, weight_width(piece.size))
+}
+
+// A residue can be too wide for one field, so it's written as two.
+fn put_residue(edit out: Writer, piece: [u8], width: ResidueWidth) {
+  value = Residue.of(piece, width).value
+  out.put(Int(value % (1 << 32)), 32)
+  out.put(Int(value / (1 << 32)), width - 32)
 }
 
 fn Round.put_division(self, edit out: Writer, piece: [u8], count: PartCount) {
@@ -230,6 +258,11 @@ pub fn Round.read_answers(self, message: [u8]) -> List<Answer> fails Problem {
         at += size
       }
       :repair => answers.push(:repair(read_syndrome(edit input, size)))
+      :slip => answers.push(:slip(read_residue(edit input, slip_width(size))))
+      :thorough => {
+        syndrome = read_syndrome(edit input, size)
+        answers.push(:thorough(syndrome, read_residue(edit input, max_width)))
+      }
       :split(count) => answers.push(:split(@read_division(edit input, size, count)))
     }
   }
@@ -259,6 +292,13 @@ fn read_syndrome(edit input: Reader, size: Size) -> Syndrome {
   weight = input.read(weight_width(size))
   if weight >= size { fail Problem.malformed }
   Syndrome { sum: u8(sum), weight }
+}
+
+fn read_residue(edit input: Reader, width: ResidueWidth) -> Residue {
+  low = input.read(32)
+  value = low + i128(input.read(width - 32)) * (1 << 32)
+  if value >= modulus_of(width) { fail Problem.malformed }
+  Residue { width, value }
 }
 
 fn Round.read_division(self, edit input: Reader, size: Size, count: PartCount) -> Division {
@@ -296,3 +336,7 @@ fn weight_width(size: Size) -> FieldWidth {
 
   if size == 0 { 0 } else { u64(size - 1).bit_width() }
 }
+
+// Beyond a run's 32 bits and a place's own, six more leave about one chance in a hundred that a
+// wrong place fits first. The piece's check then catches it, and the piece is divided.
+fn slip_width(size: Size) -> ResidueWidth { min(32 + weight_width(size) + 6, max_width) }

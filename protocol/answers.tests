@@ -29,6 +29,24 @@ test "answers of the wrong size, or with an impossible weight or padding, are re
   expect round.read_answers(['b', 'c', 53, 0b1100]) fails :malformed
 }
 
+test "residues read back" (piece: List<u8>) {
+  if piece.size < min_part_size { return }
+  questions = [Ask.slip, :thorough].map(ask => Question { span: Span.whole(piece.size), ask })
+  round = Round { version: 2, attempt: 0, questions }
+  message = round.answer(piece)
+  expect round.read_answers(message) == [
+    :slip(Residue.of(piece, slip_width(piece.size))),
+    :thorough(vt.syndrome_of(piece), Residue.of(piece, 88)),
+  ]
+}
+
+test "a residue that isn't below its modulus is refused" {
+  question = Question { span: Span.whole(1000), ask: :slip }
+  round = Round { version: 2, attempt: 0, questions: [question] }
+  expect round.read_answers([0xfe, 0x83, 0xcb, 0xc5, 0xf5, 0xe7]) succeeds
+  expect round.read_answers([0xff, 0x83, 0xcb, 0xc5, 0xf5, 0xe7]) fails :malformed
+}
+
 test "a division reads back" (piece: List<u8>, version: Version, attempt: Attempt) {
   if piece.size < 24 { return }
   span = Span.whole(piece.size)
@@ -41,7 +59,7 @@ test "a division reads back" (piece: List<u8>, version: Version, attempt: Attemp
 
 test "the sizes that a plan goes by are those of the answers" {
   size = each(40, 64, 65, 1000)
-  ask = each(Ask.outright, Ask.repair, Ask.split(2), Ask.split(5))
+  ask = each(Ask.outright, Ask.repair, Ask.slip, Ask.thorough, Ask.split(2), Ask.split(5))
 
   // Eight answers of any size in bits come to that many bytes.
   question = Question { span: Span.whole(size), ask }

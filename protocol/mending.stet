@@ -335,6 +335,7 @@ fn settle(
       bytes = repaired(piece, stale, syndrome) else return [Piece { ..piece, check: none }]
       draft.put(piece.span.start, bytes)
     }
+    :slip(_) | :thorough(_, _) => return [Piece { ..piece, check: none }]
     :split(division) => return divide(piece, division, stale, edit draft)
   }
 

@@ -4,20 +4,23 @@
 // It's a string of bits, lowest first, and padded with zeros to a whole byte. It begins with the
 // code of a Kind, and unless that's `done`, the code of a Mark follows for each part. A case's code
 // is as many zeros as its position in its type, and then a one. The mark `split` is followed by one
-// less than the number of parts to split into, in Elias's gamma code.
+// less than the number of parts to split into, in Elias's gamma code. Only version 2 has the marks
+// `slip` and `thorough`.
 
 part proofs/questions
 
 import ./bits { Reader, Writer, field, spells, unary }
 import ./span { Span, are_in_order, are_inside, division_is_in_order }
-import ./wire { Problem }
+import ./wire { Problem, Version }
 
 // An anchor is at least one 64-bit word, and has to lie within its part.
 pub const min_part_size = 8
 
 pub type PartCount = Int where 2 <= it <= 1 << 48
 
-pub type Ask = outright | repair | split(PartCount)
+// `repair` undoes one dropped or extra byte, and `slip` nearly always undoes one slip. `thorough`
+// does both, and is much harder to fool.
+pub type Ask = outright | repair | slip | thorough | split(PartCount)
 
 // A question covers one part, or several that are next to each other.
 pub data Question { span: Span, ask: Ask }
@@ -28,12 +31,13 @@ pub type Reply = more(List<Question>) | restart(Question) | done
 type Kind = more | restart | done
 
 // `joined` adds a part to the question about the part before it.
-type Mark = settled | split | outright | repair | joined
+type Mark = settled | split | outright | repair | joined | slip | thorough
 
 // A mark, with a split's count.
 type Marking = settled | ask(Ask) | joined
 
-// The longest code of a mark, leaving out a split's count.
+// The longest code of a mark that asks nothing, or asks for a piece outright. Any other question
+// pays for its own code.
 pub const max_mark_bits = 5
 
 // Returns the size of the code for a question about one part.
@@ -43,6 +47,8 @@ pub fn Ask.bits(self) -> Int {
   match self {
     :outright => Int(Mark.outright) + 1
     :repair => Int(Mark.repair) + 1
+    :slip => Int(Mark.slip) + 1
+    :thorough => Int(Mark.thorough) + 1
     :split(count) => Int(Mark.split) + 2 * u64(count - 1).bit_width()
   }
 }
@@ -51,10 +57,12 @@ pub fn Ask.bits(self) -> Int {
 pub fn Ask.parts_left(self) -> Size {
   match self {
     :outright => 0
-    :repair => 1
+    :repair | :slip | :thorough => 1
     :split(count) => count
   }
 }
+
+pub fn Ask.is_in(self, version: Version) -> Bool { version > 1 or self is not :slip | :thorough }
 
 // The parts that the reply after the answers to these questions has to mark.
 pub spec fn parts_of(questions: [Question]) -> [Span] {
@@ -93,6 +101,10 @@ pub spec fn can_answer_all(questions: [Question], text_size: Int) -> Bool {
   questions.size > 0
     and are_in_order(spans_of(questions))
     and every question in questions { question.span.end <= text_size and can_answer(question) }
+}
+
+pub spec fn are_in_version(questions: [Question], version: Version) -> Bool {
+  every question in questions { question.ask.is_in(version) }
 }
 
 // Whether the message says this reply, to a sender that has these parts of a text of this size.
@@ -190,6 +202,8 @@ fn put_ask(edit out: Writer, ask: Ask) {
   match ask {
     :outright => put_mark(edit out, :outright)
     :repair => put_mark(edit out, :repair)
+    :slip => put_mark(edit out, :slip)
+    :thorough => put_mark(edit out, :thorough)
     :split(count) => {
       put_mark(edit out, :split)
       width = u64(count - 1).bit_width() - 1
@@ -333,6 +347,8 @@ fn read_marking(edit input: Reader) -> Marking {
     :split => :ask(:split(read_count(edit input)))
     :outright => :ask(:outright)
     :repair => :ask(:repair)
+    :slip => :ask(:slip)
+    :thorough => :ask(:thorough)
     :joined => :joined
   }
 }
@@ -354,6 +370,7 @@ pub fn can_answer(question: Question) -> Bool {
   match question.ask {
     :outright => true
     :repair => question.span.size() > 0
+    :slip | :thorough => question.span.size() >= min_part_size
     :split(count) => question.span.size() / count >= min_part_size
   }
 }

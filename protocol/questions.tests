@@ -10,6 +10,8 @@ test "a reply, worked by hand" {
 
   // From the right: more, settled, split, 3 in gamma code, joined and repair.
   expect reply.encode(quarters()) == [0b0_1_10_10_1_1, 0b1000_1000]
+  expect Reply.more([Question { span: whole, ask: :slip }]).encode([whole]) == [0b100000_1]
+  expect Reply.more([Question { span: whole, ask: :thorough }]).encode([whole]) == [0b1000000_1]
   expect Reply.done.encode(quarters()) == [0b100]
   expect Reply.restart(Question { span: whole, ask: :outright }).encode([]) == [0b100_10]
 }
@@ -58,6 +60,7 @@ test "a reply that makes no sense is refused" {
   expect Reply.decode([0b0000_100_1, 0b1], halves, 40) fails :malformed  // It joins across a gap.
   expect Reply.decode([0b1_1_10_1], halves, 40) fails :malformed  // The parts are too small.
   expect Reply.decode([0b1000_10], [], 0) fails :malformed  // It repairs an empty text.
+  expect Reply.decode([0b100000_10], [], 7) fails :malformed  // The text is too short for a slip.
 }
 
 test "the sizes that a plan goes by are those of the codes" (ask: Ask) {
@@ -65,5 +68,5 @@ test "the sizes that a plan goes by are those of the codes" (ask: Ask) {
   var out = Writer.new([])
   for _ in 0..8 { put_ask(edit out, ask) }
   expect ask.bits() == out.finish().size
-  expect max_mark_bits == Mark.all.size
+  expect max_mark_bits == [Mark.settled, :outright, :joined].map(mark => Int(mark) + 1).max()
 }

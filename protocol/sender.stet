@@ -2,7 +2,9 @@
 
 import ./answers { Round, answers_are_short }
 import ./check { Attempt, last_attempt }
-import ./questions { Question, Reply, can_answer_all, parts_after, parts_are_in_order, parts_of }
+import ./questions {
+  Question, Reply, are_in_version, can_answer_all, parts_after, parts_are_in_order, parts_of,
+}
 import ./span { Span, are_inside }
 import ./wire { Greeting, Problem, Version, greets_with }
 
@@ -41,6 +43,7 @@ internal spec fn Sender.has_answered(self, round: Round, message: [u8]) -> Bool 
 internal spec fn Sender.is_asked(self, round: Round, reply: [u8]) -> Bool {
   not @is_confirmed
     and @version == round.version
+    and are_in_version(round.questions, @version)
     and round.is_asked_by(reply, @parts, @attempt, @text.size)
 }
 
@@ -81,9 +84,12 @@ pub fn Sender.receive(edit self, reply: [u8]) -> List<u8>? fails Problem {
 
   if @is_confirmed { fail :already_over }
   match Reply.decode(reply, @parts, @text.size) {
-    :more(questions) => @answer(questions)
+    :more(questions) => {
+      if not questions.all(question => question.ask.is_in(@version)) { fail :malformed }
+      @answer(questions)
+    }
     :restart(question) => {
-      if @attempt == last_attempt { fail :malformed }
+      if @attempt == last_attempt or not question.ask.is_in(@version) { fail :malformed }
       @attempt += 1
       @answer([question])
     }

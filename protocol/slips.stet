@@ -22,6 +22,17 @@ pub fn modulus_of(width: ResidueWidth) -> i128 {
 
 pub data Residue { width: ResidueWidth, value: i128 } where 0 <= value < modulus_of(width)
 
+// The definition of a residue.
+pub spec fn Residue.is_of(self, text: [u8]) -> Bool {
+  @value == number_of(text) % modulus_of(@width)
+}
+
+pub spec fn number_of(text: [u8]) -> Int {
+  claim result >= 0
+
+  if text.size == 0 { 0 } else { text[0] + 256 * number_of(text[1..]) }
+}
+
 pub fn Residue.of(text: [u8], width: ResidueWidth) -> Residue {
   modulus = modulus_of(width)
   word_count = text.size / 4

@@ -64,3 +64,14 @@ test "the version lasts through both restarts, and after a failure" {
 test "the refusal of a version names both that are known" {
   expect "{Problem.unknown_version(3)}" == "the sender speaks version 3, and this end 1 and 2"
 }
+
+test "only a version 2 sender answers questions about slips" {
+  // These ask about a slip, ask thoroughly, and do each of those in a restart.
+  reply = each<List<u8>>([0b100000_1], [0b1000000_1], [0b100000_10], [0b000000_10, 0b1])
+  var old_sender = Sender.new(transcript), new_sender = Sender.new(transcript, version: 2)
+  for _ in 0..3 { expect old_sender.receive(reply) fails :malformed }
+  expect new_sender.receive(reply) is not none
+
+  // The refusals have used up no restart.
+  expect old_sender.receive([0b100_10]) == transcript
+}

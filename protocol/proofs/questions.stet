@@ -11,6 +11,8 @@ spec fn ask_code(ask: Ask) -> [Int] {
   match ask {
     :outright => unary(Int(Mark.outright))
     :repair => unary(Int(Mark.repair))
+    :slip => unary(Int(Mark.slip))
+    :thorough => unary(Int(Mark.thorough))
     :split(count) => unary(Int(Mark.split)) + count_code(count)
   }
 }
