@@ -43,9 +43,12 @@ test "scattered corrections are mended" (seed: u32, size: u16, count: u8) {
 test "a correction costs tens of bytes, and all of them share a few round trips" {
   corrected = samples.transcript(1, 100_000)
   stale = samples.misspelled(corrected, 1, 100, each(samples.Slips.all))
-  outcome = sync(corrected, stale, version: each(1, 2))
+
+  // Version 2 may spend an exchange on finding that the whole text is more than one slip off.
+  (version, most_exchanges) = each((1, 10), (2, 11))
+  outcome = sync(corrected, stale, version: version)
   expect outcome.text == corrected
-  expect outcome.traffic.total() <= 100 * 90 and outcome.traffic.exchanges <= 10
+  expect outcome.traffic.total() <= 100 * 90 and outcome.traffic.exchanges <= most_exchanges
 }
 
 test "at the default cost, a sync seldom needs a restart" {

@@ -69,3 +69,55 @@ pub fn misspelled(text: [u8], seed: Int, count: Size, slips: Slips) -> List<u8> 
   stale.extend(text[from..])
   stale
 }
+
+// The commonest wrong letters: a plain letter for a special one, k for q or q for k, a special
+// letter that's dropped, and two neighboring bytes that are swapped.
+pub type Mistake = plain | k_or_q | dropped | swapped
+
+const specials: List<(Text, Text)> = [
+  ("ġ", "g"),
+  ("ḷ", "l"),
+  ("ł̣", "l"),
+  ("ł", "l"),
+  ("ñ", "n"),
+  ("ŋ", "n"),
+]
+
+// Returns the text with up to `count` mistakes, each at the first chance after a random place.
+pub fn mistaken(text: [u8], seed: Int, count: Size, mistake: Mistake) -> List<u8> {
+  var rng = random.stream(seed, 2)
+  places = List.filled_by(count, _ => rng.below(text.size + 1)).sorted()
+  var stale = List<u8>(), from = 0
+  for place in places {
+    for at in max(place, from)..text.size {
+      (right_size, wrong) = mistake_at(text[at..], mistake) else continue
+      stale.extend(text[from..at])
+      stale.extend(wrong)
+      from = at + right_size
+      break
+    }
+  }
+
+  stale.extend(text[from..])
+  stale
+}
+
+// Returns how many of the first bytes the mistake takes, and what it writes for them.
+fn mistake_at(rest: [u8], mistake: Mistake) -> (Size, List<u8>)? {
+  match mistake {
+    :plain | :dropped => {
+      (special, plain) = try specials.first_where(it => rest.starts_with(it.0))
+      (special.size, if mistake is :plain { copy plain.bytes } else { List<u8>() })
+    }
+    :k_or_q => match rest {
+      ['k', ..] => (1, ['q'])
+      ['q', ..] => (1, ['k'])
+      else => none
+    }
+    :swapped => if rest is [first, second, ..] and first != second {
+      (2, [second, first])
+    } else {
+      none
+    }
+  }
+}

@@ -12,6 +12,7 @@ import ./questions {
   Question, Reply, can_answer_all, code_bits_of, max_mark_bits, parts_after, parts_are_in_order,
   parts_of, spans_of,
 }
+import ./slips { Residue, max_run }
 import ./span { Span, all_end_by, are_in_order, are_inside, are_runs, total_before, total_size }
 import ./vt { Syndrome, has_syndrome, is_one_byte_off }
 import ./wire { Greeting, Problem, Version, max_text_size }
@@ -124,7 +125,13 @@ pub fn Mending.begin(
 
   whole = Span.whole(greeting.size)
   var mending = Mending.new(greeting.version, 0, whole.size(), round_trip_cost)
-  piece = Piece { span: whole, stale: Span.whole(stale_size), check: greeting.check }
+  piece = Piece {
+    span: whole,
+    stale: Span.whole(stale_size),
+    check: greeting.check,
+    is_whole_text: true,
+  }
+
   reply = mending.ask_about([piece], [whole])
   (mending, reply)
 }
@@ -329,16 +336,19 @@ fn settle(
     }
   }
 
-  match answer {
-    :outright(bytes) => draft.put(piece.span.start, bytes)
-    :repair(syndrome) => {
-      bytes = repaired(piece, stale, syndrome) else return [Piece { ..piece, check: none }]
+  mended = match answer {
+    :outright(bytes) => {
       draft.put(piece.span.start, bytes)
+      return []
     }
-    :slip(_) | :thorough(_, _) => return [Piece { ..piece, check: none }]
     :split(division) => return divide(piece, division, stale, edit draft)
+    :repair(syndrome) => repaired(piece, stale, syndrome)
+    :slip(residue) => without_slip(piece, stale, residue)
+    :thorough(syndrome, residue) => thoroughly_repaired(piece, stale, syndrome, residue)
   }
 
+  bytes = mended else return [Piece { ..piece, check: none }]
+  draft.put(piece.span.start, bytes)
   []
 }
 
@@ -353,4 +363,33 @@ fn repaired(piece: Piece, stale: [u8], syndrome: Syndrome) -> List<u8>? {
   bytes = try vt.repair(piece.stale.of(stale), piece.span.size(), syndrome)
   check = try piece.check
   if check.matches(bytes) { bytes } else { none }
+}
+
+fn without_slip(piece: Piece, stale: [u8], residue: Residue) -> List<u8>? {
+  require piece.may_be_one_slip(), piece.span.size() >= max_run, piece.stale.end <= stale.size
+  claim if result is some(bytes) { bytes.size == piece.span.size() }
+
+  bytes = try slips.repair(piece.stale.of(stale), piece.span.size(), residue)
+  check = try piece.check
+  if check.matches(bytes) { bytes } else { none }
+}
+
+// The syndrome goes first, since it can't be fooled about one dropped or extra byte. Its repair of
+// any other slip is wrong, and would pass the piece's short check too often without the residue.
+fn thoroughly_repaired(
+  piece: Piece,
+  stale: [u8],
+  syndrome: Syndrome,
+  residue: Residue,
+) -> List<u8>? {
+  require piece.may_be_one_slip(), piece.span.size() >= max_run, piece.stale.end <= stale.size
+  claim if result is some(bytes) { bytes.size == piece.span.size() }
+
+  if piece.seems_one_edit()
+      and repaired(piece, stale, syndrome) is some(bytes)
+      and Residue.of(bytes, residue.width) == residue {
+    return bytes
+  }
+
+  without_slip(piece, stale, residue)
 }

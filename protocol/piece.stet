@@ -1,4 +1,5 @@
 import ./check { Check }
+import ./slips { max_run }
 import ./span { Span, are_inside, sizes_add_up, total_size }
 import ./wire { max_text_size }
 
@@ -16,6 +17,9 @@ pub data Piece {
 
   // Whether every part of the last division was damaged, so that this likely holds many edits.
   is_crowded: Bool = false,
+
+  // Whether this is the text that the greeting was about.
+  is_whole_text: Bool = false,
 } where part_count > 0 and span.end <= max_text_size
 
 pub spec fn open_spans(pieces: [Piece]) -> [Span] { pieces.map(piece => piece.span) }
@@ -26,6 +30,8 @@ pub spec fn stale_spans(pieces: [Piece]) -> [Span] { pieces.map(piece => piece.s
 pub fn Piece.growth(self) -> Int { @span.size() - @stale.size() }
 
 pub fn Piece.seems_one_edit(self) -> Bool { @check is not none and @growth().abs() == 1 }
+
+pub fn Piece.may_be_one_slip(self) -> Bool { @check is not none and @growth().abs() <= max_run }
 
 // How many of the sender's bytes are in these pieces.
 pub fn open_size(pieces: [Piece]) -> Size {

@@ -3,7 +3,7 @@
 import ./answers { Widths, answer_bits }
 import ./check { Attempt, last_attempt }
 import ./piece { Piece, open_spans }
-import ./questions { Ask, Question, can_answer, max_mark_bits, min_part_size }
+import ./questions { Ask, Question, are_in_version, can_answer, max_mark_bits, min_part_size }
 import ./span { are_inside, sizes_add_up, total_size }
 import ./wire { Version, max_text_size }
 
@@ -18,6 +18,9 @@ const crowded_part_count = 8
 
 // The most that a repair is expected to cost, with its marks and the byte that it may restore.
 const max_repair_bits = 73
+
+// The same for a thorough question, with the four bytes that it may restore.
+const max_thorough_bits = 188
 
 pub data Terms {
   version: Version,
@@ -35,9 +38,15 @@ fn Terms.widths_for(self, question_count: Size) -> Widths {
 // Whether each question is about its piece, and can be answered and acted on.
 pub spec fn are_about(questions: [Question], pieces: [Piece]) -> Bool {
   questions.size == pieces.size and every i, question in questions {
-    question.span == pieces[i].span
-      and can_answer(question)
-      and (question.ask is not :repair or pieces[i].seems_one_edit())
+    question.span == pieces[i].span and can_answer(question) and can_act_on(question.ask, pieces[i])
+  }
+}
+
+spec fn can_act_on(ask: Ask, piece: Piece) -> Bool {
+  match ask {
+    :repair => piece.seems_one_edit()
+    :slip | :thorough => piece.may_be_one_slip()
+    :outright | :split(_) => true
   }
 }
 
@@ -77,7 +86,7 @@ spec fn most_saved_by_split(question: Question, widths: Widths) -> Int {
 pub fn plan(pieces: [Piece], terms: Terms) -> List<Question> {
   require pieces.size > 0
   proved require are_inside(open_spans(pieces), max_text_size)
-  claim are_about(result, pieces)
+  claim are_about(result, pieces) and are_in_version(result, terms.version)
 
   // Everything is asked for outright in the last attempt, or if questions wouldn't fit the budget.
   claim are_all_outright(result)
@@ -95,7 +104,7 @@ pub fn plan(pieces: [Piece], terms: Terms) -> List<Question> {
 
   // A lone piece that's one byte off is repaired, unless it's too short to be worth a round trip.
   claim if pieces is [piece] and piece.seems_one_edit() and terms.attempt < last_attempt {
-    result[0].ask is :repair
+    result[0].ask is :repair | :thorough
       or 8 * piece.span.size() < terms.round_trip_bits / 2 + max_repair_bits
       or terms.spare_bits < max_repair_bits
   }
@@ -104,7 +113,8 @@ pub fn plan(pieces: [Piece], terms: Terms) -> List<Question> {
 
   // While few pieces are open, a round trip costs more than its questions, so it pays to ask more.
   widest = terms.round_trip_bits / (typical_part_bits * pieces.size)
-  questions = pieces.map(piece => Question { span: piece.span, ask: choose(piece, widest, widths) })
+  questions =
+    pieces.map(piece => Question { span: piece.span, ask: choose(piece, terms, widest, widths) })
 
   var split_saving = 0, repair_saving = 0, overhead = 0
   proof sizes_add_up(open_spans(pieces), max_text_size)
@@ -113,8 +123,8 @@ pub fn plan(pieces: [Piece], terms: Terms) -> List<Question> {
 
     invariant 0 <= overhead <= 8 * size_so_far
     invariant 0 <= split_saving <= 8 * size_so_far and 0 <= repair_saving <= 8 * size_so_far
-    invariant if i == 1 and questions[0].ask is :repair {
-      repair_saving == outright_bits(pieces[0]) - expected_bits(pieces[0], :repair, widths)
+    invariant if i == 1 and is_repair(questions[0].ask) {
+      repair_saving == outright_bits(pieces[0]) - expected_bits(pieces[0], questions[0].ask, widths)
     }
 
     invariant overhead == questions[..i].sum(it => overhead_of(it, widths))
@@ -123,7 +133,7 @@ pub fn plan(pieces: [Piece], terms: Terms) -> List<Question> {
     prove total_size(open_spans(pieces)[..i + 1]) <= total_size(open_spans(pieces))
     if question.ask is :outright { continue }
     saving = outright_bits(pieces[i]) - expected_bits(pieces[i], question.ask, widths)
-    if question.ask is :repair { repair_saving += saving } else { split_saving += saving }
+    if is_repair(question.ask) { repair_saving += saving } else { split_saving += saving }
     overhead += overhead_bits(pieces[i], question.ask, widths)
   }
 
@@ -134,14 +144,16 @@ pub fn plan(pieces: [Piece], terms: Terms) -> List<Question> {
   // Repairs are about as likely to finish as not.
   keeps_repairs = may_ask and repair_saving >= terms.round_trip_bits / 2
   questions.map(it => {
-    if keeps_repairs and it.ask is :repair { it } else { Question { ..it, ask: :outright } }
+    if keeps_repairs and is_repair(it.ask) { it } else { Question { ..it, ask: :outright } }
   })
 }
 
-fn choose(piece: Piece, widest: Size, widths: Widths) -> Ask {
+fn is_repair(ask: Ask) -> Bool { ask is :repair | :slip | :thorough }
+
+fn choose(piece: Piece, terms: Terms, widest: Size, widths: Widths) -> Ask {
   // A question is asked exactly when it's expected to cost no more than the piece's own bytes.
   claim (result is :outright)
-    == (best_question(piece, widest) is not some(best)
+    == (best_question(piece, terms, widest) is not some(best)
       or 8 * piece.span.size() < expected_bits(piece, best, widths))
 
   // A question is never asked if its answer alone would be as long as the piece.
@@ -149,25 +161,41 @@ fn choose(piece: Piece, widest: Size, widths: Widths) -> Ask {
     or answer_bits(piece.span.size(), result, widths) < 8 * piece.span.size()
 
   claim can_answer(Question { span: piece.span, ask: result })
-  claim result is not :repair or piece.seems_one_edit()
+  claim can_act_on(result, piece) and result.is_in(terms.version)
   claim result is :outright or expected_bits(piece, result, widths) <= 8 * piece.span.size()
 
-  ask = best_question(piece, widest) else return :outright
+  ask = best_question(piece, terms, widest) else return :outright
   if outright_bits(piece) < expected_bits(piece, ask, widths) { :outright } else { ask }
 }
 
 // Returns the question that's most likely to help, or none if the piece is too small for any.
-fn best_question(piece: Piece, widest: Size) -> Ask? {
-  size = piece.span.size()
-  if size > 0 and piece.seems_one_edit() { return :repair }
+fn best_question(piece: Piece, terms: Terms, widest: Size) -> Ask? {
+  if best_repair(piece, terms) is some(ask) { return ask }
 
   // With one edit, the parts' overhead and the part that's left cost least when they're equal.
+  size = piece.span.size()
   balanced = (8 * size / typical_part_bits).isqrt()
   most = max(widest, if piece.is_crowded { crowded_part_count } else { usual_part_count })
 
   // Where anchors were lost, new ones have to be closer together, and in other places.
   count = max(min(balanced, most), 3 * piece.part_count - 1)
   if count >= 2 and size / count >= min_part_size { :split(count) } else { none }
+}
+
+// Returns a question that may mend the piece at once, or none if that's unlikely.
+fn best_repair(piece: Piece, terms: Terms) -> Ask? {
+  size = piece.span.size()
+  if terms.version > 1 and size >= min_part_size and piece.may_be_one_slip() {
+    // Slips can cancel out, so a crowded piece's size says little about how many it has.
+    if not piece.is_whole_text {
+      return if piece.is_crowded { none } else { :slip }
+    }
+
+    // A text that's too short for this to pay may still be long enough for a plain repair.
+    if 8 * size >= terms.round_trip_bits / 2 + max_thorough_bits { return :thorough }
+  }
+
+  if size > 0 and piece.seems_one_edit() { :repair } else { none }
 }
 
 fn outright_bits(piece: Piece) -> Int { 8 * piece.span.size() }

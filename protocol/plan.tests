@@ -51,3 +51,12 @@ test "nothing is asked on the last attempt, or when there are no bits to spare" 
   expect asks([piece_of(500, 499)], Terms { ..easy, attempt: last_attempt }) == [:outright]
   expect asks([piece_of(500, 499)], Terms { ..easy, spare_bits: 10 }) == [:outright]
 }
+
+test "version 2 asks about a slip wherever the sizes allow one, and thoroughly for the whole text" {
+  terms = Terms { ..easy, version: 2 }
+  pieces = [496, 499, 500, 504, 505].map(stale_size => piece_of(500, stale_size))
+  expect asks(pieces, terms) == [:slip, :slip, :slip, :slip, :split(4)]
+  expect asks([Piece { ..piece_of(500, 500), is_whole_text: true }], terms) == [:thorough]
+  expect asks([Piece { ..piece_of(500, 500), is_crowded: true }], terms) == [:split(8)]
+  expect asks([Piece { ..piece_of(500, 500), check: none }], terms) == [:split(4)]
+}

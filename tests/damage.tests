@@ -23,7 +23,10 @@ fn harmed(message: [u8], last: [u8], harm: Harm) -> List<u8> {
 // counted together, and the one at `turn` is harmed. Returns the receiver when either end stops.
 fn sync_harming(version: Version, turn: Int, harm: Harm) -> Receiver {
   corrected = samples.transcript(3, 600)
-  stale = concat([corrected[..90], corrected[91..300], "??", corrected[301..]])
+
+  // Version 2 would mend two wrong bytes from a checksum, and send nothing outright.
+  wrong = if version == 1 { "??" } else { "??????" }
+  stale = concat([corrected[..90], corrected[91..300], wrong, corrected[301..]])
   var sender = Sender.new(corrected, version)
   var receiver = Receiver.new(stale, Options { round_trip_cost: 0 })
   var message = sender.first_message(), reply = List<u8>(), last_message = List<u8>()

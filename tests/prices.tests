@@ -1,0 +1,39 @@
+// What version 2 costs beside version 1. A sync's price is its bytes, and 64 for each exchange.
+
+import tinysync { Version, sync }
+import ../bench/samples { Mistake }
+
+fn price(corrected: [u8], stale: [u8], version: Version) -> Int {
+  outcome = sync(corrected, stale, version: version)
+  expect outcome.text == corrected
+  outcome.traffic.total() + 64 * outcome.traffic.exchanges
+}
+
+// Returns version 2's price for 20 transcripts as a percentage of version 1's, rounded up.
+fn percentage(size: Size, spoil: fn([u8], Int) -> List<u8>) -> Int {
+  var old_price = 0, new_price = 0
+  for seed in 0..20 {
+    corrected = samples.transcript(seed, size)
+    stale = spoil(corrected, seed)
+    old_price += price(corrected, stale, 1)
+    new_price += price(corrected, stale, 2)
+  }
+
+  (100 * new_price).ceil_div(old_price)
+}
+
+test "a wrong letter in every 1,000 bytes costs at most 55% as much" {
+  mistake = each(Mistake.all)
+  expect percentage(100_000, (text, seed) => samples.mistaken(text, seed, 100, mistake)) <= 55
+}
+
+test "300 plain letters for special ones in 30 KB cost at most 75% as much" {
+  expect percentage(30_000, (text, seed) => samples.mistaken(text, seed, 300, :plain)) <= 75
+}
+
+test "an empty text, an unrelated one or a missing passage costs at most 5% more" {
+  expect percentage(100_000, (_, _) => List<u8>()) <= 105
+  expect percentage(100_000, (text, seed) => samples.transcript(seed + 100, text.size)) <= 105
+  expect percentage(100_000, (text, seed) => text[..4500 * seed] + text[4500 * seed + 5000..])
+    <= 105
+}
