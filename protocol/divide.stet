@@ -91,12 +91,10 @@ fn advise(edit open: List<Piece>, piece: Piece) {
 
   is_crowded = open_size(open) == piece.span.size()
 
-  // This has all of the edits of a piece that couldn't be repaired, so it can't be repaired either.
-  if open.size == 1
-      and piece.check is none
-      and piece.part_count == 1
-      and open[0].growth() == piece.growth() {
-    open[0].check = none
+  // This has all of the piece's edits, so a repair that failed on the piece would fail on it too.
+  if open.size == 1 and piece.part_count == 1 and open[0].growth() == piece.growth() {
+    open[0].ruled_out = piece.ruled_out
+    open[0].is_narrowed = true
   }
 
   if is_crowded {

@@ -1,5 +1,6 @@
 import random
 import ./anchors { anchors_of }
+import ./piece { RuledOut }
 
 fn sample() -> List<u8> {
   var rng = random.new(1)
@@ -8,10 +9,14 @@ fn sample() -> List<u8> {
 
 // Divides the text in four. Returns the start, end and growth of each piece that's left open, and
 // whether it would be repaired.
-fn left_open(stale: [u8], text: [u8], check: Check? = none) -> List<(Int, Int, Int, Bool)> {
+fn left_open(
+  stale: [u8],
+  text: [u8],
+  ruled_out: RuledOut = :nothing,
+) -> List<(Int, Int, Int, Bool)> {
   span = Span.whole(text.size)
   checks = List.filled_by(4, i => Check.of(span.part(i, 4).of(text), 0, 32))
-  piece = Piece { span, stale: Span.whole(stale.size), check }
+  piece = Piece { span, stale: Span.whole(stale.size), check: none, ruled_out }
   var draft = Draft.new()
   open = divide(piece, Division { anchors: anchors_of(text, 4), checks }, stale, edit draft)
 
@@ -42,13 +47,17 @@ test "two damaged parts with no anchor between them become one piece" {
 
 test "an edit that a repair has failed on isn't offered for repair again" {
   text = sample()
-  expect left_open(concat([text[..150], "?", text[152..]]), text) == [(100, 200, 1, false)]
+  expect left_open(
+    concat([text[..150], "?", text[152..]]),
+    text,
+    each(RuledOut.one_byte, :one_slip),
+  ) == [(100, 200, 1, false)]
 }
 
 test "it's still offered if no repair was tried" {
   text = sample()
   stale = concat([text[..150], "?", text[152..]])
-  expect left_open(stale, text, Check.of(text, 0, 16)) == [(100, 200, 1, true)]
+  expect left_open(stale, text) == [(100, 200, 1, true)]
 }
 
 test "stale text beyond either end is dropped" {

@@ -6,7 +6,7 @@ import ./answers { Answer, Round, Widths, answer_bits }
 import ./check { Attempt, last_attempt }
 import ./divide { divide }
 import ./draft { Draft }
-import ./piece { Piece, open_size, open_spans, stale_spans }
+import ./piece { Piece, RuledOut, open_size, open_spans, stale_spans }
 import ./plan { Terms, are_about, are_all_outright, overhead_of, plan, splits_pay }
 import ./questions {
   Question, Reply, can_answer_all, code_bits_of, max_mark_bits, parts_after, parts_are_in_order,
@@ -14,6 +14,7 @@ import ./questions {
 }
 import ./slips { Residue, max_run }
 import ./span { Span, all_end_by, are_in_order, are_inside, are_runs, total_before, total_size }
+import ./tally { Tally }
 import ./vt { Syndrome, has_syndrome, is_one_byte_off }
 import ./wire { Greeting, Problem, Version, max_text_size }
 
@@ -30,6 +31,7 @@ pub type Mending {
   // The bytes that this attempt may still use, in both directions.
   pub readonly budget: Int,
   draft: Draft,
+  tally: Tally = Tally.new(),
 
   // A draft that failed the checksum is still nearly right, so the next attempt starts from it.
   failed_draft: List<u8>? = none,
@@ -201,7 +203,7 @@ pub fn Mending.advance(edit self, text: [u8], message: [u8]) -> Progress fails P
   proof answers_are_paid_for(@round, @budget, @size)
   @budget -= message.size
   stale = if @failed_draft is some(failed) { failed[..] } else { text }
-  open = apply(answers, proof_only(@round), @pieces, stale, edit @draft)
+  open = apply(answers, proof_only(@round), @pieces, stale, edit @draft, edit @tally)
   if open.is_empty() { return :drafted(@draft.finish(stale, @size)) }
 
   parts = parts_after(@round.questions)
@@ -251,6 +253,7 @@ fn Mending.ask_about(
     attempt: @round.attempt,
     round_trip_bits: 8 * Int(@round_trip_cost),
     spare_bits: 8 * @budget - kept_back,
+    expects_bytes: @tally.suggests_bytes(),
   }
 
   @round.questions = plan(pieces, terms)
@@ -271,6 +274,7 @@ fn apply(
   pieces: [Piece],
   stale: [u8],
   edit draft: Draft,
+  edit tally: Tally,
 ) -> List<Piece> {
   proved require are_about(round.questions, pieces) and are_in_order(spans_of(round.questions))
   proved require answers.size == pieces.size
@@ -296,7 +300,7 @@ fn apply(
     }
 
     spec before = draft
-    left = settle(pieces[i], proof_only(round.questions[i]), answer, stale, edit draft)
+    left = settle(pieces[i], proof_only(round.questions[i]), answer, stale, edit draft, edit tally)
     proof left_grows(open, left, round, i)
     proof account_grows(open, left, pieces, round, i, old draft, before, draft)
     open.append(left)
@@ -318,6 +322,7 @@ fn settle(
   answer: Answer,
   stale: [u8],
   edit draft: Draft,
+  edit tally: Tally,
 ) -> List<Piece> {
   proved require are_about([question], [piece]) and answer.suits(question)
   proved require piece.stale.end <= stale.size and draft.keeps_within(stale.size)
@@ -347,7 +352,9 @@ fn settle(
     :thorough(syndrome, residue) => thoroughly_repaired(piece, stale, syndrome, residue)
   }
 
-  bytes = mended else return [Piece { ..piece, check: none }]
+  tried: RuledOut = if answer is :repair(_) { :one_byte } else { :one_slip }
+  bytes = mended else return [Piece { ..piece, ruled_out: tried }]
+  tally.add(piece.stale.of(stale), bytes)
   draft.put(piece.span.start, bytes)
   []
 }

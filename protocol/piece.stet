@@ -3,20 +3,27 @@ import ./slips { max_run }
 import ./span { Span, are_inside, sizes_add_up, total_size }
 import ./wire { max_text_size }
 
+// What a repair that failed has shown that a piece's edits aren't.
+pub type RuledOut = nothing | one_byte | one_slip
+
 // A run of the sender's text that the receiver doesn't have yet, and the run of the stale text
 // that seems to correspond to it.
 pub data Piece {
   span: Span,
   stale: Span,
 
-  // The check that a repair has to pass, or none if a repair isn't worth trying.
+  // The check that a repair has to pass, or none if there's been no check of just this piece.
   check: Check?,
+  ruled_out: RuledOut = :nothing,
 
   // How many of the last division's parts this is. It's more than one if anchors were lost.
   part_count: Size = 1,
 
   // Whether every part of the last division was damaged, so that this likely holds many edits.
   is_crowded: Bool = false,
+
+  // Whether this is all that the last division left, so that its edits are close together.
+  is_narrowed: Bool = false,
 
   // Whether this is the text that the greeting was about.
   is_whole_text: Bool = false,
@@ -29,9 +36,13 @@ pub spec fn stale_spans(pieces: [Piece]) -> [Span] { pieces.map(piece => piece.s
 // How many more bytes the sender has than the receiver.
 pub fn Piece.growth(self) -> Int { @span.size() - @stale.size() }
 
-pub fn Piece.seems_one_edit(self) -> Bool { @check is not none and @growth().abs() == 1 }
+pub fn Piece.seems_one_edit(self) -> Bool {
+  @check is not none and @ruled_out is :nothing and @growth().abs() == 1
+}
 
-pub fn Piece.may_be_one_slip(self) -> Bool { @check is not none and @growth().abs() <= max_run }
+pub fn Piece.may_be_one_slip(self) -> Bool {
+  @check is not none and @ruled_out is not :one_slip and @growth().abs() <= max_run
+}
 
 // How many of the sender's bytes are in these pieces.
 pub fn open_size(pieces: [Piece]) -> Size {

@@ -29,6 +29,9 @@ pub data Terms {
 
   // The most that this round may cost beyond the pieces' own bytes.
   spare_bits: Int,
+
+  // Whether most slips so far were dropped or extra bytes, which a plain repair mends for less.
+  expects_bytes: Bool = false,
 }
 
 fn Terms.widths_for(self, question_count: Size) -> Widths {
@@ -186,13 +189,16 @@ fn best_question(piece: Piece, terms: Terms, widest: Size) -> Ask? {
 fn best_repair(piece: Piece, terms: Terms) -> Ask? {
   size = piece.span.size()
   if terms.version > 1 and size >= min_part_size and piece.may_be_one_slip() {
-    // Slips can cancel out, so a crowded piece's size says little about how many it has.
-    if not piece.is_whole_text {
-      return if piece.is_crowded { none } else { :slip }
+    if piece.is_whole_text {
+      // A text that's too short for this to pay may still be long enough for a plain repair.
+      if 8 * size >= terms.round_trip_bits / 2 + max_thorough_bits { return :thorough }
+    } else if piece.is_crowded {
+      // Slips can cancel out, so its size says little about how many it has.
+      return none
+    } else if not terms.expects_bytes or (piece.is_narrowed and not piece.seems_one_edit()) {
+      // Even among bytes, edits that are close together may be one wrong letter.
+      return :slip
     }
-
-    // A text that's too short for this to pay may still be long enough for a plain repair.
-    if 8 * size >= terms.round_trip_bits / 2 + max_thorough_bits { return :thorough }
   }
 
   if size > 0 and piece.seems_one_edit() { :repair } else { none }

@@ -58,5 +58,16 @@ test "version 2 asks about a slip wherever the sizes allow one, and thoroughly f
   expect asks(pieces, terms) == [:slip, :slip, :slip, :slip, :split(4)]
   expect asks([Piece { ..piece_of(500, 500), is_whole_text: true }], terms) == [:thorough]
   expect asks([Piece { ..piece_of(500, 500), is_crowded: true }], terms) == [:split(8)]
-  expect asks([Piece { ..piece_of(500, 500), check: none }], terms) == [:split(4)]
+  expect asks([Piece { ..piece_of(500, 500), ruled_out: :one_slip }], terms) == [:split(4)]
+}
+
+test "where bytes are expected, version 2 asks about a slip only once a piece is narrowed down" {
+  terms = Terms { ..easy, version: 2, expects_bytes: true }
+  pieces = [
+    piece_of(500, 499),
+    Piece { ..piece_of(500, 499), ruled_out: :one_byte },
+    piece_of(500, 500),
+  ]
+  expect asks(pieces, terms) == [:repair, :split(4), :split(4)]
+  expect asks(pieces.map(it => Piece { ..it, is_narrowed: true }), terms) == [:repair, :slip, :slip]
 }

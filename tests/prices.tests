@@ -27,6 +27,12 @@ test "a wrong letter in every 1,000 bytes costs at most 55% as much" {
   expect percentage(100_000, (text, seed) => samples.mistaken(text, seed, 100, mistake)) <= 55
 }
 
+test "dropped and extra bytes cost at most a third more" {
+  size = each(30_000, 100_000, 300_000)
+  expect percentage(size, (text, seed) => samples.misspelled(text, seed, size / 1000, :bytes))
+    <= 133
+}
+
 test "300 plain letters for special ones in 30 KB cost at most 75% as much" {
   expect percentage(30_000, (text, seed) => samples.mistaken(text, seed, 300, :plain)) <= 75
 }
