@@ -9,6 +9,7 @@ must not panic
 
 import ./protocol/receiver
 import ./protocol/sender
+import ./protocol/slips
 import ./protocol/traffic
 import ./protocol/vt
 import ./protocol/wire
@@ -50,6 +51,28 @@ pub fn sync(
     succeeds and result.text == corrected and result.traffic.exchanges == 2
   }
 
+  // In version 2, so is any one slip, if it fools neither the 88-bit residue nor the checksum.
+  spec is_one_slip = slips.is_singled_out(stale, corrected, 88)
+    and wire.checksum_of(stale) != wire.checksum_of(corrected)
+  spec is_quick = is_repairable
+    or (version == 2 and is_one_slip and corrected.size >= options.round_trip_cost / 2 + 24)
+  claim if is_quick {
+    succeeds
+      and result.text == corrected
+      and result.traffic.exchanges == 2
+      and (result.traffic.total() <= 48 or corrected.size > 1 << 32)
+  }
+
+  claim if options == Options {}
+      and version == 2
+      and is_one_slip
+      and 56 <= corrected.size <= 1 << 32 {
+    succeeds
+      and result.text == corrected
+      and result.traffic.exchanges == 2
+      and result.traffic.total() <= 48
+  }
+
   // Each of up to three attempts costs at most a quarter more than the text, and 100 bytes.
   claim succeeds and result.traffic.restarts <= 2
   claim succeeds
@@ -59,9 +82,11 @@ pub fn sync(
   var near = Sender.new(copy corrected, version), far = Receiver.new(copy stale, options)
   var message = near.first_message()
   loop {
-    invariant near.corrected() == corrected and far.awaits(message, near)
+    invariant near.corrected() == corrected
+      and near.version == version
+      and far.awaits(message, near)
     invariant far.traffic.refused == 0
-    invariant if is_repairable { far.needs_one_repair(corrected) }
+    invariant if is_quick { far.needs_one_repair(near) }
     invariant if corrected == stale {
       far.wanted() is none and far.text == stale and far.traffic.exchanges == 0
     }

@@ -15,7 +15,7 @@ import ./anchors { anchor_width, anchors_of }
 import ./bits { FieldWidth, Reader, Writer, bits_of, field, holds, is_padding }
 import ./check { Attempt, Check, Width }
 import ./questions { Ask, PartCount, Question, Reply, can_answer_all, min_part_size, spans_of }
-import ./slips { Residue, ResidueWidth, max_width, modulus_of }
+import ./slips { Residue, ResidueWidth, max_width, modulus_of, residue_of }
 import ./span { Span, sizes_add_up }
 import ./vt { Syndrome, has_syndrome, weight_of }
 import ./wire { Problem, Version, max_text_size }
@@ -91,7 +91,7 @@ pub spec fn Round.is_answered_by(self, message: [u8], text: [u8]) -> Bool {
   can_answer_all(@questions, text.size)
     and message.size == @answer_size()
     and @has_pieces(message, text, @questions.size)
-    and @has_syndromes(bits_of(message), text, @questions.size)
+    and @has_checksums(bits_of(message), text, @questions.size)
     and @start_of_field(@questions.size) <= 8 * message.size
     and is_padding(bits_of(message)[@start_of_field(@questions.size)..])
 }
@@ -158,7 +158,7 @@ pub fn Round.answer(self, text: [u8]) -> List<u8> {
 
   var out = Writer.new(message)
   for i, question in @questions {
-    invariant out.bits().size == @start_of_field(i) and @has_syndromes(out.bits(), text, i)
+    invariant out.bits().size == @start_of_field(i) and @has_checksums(out.bits(), text, i)
 
     piece = question.span.of(text)
     match question.ask {
@@ -190,6 +190,9 @@ fn put_syndrome(edit out: Writer, piece: [u8]) {
 
 // A residue can be too wide for one field, so it's written as two.
 fn put_residue(edit out: Writer, piece: [u8], width: ResidueWidth) {
+  claim out.bits() == (old out).bits() + residue_code(piece, width)
+  claim (old out).bytes().is_prefix_of(out.bytes())
+
   value = Residue.of(piece, width).value
   out.put(Int(value % (1 << 32)), 32)
   out.put(Int(value / (1 << 32)), width - 32)
@@ -228,7 +231,7 @@ pub fn Round.read_answers(self, message: [u8]) -> List<Answer> fails Problem {
     fails :malformed
   }
 
-  // The sender's answers are accepted, and each piece and syndrome arrives as it was.
+  // The sender's answers are accepted, and each piece and checksum arrives as it was.
   claim every text: List<u8> {
     if @is_answered_by(message, text) {
       succeeds and every i, answer in result { answer.is_true_of(piece_of(@questions[i], text)) }
@@ -295,6 +298,17 @@ fn read_syndrome(edit input: Reader, size: Size) -> Syndrome {
 }
 
 fn read_residue(edit input: Reader, width: ResidueWidth) -> Residue {
+  claim input.message == old input.message and (succeeds or fails Problem.malformed)
+  claim if succeeds {
+    input.position == old input.position + width and result.width == width
+  }
+
+  claim every piece: List<u8> {
+    if holds(bits_of(input.message), old input.position, residue_code(piece, width)) {
+      succeeds and result.is_of(piece)
+    }
+  }
+
   low = input.read(32)
   value = low + i128(input.read(width - 32)) * (1 << 32)
   if value >= modulus_of(width) { fail Problem.malformed }

@@ -9,10 +9,10 @@ import ./draft { Draft }
 import ./piece { Piece, RuledOut, open_size, open_spans, stale_spans }
 import ./plan { Terms, are_about, are_all_outright, overhead_of, plan, splits_pay }
 import ./questions {
-  Question, Reply, can_answer_all, code_bits_of, max_mark_bits, parts_after, parts_are_in_order,
-  parts_of, spans_of,
+  Ask, Question, Reply, are_in_version, can_answer_all, code_bits_of, max_mark_bits, parts_after,
+  parts_are_in_order, parts_of, spans_of,
 }
-import ./slips { Residue, max_run }
+import ./slips { Residue, ResidueWidth, is_singled_out, max_run, max_width, one_byte_is_a_slip }
 import ./span { Span, all_end_by, are_in_order, are_inside, are_runs, total_before, total_size }
 import ./tally { Tally }
 import ./vt { Syndrome, has_syndrome, is_one_byte_off }
@@ -49,6 +49,7 @@ pub fn budget_for(size: Size) -> Int { size + size / 4 + 64 }
 // What holds whenever questions are waiting for answers, if the receiver's own text has this size.
 pub spec fn Mending.is_sound(self, text_size: Int) -> Bool {
   can_answer_all(@round.questions, @size)
+    and are_in_version(@round.questions, @round.version)
     and are_about(@round.questions, @pieces)
     and @can_finish_from(@pieces, text_size)
     and -max_overdraft <= @budget <= budget_for(@size)
@@ -73,19 +74,43 @@ spec fn Mending.can_finish_from(self, pieces: [Piece], text_size: Int) -> Bool {
 }
 
 // Whether a text of this size, if it's one byte off, is repaired and not just sent.
-pub spec fn is_worth_repairing(size: Int, round_trip_cost: Int) -> Bool {
+spec fn is_worth_repairing(size: Int, round_trip_cost: Int) -> Bool {
   size >= round_trip_cost / 2 + 10
+}
+
+// The same for one that's a slip off, in version 2.
+spec fn is_worth_asking_thoroughly(size: Int, round_trip_cost: Int) -> Bool {
+  size >= round_trip_cost / 2 + 24
+}
+
+// Whether the first question is sure to mend the text.
+pub spec fn is_mended_at_once(
+  stale: [u8],
+  corrected: [u8],
+  version: Version,
+  round_trip_cost: Int,
+) -> Bool {
+  (is_one_byte_off(stale, corrected) and is_worth_repairing(corrected.size, round_trip_cost))
+    or (version == 2
+      and is_singled_out(stale, corrected, max_width)
+      and is_worth_asking_thoroughly(corrected.size, round_trip_cost))
 }
 
 // Whether all that's left is one repair, which will turn the stale text into the corrected one.
 pub spec fn Mending.is_one_repair_from(self, stale: [u8], corrected: [u8]) -> Bool {
   @failed_draft is none
     and @draft.is_empty()
-    and @round.questions == [Question { span: Span.whole(@size), ask: :repair }]
+    and @round.questions is [question]
+    and question.span == Span.whole(@size)
     and @pieces is [piece]
     and piece.stale.start == 0
     and piece.stale.end == stale.size
-    and can_repair(piece, stale, corrected)
+    and is_sure_to_mend(question.ask, piece, stale, corrected)
+}
+
+spec fn is_sure_to_mend(ask: Ask, piece: Piece, stale: [u8], bytes: [u8]) -> Bool {
+  (ask is :repair | :thorough and can_repair(piece, stale, bytes))
+    or (ask is :thorough and can_undo_slip(piece, stale, bytes, max_width))
 }
 
 // Whether the piece's stale bytes are one byte off from these, which pass its check.
@@ -93,6 +118,16 @@ spec fn can_repair(piece: Piece, stale: [u8], bytes: [u8]) -> Bool {
   piece.stale.end <= stale.size
     and bytes.size == piece.span.size()
     and is_one_byte_off(stale[piece.stale.start..piece.stale.end], bytes)
+    and piece.ruled_out is :nothing
+    and piece.check is some(check)
+    and check.matches(bytes)
+}
+
+// Whether they're one slip off from these, and no other slip would fool a residue of this width.
+spec fn can_undo_slip(piece: Piece, stale: [u8], bytes: [u8], width: ResidueWidth) -> Bool {
+  piece.stale.end <= stale.size
+    and bytes.size == piece.span.size()
+    and is_singled_out(stale[piece.stale.start..piece.stale.end], bytes, width)
     and piece.check is some(check)
     and check.matches(bytes)
 }
@@ -118,10 +153,9 @@ pub fn Mending.begin(
   claim every stale: List<u8>, corrected: List<u8> {
     if stale.size == stale_size
         and corrected.size == greeting.size
-        and is_one_byte_off(stale, corrected)
         and greeting.check.matches(corrected)
-        and is_worth_repairing(corrected.size, round_trip_cost) {
-      mending_after.is_one_repair_from(stale, corrected)
+        and is_mended_at_once(stale, corrected, greeting.version, round_trip_cost) {
+      mending_after.is_one_repair_from(stale, corrected) and sent.size <= 2
     }
   }
 
@@ -199,7 +233,10 @@ pub fn Mending.advance(edit self, text: [u8], message: [u8]) -> Progress fails P
     }
   }
 
+  claim if succeeds and is_one_short_repair(old @round) { message.size <= 16 }
+
   answers = @round.read_answers(message)
+  proof if is_one_short_repair(@round) { one_repair_is_short(@round) }
   proof answers_are_paid_for(@round, @budget, @size)
   @budget -= message.size
   stale = if @failed_draft is some(failed) { failed[..] } else { text }
@@ -226,15 +263,21 @@ fn Mending.ask_about(
   claim identical(self, Mending { ..old self, round: @round, pieces: old pieces, budget: @budget })
   claim @round.version == old @round.version and @round.attempt == old @round.attempt
   claim can_answer_all(@round.questions, @size) and are_about(@round.questions, @pieces)
+  claim are_in_version(@round.questions, @round.version)
   claim splits_pay(@round.questions, @round.widths(), 8 * @round_trip_cost)
   claim @round.attempt < last_attempt or are_all_outright(@round.questions)
   claim if old pieces is [piece]
-      and piece.seems_one_edit()
+      and piece.is_whole_text
       and @round.attempt == 0
       and parts.size == 1
-      and old @budget == budget_for(@size)
-      and is_worth_repairing(piece.span.size(), @round_trip_cost) {
-    @round.questions[0].ask is :repair
+      and old @budget == budget_for(@size) {
+    if @round.version == 2
+        and piece.may_be_one_slip()
+        and is_worth_asking_thoroughly(piece.span.size(), @round_trip_cost) {
+      @round.questions[0].ask is :thorough and result.size <= 2
+    } else if piece.seems_one_edit() and is_worth_repairing(piece.span.size(), @round_trip_cost) {
+      @round.questions[0].ask is :repair | :thorough and result.size <= 2
+    }
   }
 
   claim if is_restart {
@@ -311,8 +354,13 @@ fn apply(
 
 // Whether the answer is sure to settle its piece as these bytes.
 spec fn yields(answer: Answer, piece: Piece, stale: [u8], bytes: [u8]) -> Bool {
-  answer.is_true_of(bytes)
-    and (answer is :outright(_) or (answer is :repair(_) and can_repair(piece, stale, bytes)))
+  answer.is_true_of(bytes) and match answer {
+    :outright(_) => true
+    :repair(_) => can_repair(piece, stale, bytes)
+    :slip(residue) => can_undo_slip(piece, stale, bytes, residue.width)
+    :thorough(_, _) => is_sure_to_mend(:thorough, piece, stale, bytes)
+    :split(_) => false
+  }
 }
 
 // Adds what one answer settles to the draft, and returns what's still open of its piece.
@@ -362,7 +410,10 @@ fn settle(
 // A piece with several edits usually has a repair too, but a wrong one, which its check catches.
 fn repaired(piece: Piece, stale: [u8], syndrome: Syndrome) -> List<u8>? {
   require piece.seems_one_edit(), piece.span.size() > 0, piece.stale.end <= stale.size
-  claim if result is some(bytes) { bytes.size == piece.span.size() }
+  claim if result is some(bytes) {
+    bytes.size == piece.span.size() and is_one_byte_off(piece.stale.of(stale), bytes)
+  }
+
   claim every bytes: List<u8> {
     if can_repair(piece, stale, bytes) and has_syndrome(bytes, syndrome) { result == bytes }
   }
@@ -375,6 +426,11 @@ fn repaired(piece: Piece, stale: [u8], syndrome: Syndrome) -> List<u8>? {
 fn without_slip(piece: Piece, stale: [u8], residue: Residue) -> List<u8>? {
   require piece.may_be_one_slip(), piece.span.size() >= max_run, piece.stale.end <= stale.size
   claim if result is some(bytes) { bytes.size == piece.span.size() }
+  claim every bytes: List<u8> {
+    if can_undo_slip(piece, stale, bytes, residue.width) and residue.is_of(bytes) {
+      result == bytes
+    }
+  }
 
   bytes = try slips.repair(piece.stale.of(stale), piece.span.size(), residue)
   check = try piece.check
@@ -391,10 +447,19 @@ fn thoroughly_repaired(
 ) -> List<u8>? {
   require piece.may_be_one_slip(), piece.span.size() >= max_run, piece.stale.end <= stale.size
   claim if result is some(bytes) { bytes.size == piece.span.size() }
+  claim every bytes: List<u8> {
+    if is_sure_to_mend(:thorough, piece, stale, bytes)
+        and has_syndrome(bytes, syndrome)
+        and residue.width == max_width
+        and residue.is_of(bytes) {
+      result == bytes
+    }
+  }
 
   if piece.seems_one_edit()
       and repaired(piece, stale, syndrome) is some(bytes)
       and Residue.of(bytes, residue.width) == residue {
+    proof one_byte_is_a_slip(piece.stale.of(stale), bytes)
     return bytes
   }
 

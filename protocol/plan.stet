@@ -106,10 +106,25 @@ pub fn plan(pieces: [Piece], terms: Terms) -> List<Question> {
   claim splits_pay(result, terms.widths_for(pieces.size), terms.round_trip_bits)
 
   // A lone piece that's one byte off is repaired, unless it's too short to be worth a round trip.
-  claim if pieces is [piece] and piece.seems_one_edit() and terms.attempt < last_attempt {
+  // In version 2 that's only sure of the whole text, since a part may be asked about a slip.
+  claim if pieces is [piece]
+      and piece.seems_one_edit()
+      and (terms.version == 1 or piece.is_whole_text)
+      and terms.attempt < last_attempt {
     result[0].ask is :repair | :thorough
       or 8 * piece.span.size() < terms.round_trip_bits / 2 + max_repair_bits
-      or terms.spare_bits < max_repair_bits
+      or terms.spare_bits < if terms.version == 1 { max_repair_bits } else { max_thorough_bits }
+  }
+
+  // In version 2, so is a whole text that may be one slip off.
+  claim if pieces is [piece]
+      and piece.may_be_one_slip()
+      and piece.is_whole_text
+      and terms.version == 2
+      and terms.attempt < last_attempt {
+    result[0].ask is :thorough
+      or 8 * piece.span.size() < terms.round_trip_bits / 2 + max_thorough_bits
+      or terms.spare_bits < max_thorough_bits
   }
 
   widths = terms.widths_for(pieces.size)
@@ -126,7 +141,7 @@ pub fn plan(pieces: [Piece], terms: Terms) -> List<Question> {
 
     invariant 0 <= overhead <= 8 * size_so_far
     invariant 0 <= split_saving <= 8 * size_so_far and 0 <= repair_saving <= 8 * size_so_far
-    invariant if i == 1 and is_repair(questions[0].ask) {
+    invariant if i == 1 and questions[0].ask.is_repair() {
       repair_saving == outright_bits(pieces[0]) - expected_bits(pieces[0], questions[0].ask, widths)
     }
 
@@ -136,7 +151,7 @@ pub fn plan(pieces: [Piece], terms: Terms) -> List<Question> {
     prove total_size(open_spans(pieces)[..i + 1]) <= total_size(open_spans(pieces))
     if question.ask is :outright { continue }
     saving = outright_bits(pieces[i]) - expected_bits(pieces[i], question.ask, widths)
-    if is_repair(question.ask) { repair_saving += saving } else { split_saving += saving }
+    if question.ask.is_repair() { repair_saving += saving } else { split_saving += saving }
     overhead += overhead_bits(pieces[i], question.ask, widths)
   }
 
@@ -147,11 +162,9 @@ pub fn plan(pieces: [Piece], terms: Terms) -> List<Question> {
   // Repairs are about as likely to finish as not.
   keeps_repairs = may_ask and repair_saving >= terms.round_trip_bits / 2
   questions.map(it => {
-    if keeps_repairs and is_repair(it.ask) { it } else { Question { ..it, ask: :outright } }
+    if keeps_repairs and it.ask.is_repair() { it } else { Question { ..it, ask: :outright } }
   })
 }
-
-fn is_repair(ask: Ask) -> Bool { ask is :repair | :slip | :thorough }
 
 fn choose(piece: Piece, terms: Terms, widest: Size, widths: Widths) -> Ask {
   // A question is asked exactly when it's expected to cost no more than the piece's own bytes.

@@ -62,6 +62,9 @@ pub fn Ask.parts_left(self) -> Size {
   }
 }
 
+// Whether the answer is a checksum that may mend the piece at once.
+pub fn Ask.is_repair(self) -> Bool { self is :repair | :slip | :thorough }
+
 pub fn Ask.is_in(self, version: Version) -> Bool { version > 1 or self is not :slip | :thorough }
 
 // The parts that the reply after the answers to these questions has to mark.

@@ -3,12 +3,11 @@
 part proofs/receiver
 
 import ./check { last_attempt }
-import ./mending { Mending, is_worth_repairing, max_overdraft }
+import ./mending { Mending, is_mended_at_once, max_overdraft }
 import ./questions { Reply }
 import ./sender { Sender }
 import ./traffic { Traffic, max_refused }
-import ./vt { is_one_byte_off }
-import ./wire { Checksum, Greeting, Problem, Version, announces, checksum_of }
+import ./wire { Checksum, Greeting, Problem, Version, announces, checksum_of, max_greeting_size }
 
 type Stage = waiting | mending(Checksum, Mending) | done(Checksum) | failed
 
@@ -89,12 +88,17 @@ pub spec fn Receiver.has_replied(self, reply: [u8], sender: Sender) -> Bool {
 }
 
 // Whether one repair will bring the text up to date, with nothing but the greeting before it.
-pub spec fn Receiver.needs_one_repair(self, corrected: [u8]) -> Bool {
+pub spec fn Receiver.needs_one_repair(self, sender: Sender) -> Bool {
+  corrected = sender.corrected()
+  bytes = @traffic.total() - @traffic.refused
   match @stage {
-    :waiting => is_one_byte_off(@text, corrected)
-      and is_worth_repairing(corrected.size, @options.round_trip_cost)
-    :mending(_, mending) => @traffic.exchanges == 1 and mending.is_one_repair_from(@text, corrected)
-    :done(_) => @traffic.exchanges == 2 and @text == corrected
+    :waiting => is_mended_at_once(@text, corrected, sender.version, @options.round_trip_cost)
+      and (@text.size != corrected.size or checksum_of(@text) != checksum_of(corrected))
+    :mending(_, mending) => @traffic.exchanges == 1
+      and bytes <= max_greeting_size + 2
+      and mending.is_one_repair_from(@text, corrected)
+    :done(_) =>
+      @traffic.exchanges == 2 and @text == corrected and (bytes <= 48 or corrected.size > 1 << 32)
     :failed => false
   }
 }
@@ -184,8 +188,8 @@ pub fn Receiver.receive(edit self, message: [u8]) -> List<u8> fails Problem {
   }
 
   claim every sender: Sender {
-    if (old self).awaits(message, sender) and (old self).needs_one_repair(sender.corrected()) {
-      @needs_one_repair(sender.corrected())
+    if (old self).awaits(message, sender) and (old self).needs_one_repair(sender) {
+      @needs_one_repair(sender)
     }
   }
 

@@ -6,6 +6,8 @@
 
 part proofs/slips
 
+import ./vt { is_one_byte_off }
+
 // The most bytes on either side of a slip.
 pub const max_run = 4
 
@@ -43,6 +45,8 @@ spec fn number_of(text: [u8]) -> Int {
 
 // Whether `text` is `stale` with one run of up to four bytes in place of another.
 pub spec fn is_one_slip_off(stale: [u8], text: [u8]) -> Bool {
+  claim not result or (text.size - stale.size).abs() <= 4
+
   any at in 0..stale.size + 1 {
     any old_size in 0..5 {
       any new_size in 0..5 { slips_at(stale, text, at, old_size, new_size) }
@@ -96,7 +100,7 @@ pub fn Residue.of(text: [u8], width: ResidueWidth) -> Residue {
 // Returns a text with this size and residue that's one slip off from `stale`, or none if there
 // isn't one. It reads `stale` twice at most, whatever the residue is.
 pub fn repair(stale: [u8], size: Size, wanted: Residue) -> List<u8>? {
-  require size >= max_run, (size - stale.size).abs() <= max_run
+  require size >= max_run, -max_run <= size - stale.size <= max_run
   claim if result is some(text) {
     text.size == size and is_one_slip_off(stale, text) and wanted.is_of(text)
   }

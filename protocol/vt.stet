@@ -70,7 +70,7 @@ pub fn restore_dropped(short: [u8], wanted: Syndrome) -> List<u8>? {
     }
   }
 
-  claim if result is some(text) { text.size == short.size + 1 }
+  claim if result is some(text) { text.size == short.size + 1 and is_one_byte_off(short, text) }
 
   totals = totals_of(short)
   byte = wanted.sum -% totals.sum
@@ -86,6 +86,7 @@ pub fn restore_dropped(short: [u8], wanted: Syndrome) -> List<u8>? {
   text.extend(short[..place])
   text.push(byte)
   text.extend(short[place..])
+  prove short == text.without(place)
   text
 }
 
@@ -99,7 +100,7 @@ pub fn remove_extra(long: [u8], wanted: Syndrome) -> List<u8>? {
     if has_syndrome(long.without(at), wanted) { result is some(text) and text == long.without(at) }
   }
 
-  claim if result is some(text) { text.size == long.size - 1 }
+  claim if result is some(text) { text.size == long.size - 1 and is_one_byte_off(long, text) }
 
   size = long.size - 1
   totals = totals_of(long)
@@ -115,6 +116,7 @@ pub fn remove_extra(long: [u8], wanted: Syndrome) -> List<u8>? {
   text.reserve(size)
   text.extend(long[..place])
   text.extend(long[place + 1..])
+  prove text == long.without(place)
   text
 }
 
@@ -122,7 +124,7 @@ pub fn remove_extra(long: [u8], wanted: Syndrome) -> List<u8>? {
 // isn't one.
 pub fn repair(stale: [u8], size: Size, wanted: Syndrome) -> List<u8>? {
   require size > 0, size == stale.size + 1 or size == stale.size - 1
-  claim if result is some(text) { text.size == size }
+  claim if result is some(text) { text.size == size and is_one_byte_off(stale, text) }
   claim every text: List<u8> {
     if text.size == size and is_one_byte_off(stale, text) and has_syndrome(text, wanted) {
       result == text

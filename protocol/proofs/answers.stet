@@ -6,6 +6,20 @@ spec fn syndrome_code(piece: [u8]) -> [Int] {
   field(piece.sum() % 256, 8) + field(weight_of(piece), weight_width(min(piece.size, 1 << 56)))
 }
 
+spec fn residue_code(piece: [u8], width: ResidueWidth) -> [Int] {
+  field(residue_of(piece, width) % (1 << 32), 32)
+    + field(residue_of(piece, width) / (1 << 32), width - 32)
+}
+
+spec fn checksum_code(ask: Ask, piece: [u8]) -> [Int] {
+  match ask {
+    :repair => syndrome_code(piece)
+    :slip => residue_code(piece, slip_width(min(piece.size, 1 << 56)))
+    :thorough => syndrome_code(piece) + residue_code(piece, max_width)
+    :outright | :split(_) => []
+  }
+}
+
 // The offset of the bytes for question `i`, if it asks for them outright.
 spec fn Round.start_of_piece(self, i: Int) -> Int {
   require 0 <= i <= @questions.size
@@ -38,12 +52,16 @@ spec fn has_piece(message: [u8], at: Int, piece: [u8]) -> Bool {
   0 <= at <= message.size - piece.size and message[at..at + piece.size] == piece
 }
 
-spec fn Round.has_syndromes(self, bits: [Int], text: [u8], count: Int) -> Bool {
+spec fn Round.has_checksums(self, bits: [Int], text: [u8], count: Int) -> Bool {
   require 0 <= count <= @questions.size
 
   every i in 0..count {
-    @questions[i].ask is not :repair
-      or holds(bits, @start_of_field(i), syndrome_code(piece_of(@questions[i], text)))
+    not @questions[i].ask.is_repair()
+      or holds(
+        bits,
+        @start_of_field(i),
+        checksum_code(@questions[i].ask, piece_of(@questions[i], text)),
+      )
   }
 }
 

@@ -138,3 +138,14 @@ proof fn account_grows(
 
   prove pieces[..i + 1] == pieces[..i] + [pieces[i]]
 }
+
+spec fn is_one_short_repair(round: Round) -> Bool {
+  round.questions is [question] and question.ask.is_repair() and question.span.size() <= 1 << 32
+}
+
+proof fn one_repair_is_short(round: Round) {
+  require is_one_short_repair(round)
+  claim round.answer_size() <= 16
+
+  prove round.questions[..1] == [round.questions[0]]
+}

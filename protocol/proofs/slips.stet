@@ -202,3 +202,16 @@ proof fn slip_widens(stale: [u8], text: [u8]) {
     }
   }
 }
+
+pub proof fn one_byte_is_a_slip(stale: [u8], text: [u8]) {
+  require is_one_byte_off(stale, text)
+  claim is_one_slip_off(stale, text)
+
+  prove every at in 0..text.size {
+    if stale == text.without(at) { slips_at(stale, text, at, 0, 1) }
+  }
+
+  prove every at in 0..stale.size {
+    if text == stale.without(at) { slips_at(stale, text, at, 1, 0) }
+  }
+}
