@@ -7,18 +7,7 @@ import sha256
 import tinysync { Options, Receiver, Sender }
 import ../protocol/anchors { anchor_width }
 import ../protocol/answers { check_width }
-
-// The recordings depend on this text, so it's not shared with other tests.
-fn word_list(size: Size) -> List<u8> {
-  var text = List<u8>(), line = 1
-  while text.size < size {
-    text.extend("{line}. aġviq {line * line % 997} aŋun sikł̣aq\n")
-    line += 1
-  }
-
-  text.truncate(size)
-  text
-}
+import ./recorded { bytes_of, halve_each, word_list }
 
 // This needs splits, repairs in both directions, a joined part and pieces that are sent outright.
 fn stale_copy(corrected: [u8]) -> List<u8> {
@@ -44,8 +33,6 @@ const recording: List<(Text, Text)> = [
   ("65b7f7ce55d9494699721c1d", "3903"),
   ("a361710a31342e2061c4a176692061c58b756e2073696bc582", "04"),
 ]
-
-fn bytes_of(hex: Str) -> List<u8> { codec.from_hex(hex) else panic("a recording isn't in hex") }
 
 test "a sender says just what was recorded" {
   var sender = Sender.new(word_list(1503))
@@ -112,16 +99,6 @@ test "rounds of many questions are as recorded" {
   first = sender.receive(bytes_of(first_reply)) else panic("the sender stopped")
   second = sender.receive(halve_each(count)) else panic("the sender stopped")
   expect codec.hex(sha256.sha256(first + second)[..8]) == digest
-}
-
-// The bit for `more`, and then the bits 0, 1 and 1 for each part.
-fn halve_each(part_count: Size) -> List<u8> {
-  var reply = List.filled(3 * part_count / 8 + 1, u8(0))
-  for bit in 0..=3 * part_count {
-    if bit % 3 != 1 { reply[bit / 8] |= u8(1) << (bit % 8) }
-  }
-
-  reply
 }
 
 test "the widths for pieces and rounds that are too large to record haven't changed" {
