@@ -1,10 +1,10 @@
-// Prints the traffic and time of syncs of made-up transcripts.
+// Prints the traffic and time of syncs of made-up transcripts, in each version.
 
 import tinysync
 import ./samples
 
 fn main() {
-  Console.print("{"case".pad_end(44)}      bytes  of text  exchanges  restarts       ms")
+  Console.print("{"case".pad_end(44)}version       bytes  of text  exchanges  restarts       ms")
   for (size, count) in [(10_000, 10), (100_000, 1), (100_000, 100), (100_000, 2000)] {
     corrected = samples.transcript(1, size)
     for slips in samples.Slips.all {
@@ -15,6 +15,15 @@ fn main() {
 
   text = samples.transcript(1, 100_000)
   other = samples.transcript(2, 100_000)
+  for mistake in samples.Mistake.all {
+    measure("100 KB, 100 letters {mistake}", text, samples.mistaken(text, 1, 100, mistake))
+  }
+
+  short = samples.transcript(1, 30_000)
+  for count in [1, 300] {
+    measure("30 KB, {count} letters plain", short, samples.mistaken(short, 1, count, :plain))
+  }
+
   measure("100 KB, identical", text, text)
   measure("100 KB, unrelated", text, other)
   measure("100 KB, 5 KB of it new", text, concat([text[..40_000], text[45_000..]]))
@@ -26,12 +35,17 @@ fn main() {
   measure("100 MB, unrelated", large, samples.transcript(2, large.size))
   for count in [1, 100_000] {
     measure("100 MB, {count} slips of bytes", large, samples.misspelled(large, 1, count, :bytes))
+    measure("100 MB, {count} letters plain", large, samples.mistaken(large, 1, count, :plain))
   }
 }
 
 fn measure(name: Str, corrected: [u8], stale: [u8]) {
+  for version in 1..=2 { measure_in(version, name, corrected, stale) }
+}
+
+fn measure_in(version: tinysync.Version, name: Str, corrected: [u8], stale: [u8]) {
   start = Clock.monotonic()
-  outcome = tinysync.sync(corrected, stale)
+  outcome = tinysync.sync(corrected, stale, version: version)
   elapsed = Clock.monotonic() - start
   if outcome.text != corrected { panic("the texts differ after a sync") }
 
@@ -39,7 +53,8 @@ fn measure(name: Str, corrected: [u8], stale: [u8]) {
   percent = 100.0 * F64(traffic.total()) / F64(corrected.size)
   columns = [
     name.pad_end(44),
-    traffic.total().with_commas().pad_start(11),
+    "{version}".pad_start(7),
+    traffic.total().with_commas().pad_start(12),
     "{percent.to_fixed(2)}%".pad_start(9),
     "{traffic.exchanges}".pad_start(11),
     "{traffic.restarts}".pad_start(10),

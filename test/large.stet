@@ -6,16 +6,25 @@ import ../bench/samples
 fn main() -> u8 {
   corrected = samples.transcript(1, 20_000_000)
   passes = [
-    costs_at_most(30, corrected, samples.misspelled(corrected, 1, 1, :bytes)),
-    costs_at_most(1_200_000, corrected, samples.misspelled(corrected, 1, 20_000, :mixed)),
-    costs_at_most(20_200_000, corrected, samples.transcript(2, corrected.size)),
+    costs_at_most([30, 48], corrected, samples.misspelled(corrected, 1, 1, :bytes)),
+    costs_at_most(
+      [1_200_000, 600_000],
+      corrected,
+      samples.misspelled(corrected, 1, 20_000, :mixed),
+    ),
+    costs_at_most([20_200_000, 20_200_000], corrected, samples.transcript(2, corrected.size)),
   ]
 
   if passes.has(false) { 1 } else { 0 }
 }
 
-fn costs_at_most(limit: Int, corrected: [u8], stale: [u8]) -> Bool {
-  outcome = tinysync.sync(corrected, stale)
-  Console.print("{outcome.traffic}")
-  outcome.text == corrected and outcome.traffic.total() <= limit
+// There's a limit for each version.
+fn costs_at_most(limits: [Int; 2], corrected: [u8], stale: [u8]) -> Bool {
+  for i, limit in limits {
+    outcome = tinysync.sync(corrected, stale, version: i + 1)
+    Console.print("{outcome.traffic}")
+    if outcome.text != corrected or outcome.traffic.total() > limit { return false }
+  }
+
+  true
 }

@@ -139,14 +139,12 @@ test "no room is taken for a size that's only announced" {
 // The search for anchors once reached as far as the announced size suggested, past the stale text.
 // That took this test far past its time limit.
 test "no time is taken for a size that's only announced" {
+  // These are the sizes of the answers to four splits, each finer than the last.
+  (version, sizes) = each((1, [129, 393, 1183, 3555]), (2, [131, 411, 1271, 3869]))
   for seed in 0..50 {
     var receiver = Receiver.new(samples.transcript(seed, 5000))
-    _ = receiver.receive(Greeting { ..Greeting.of(""), size: 1 << 48 }.encode())
-
-    // These are the sizes of the answers to four splits, each finer than the last.
-    for size in [129, 393, 1183, 3555] {
-      expect receiver.receive(List.filled(size, u8(0))) succeeds
-    }
+    _ = receiver.receive(Greeting { ..Greeting.of("", version), size: 1 << 48 }.encode())
+    for size in sizes { expect receiver.receive(List.filled(size, u8(0))) succeeds }
   }
 }
 
