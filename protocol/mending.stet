@@ -14,7 +14,7 @@ import ./questions {
 }
 import ./slips { Residue, ResidueWidth, is_singled_out, max_run, max_width, one_byte_is_a_slip }
 import ./span { Span, all_end_by, are_in_order, are_inside, are_runs, total_before, total_size }
-import ./tally { Tally }
+import ./tally { Tally, differ_by_one_byte }
 import ./vt { Syndrome, has_syndrome, is_one_byte_off }
 import ./wire { Greeting, Problem, Version, max_text_size }
 
@@ -402,7 +402,7 @@ fn settle(
 
   tried: RuledOut = if answer is :repair(_) { :one_byte } else { :one_slip }
   bytes = mended else return [Piece { ..piece, ruled_out: tried }]
-  tally.add(piece.stale.of(stale), bytes)
+  tally.add(answer is :repair(_) or differ_by_one_byte(piece.stale.of(stale), bytes))
   draft.put(piece.span.start, bytes)
   []
 }

@@ -14,12 +14,15 @@ pub type Tally { lead: Int } where -max_lead <= lead <= max_lead
 
 pub fn Tally.new() -> Tally { Tally { lead: 0 } }
 
-pub fn Tally.add(edit self, stale: [u8], mended: [u8]) {
-  is_one_byte = lacks_one_byte(stale, mended) or lacks_one_byte(mended, stale)
+pub fn Tally.add(edit self, is_one_byte: Bool) {
   @lead = (@lead + if is_one_byte { 1 } else { -other_slip_weight }).clamp(-max_lead, max_lead)
 }
 
 pub fn Tally.suggests_bytes(self) -> Bool { @lead >= enough_lead }
+
+pub fn differ_by_one_byte(stale: [u8], mended: [u8]) -> Bool {
+  lacks_one_byte(stale, mended) or lacks_one_byte(mended, stale)
+}
 
 fn lacks_one_byte(short: [u8], long: [u8]) -> Bool {
   if long.size != short.size + 1 { return false }

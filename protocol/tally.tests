@@ -1,6 +1,6 @@
 fn tally_of(stale_words: [Str]) -> Tally {
   var tally = Tally.new()
-  for stale in stale_words { tally.add(stale, "aġviq") }
+  for stale in stale_words { tally.add(differ_by_one_byte(stale, "aġviq")) }
   tally
 }
 
