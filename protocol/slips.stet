@@ -81,16 +81,12 @@ pub fn Residue.of(text: [u8], width: ResidueWidth) -> Residue {
   for at in reverse 4 * word_count..text.size {
     invariant value == number_of(text[at..]) % modulus
 
-    proof reduces_early(number_of(text[at + 1..]), 256, text[at], modulus)
     value = (256 * value + text[at]) % modulus
   }
 
   for word in reverse 0..word_count {
     invariant value == number_of(text[4 * word..]) % modulus
 
-    proof number_splits(text[4 * word..], 4)
-    proof word_is_a_number(text, 4 * word)
-    proof reduces_early(number_of(text[4 * word + 4..]), 1 << 32, text.load_le32(4 * word), modulus)
     value = ((1 << 32) * value + text.load_le32(4 * word)) % modulus
   }
 
@@ -110,8 +106,6 @@ pub fn repair(stale: [u8], size: Size, wanted: Residue) -> List<u8>? {
     if text.size == size and is_one_slip_off(stale, text) and wanted.is_of(text) {
       result is not none
     }
-  } by {
-    slip_widens(stale, text)
   }
 
   // A shorter slip is also a longest one, with some of the bytes around it on both sides.
@@ -124,9 +118,7 @@ pub fn repair(stale: [u8], size: Size, wanted: Residue) -> List<u8>? {
   text.extend(stale[..at])
   text.extend(run.le_bytes()[..new_size])
   text.extend(stale[at + old_size..])
-  proof run_is_a_number(run, new_size)
   prove slips_at(stale, text, at, old_size, new_size)
-  prove text[at..at + new_size] == run.le_bytes()[..new_size]
   text
 }
 
@@ -149,7 +141,6 @@ fn find_run(stale: [u8], old_size: Size, new_size: Size, wanted: Residue) -> (Si
   scale = 1 << (8 * new_size)
   rest = Residue.of(stale[old_size..], wanted.width)
   var run = (wanted.value + scale * (modulus - rest.value)) % modulus
-  proof first_run_is_needed(stale, old_size, scale, wanted, run)
   last = stale.size - old_size
   for at in 0..last {
     invariant 0 <= run < modulus
@@ -177,8 +168,5 @@ inline fn divided_by_256(number: i128, modulus: i128) -> i128 {
   claim 0 <= result < modulus and 256 * result % modulus == number % modulus
 
   quotient = (number >> 8) + (number & 255) * ((modulus >> 8) + 1)
-  prove 256 * quotient == number + number % 256 * modulus
-  proof multiple_vanishes(number, number % 256, modulus)
-  proof if quotient >= modulus { multiple_vanishes(256 * quotient, -256, modulus) }
   if quotient >= modulus { quotient - modulus } else { quotient }
 }

@@ -146,6 +146,4 @@ spec fn is_one_short_repair(round: Round) -> Bool {
 proof fn one_repair_is_short(round: Round) {
   require is_one_short_repair(round)
   claim round.answer_size() <= 16
-
-  prove round.questions[..1] == [round.questions[0]]
 }
