@@ -1,7 +1,13 @@
 # Notes
 
 ## Open questions about the spec
-None.
+- Are version 2's limits on price meant for short texts too? The ticket gives them with no size, and
+  its cases use 100 KB, where they hold with room to spare. With a wrong letter in every 1,000
+  bytes, the 55% holds from about 60 KB up. At 30 KB it's 50 to 61%, by the kind of letter, and at
+  10 KB 56 to 71%. With only dropped or extra bytes, the third holds from about 12 KB up, and below
+  that it's up to 37% more. Most of a short text's price is exchanges, and version 2 has to spend
+  one on trying the whole text as a single slip. I took the limits to be for texts of about the
+  cases' size or more.
 
 ## Rules that must always hold
 These hold in both versions of the messages, unless they name one.
@@ -29,16 +35,17 @@ These hold in both versions of the messages, unless they name one.
   megabytes, and in version 1 it's more at a higher cost. The receiver then restarts from that draft
   with wider checks. If that fails too, it asks for the text outright, and after that it fails with
   `:checksum_mismatch`.
-- A sender speaks version 1 unless it's asked for version 2. A receiver speaks the version of the
-  first message that it accepts, restarts included, and refuses every version but 1 and 2.
-- A *slip* is one run of up to four bytes in place of another, and either may be empty. In version 2,
-  at the default cost, texts of 100 bytes to 100 MB that differ by one slip finish in two exchanges
-  and 48 bytes. A checksum may be fooled, in fewer than one sync in a million.
-- A sync's *price* is its bytes plus 64 for each exchange. With a wrong letter in every 1,000 bytes,
-  version 2's is at most 55% of version 1's. With only dropped or extra bytes it's at most a third
-  more, and for an empty or unrelated text, or a missing passage, at most 5% more.
-- Finding a slip takes time in proportion to the text, even if that's one letter repeated.
+- In version 2, a slip that's alone in a text of up to 100 MB may fool a checksum in fewer than one
+  sync in a million. Among scattered slips, up to one in a hundred fools its shorter residue, and is
+  narrowed down and sent outright.
+- With 100 wrong letters in 100 KB, version 2's price is at most 55% of version 1's, and with 300
+  plain letters for special ones in 30 KB at most 75%. With 100 dropped or extra bytes in 100 KB
+  it's at most a third more, and for an empty or unrelated text, or a missing passage, at most 5%
+  more.
 - At a cost of 20,000, at most 3% of version 2's syncs of 1 MB restart.
+- Once most of its repairs have been single bytes, a version 2 receiver asks for version 1's shorter
+  checksum first. A wrong letter among them is then narrowed down once more before it's mended.
+- A version 1 sender refuses version 2's questions as `:malformed`, as the older build does.
 - Each restart has its own allowance of a quarter more than the text, plus 100 bytes.
 - The pieces that need dividing are sent outright once another round would save less than
   `round_trip_cost` on them. Repairs may well finish in the round that asks for them, so when nothing

@@ -2,8 +2,10 @@
 Brings a distant copy of a transcript up to date over a thin link, with no shared history. The two
 ends compare short anchors to divide the text until each piece seems to hold one edit. A
 Varshamov-Tenengolts checksum then restores a dropped byte or removes an extra one, without being
-told where. Any other difference is narrowed down and sent outright. All of a round's questions go
-in one message. Texts are plain bytes, so ġ, ł̣, ñ and ŋ arrive exactly as they were written.
+told where. Version 2 of the messages does the same for any *slip*, which is a run of up to four
+bytes in place of another, such as g for ġ or a missing ŋ. Any other difference is narrowed down and
+sent outright. All of a round's questions go in one message. Texts are plain bytes, so ġ, ł̣, ñ and
+ŋ arrive exactly as they were written.
 
 ## Using it
 Add the package with `stet add DIR village/tinysync`. `sync` runs both ends in one process:
@@ -35,7 +37,8 @@ themselves. You carry their messages, whole, once and in order, even one that's 
 |-|-|
 | `receiver.text` | The old text until `is_done()`, and then the sender's. A sync goes one way, so edits that only the receiver had are lost. |
 | `receiver.traffic` | Bytes `from_sender` and `from_receiver`, their `total()`, `exchanges` (round trips) and `restarts`. `refused` is how many of the bytes in `from_sender` were in messages that the receiver failed on. |
-| `Options { round_trip_cost: 64 }` | The last argument of `sync` or `Receiver.new`. It's what a round trip is worth in bytes, so raise it on a slow link to get fewer exchanges for more traffic. That makes restarts likelier on large texts: at 20,000, about 9% of syncs of 1 MB restart, and 35% of 10 MB (see "What it costs"). |
+| `receiver.version` | 1 or 2, from the first message that the receiver accepted, or none before that. It stays the same through restarts, and once the sync is over. |
+| `Options { round_trip_cost: 64 }` | The argument after the texts, in `sync` or `Receiver.new`. It's what a round trip is worth in bytes, so raise it on a slow link to get fewer exchanges for more traffic. In version 1 that makes restarts likelier on large texts: at 20,000, about 9% of syncs of 1 MB restart, and 35% of 10 MB (see "What it costs"). |
 | `Problem` | How a call fails. After `:malformed` or `:unknown_version`, only the receiver's traffic has changed, and the sync can go on. `:checksum_mismatch` ends the sync, and the receiver keeps its old text. `:already_over` changes nothing. `sync` never fails. |
 
 The traffic counts every message that the receiver is given until the sync is done or has failed, and
@@ -51,50 +54,97 @@ one first:
     stet build demo/main.stet -o tmp/demo
     tmp/demo
 
+## Choosing a version
+A sender speaks version 1 unless it's asked for version 2, which is cheaper for wrong letters. A
+receiver needs no telling.
+
+    outcome = tinysync.sync(corrected, stale, version: 2)
+    var sender = tinysync.Sender.new(copy corrected.bytes, version: 2)
+
+A village with the older build can send to you as it always has. When you send, its receiver refuses
+version 2 with `:unknown_version`, and can then go on with a version 1 sender. A receiver that fails
+has no reply, so over a real link you have to carry that refusal back yourself.
+
+    var sender = tinysync.Sender.new(copy corrected.bytes, version: 2)
+    var reply = receiver.receive(sender.first_message()) catch :unknown_version(_) {
+      sender = tinysync.Sender.new(copy corrected.bytes, version: 1)
+      receiver.receive(sender.first_message())
+    }
+
+    while sender.receive(reply) is some(message) { reply = receiver.receive(message) }
+
+That costs one more round trip and about 22 bytes, which the receiver counts as `refused`.
+
 ## What it costs
-These are from bench/main.stet, on made-up transcripts. The times are for both ends, on one core.
+These are from bench/main.stet, on made-up transcripts. Each cell has the bytes sent, the exchanges,
+and the time for both ends on one core.
 
-| Text | Differences | Bytes sent | Exchanges | Time |
-|-|-|-:|-:|-:|
-| 100 KB | none | 23 | 1 | 0.1 ms |
-| 100 KB | 1 dropped or extra byte | 28 | 2 | 0.2 ms |
-| 100 KB | 100 dropped or extra bytes | 1,400 | 8 | 0.3 ms |
-| 100 KB | 100 changes like g to ġ | 5,734 | 10 | 0.4 ms |
-| 100 KB | a new passage of 5 KB | 5,454 | 5 | 0.2 ms |
-| 100 KB | an unrelated text | 101,087 | 5 | 0.5 ms |
-| 100 MB | 100,000 dropped or extra bytes | 1,901,417 | 14 | 0.4 s |
+| Text | Differences | Version 1 | Version 2 |
+|-|-|-:|-:|
+| 100 KB | none | 23 / 1 / 0.2 ms | 23 / 1 / 0.2 ms |
+| 30 KB | 1 change like g to ġ | 193 / 6 / 0.1 ms | 38 / 2 / 0.4 ms |
+| 30 KB | 300 changes like g to ġ | 10,595 / 8 / 0.6 ms | 6,696 / 8 / 0.6 ms |
+| 100 KB | 100 changes like g to ġ | 5,808 / 9 / 0.5 ms | 2,209 / 9 / 0.9 ms |
+| 100 KB | 100 of k for q, or q for k | 5,424 / 8 / 0.5 ms | 2,216 / 9 / 2.5 ms |
+| 100 KB | 100 dropped special letters | 5,622 / 8 / 0.4 ms | 2,135 / 8 / 0.7 ms |
+| 100 KB | 100 swapped pairs of bytes | 5,546 / 8 / 0.5 ms | 2,180 / 10 / 2.4 ms |
+| 100 KB | 1 dropped or extra byte | 28 / 2 / 0.4 ms | 39 / 2 / 1.2 ms |
+| 100 KB | 100 dropped or extra bytes | 1,400 / 8 / 0.4 ms | 1,832 / 9 / 0.9 ms |
+| 100 KB | a new passage of 5 KB | 5,454 / 5 / 0.4 ms | 5,463 / 5 / 0.3 ms |
+| 100 KB | an unrelated text | 101,087 / 5 / 0.7 ms | 101,209 / 6 / 2.2 ms |
+| 100 MB | 1 change like g to ġ | 530 / 8 / 0.4 s | 41 / 2 / 1.8 s |
+| 100 MB | 100,000 changes like g to ġ | 7,446,121 / 15 / 1.2 s | 2,669,820 / 16 / 1.6 s |
+| 100 MB | 100,000 dropped or extra bytes | 1,901,417 / 14 / 0.6 s | 2,279,428 / 15 / 1.2 s |
 
-Changing g to ġ replaces one byte with two, which the checksum can't undo, so it costs more. Nothing
-is compressed, and a passage that has moved is sent again. Anchors are hard to place in a text that's
-mostly one refrain, so many slips in one can cost several times as much, up to the whole text.
+Call a sync's *price* its bytes plus 64 for each exchange. With a wrong letter in every 1,000 bytes,
+version 2's price is 41 to 45% of version 1's at 100 KB, and under 40% at 1 MB. A short text saves
+less, since more of its price is exchanges: it's 50 to 61% at 30 KB, and 56 to 71% at 10 KB.
 
-Raising `round_trip_cost` makes it likelier that a draft fails the whole-text checksum, and the sync
-restarts. The text still arrives right, and at a cost of 20,000 it takes about two more exchanges.
-This is how many syncs restarted, with a slip for every 1,000 bytes:
+**Version 1 is the cheaper when every correction is one dropped or extra byte.** Version 2 then
+costs about a fifth more, and up to 40% more if there are only a handful. Version 1 is also a few
+bytes, and sometimes an exchange, cheaper for new passages and unrelated texts, and it usually takes
+less time.
 
-| Text | Syncs at each cost | Cost 64 | Cost 2,000 | Cost 20,000 |
-|-|-:|-:|-:|-:|
-| 1 MB | 1,000 | 1% | 8% | 9% |
-| 10 MB | 400 | 2% | 14% | 35% |
+Nothing is compressed, and a passage that has moved is sent again. Anchors are hard to place in a
+text that's mostly one refrain, so many slips in one can cost several times as much, up to the whole
+text.
+
+In version 1, raising `round_trip_cost` makes it likelier that a draft fails the whole-text
+checksum, and the sync restarts. The text still arrives right, and at a cost of 20,000 it takes
+about two more exchanges. This is how many syncs restarted, with a slip for every 1,000 bytes:
+
+| Version | Text | Syncs at each cost | Cost 64 | Cost 2,000 | Cost 20,000 |
+|-|-|-:|-:|-:|-:|
+| 1 | 1 MB | 1,000 | 1% | 8% | 9% |
+| 1 | 10 MB | 400 | 2% | 14% | 35% |
+| 2 | 1 MB | 1,000 | 0.7% | 0.3% | 0.2% |
+| 2 | 10 MB | 400 | 0.8% | 0.5% | 0.3% |
 
 ## What's proved
 The proofs rely on the claims of Stet's std, cursor and xxh packages, and on there being enough
 memory.
 
-Over a sound link, as in `sync`, for any two texts and any options:
+Over a sound link, as in `sync`, for any two texts, any options and either version:
 - The sync finishes and doesn't fail, and `refused` is 0. The receiver then has a text with the size
   and the whole-text checksum of the sender's.
 - Identical texts finish in one exchange.
 - One dropped or extra byte is mended exactly, in two exchanges, wherever it is. That's for a text of
   at least 42 bytes, or in general `round_trip_cost / 2 + 10`. The Varshamov-Tenengolts repair itself
   is proved for any text that isn't empty.
+- In version 2, one slip is mended exactly, in two exchanges, wherever it is, unless a checksum is
+  fooled. That takes another slip of the same stale text with the same size and 88-bit residue, or a
+  stale text with the sender's whole-text checksum. It's for a text of at least 56 bytes, or in
+  general `round_trip_cost / 2 + 24`.
+- Each of those two takes at most 48 bytes, for a text of up to 4 GiB.
 - There are at most two restarts, and the traffic is at most a quarter more than the text, plus 100
   bytes, for each attempt.
 
-Whatever messages arrive, however damaged or hostile:
+Whatever messages arrive, however damaged or hostile, and in either version:
 - Neither end crashes, and `receive` always returns.
 - The receiver's text changes only to one that has the checksum from the sender's first message. This
   rule is checked on every sync, and the proof is that nothing gets around that check.
+- The receiver's version is that of the first message it accepts, and never changes. It fails with
+  `:unknown_version` exactly when it has none yet, and a message begins with neither 1 nor 2.
 - The receiver's traffic counts each message and each reply once, up to the ceiling on refused bytes.
   Once the sync is over, nothing changes.
 - A message that the receiver refuses adds its size to `from_sender` and `refused`, and changes
@@ -111,19 +161,24 @@ Whatever messages arrive, however damaged or hostile:
   answers and `round_trip_cost` together. Weighing repairs against a round trip is only tested.
 - A restart's checks are wider than the first attempt's, short of 2^36 questions in one round.
 
-The checksum is the first 16 bytes of the text's SHA-256. Apart from identical texts and one-byte
-repairs, getting the sender's text *byte for byte* rests on no other text having the same checksum,
-which can't be proved.
+The checksum is the first 16 bytes of the text's SHA-256. Apart from identical texts and the single
+repairs above, getting the sender's text *byte for byte* rests on no other text having the same
+checksum, which can't be proved.
 
 ## What's only tested
 - Texts with several differences are cheap to sync, and at the default `round_trip_cost` they seldom
   need a restart. That depends on the anchors and checks finding what the texts share, and on the
   estimates of cost. The proofs would allow such a text to be sent whole.
+- Version 2's prices beside version 1's, and that it seldom restarts at a high `round_trip_cost`.
+- A residue is fooled as seldom as chance says. For one slip in 100 MB that's less than once in 500
+  million syncs, which is worked out, and only tested on narrower residues.
+- Finding a slip takes time in proportion to the text, even if that's one letter repeated.
 - A restart's checks are different hashes from the ones that were fooled.
-- The bytes of version 1 don't change from build to build. tests/version_1.tests has recordings.
+- The bytes of each version don't change from build to build, so that an older build can follow
+  version 1. tests/version_1.tests and tests/version_2.tests have recordings.
 - A size that's only announced takes no memory and no time. Nothing proves a limit on the time that a
   message takes, or on the working memory beyond the texts above.
 - The SHA-256 that std gives is the standard one, by one known value.
 
 The message formats are described at the top of wire.stet, questions.stet and answers.stet, in
-protocol/.
+protocol/, and the residue in slips.stet.
