@@ -1,16 +1,10 @@
 # Notes
 
 ## Open questions about the spec
-- Are version 2's limits on price meant for short texts too? The ticket gives them with no size, and
-  its cases use 100 KB, where they hold with room to spare. With a wrong letter in every 1,000
-  bytes, the 55% holds from about 60 KB up. At 30 KB it's 50 to 61%, by the kind of letter, and at
-  10 KB 56 to 71%. With only dropped or extra bytes, the third holds from about 12 KB up, and below
-  that it's up to 37% more. Most of a short text's price is exchanges, and version 2 has to spend
-  one on trying the whole text as a single slip. I took the limits to be for texts of about the
-  cases' size or more.
+None.
 
 ## Rules that must always hold
-These hold in both versions of the messages, unless they name one.
+These hold in both versions of the messages, unless they name one, and with any limit on exchanges.
 1. My transcript is replaced only by a text whose whole-text checksum matches the sender's. Until
    then, and after any failure, it's just as it was.
 2. Over a sound link I end up with the sender's text byte for byte, special letters included.
@@ -28,6 +22,7 @@ These hold in both versions of the messages, unless they name one.
 10. In version 2, a changed, dropped or extra letter is mended from checksums, wherever it is, and
     arrives byte for byte.
 11. I can still sync with a village that hasn't upgraded, whichever of us sends.
+12. A sync takes no more exchanges than I allow.
 
 ## Other rules
 - Pieces are compared by short checks, so a sync sometimes builds a draft that fails the whole-text
@@ -41,7 +36,7 @@ These hold in both versions of the messages, unless they name one.
 - With 100 wrong letters in 100 KB, version 2's price is at most 55% of version 1's, and with 300
   plain letters for special ones in 30 KB at most 75%. With 100 dropped or extra bytes in 100 KB
   it's at most a third more, and for an empty or unrelated text, or a missing passage, at most 5%
-  more.
+  more. These limits are for texts of about those sizes or more, and shorter ones have none.
 - At a cost of 20,000, at most 3% of version 2's syncs of 1 MB restart.
 - Once most of its repairs have been single bytes, a version 2 receiver asks for version 1's shorter
   checksum first. A wrong letter among them is then narrowed down once more before it's mended.
@@ -52,6 +47,16 @@ These hold in both versions of the messages, unless they name one.
   is divided they have to save half of it. So a very short text is sent whole, even if it's just one
   byte off.
 - An exchange is one message from the sender and the receiver's reply.
+- There's no limit on exchanges unless the receiver is given one, and the least is 3. The sender
+  isn't told, and a refused message uses up none of it. A sync that would end two or more exchanges
+  short of the limit has the same messages as without it.
+- The last exchange of a limit is kept for sending the whole text, in case the draft fails the
+  whole-text checksum (rule 2). So the open pieces are asked for outright once two exchanges are left.
+  If the whole text fails the checksum in the last one, the sync fails with `:checksum_mismatch`, even
+  if it has restarted less than twice.
+- Even with a limit of 3, a text that may be one byte off, or in version 2 one slip, is first tried
+  from a checksum (rules 4 and 10). Scattered slips that are still open near the limit are sent
+  outright.
 - If the caller doesn't deliver messages whole, once and in order, a sync may fail, but the numbered
   rules still hold.
 - A receiver that fails has no reply, so the sender isn't told. The caller has to end its wait.
