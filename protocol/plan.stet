@@ -2,6 +2,7 @@
 
 import ./answers { Widths, answer_bits }
 import ./check { Attempt, last_attempt }
+import ./limit { Room }
 import ./piece { Piece, open_spans }
 import ./questions { Ask, Question, are_in_version, can_answer, max_mark_bits, min_part_size }
 import ./span { are_inside, sizes_add_up, total_size }
@@ -32,6 +33,7 @@ pub data Terms {
 
   // Whether most slips so far were dropped or extra bytes, which a plain repair mends for less.
   expects_bytes: Bool = false,
+  room: Room = :ample,
 }
 
 fn Terms.widths_for(self, question_count: Size) -> Widths {
@@ -85,6 +87,12 @@ spec fn most_saved_by_split(question: Question, widths: Widths) -> Int {
   }
 }
 
+// What a question leaves open takes an exchange to send, and the draft may then need the last one.
+// But if a repair of the whole text fails in any way, the whole text is what's sent next.
+fn has_room_to_repair(pieces: [Piece], room: Room) -> Bool {
+  room is :ample or (room is :two_more and pieces is [piece] and piece.is_whole_text)
+}
+
 // Returns a question for each piece.
 pub fn plan(pieces: [Piece], terms: Terms) -> List<Question> {
   require pieces.size > 0
@@ -95,6 +103,15 @@ pub fn plan(pieces: [Piece], terms: Terms) -> List<Question> {
   claim are_all_outright(result)
     or (terms.attempt < last_attempt
       and result.sum(it => overhead_of(it, terms.widths_for(pieces.size))) <= terms.spare_bits)
+
+  // Near the limit on exchanges, the only question that's still asked is a repair of the whole
+  // text.
+  claim terms.room is :ample
+    or are_all_outright(result)
+    or (terms.room is :two_more
+      and pieces is [piece]
+      and piece.is_whole_text
+      and result[0].ask.is_repair())
 
   // Each question is expected to cost no more than its piece would, and has a shorter answer.
   claim every i, question in result {
@@ -110,7 +127,8 @@ pub fn plan(pieces: [Piece], terms: Terms) -> List<Question> {
   claim if pieces is [piece]
       and piece.seems_one_edit()
       and (terms.version == 1 or piece.is_whole_text)
-      and terms.attempt < last_attempt {
+      and terms.attempt < last_attempt
+      and has_room_to_repair(pieces, terms.room) {
     result[0].ask is :repair | :thorough
       or 8 * piece.span.size() < terms.round_trip_bits / 2 + max_repair_bits
       or terms.spare_bits < if terms.version == 1 { max_repair_bits } else { max_thorough_bits }
@@ -121,7 +139,8 @@ pub fn plan(pieces: [Piece], terms: Terms) -> List<Question> {
       and piece.may_be_one_slip()
       and piece.is_whole_text
       and terms.version == 2
-      and terms.attempt < last_attempt {
+      and terms.attempt < last_attempt
+      and terms.room is :ample | :two_more {
     result[0].ask is :thorough
       or 8 * piece.span.size() < terms.round_trip_bits / 2 + max_thorough_bits
       or terms.spare_bits < max_thorough_bits
@@ -157,10 +176,12 @@ pub fn plan(pieces: [Piece], terms: Terms) -> List<Question> {
 
   // A split is sure to need another round trip, so the splits have to pay for it by themselves.
   may_ask = terms.attempt < last_attempt and overhead <= terms.spare_bits
-  if may_ask and split_saving >= terms.round_trip_bits { return questions }
+  if may_ask and terms.room is :ample and split_saving >= terms.round_trip_bits { return questions }
 
   // Repairs are about as likely to finish as not.
-  keeps_repairs = may_ask and repair_saving >= terms.round_trip_bits / 2
+  keeps_repairs = may_ask
+    and has_room_to_repair(pieces, terms.room)
+    and repair_saving >= terms.round_trip_bits / 2
   questions.map(it => {
     if keeps_repairs and it.ask.is_repair() { it } else { Question { ..it, ask: :outright } }
   })

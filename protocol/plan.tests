@@ -52,6 +52,20 @@ test "nothing is asked on the last attempt, or when there are no bits to spare" 
   expect asks([piece_of(500, 499)], Terms { ..easy, spare_bits: 10 }) == [:outright]
 }
 
+test "near the limit on exchanges, pieces are sent outright though questions would be cheaper" {
+  terms = Terms { ..easy, version: each(1, 2), room: each(:two_more, :one_more) }
+  expect asks([piece_of(500, 499), piece_of(500, 490)], terms) == [:outright, :outright]
+  expect asks([piece_of(500, 499)], terms) == [:outright]
+  expect asks([Piece { ..piece_of(500, 490), is_whole_text: true }], terms) == [:outright]
+}
+
+test "two more exchanges are enough to try a repair of the whole text, and one isn't" {
+  whole = Piece { ..piece_of(500, 499), is_whole_text: true }
+  expect asks([whole], Terms { ..easy, room: :two_more }) == [:repair]
+  expect asks([whole], Terms { ..easy, version: 2, room: :two_more }) == [:thorough]
+  expect asks([whole], Terms { ..easy, version: each(1, 2), room: :one_more }) == [:outright]
+}
+
 test "version 2 asks about a slip wherever the sizes allow one, and thoroughly for the whole text" {
   terms = Terms { ..easy, version: 2 }
   pieces = [496, 499, 500, 504, 505].map(stale_size => piece_of(500, stale_size))
