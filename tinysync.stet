@@ -7,6 +7,7 @@ pub module
 // This covers all of protocol/, and the libraries that it calls.
 must not panic
 
+import ./protocol/limit
 import ./protocol/receiver
 import ./protocol/sender
 import ./protocol/slips
@@ -17,6 +18,7 @@ import ./protocol/wire
 pub type Sender = sender.Sender
 pub type Receiver = receiver.Receiver
 pub type Options = receiver.Options
+pub type ExchangeLimit = limit.ExchangeLimit
 pub type Traffic = traffic.Traffic
 pub type Problem = wire.Problem
 pub type Version = wire.Version

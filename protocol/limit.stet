@@ -3,5 +3,19 @@
 // Any draft that rests on a short check may fail the whole-text checksum, and only the whole text
 // is sure to pass. So the last exchange is kept for that, and the draft is due in the one before.
 
+// The least is one exchange for the greeting, one for a draft, and one for the whole text.
+pub type ExchangeLimit = Int where it >= 3
+
 // How many exchanges may still follow a reply. Three or more are as good as no limit.
 pub type Room = ample | two_more | one_more | no_more
+
+// Returns the room that the next reply leaves, when there have been `exchanges` before it.
+pub fn room_left(max_exchanges: ExchangeLimit?, exchanges: Size) -> Room {
+  most = max_exchanges else return :ample
+  match most - (exchanges + 1) {
+    ..=0 => :no_more
+    1 => :one_more
+    2 => :two_more
+    else => :ample
+  }
+}

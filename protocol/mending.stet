@@ -6,6 +6,7 @@ import ./answers { Answer, Round, Widths, answer_bits }
 import ./check { Attempt, last_attempt }
 import ./divide { divide }
 import ./draft { Draft }
+import ./limit { Room }
 import ./piece { Piece, RuledOut, open_size, open_spans, stale_spans }
 import ./plan { Terms, are_about, are_all_outright, overhead_of, plan, splits_pay }
 import ./questions {
@@ -140,6 +141,7 @@ pub fn Mending.begin(
   greeting: Greeting,
   stale_size: Size,
   round_trip_cost: u32,
+  room: Room,
 ) -> (Mending, List<u8>) {
   require greeting.size <= max_text_size
   spec mending_after = result.0
@@ -168,14 +170,15 @@ pub fn Mending.begin(
     is_whole_text: true,
   }
 
-  reply = mending.ask_about([piece], [whole])
+  reply = mending.ask_about([piece], [whole], room)
   (mending, reply)
 }
 
-// Begins another attempt and returns the reply that says so, or none if that was the last.
-pub fn Mending.restart(edit self, take failed_draft: List<u8>) -> List<u8>? {
+// Begins another attempt and returns the reply that says so, or none if that was the last or no
+// exchange is left for one.
+pub fn Mending.restart(edit self, take failed_draft: List<u8>, room: Room) -> List<u8>? {
   require failed_draft.size == @size
-  claim (result is none) == (old @round.attempt == last_attempt)
+  claim (result is none) == (old @round.attempt == last_attempt or room is :no_more)
   claim if result is some(reply) {
     (every text_size: Size { @is_sound(text_size) })
       and @size == old @size
@@ -189,11 +192,11 @@ pub fn Mending.restart(edit self, take failed_draft: List<u8>) -> List<u8>? {
       and @budget == budget_for(@size) - reply.size
   }
 
-  if @round.attempt == last_attempt { return none }
+  if @round.attempt == last_attempt or room is :no_more { return none }
   whole = Span.whole(@size)
   self = Mending.new(@round.version, @round.attempt + 1, @size, @round_trip_cost)
   @failed_draft = failed_draft
-  @ask_about([Piece { span: whole, stale: whole, check: none }], [whole], is_restart: true)
+  @ask_about([Piece { span: whole, stale: whole, check: none }], [whole], room, is_restart: true)
 }
 
 fn Mending.new(version: Version, attempt: Attempt, size: Size, round_trip_cost: u32) -> Mending {
@@ -204,7 +207,7 @@ fn Mending.new(version: Version, attempt: Attempt, size: Size, round_trip_cost: 
 }
 
 // Takes in the sender's answers. A message that's refused changes nothing.
-pub fn Mending.advance(edit self, text: [u8], message: [u8]) -> Progress fails Problem {
+pub fn Mending.advance(edit self, text: [u8], message: [u8], room: Room) -> Progress fails Problem {
   proved require @is_sound(text.size)
   claim if fails { fails :malformed and identical(self, old self) }
   claim @size == old @size and @round.attempt == old @round.attempt
@@ -245,7 +248,7 @@ pub fn Mending.advance(edit self, text: [u8], message: [u8]) -> Progress fails P
 
   parts = parts_after(@round.questions)
   proof parts_are_in_order(@round.questions, @size)
-  :ask(@ask_about(open, parts))
+  :ask(@ask_about(open, parts, room))
 }
 
 // Plans the next round, and returns the reply that asks for it.
@@ -253,6 +256,7 @@ fn Mending.ask_about(
   edit self,
   take pieces: List<Piece>,
   parts: [Span],
+  room: Room,
   is_restart: Bool = false,
 ) -> List<u8> {
   proved require pieces.size > 0 and are_inside(open_spans(pieces), @size) and are_in_order(parts)
@@ -297,6 +301,7 @@ fn Mending.ask_about(
     round_trip_bits: 8 * Int(@round_trip_cost),
     spare_bits: 8 * @budget - kept_back,
     expects_bytes: @tally.suggests_bytes(),
+    room,
   }
 
   @round.questions = plan(pieces, terms)

@@ -3,6 +3,7 @@
 part proofs/receiver
 
 import ./check { last_attempt }
+import ./limit { ExchangeLimit, Room, room_left }
 import ./mending { Mending, is_mended_at_once, max_overdraft }
 import ./questions { Reply }
 import ./sender { Sender }
@@ -15,6 +16,10 @@ pub data Options {
   // What one round trip is worth, in bytes. A higher cost gives fewer exchanges and more traffic.
   // The default is about the size of two packets' headers.
   round_trip_cost: u32 = 64,
+
+  // The most exchanges that a sync may take, or none for no limit. As it comes near, the pieces
+  // that are still open are sent outright, whatever that costs.
+  max_exchanges: ExchangeLimit? = none,
 }
 
 pub type Receiver {
@@ -214,14 +219,15 @@ fn Receiver.greet(edit self, message: [u8]) -> List<u8> fails Problem {
     return counted(edit @traffic, message, Reply.done.encode([]))
   }
 
-  (mending, reply) = Mending.begin(greeting, @text.size, @options.round_trip_cost)
+  (mending, reply) = Mending.begin(greeting, @text.size, @options.round_trip_cost, @room())
   @stage = :mending(greeting.checksum, mending)
   counted(edit @traffic, message, reply)
 }
 
 fn Receiver.mend(edit self, message: [u8]) -> List<u8> fails Problem {
+  room = @room()
   if edit @stage is :mending(wanted, mending) {
-    draft = match mending.advance(@text, message) {
+    draft = match mending.advance(@text, message, room) {
       :ask(reply) => return counted(edit @traffic, message, reply)
       :drafted(draft) => draft
     }
@@ -232,7 +238,7 @@ fn Receiver.mend(edit self, message: [u8]) -> List<u8> fails Problem {
       return counted(edit @traffic, message, Reply.done.encode([]))
     }
 
-    if mending.restart(draft) is some(reply) {
+    if mending.restart(draft, room) is some(reply) {
       @traffic.restarts += 1
       return counted(edit @traffic, message, reply)
     }
@@ -243,6 +249,8 @@ fn Receiver.mend(edit self, message: [u8]) -> List<u8> fails Problem {
 
   fail :already_over
 }
+
+fn Receiver.room(self) -> Room { room_left(@options.max_exchanges, @traffic.exchanges) }
 
 // Adds an exchange to the traffic, and returns its reply.
 inline fn counted(edit traffic: Traffic, message: [u8], take reply: List<u8>) -> List<u8> {

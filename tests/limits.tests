@@ -1,0 +1,77 @@
+// Syncs with a limit on exchanges.
+
+import tinysync { ExchangeLimit, Options, Receiver, Sender, Traffic, Version, sync }
+
+const transcript = List.filled_by(1000, i => "{i + 1}. aġviq aŋun iqaluk siḷa\n").join("")
+
+// Every fiftieth line has g for ġ.
+const twenty_slips = transcript.replace("50. aġ", "50. ag").replace("00. aġ", "00. ag")
+
+// Returns the traffic of a sync, which has to bring the text and keep to the limit.
+fn traffic_within(limit: ExchangeLimit, corrected: [u8], stale: [u8], version: Version) -> Traffic {
+  outcome = sync(corrected, stale, Options { max_exchanges: limit }, version)
+  expect outcome.text == corrected and outcome.traffic.exchanges <= limit
+  outcome.traffic
+}
+
+// Returns each message and each reply.
+fn conversation(take sender: Sender, edit receiver: Receiver) -> List<List<u8>> {
+  var message = sender.first_message(), said = List<List<u8>>()
+  loop {
+    reply = receiver.receive(message)
+    said += [message, reply]
+    message = sender.receive(reply) else return said
+  }
+}
+
+test "the least limit is 3, and there's no greatest" {
+  expect ExchangeLimit.of(each(Int.min_value(), -1, 0, 1, 2)) is none
+  expect ExchangeLimit.of(3) == 3
+  expect traffic_within(Int.max_value(), transcript, twenty_slips, 1).exchanges == 8
+}
+
+test "twenty slips take eight exchanges, and a limit of ten changes no message" {
+  var free = Receiver.new(copy twenty_slips.bytes)
+  var limited = Receiver.new(copy twenty_slips.bytes, Options { max_exchanges: 10 })
+  sender = Sender.new(copy transcript.bytes)
+  expect conversation(sender, edit limited) == conversation(sender, edit free)
+  expect free.traffic.exchanges == 8 and free.traffic.total() == 1453
+  expect free.text == transcript.bytes and limited.text == transcript.bytes
+}
+
+test "a lower limit is paid for in bytes" {
+  (version, limit, most_bytes) = each((1, 7, 2200), (1, 6, 5700), (1, 3, 32_000), (2, 3, 32_000))
+  expect traffic_within(limit, transcript, twenty_slips, version).total() <= most_bytes
+}
+
+test "a limit of four leaves room to narrow down a wrong word" {
+  stale = transcript.replace("500. aġviq aŋun iqaluk", "500. aġviq aŋun qimmiqpaitlu")
+  version = each(1, 2)
+  expect sync(transcript, stale, version: version).traffic.exchanges == 5
+  expect traffic_within(4, transcript, stale, version).total() <= 2100
+}
+
+test "the least limit costs nothing if the receiver has all of the text, or none of it" {
+  (stale, exchanges, bytes) = each((transcript, 1, 23), ("", 2, 31_917))
+  traffic = traffic_within(3, transcript, stale, each(1, 2))
+  expect traffic.exchanges == exchanges and traffic.total() == bytes
+}
+
+test "a refused message uses up none of the limit" {
+  sender = Sender.new(copy transcript.bytes)
+  var quiet = Receiver.new(copy twenty_slips.bytes, Options { max_exchanges: 6 })
+  var pestered = copy quiet
+  for _ in 0..7 {
+    expect pestered.receive(sender.first_message()[..5]) fails :malformed
+  }
+
+  expect conversation(sender, edit pestered) == conversation(sender, edit quiet)
+  expect pestered.text == transcript.bytes and pestered.traffic.refused == 35
+}
+
+test "under the least limit, a lone slip is still mended from a checksum" {
+  (version, wrong) = each((1, "aġvq"), (1, "aġviiq"), (2, "aġvq"), (2, "agviq"), (2, "aġvik"))
+  stale = transcript.replace("500. aġviq", "500. {wrong}")
+  traffic = traffic_within(3, transcript, stale, version)
+  expect traffic.exchanges == 2 and traffic.total() <= 48
+}
