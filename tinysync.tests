@@ -177,9 +177,11 @@ test "a wrong repair that passes its check is caught by the checksum, and mended
   // This greeting has the checksum of the corrected text, and the check of the wrong repair.
   wrong = vt.restore_dropped(stale, vt.syndrome_of(corrected)) else panic("there's no repair")
   greeting = wire.Greeting { ..wire.Greeting.of(wrong), checksum: wire.checksum_of(corrected) }
-  var near = Sender.new(copy corrected), far = Receiver.new(stale)
+  max_exchanges = each<ExchangeLimit?>(none, 3, 4, 5)
+  var near = Sender.new(copy corrected), far = Receiver.new(stale, Options { max_exchanges })
   run_from(greeting.encode(), edit near, edit far)
   expect far.text == corrected and far.traffic.restarts == 1
+  if max_exchanges is some(most) { expect far.traffic.exchanges <= most }
 }
 
 test "a slip that passes a part's check is found by the restart's checks, and mended cheaply" {
@@ -196,6 +198,12 @@ test "a slip that passes a part's check is found by the restart's checks, and me
   outcome = sync(corrected, stale, Options { round_trip_cost: 0 })
   expect outcome.text == corrected and outcome.traffic.restarts == 1
   expect outcome.traffic.total() <= 400
+
+  // With a second slip to send outright, the wrong draft leaves just one exchange of this limit.
+  stale[3500] = '?'
+  hurried = sync(corrected, stale, Options { round_trip_cost: 0, max_exchanges: 4 })
+  expect hurried.text == corrected and hurried.traffic.restarts == 1
+  expect hurried.traffic.exchanges == 4
 }
 
 test "the traffic is what crossed the link, and the text changes only at the end" {

@@ -1,6 +1,6 @@
 // What happens when the link, or the other end, can't be trusted.
 
-import tinysync { Options, Receiver, Sender, Traffic, Version }
+import tinysync { ExchangeLimit, Options, Receiver, Sender, Traffic, Version }
 import ../bench/samples
 import ../protocol/wire { Greeting }
 
@@ -21,14 +21,14 @@ fn harmed(message: [u8], last: [u8], harm: Harm) -> List<u8> {
 
 // Syncs two texts that need splits, repairs and outright pieces. Messages in both directions are
 // counted together, and the one at `turn` is harmed. Returns the receiver when either end stops.
-fn sync_harming(version: Version, turn: Int, harm: Harm) -> Receiver {
+fn sync_harming(version: Version, turn: Int, harm: Harm, limit: ExchangeLimit? = none) -> Receiver {
   corrected = samples.transcript(3, 600)
 
   // Version 2 would mend two wrong bytes from a checksum, and send nothing outright.
   wrong = if version == 1 { "??" } else { "??????" }
   stale = concat([corrected[..90], corrected[91..300], wrong, corrected[301..]])
   var sender = Sender.new(corrected, version)
-  var receiver = Receiver.new(stale, Options { round_trip_cost: 0 })
+  var receiver = Receiver.new(stale, Options { round_trip_cost: 0, max_exchanges: limit })
   var message = sender.first_message(), reply = List<u8>(), last_message = List<u8>()
   for exchange in 0..100 {
     arrived = if turn == 2 * exchange { harmed(message, last_message, harm) } else { message }
@@ -39,6 +39,7 @@ fn sync_harming(version: Version, turn: Int, harm: Harm) -> Receiver {
     }
 
     expect receiver.text == if receiver.is_done() { corrected } else { stale }
+    if limit is some(most) { expect exchange + 1 < most or receiver.is_done() }
     returned = if turn == 2 * exchange + 1 { harmed(reply, last_reply, harm) } else { reply }
     last_message = message
     message = (sender.receive(returned) catch _ { return receiver }) else return receiver
@@ -67,6 +68,16 @@ test "so does a flip of any one bit" {
 
   // A flip in a piece that's sent outright can only be caught by the whole-text checksum.
   expect recovered > 0
+}
+
+test "a harmed message never takes a sync past its limit" (turn: Turn, harm: Harm) {
+  _ = sync_harming(each(1, 2), turn, harm, each(3..=7))
+}
+
+test "a flip in the next-to-last exchange of a limit is mended in the last" {
+  limit = each(3..=5)
+  receiver = sync_harming(each(1, 2), 2 * (limit - 2), :flip(0), limit)
+  expect receiver.is_done() and receiver.traffic.exchanges == limit
 }
 
 test "after refusing a message, each end still accepts the real one" {

@@ -1,6 +1,7 @@
 // Syncs with a limit on exchanges.
 
 import tinysync { ExchangeLimit, Options, Receiver, Sender, Traffic, Version, sync }
+import ../bench/samples { Slips }
 
 const transcript = List.filled_by(1000, i => "{i + 1}. aġviq aŋun iqaluk siḷa\n").join("")
 
@@ -74,4 +75,47 @@ test "under the least limit, a lone slip is still mended from a checksum" {
   stale = transcript.replace("500. aġviq", "500. {wrong}")
   traffic = traffic_within(3, transcript, stale, version)
   expect traffic.exchanges == 2 and traffic.total() <= 48
+}
+
+test "slips that only seem to be one leave time to send the whole text" {
+  stale = transcript.replace("100. aġ", "100. a").replace("900. aġ", "900. aaġ")
+  traffic = traffic_within(3, transcript, stale, each(1, 2))
+  expect traffic.exchanges == 3 and traffic.total() <= transcript.size + 48
+}
+
+test "a sync whose checksum never matches fails within the limit, and keeps the old text" {
+  limit = each(3..=12)
+  stale = each(transcript, twenty_slips, "")
+  var sender = Sender.new(copy transcript.bytes, each(1, 2))
+  var receiver = Receiver.new(copy stale.bytes, Options { max_exchanges: limit })
+  var message = sender.first_message()
+  message[1] ^= 1
+  loop {
+    reply = receiver.receive(message) catch :checksum_mismatch { break }
+    message = sender.receive(reply) else panic("the wrong checksum was matched")
+  }
+
+  expect message == transcript.bytes
+  expect receiver.text == stale.bytes and receiver.traffic.exchanges < limit
+  expect receiver.receive(message) fails :already_over
+}
+
+test "every limit is kept, and one with two to spare changes no message" (
+  seed: u32,
+  size: u16,
+  count: u8,
+  slips: Slips,
+) {
+  corrected = samples.transcript(seed, size / 16)
+  stale = samples.misspelled(corrected, seed, count / 4, slips)
+  version = each(1, 2)
+  round_trip_cost = each<u32>(0, 64, 2000)
+  var free = Receiver.new(stale, Options { round_trip_cost })
+  usual = conversation(Sender.new(corrected, version), edit free)
+  for limit in 3..=free.traffic.exchanges + 3 {
+    var limited = Receiver.new(stale, Options { round_trip_cost, max_exchanges: limit })
+    said = conversation(Sender.new(corrected, version), edit limited)
+    expect limited.text == corrected and said.size <= 2 * limit
+    if limit >= free.traffic.exchanges + 2 { expect said == usual }
+  }
 }
