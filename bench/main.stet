@@ -1,6 +1,6 @@
 // Prints the traffic and time of syncs of made-up transcripts, in each version.
 
-import tinysync
+import tinysync { Options }
 import ./samples
 
 fn main() {
@@ -30,6 +30,11 @@ fn main() {
   measure("100 KB, 5 KB removed", text, concat([text[..40_000], other[..5000], text[40_000..]]))
   measure("100 KB, first 20 KB moved to the end", text, concat([text[80_000..], text[..80_000]]))
 
+  numbered = List.filled_by(1000, i => "{i + 1}. aġviq aŋun iqaluk siḷa\n").join("")
+  plain = numbered.replace("50. aġ", "50. ag").replace("00. aġ", "00. ag")
+  measure_limits("32 KB, 20 letters plain", numbered, plain)
+  measure_limits("100 KB, 100 letters plain", text, samples.mistaken(text, 1, 100, :plain))
+
   large = samples.transcript(1, 100_000_000)
   measure("100 MB, identical", large, large)
   measure("100 MB, unrelated", large, samples.transcript(2, large.size))
@@ -39,13 +44,29 @@ fn main() {
   }
 }
 
-fn measure(name: Str, corrected: [u8], stale: [u8]) {
-  for version in 1..=2 { measure_in(version, name, corrected, stale) }
+fn measure_limits(name: Str, corrected: [u8], stale: [u8]) {
+  measure("{name}, no limit", corrected, stale)
+  for round_trip_cost in [u32(64), 1000] {
+    for max_exchanges in reverse 3..=8 {
+      options = Options { round_trip_cost, max_exchanges }
+      measure("  limit {max_exchanges}, cost {round_trip_cost}", corrected, stale, options)
+    }
+  }
 }
 
-fn measure_in(version: tinysync.Version, name: Str, corrected: [u8], stale: [u8]) {
+fn measure(name: Str, corrected: [u8], stale: [u8], options: Options = Options {}) {
+  for version in 1..=2 { measure_in(version, name, corrected, stale, options) }
+}
+
+fn measure_in(
+  version: tinysync.Version,
+  name: Str,
+  corrected: [u8],
+  stale: [u8],
+  options: Options,
+) {
   start = Clock.monotonic()
-  outcome = tinysync.sync(corrected, stale, version: version)
+  outcome = tinysync.sync(corrected, stale, options, version)
   elapsed = Clock.monotonic() - start
   if outcome.text != corrected { panic("the texts differ after a sync") }
 
