@@ -42,6 +42,9 @@ pub fn sync(
     succeeds and result.text == stale and result.traffic.exchanges == 1
   }
 
+  // It takes no more exchanges than the caller allows.
+  claim if options.max_exchanges is some(most) { succeeds and result.traffic.exchanges <= most }
+
   // One dropped or extra byte is mended in two exchanges, unless the text is very short.
   spec is_repairable =
     vt.is_one_byte_off(stale, corrected) and corrected.size >= options.round_trip_cost / 2 + 10

@@ -4,7 +4,7 @@ import ./anchors { locate }
 import ./answers { Division }
 import ./check { Check }
 import ./draft { Draft }
-import ./piece { Piece, open_size, open_spans, stale_spans }
+import ./piece { Piece, has_whole_text, open_size, open_spans, stale_spans }
 import ./questions { min_part_size }
 import ./span {
   Span, all_end_by, are_inside, are_runs, cuts_rise, run_is_made_of_parts, total_before, total_size,
@@ -38,6 +38,7 @@ pub fn divide(piece: Piece, division: Division, stale: [u8], edit draft: Draft) 
   claim accounts_for(piece, result, old draft, draft)
   claim are_runs(open_spans(result), piece.span, piece.span.parts(division.checks.size))
   claim all_end_by(stale_spans(result), stale.size) and draft.keeps_within(stale.size)
+  claim not has_whole_text(result)
 
   var open = unmatched(piece, division, stale, edit draft)
   advise(edit open, piece)
@@ -51,6 +52,7 @@ fn unmatched(piece: Piece, division: Division, stale: [u8], edit draft: Draft) -
   claim accounts_for(piece, result, old draft, draft)
   claim are_runs(open_spans(result), piece.span, piece.span.parts(division.checks.size))
   claim all_end_by(stale_spans(result), stale.size) and draft.keeps_within(stale.size)
+  claim not has_whole_text(result)
 
   // A check is surer than an anchor, so the parts at the piece's ends are tried first.
   whole = Stretch { first: 0, end: division.checks.size, stale: piece.stale }
@@ -88,6 +90,7 @@ fn unmatched(piece: Piece, division: Division, stale: [u8], edit draft: Draft) -
 fn advise(edit open: List<Piece>, piece: Piece) {
   proved require are_inside(open_spans(open), piece.span.end)
   claim open_spans(open) == open_spans(old open) and stale_spans(open) == stale_spans(old open)
+  claim has_whole_text(old open) or not has_whole_text(open)
 
   is_crowded = open_size(open) == piece.span.size()
 

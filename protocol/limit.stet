@@ -9,10 +9,20 @@ pub type ExchangeLimit = Int where it >= 3
 // How many exchanges may still follow a reply. Three or more are as good as no limit.
 pub type Room = ample | two_more | one_more | no_more
 
-// Returns the room that the next reply leaves, when there have been `exchanges` before it.
-pub fn room_left(max_exchanges: ExchangeLimit?, exchanges: Size) -> Room {
+// The room that there was one exchange earlier.
+pub spec fn Room.earlier(self) -> Room {
+  match self {
+    :ample | :two_more => :ample
+    :one_more => :two_more
+    :no_more => :one_more
+  }
+}
+
+pub fn room_after(exchanges: Int, max_exchanges: ExchangeLimit?) -> Room {
+  require exchanges >= 0
+
   most = max_exchanges else return :ample
-  match most - (exchanges + 1) {
+  match most - exchanges {
     ..=0 => :no_more
     1 => :one_more
     2 => :two_more

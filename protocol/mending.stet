@@ -7,7 +7,7 @@ import ./check { Attempt, last_attempt }
 import ./divide { divide }
 import ./draft { Draft }
 import ./limit { Room }
-import ./piece { Piece, RuledOut, open_size, open_spans, stale_spans }
+import ./piece { Piece, RuledOut, has_whole_text, open_size, open_spans, stale_spans }
 import ./plan { Terms, are_about, are_all_outright, overhead_of, plan, splits_pay }
 import ./questions {
   Ask, Question, Reply, are_in_version, can_answer_all, code_bits_of, max_mark_bits, parts_after,
@@ -57,6 +57,22 @@ pub spec fn Mending.is_sound(self, text_size: Int) -> Bool {
     and can_pay_for(@round, @budget)
     and splits_pay(@round.questions, @round.widths(), 8 * @round_trip_cost)
     and (@round.attempt < last_attempt or @is_asking_for_all())
+    and (not has_whole_text(@pieces) or @is_all_open())
+}
+
+// Whether the answers, and then the whole text if their draft is wrong, fit in the exchanges left.
+pub spec fn Mending.can_end_within(self, room: Room) -> Bool {
+  match room {
+    :ample => true
+    :two_more => are_all_outright(@round.questions)
+      or (@is_all_open() and @round.questions is [question] and question.ask.is_repair())
+    :one_more => @is_asking_for_all()
+    :no_more => false
+  }
+}
+
+spec fn Mending.is_all_open(self) -> Bool {
+  @draft.is_empty() and @pieces is [piece] and piece.span == Span.whole(@size)
 }
 
 spec fn Mending.is_asking_for_all(self) -> Bool {
@@ -144,11 +160,12 @@ pub fn Mending.begin(
   room: Room,
 ) -> (Mending, List<u8>) {
   require greeting.size <= max_text_size
+  proved require room is :ample | :two_more
   spec mending_after = result.0
   spec sent = result.1
   claim mending_after.is_sound(stale_size) and mending_after.held() == stale_size
   claim mending_after.size == greeting.size and mending_after.round.attempt == 0
-  claim mending_after.round_trip_cost == round_trip_cost
+  claim mending_after.round_trip_cost == round_trip_cost and mending_after.can_end_within(room)
   claim mending_after.round.version == greeting.version
   claim mending_after.round.is_asked_by(sent, [Span.whole(greeting.size)], 0, greeting.size)
   claim sent.size > 0 and mending_after.budget == budget_for(greeting.size) - sent.size
@@ -183,6 +200,7 @@ pub fn Mending.restart(edit self, take failed_draft: List<u8>, room: Room) -> Li
     (every text_size: Size { @is_sound(text_size) })
       and @size == old @size
       and @round_trip_cost == old @round_trip_cost
+      and @can_end_within(room)
       and @held() == @size
       and @round.version == old @round.version
       and @round.attempt == old @round.attempt + 1
@@ -208,12 +226,13 @@ fn Mending.new(version: Version, attempt: Attempt, size: Size, round_trip_cost: 
 
 // Takes in the sender's answers. A message that's refused changes nothing.
 pub fn Mending.advance(edit self, text: [u8], message: [u8], room: Room) -> Progress fails Problem {
-  proved require @is_sound(text.size)
+  proved require @is_sound(text.size) and @can_end_within(room.earlier())
   claim if fails { fails :malformed and identical(self, old self) }
   claim @size == old @size and @round.attempt == old @round.attempt
   claim @round_trip_cost == old @round_trip_cost and @round.version == old @round.version
   claim if succeeds and result is :ask(reply) {
     @is_sound(text.size)
+      and @can_end_within(room)
       and @round.is_asked_by(reply, parts_of(old @round.questions), @round.attempt, @size)
       and reply.size > 0
       and @budget == old @budget - message.size - reply.size
@@ -225,12 +244,12 @@ pub fn Mending.advance(edit self, text: [u8], message: [u8], room: Room) -> Prog
       and old @budget - message.size >= -max_overdraft
   }
 
-  // The sender's answers are accepted. In the last attempt, or after the one repair that was
+  // The sender's answers are accepted. If they're the whole text, or after the one repair that was
   // needed, the draft is the sender's text.
   claim every corrected: List<u8> {
     if corrected.size == @size and (old @round).is_answered_by(message, corrected) {
       succeeds
-        and if @round.attempt == last_attempt or (old self).is_one_repair_from(text, corrected) {
+        and if (old self).is_asking_for_all() or (old self).is_one_repair_from(text, corrected) {
           result is :drafted(draft) and draft == corrected
         }
     }
@@ -270,8 +289,12 @@ fn Mending.ask_about(
   claim are_in_version(@round.questions, @round.version)
   claim splits_pay(@round.questions, @round.widths(), 8 * @round_trip_cost)
   claim @round.attempt < last_attempt or are_all_outright(@round.questions)
+  claim room is :ample
+    or are_all_outright(@round.questions)
+    or (room is :two_more and has_whole_text(@pieces) and @round.questions[0].ask.is_repair())
   claim if old pieces is [piece]
       and piece.is_whole_text
+      and room is :ample | :two_more
       and @round.attempt == 0
       and parts.size == 1
       and old @budget == budget_for(@size) {
@@ -331,6 +354,11 @@ fn apply(
   claim is_left_after(result, round, pieces.size)
   claim is_accounted_for(result, pieces, round.bits_until(pieces.size), old draft, draft)
   claim all_end_by(stale_spans(result), stale.size) and draft.keeps_within(stale.size)
+  claim has_whole_text(pieces) or not has_whole_text(result)
+  claim if pieces is [piece] {
+    stays_whole(piece, round.questions[0], result, old draft, draft)
+  }
+
   claim every bytes: List<u8> {
     if (old draft).is_empty() and answers is [answer] and yields(answer, pieces[0], stale, bytes) {
       result.is_empty() and draft.is_just(bytes)
@@ -341,6 +369,12 @@ fn apply(
   for i, answer in answers {
     // Each byte of the pieces so far is either in the draft or still open.
     invariant is_accounted_for(open, pieces[..i], round.bits_until(i), old draft, draft)
+    invariant has_whole_text(pieces) or not has_whole_text(open)
+    invariant i > 0 or (open.is_empty() and identical(draft, old draft))
+    invariant if pieces is [piece] {
+      stays_whole(piece, round.questions[0], open, old draft, draft)
+    }
+
     invariant every bytes: List<u8> {
       if (old draft).is_empty() and answers is [only] and yields(only, pieces[0], stale, bytes) {
         open.is_empty() and if i == 0 { draft.is_empty() } else { draft.is_just(bytes) }
@@ -388,6 +422,8 @@ fn settle(
     draft,
   )
   claim all_end_by(stale_spans(result), stale.size) and draft.keeps_within(stale.size)
+  claim piece.is_whole_text or not has_whole_text(result)
+  claim stays_whole(piece, question, result, old draft, draft)
   claim every bytes: List<u8> {
     if yields(answer, piece, stale, bytes) {
       result.is_empty() and (not (old draft).is_empty() or draft.is_just(bytes))

@@ -33,6 +33,10 @@ pub spec fn open_spans(pieces: [Piece]) -> [Span] { pieces.map(piece => piece.sp
 
 pub spec fn stale_spans(pieces: [Piece]) -> [Span] { pieces.map(piece => piece.stale) }
 
+pub spec fn has_whole_text(pieces: [Piece]) -> Bool {
+  any piece in pieces { piece.is_whole_text }
+}
+
 // How many more bytes the sender has than the receiver.
 pub fn Piece.growth(self) -> Int { @span.size() - @stale.size() }
 

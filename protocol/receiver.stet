@@ -3,7 +3,7 @@
 part proofs/receiver
 
 import ./check { last_attempt }
-import ./limit { ExchangeLimit, Room, room_left }
+import ./limit { ExchangeLimit, Room, room_after }
 import ./mending { Mending, is_mended_at_once, max_overdraft }
 import ./questions { Reply }
 import ./sender { Sender }
@@ -36,6 +36,13 @@ pub type Receiver {
 
   // Each round's questions are weighed against the cost of a round trip that the caller chose.
   claim if @stage is :mending(_, mending) { mending.round_trip_cost == @options.round_trip_cost }
+
+  // Whatever messages arrive, there are no more exchanges than the caller allows, and the questions
+  // that are waiting leave time to finish.
+  claim if @options.max_exchanges is some(most) { @traffic.exchanges <= most }
+  claim if @stage is :mending(_, mending) {
+    mending.can_end_within(room_after(@traffic.exchanges, @options.max_exchanges))
+  }
 
   claim (@version is none) == (@stage is :waiting)
   claim if @stage is :mending(_, mending) { @version == mending.round.version }
@@ -115,6 +122,8 @@ spec fn Receiver.is_after(self, corrected: [u8]) -> Bool {
 }
 
 pub fn Receiver.new(take text: List<u8>, options: Options = Options {}) -> Receiver {
+  claim result.options == options
+
   Receiver { text, options }
 }
 
@@ -126,6 +135,7 @@ pub fn Receiver.is_done(self) -> Bool { @stage is :done(_) }
 // the traffic has changed.
 pub fn Receiver.receive(edit self, message: [u8]) -> List<u8> fails Problem {
   claim terminates
+  claim @options == old @options
 
   // The text is only ever replaced by one with the checksum that the greeting gave.
   claim @text == old @text
@@ -212,6 +222,7 @@ pub fn Receiver.receive(edit self, message: [u8]) -> List<u8> fails Problem {
 fn Receiver.greet(edit self, message: [u8]) -> List<u8> fails Problem {
   require @stage is :waiting
 
+  room = @room()
   greeting = Greeting.decode(message)
   @version = greeting.version
   if @text.size == greeting.size and checksum_of(@text) == greeting.checksum {
@@ -219,7 +230,7 @@ fn Receiver.greet(edit self, message: [u8]) -> List<u8> fails Problem {
     return counted(edit @traffic, message, Reply.done.encode([]))
   }
 
-  (mending, reply) = Mending.begin(greeting, @text.size, @options.round_trip_cost, @room())
+  (mending, reply) = Mending.begin(greeting, @text.size, @options.round_trip_cost, room)
   @stage = :mending(greeting.checksum, mending)
   counted(edit @traffic, message, reply)
 }
@@ -250,7 +261,8 @@ fn Receiver.mend(edit self, message: [u8]) -> List<u8> fails Problem {
   fail :already_over
 }
 
-fn Receiver.room(self) -> Room { room_left(@options.max_exchanges, @traffic.exchanges) }
+// The room that the next reply leaves.
+fn Receiver.room(self) -> Room { room_after(@traffic.exchanges + 1, @options.max_exchanges) }
 
 // Adds an exchange to the traffic, and returns its reply.
 inline fn counted(edit traffic: Traffic, message: [u8], take reply: List<u8>) -> List<u8> {

@@ -139,6 +139,22 @@ proof fn account_grows(
   prove pieces[..i + 1] == pieces[..i] + [pieces[i]]
 }
 
+// Whether all of the piece is left, and the draft is as it was, if a repair failed. Nothing else
+// leaves the whole text open.
+spec fn stays_whole(
+  piece: Piece,
+  question: Question,
+  left: [Piece],
+  before: Draft,
+  after: Draft,
+) -> Bool {
+  if has_whole_text(left) or (question.ask.is_repair() and left.size > 0) {
+    left is [only] and only.span == piece.span and identical(after, before)
+  } else {
+    true
+  }
+}
+
 spec fn is_one_short_repair(round: Round) -> Bool {
   round.questions is [question] and question.ask.is_repair() and question.span.size() <= 1 << 32
 }
