@@ -1,4 +1,4 @@
-// Why a sync goes on after a refused message exactly as it would have.
+// Why a sync goes on exactly as it would have, after a refused message or well short of a limit.
 
 part of receiver
 
@@ -24,4 +24,29 @@ pub fn reply_alike(edit one: Receiver, edit other: Receiver, message: [u8]) -> B
   claim result and one.is_like(other)
 
   one.respond(message) == other.respond(message)
+}
+
+// Whether two receivers differ only in that this one has a limit on exchanges.
+spec fn Receiver.is_limited_copy_of(self, free: Receiver) -> Bool {
+  free.options == Options { ..@options, max_exchanges: none }
+    and @text == free.text
+    and @traffic == free.traffic
+    and @version == free.version
+    and identical(@stage, free.stage)
+}
+
+// Two such receivers also respond alike, and stay alike, while more than two exchanges are left, or
+// if the sync ends with two left.
+pub fn reply_alike_short_of_limit(
+  edit limited: Receiver,
+  edit free: Receiver,
+  message: [u8],
+) -> Bool {
+  proved require limited.is_limited_copy_of(free)
+  claim if limited.options.max_exchanges is some(most)
+      and most - free.traffic.exchanges >= (if free.stage is :done(_) | :failed { 2 } else { 3 }) {
+    result and limited.is_limited_copy_of(free)
+  }
+
+  limited.respond(message) == free.respond(message)
 }
