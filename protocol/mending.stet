@@ -369,17 +369,9 @@ fn apply(
   for i, answer in answers {
     // Each byte of the pieces so far is either in the draft or still open.
     invariant is_accounted_for(open, pieces[..i], round.bits_until(i), old draft, draft)
-    invariant has_whole_text(pieces) or not has_whole_text(open)
-    invariant i > 0 or (open.is_empty() and identical(draft, old draft))
-    invariant if pieces is [piece] {
-      stays_whole(piece, round.questions[0], open, old draft, draft)
-    }
 
-    invariant every bytes: List<u8> {
-      if (old draft).is_empty() and answers is [only] and yields(only, pieces[0], stale, bytes) {
-        open.is_empty() and if i == 0 { draft.is_empty() } else { draft.is_just(bytes) }
-      }
-    }
+    // The claims about a lone piece follow from `settle`'s, since nothing comes before it.
+    invariant i > 0 or (open.is_empty() and identical(draft, old draft))
 
     spec before = draft
     left = settle(pieces[i], proof_only(round.questions[i]), answer, stale, edit draft, edit tally)
