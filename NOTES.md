@@ -47,16 +47,12 @@ These hold in both versions of the messages, unless they name one, and with any 
   is divided they have to save half of it. So a very short text is sent whole, even if it's just one
   byte off.
 - An exchange is one message from the sender and the receiver's reply.
-- There's no limit on exchanges unless the receiver is given one, and the least is 3. The sender
-  isn't told, and a refused message uses up none of it. A sync that would end two or more exchanges
-  short of the limit has the same messages as without it.
-- The last exchange of a limit is kept for sending the whole text, in case the draft fails the
-  whole-text checksum (rule 2). So the open pieces are asked for outright once two exchanges are left.
-  If the whole text fails the checksum in the last one, the sync fails with `:checksum_mismatch`, even
-  if it has restarted less than twice.
-- Even with a limit of 3, a text that may be one byte off, or in version 2 one slip, is first tried
-  from a checksum (rules 4 and 10). Scattered slips that are still open near the limit are sent
-  outright.
+- A restart with one or two exchanges of a limit left asks for the whole text at once (rule 2). If
+  that fails the checksum in the last one, the sync fails with `:checksum_mismatch`, even if it has
+  restarted less than twice.
+- Under a limit, rules 4 and 10 hold for a slip that's alone in its text. Scattered slips that are
+  still open near the limit are sent outright. A text that only seems to be one slip off spends an
+  exchange on finding that out, so under a limit of 4 it's then sent whole.
 - If the caller doesn't deliver messages whole, once and in order, a sync may fail, but the numbered
   rules still hold.
 - A receiver that fails has no reply, so the sender isn't told. The caller has to end its wait.

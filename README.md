@@ -39,6 +39,7 @@ themselves. You carry their messages, whole, once and in order, even one that's 
 | `receiver.traffic` | Bytes `from_sender` and `from_receiver`, their `total()`, `exchanges` (round trips) and `restarts`. `refused` is how many of the bytes in `from_sender` were in messages that the receiver failed on. |
 | `receiver.version` | 1 or 2, from the first message that the receiver accepted, or none before that. It stays the same through restarts, and once the sync is over. |
 | `Options { round_trip_cost: 64 }` | The argument after the texts, in `sync` or `Receiver.new`. It's what a round trip is worth in bytes, so raise it on a slow link to get fewer exchanges for more traffic. In version 1 that makes restarts likelier on large texts: at 20,000, about 9% of syncs of 1 MB restart, and 35% of 10 MB (see "What it costs"). |
+| `Options { max_exchanges: 6 }` | The most exchanges that the sync may take, from 3 up. There's no limit unless you set one (see "Limiting the exchanges"). |
 | `Problem` | How a call fails. After `:malformed` or `:unknown_version`, only the receiver's traffic has changed, and the sync can go on. `:checksum_mismatch` ends the sync, and the receiver keeps its old text. `:already_over` changes nothing. `sync` never fails. |
 
 The traffic counts every message that the receiver is given until the sync is done or has failed, and
@@ -74,6 +75,41 @@ has no reply, so over a real link you have to carry that refusal back yourself.
     while sender.receive(reply) is some(message) { reply = receiver.receive(message) }
 
 That costs one more round trip and about 22 bytes, which the receiver counts as `refused`.
+
+## Limiting the exchanges
+To be sure of when a sync will end, give the receiver a limit, and pay for it in bytes. That works in
+both versions and with any `round_trip_cost`. The sender isn't told, and needn't upgrade.
+
+    options = tinysync.Options { max_exchanges: 6 }
+    outcome = tinysync.sync(corrected, stale, options)
+    var receiver = tinysync.Receiver.new(copy stale.bytes, options)
+
+The limit is on `traffic.exchanges`, so a refused message uses up none of it. The least is 3. A lower
+literal doesn't compile, and a lower variable panics, so pass a number that someone typed through
+`tinysync.ExchangeLimit.of(n)` and refuse it if that's none. In the options, none means no limit.
+
+Once two exchanges are left, the receiver has the pieces that are still open sent outright. The last
+exchange is kept for the whole text, in case the draft fails the whole-text checksum, so a hurried
+sync usually ends one short of its limit. A sync that would end two or more short isn't changed at
+all. One dropped or extra byte, or in version 2 one slip, is mended from a checksum under any limit.
+
+These are from bench/main.stet, with changes like g to ġ. Each cell has the bytes sent and the
+exchanges.
+
+| Limit | 20 in 32 KB, version 1 | 20 in 32 KB, version 2 | 100 in 100 KB, version 1 | 100 in 100 KB, version 2 |
+|-|-:|-:|-:|-:|
+| none | 1,453 / 8 | 732 / 4 | 5,808 / 9 | 2,209 / 9 |
+| 8 | 1,559 / 7 | 732 / 4 | 7,911 / 7 | 4,077 / 7 |
+| 7 | 2,180 / 6 | 732 / 4 | 16,762 / 6 | 12,387 / 6 |
+| 6 | 5,644 / 5 | 732 / 4 | 35,356 / 5 | 23,835 / 5 |
+| 5 | 26,174 / 4 | 5,591 / 4 | 55,308 / 4 | 55,310 / 4 |
+| 4 | 31,991 / 3 | 31,993 / 3 | 100,103 / 3 | 100,105 / 3 |
+| 3 | 31,917 / 2 | 31,917 / 2 | 100,024 / 2 | 100,024 / 2 |
+| 6, at a cost of 1,000 | 2,656 / 5 | 1,299 / 3 | 13,856 / 5 | 5,743 / 5 |
+| 4, at a cost of 1,000 | 7,944 / 3 | 7,988 / 3 | 47,627 / 3 | 47,726 / 3 |
+
+**With a tight limit, raise `round_trip_cost` too,** as in the last two rows. A limit doesn't change
+the early questions, but a higher cost divides the text more finely, so less of it is left to send.
 
 ## What it costs
 These are from bench/main.stet, on made-up transcripts. Each cell has the bytes sent, the exchanges,
@@ -124,9 +160,10 @@ about two more exchanges. This is how many syncs restarted, with a slip for ever
 The proofs rely on the claims of Stet's std, cursor and xxh packages, and on there being enough
 memory.
 
-Over a sound link, as in `sync`, for any two texts, any options and either version:
+Over a sound link, as in `sync`, for any two texts, any cost, any limit and either version:
 - The sync finishes and doesn't fail, and `refused` is 0. The receiver then has a text with the size
   and the whole-text checksum of the sender's.
+- It finishes within its limit on exchanges, even if checks are fooled on the way.
 - Identical texts finish in one exchange.
 - One dropped or extra byte is mended exactly, in two exchanges, wherever it is. That's for a text of
   at least 42 bytes, or in general `round_trip_cost / 2 + 10`. The Varshamov-Tenengolts repair itself
@@ -152,7 +189,10 @@ Whatever messages arrive, however damaged or hostile, and in either version:
   changes nothing.
 - After `:malformed` or `:unknown_version`, the receiver gives every later message the reply or the
   failure that it would have, and ends with the same text.
-- The traffic that wasn't refused stays within the limit above, for the size that was announced.
+- The receiver's exchanges never pass its limit.
+- Given the same messages, a receiver with a limit gives the same replies and failures as one without,
+  if that one's sync ends two or more exchanges short of the limit.
+- The traffic that wasn't refused stays within the bound above, for the size that was announced.
 - The receiver's new text, and its draft of it, are never longer than its old text plus the bytes that
   it has accepted. No answer from the sender is more than twice as long as its text.
 - A round's plan asks for a piece outright whenever that's cheaper than the estimated cost of a
@@ -169,6 +209,7 @@ checksum, which can't be proved.
 - Texts with several differences are cheap to sync, and at the default `round_trip_cost` they seldom
   need a restart. That depends on the anchors and checks finding what the texts share, and on the
   estimates of cost. The proofs would allow such a text to be sent whole.
+- What a limit on exchanges costs in bytes, within the proved bound on traffic.
 - Version 2's prices beside version 1's, and that it seldom restarts at a high `round_trip_cost`.
 - A residue is fooled as seldom as chance says. For one slip in 100 MB that's less than once in 500
   million syncs, which is worked out, and only tested on narrower residues.
