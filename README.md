@@ -91,7 +91,9 @@ literal doesn't compile, and a lower variable panics, so pass a number that some
 Once two exchanges are left, the receiver has the pieces that are still open sent outright. The last
 exchange is kept for the whole text, in case the draft fails the whole-text checksum, so a hurried
 sync usually ends one short of its limit. A sync that would end two or more short isn't changed at
-all. One dropped or extra byte, or in version 2 one slip, is mended from a checksum under any limit.
+all. If the only difference is one dropped or extra byte, or in version 2 one slip, it's mended from
+a checksum under any limit, unless the text is too short for its `round_trip_cost` (see "What's
+proved").
 
 These are from bench/main.stet, with changes like g to ġ. Each cell has the bytes sent and the
 exchanges.
@@ -158,28 +160,29 @@ about two more exchanges. This is how many syncs restarted, with a slip for ever
 
 ## What's proved
 The proofs rely on the claims of Stet's std, cursor and xxh packages, and on there being enough
-memory.
+memory. They cover any two texts, any cost, any limit and either version.
 
-Over a sound link, as in `sync`, for any two texts, any cost, any limit and either version:
-- The sync finishes and doesn't fail, and `refused` is 0. The receiver then has a text with the size
-  and the whole-text checksum of the sender's.
-- It finishes within its limit on exchanges, even if checks are fooled on the way.
+The receiver builds a draft with the help of short checks, and then tests it by the *whole-text
+checksum*, which is the first 16 bytes of a SHA-256. If the draft fails, the sync *restarts*.
+
+Over a sound link, as in `sync`:
+- The sync succeeds, within its limit on exchanges, and `refused` is 0.
+- The receiver ends with a text that has the size and the whole-text checksum of the sender's. That
+  makes it the same *byte for byte* unless two texts share a checksum, which no proof can rule out.
 - Identical texts finish in one exchange.
-- One dropped or extra byte is mended exactly, in two exchanges, wherever it is. That's for a text of
-  at least 42 bytes, or in general `round_trip_cost / 2 + 10`. The Varshamov-Tenengolts repair itself
-  is proved for any text that isn't empty.
-- In version 2, one slip is mended exactly, in two exchanges, wherever it is, unless a checksum is
-  fooled. That takes another slip of the same stale text with the same size and 88-bit residue, or a
-  stale text with the sender's whole-text checksum. It's for a text of at least 56 bytes, or in
-  general `round_trip_cost / 2 + 24`.
-- Each of those two takes at most 48 bytes, for a text of up to 4 GiB.
-- There are at most two restarts, and the traffic is at most a quarter more than the text, plus 100
-  bytes, for each attempt.
+- If the only difference is one dropped or extra byte, it's mended exactly, in two exchanges, wherever
+  it is. The text has to have at least `round_trip_cost / 2 + 10` bytes, which is 42 by default.
+- In version 2, the same goes for one slip, in a text of at least `round_trip_cost / 2 + 24` bytes,
+  which is 56 by default. That supposes that the slip fools neither the whole-text checksum nor the
+  *residue*, the 88-bit checksum that finds it.
+- Each of those two repairs takes at most 48 bytes in all, for a text of up to 4 GiB.
+- The traffic is at most a quarter more than the text, plus 100 bytes. Each restart may cost as much
+  again, and there are at most two, so a sync can cost well over the text's size.
 
-Whatever messages arrive, however damaged or hostile, and in either version:
+Whatever messages arrive, however damaged or hostile:
 - Neither end crashes, and `receive` always returns.
-- The receiver's text changes only to one that has the checksum from the sender's first message. This
-  rule is checked on every sync, and the proof is that nothing gets around that check.
+- The receiver's text changes only to one that has the checksum from the first message that it
+  accepted. This rule is checked on every sync, and the proof is that nothing gets around that check.
 - The receiver's version is that of the first message it accepts, and never changes. It fails with
   `:unknown_version` exactly when it has none yet, and a message begins with neither 1 nor 2.
 - The receiver's traffic counts each message and each reply once, up to the ceiling on refused bytes.
@@ -187,23 +190,21 @@ Whatever messages arrive, however damaged or hostile, and in either version:
 - A message that the receiver refuses adds its size to `from_sender` and `refused`, and changes
   nothing else, except that `:checksum_mismatch` ends the sync. A reply that the sender refuses
   changes nothing.
-- After `:malformed` or `:unknown_version`, the receiver gives every later message the reply or the
-  failure that it would have, and ends with the same text.
-- The receiver's exchanges never pass its limit.
-- Given the same messages, a receiver with a limit gives the same replies and failures as one without,
-  if that one's sync ends two or more exchanges short of the limit.
-- The traffic that wasn't refused stays within the bound above, for the size that was announced.
+- After `:malformed` or `:unknown_version`, the receiver goes on as if that message had never come,
+  and ends with the same text.
+- The receiver's exchanges never pass its limit, though the sync may fail or stay unfinished.
+- A limit changes no reply in a sync that would otherwise succeed two or more exchanges short of it.
+- The receiver's traffic, apart from refused bytes, stays within the bound above. That goes by the
+  size that the sender announced, which may be false.
 - The receiver's new text, and its draft of it, are never longer than its old text plus the bytes that
-  it has accepted. No answer from the sender is more than twice as long as its text.
-- A round's plan asks for a piece outright whenever that's cheaper than the estimated cost of a
-  question, or the question's answer would be as long as the piece.
+  it has accepted.
+- No answer from the sender is more than twice as long as its text. Nothing limits how many answers
+  it gives, and it believes any reply that says that the texts match.
+- The receiver asks for a piece outright whenever that's cheaper than its own estimate for a question,
+  or the question's answer would be as long as the piece.
 - Pieces are divided only if sending them would cost at least as much as their questions, their
   answers and `round_trip_cost` together. Weighing repairs against a round trip is only tested.
-- A restart's checks are wider than the first attempt's, short of 2^36 questions in one round.
-
-The checksum is the first 16 bytes of the text's SHA-256. Apart from identical texts and the single
-repairs above, getting the sender's text *byte for byte* rests on no other text having the same
-checksum, which can't be proved.
+- After a restart the short checks have more bits, unless an earlier round had 2^36 questions or more.
 
 ## What's only tested
 - Texts with several differences are cheap to sync, and at the default `round_trip_cost` they seldom
