@@ -65,3 +65,73 @@ All of it ran from callers outside the project, which added the package with `st
 - 3,000 pairs of texts in each direction with the builds from before version 2 and before limits.
 - How often syncs restart, for seven kinds of correction, and the demo on an empty file, a missing
   one and a pipe.
+
+## 2027-01-08, at ed68abe
+A second look at the same code, where the review above didn't go. One more bug, also in cost. I saw
+no wrong text adopted and no panic. T, G and `samples` are as above.
+
+### Bug: if a story is in the text twice, two small changes can cost the whole text
+**Input.** A is `samples.transcript(0, 50_000)`. The receiver has A twice over. The sender has the
+same, with a title before it, `transcript(2, 100)`, and a note after it, `transcript(3, 100)`. The
+options are the default.
+
+**Right answer.** About 500 bytes. The title alone takes 326, and the note alone 323. Together they
+take 506 if both ends have `transcript(1, 50_000)` for the second A. README.md says that such a
+difference is "narrowed down", and that texts with several differences are cheap to sync. It calls
+that only tested, but the exceptions that it gives are a passage that has moved, and many slips in a
+text that's mostly one refrain. This is neither.
+
+**What it did.** Version 1 took 101,287 bytes and version 2 took 101,393, for a text of 100,200. The
+text arrived right.
+
+This is how many of 100 syncs cost more than the whole text, in version 1. Version 2 is much the
+same. A has the seeds 0 to 99, and the title and the note have 500 bytes each, and A's seed plus 200
+and 300. With another story for the second A, no sync took over 1,800 bytes.
+
+| The receiver has | The sender has | A of 5 KB | 50 KB | 500 KB |
+|-|-|-:|-:|-:|
+| A, A | title, A, A, note | 52 | 59 | 11 |
+| A, A, as if pasted twice by mistake | title, A, note | 50 | 66 | 22 |
+| title, A, A, note | A, A, so nothing is new | 53 | 67 | 13 |
+
+### For the owner to decide
+1. **Transcripts kept in XML can cost a hundred times as much.** The receiver has
+   `samples.transcript(74, 100_000)`, and the sender lacks each line whose number N, from 1, has
+   N % 50 < 5. That takes 1,859 bytes. With each line wrapped at both ends as below, in the style of
+   ELAN, it takes 250,842 for a text of 314,802, though nothing is new. That's the worst of seeds 0
+   to 99, and the median is 12,558, against 1,753 unwrapped. README.md's warning about refrains may
+   cover this, but a reader wouldn't think of markup.
+   ```
+           <ANNOTATION>
+               <ALIGNABLE_ANNOTATION ANNOTATION_ID="aN">
+                   <ANNOTATION_VALUE>the line</ANNOTATION_VALUE>
+               </ALIGNABLE_ANNOTATION>
+           </ANNOTATION>
+   ```
+2. **After `:malformed`, a sync can't always go on, and the caller can't tell.** The sender has T,
+   and the receiver G, with a limit of 6. The first reply, [197, 3], arrives as [197, 2], and the
+   sender accepts it. The receiver refused the answer all 1,000 times that I gave it, and stayed at
+   one exchange. The sender refused the real reply too. NOTES.md lets such a sync fail, but neither
+   end says that it has, so a caller that retries on `:malformed` never stops. Of 9,144 replies with
+   one bit flipped, the sender accepted 1,699, and each of those led to a later refusal.
+3. **A limit that's too low can become no limit.** `Options { max_exchanges: ExchangeLimit.of(2) }`
+   compiles with no warning, and T and G then take 8 exchanges. README.md says to refuse none, but
+   this is the shortest way to use the call that it recommends.
+
+### What I tried
+All of it ran from callers outside the project, apart from the demo and the benchmark.
+- Wrong letters, and lines added and dropped, in plain, timed, SRT, XML, TextGrid, JSON, padded and
+  UTF-16 transcripts. 22,000 pairs of texts with passages moved, copied, cut or added.
+- Version 2's limits on price, with corrections at random places, at 49 sizes from 30 KB to 6 MB.
+  They held at the sizes that they're given for.
+- Changes of spelling throughout a text, such as ng for ŋ, at 100 KB and 1 MB. At the default cost,
+  under 3% of each kind restarted, and at 20,000 at most 1% did in version 2.
+- 196,875 syncs with a slip of each size at each place of short texts, in version 2 under a limit
+  of 3. None took more than two exchanges or 48 bytes.
+- Each bit of each message and reply of 60 syncs, flipped in turn. None ended in a false success.
+- Texts of 2.2 GB and 4.4 GB, which took about a minute at most. Both ends together needed 3 to 4
+  times the text in memory, and up to 8 times for 100 MB with millions of slips.
+- Replies that ask for the finest split, which took a sender to 8 times its text, and a first message
+  that announces 2^48 bytes, after which the receiver accepted only 16 KB of made-up answers.
+- README.md's tables of bytes and exchanges against the benchmark, which agree, and the demo on a
+  link, a folder and a name that isn't UTF-8.
