@@ -1,5 +1,6 @@
 // What it costs to sync a text that has the same story in it more than once.
 
+import random { Rng }
 import tinysync { Version, sync }
 import ../bench/samples { transcript }
 
@@ -33,4 +34,42 @@ test "they nearly always do, whether they're added or deleted" {
   })
 
   expect costs.count(bytes => bytes <= 3000) >= 95
+}
+
+// Returns the stories with some slips, and perhaps a remark before or after any of them.
+fn edition(stories: [List<u8>], edit rng: Rng) -> List<u8> {
+  var text = remark(edit rng)
+  for story in stories {
+    slip_count = rng.below(2) * rng.below(story.size / 500)
+    text += samples.misspelled(story, rng.below(1000), slip_count, :mixed) + remark(edit rng)
+  }
+
+  text
+}
+
+fn remark(edit rng: Rng) -> List<u8> {
+  if rng.below(3) == 0 { [] } else { transcript(rng.below(1 << 30), rng.below(1000)) }
+}
+
+// The seed chooses the stories' size, how many each end has, and what else each end has changed.
+fn bytes_for_stories(story_seeds: [Int], seed: Int, version: Version) -> Int {
+  var rng = random.new(seed)
+  size = 1000 << rng.below(8)
+  stories = story_seeds.map(it => transcript(it, size))
+  corrected = edition(stories[..1 + rng.below(3)], edit rng)
+  stale = edition(stories[..2 + rng.below(2)], edit rng)
+  bytes_for(corrected, stale, version)
+}
+
+test "whatever has changed, a story two or three times costs about what different stories do" {
+  version = each(1, 2)
+  var dearer = 0
+  for seed in 0..200 {
+    repeated = bytes_for_stories([seed, seed, seed], seed, version)
+    different = bytes_for_stories([seed, seed + 1000, seed + 2000], seed, version)
+    if repeated > different + different / 4 + 200 { dearer += 1 }
+  }
+
+  // About one sync in a hundred restarts, whatever its text.
+  expect dearer <= 4
 }
