@@ -37,6 +37,7 @@ These hold in both versions of the messages, unless they name one, and with any 
   plain letters for special ones in 30 KB at most 75%. With 100 dropped or extra bytes in 100 KB
   it's at most a third more, and for an empty or unrelated text, or a missing passage, at most 5%
   more. These limits are for texts of about those sizes or more, and shorter ones have none.
+- A story that's in the text two or three times costs about what different stories do.
 - At a cost of 20,000, at most 3% of version 2's syncs of 1 MB restart.
 - Once most of its repairs have been single bytes, a version 2 receiver asks for version 1's shorter
   checksum first. A wrong letter among them is then narrowed down once more before it's mended.

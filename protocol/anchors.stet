@@ -4,9 +4,13 @@
 // start, and an anchor's *drift* is how much later it comes in the stale piece than in the
 // sender's.
 
+import ./chain { Drift, Sighting, likeliest_chain }
 import ./check { Width }
 import ./questions { PartCount, min_part_size }
 import ./span { Span }
+
+// An anchor that matches more often than this is *common*, as one in markup or a refrain is.
+const max_copies = 8
 
 // A larger piece has more places for a false match, and more to lose by one.
 pub fn anchor_width(piece_size: Size) -> Width {
@@ -123,105 +127,86 @@ fn Layout.find_near(self, stale: [u8], anchor: Int, from: Size, expected: Int) -
   none
 }
 
-// An anchor, by its position in a list, and where it was found.
-data Sighting { index: Size, at: Size }
-
-// Places the anchors that match just once in the whole piece. Returns none unless two of them
-// agree, since one alone may be a stock phrase.
+// Places the anchors by where they match in the whole piece, or returns none if that places none.
 fn Layout.locate_far(self, stale: [u8], anchors: [Int]) -> List<Size?>? {
   require anchors.size == @count - 1
   claim if result is some(places) { places.size == anchors.size }
 
   matches = @find_everywhere(stale, anchors)
-  var sightings = List<Sighting>()
-  for index, anchor in anchors {
-    if matches.get(anchor) is some(:once(at)) { sightings.push(Sighting { index, at }) }
-  }
+  end_drift = stale.size - @piece.size()
+  likeliest = likeliest_chain(@sightings_of(matches, stale.size), end_drift)
+  chain = @without_ambiguous(likeliest, matches, end_drift)
+  if chain.is_empty() { return none }
 
-  chain = @without_spikes(longest_in_order(sightings), stale.size - @piece.size())
-  if chain.size < 2 { return none }
   var places = List<Size?>.filled(anchors.size, none)
   for sighting in chain { places[sighting.index] = sighting.at }
   places
 }
 
-// Drops each sighting whose drift is well outside those on both sides of it. A false one would
-// leave one neighboring piece with too little of the stale text, and the other with too much.
-fn Layout.without_spikes(self, chain: [Sighting], end_drift: Int) -> List<Sighting> {
-  proved require every sighting in chain { sighting.index < @count - 1 }
-  require -(1 << 56) <= end_drift <= 1 << 56
-  claim every sighting in result { sighting.index < @count - 1 }
+// Returns where each anchor matches, in order. For a common one, that's only the first few places.
+fn Layout.find_everywhere(self, text: [u8], anchors: [Int]) -> List<List<Size>> {
+  claim result.size == anchors.size
 
-  var kept = List<Sighting>()
-  for i, sighting in chain {
-    before = kept.last().map(it => @drift_of(it)) else 0
-    after = chain.get(i + 1).map(it => @drift_of(it)) else end_drift
-    if min(before, after) - @reach <= @drift_of(sighting) <= max(before, after) + @reach {
-      kept.push(sighting)
-    }
-  }
-
-  kept
-}
-
-fn Layout.drift_of(self, sighting: Sighting) -> Int {
-  require sighting.index < @count - 1
-
-  sighting.at - @cut(sighting.index)
-}
-
-type Matches = nowhere | once(Size) | often
-
-fn Layout.find_everywhere(self, text: [u8], anchors: [Int]) -> Map<Int, Matches> {
   // Nearly every offset is ruled out by this table, without a search of the map.
   mask = (1 << min(u64(anchors.size).bit_width() + 7, @width)) - 1
   var may_match = List.filled(mask + 1, false)
   for anchor in anchors { may_match[anchor & mask] = true }
 
-  var matches = Map.of(anchors, anchor => (anchor, Matches.nowhere))
+  var matches = Map.of(anchors, anchor => (anchor, List<Size>()))
   for at in 0..text.size - @window + 1 {
     hash = @hash_at(text, at)
-    if may_match[hash & mask] and edit matches.get(hash) is some(seen) {
-      seen = if seen is :nowhere { :once(at) } else { :often }
+    if may_match[hash & mask] and edit matches.get(hash) is some(found) {
+      if not is_common(found) { found.push(at) }
     }
   }
 
-  matches
+  anchors.map(anchor => matches.get(anchor) else List<Size>())
 }
 
-// Returns as many of the sightings as can be kept with their places rising. Those that are left out
-// are false, or in passages that have moved.
-fn longest_in_order(sightings: [Sighting]) -> List<Sighting> {
-  claim every sighting in result { sightings.has(sighting) }
+fn is_common(found: [Size]) -> Bool { found.size > max_copies }
 
-  // ends[n] is the sighting that ends a chain of n + 1 at the earliest place.
-  var ends = List<Size>(), previous = List<Size?>()
-  spec var earlier = List<Int>()  // How many sightings come before each in its chain.
-  for i, sighting in sightings {
-    invariant previous.size == i and earlier.size == i
-    invariant every n, end in ends { end < i and earlier[end] == n }
-    invariant every k in 0..i {
-      earlier[k] == 0
-        or (previous[k] is some(link) and link < i and earlier[link] == earlier[k] - 1)
+// Returns every match of the anchors that aren't common.
+fn Layout.sightings_of(self, matches: [List<Size>], stale_size: Size) -> List<Sighting> {
+  require matches.size == @count - 1
+  claim every sighting in result { sighting.index < matches.size }
+
+  var sightings = List<Sighting>()
+  for index, found in matches {
+    if is_common(found) { continue }
+    for at in found {
+      // Three bits are taken off, since a stock phrase can stand in for an anchor that's gone.
+      evidence = u64(stale_size / found.size / 8).bit_width()
+      sightings.push(Sighting { index, at, drift: at - @cut(index), evidence })
     }
-
-    length = ends.partition_point(end => sightings[end].at < sighting.at)
-    spec earlier = earlier + [length]
-    previous.push(ends.get(length - 1))
-    if length == ends.size { ends.push(i) } else { ends[length] = i }
   }
 
-  var chain = List<Sighting>(), link = ends.last()
-  for n in 0..ends.size {
-    invariant n == ends.size
-      or (link is some(next) and next < sightings.size and earlier[next] == ends.size - 1 - n)
-    invariant every sighting in chain { sightings.has(sighting) }
+  sightings
+}
 
-    i = link else panic("a chain is shorter than its place in `ends` says")
-    chain.push(sightings[i])
-    link = previous[i]
+// Drops each sighting if another match of its anchor would also fit between its neighbors. The less
+// it's in step with either of them, the farther off the other matches have to be.
+fn Layout.without_ambiguous(
+  self,
+  chain: [Sighting],
+  matches: [List<Size>],
+  end_drift: Drift,
+) -> List<Sighting> {
+  proved require every sighting in chain { sighting.index < matches.size }
+  claim every sighting in result { sighting.index < matches.size }
+
+  var kept = List<Sighting>()
+  for i, sighting in chain {
+    back = (chain.get(i - 1)?.drift else 0) - sighting.drift
+    on = (chain.get(i + 1)?.drift else end_drift) - sighting.drift
+    step = min(back.abs(), on.abs())
+    has_rival = matches[sighting.index].any(at => {
+      shift = at - sighting.at
+      outside = max(min(back, on) - shift, shift - max(back, on)) - @reach
+      shift != 0 and outside.ceil_div(64) <= step
+    })
+
+    if not has_rival { kept.push(sighting) }
   }
 
-  chain.reverse()
-  chain
+  kept
 }

@@ -39,33 +39,30 @@ test "when a passage has moved, the larger side keeps its anchors" {
   expect places_in(concat([piece[2500..], piece[..2500]]), piece) == [none, none, 500, 1500, 2500]
 }
 
-test "a distant match is ignored if it's alone, or one of several" {
+test "a distant match is ignored if it's alone" {
   piece = noise(1, 4000)
   expect places_in(concat([noise(2, 300), piece[3000..3100], noise(3, 3600)]), piece)
     == [none, none, none]
+}
+
+test "anchors that match twice are placed where they agree with each other" {
+  piece = noise(1, 4000)
   expect places_in(concat([piece[500..3500], piece[500..3500], noise(2, 300)]), piece)
-    == [none, none, none]
+    == [3500, 4500, 5500]
+  twice = piece[..2500] + piece[..2500]
+  expect places_in(concat([noise(2, 700), twice, noise(3, 900)]), twice) == [1700, 2700, 3700, 4700]
+}
+
+test "an anchor isn't placed if two of its matches would fit between its neighbors" {
+  piece = noise(1, 4000)
+  stale = concat([piece[..1500], noise(2, 510), piece[2000..2100], noise(3, 400), piece[1500..]])
+  expect places_in(stale, piece) == [1000, none, 4010]
 }
 
 test "a distant match is ignored if the anchors on both sides disagree with it" {
   piece = noise(1, 6000)
   stale = concat([piece[..1500], piece[3000..3100], noise(2, 2900), piece[4500..]])
   expect places_in(stale, piece) == [1000, none, none, none, 5000]
-}
-
-test "the chain is as long as any that's in order" (places: List<u8>) {
-  var longest = List<Int>()
-  for i, at in places {
-    before = List.filled_by(i, j => if places[j] < at { longest[j] } else { 0 })
-    longest.push(1 + (before.max() else 0))
-  }
-
-  sightings = List.filled_by(places.size, index => Sighting { index, at: places[index] })
-  chain = longest_in_order(sightings)
-  expect chain.size == (longest.max() else 0) and chain.all(it => sightings.has(it))
-  for i in 1..chain.size {
-    expect chain[i - 1].index < chain[i].index and chain[i - 1].at < chain[i].at
-  }
 }
 
 test "in a text that repeats, the nearest match is chosen" {

@@ -68,6 +68,10 @@ test "a part that matches at the piece's end outranks false anchors inside it" {
   var text = sample()
   text[200..208].copy_from(sample()[50..58])
   text[300..308].copy_from(sample()[60..68])
-  expect locate(text[..100], 400, anchors_of(text, 4)) == [none, 50, 60]
+  expect left_open(text[..100], text) == [(100, 400, 300, false)]
+
+  // This one is in step with the piece's end, so it's believed.
+  text[300..308].copy_from(sample()[2..10])
+  expect locate(text[..100], 400, anchors_of(text, 4)) == [none, none, 2]
   expect left_open(text[..100], text) == [(100, 400, 300, false)]
 }
