@@ -121,3 +121,31 @@ fn mistake_at(rest: [u8], mistake: Mistake) -> (Size, List<u8>)? {
     }
   }
 }
+
+pub type Markup = plain | elan
+
+// Returns the text with markup around each line, and without the lines with some numbers, from 1.
+pub fn marked_up(text: [u8], markup: Markup, is_deleted: fn(Int) -> Bool) -> List<u8> {
+  var marked = List<u8>()
+  for i, line in text.split('\n').list() {
+    if is_deleted(i + 1) { continue }
+    (before, after) = around_line(i + 1, markup)
+    marked += concat([before, line, after])
+  }
+
+  marked
+}
+
+fn around_line(number: Int, markup: Markup) -> (Text, Text) {
+  match markup {
+    :plain => ("", "\n")
+    :elan => annotation("ANNOTATION_ID=\"a{number}\"")
+  }
+}
+
+fn annotation(attributes: Str) -> (Text, Text) {
+  before = "        <ANNOTATION>\n"
+    + "            <ALIGNABLE_ANNOTATION {attributes}>\n"
+    + "                <ANNOTATION_VALUE>"
+  (before, "</ANNOTATION_VALUE>\n            </ALIGNABLE_ANNOTATION>\n        </ANNOTATION>\n")
+}
