@@ -122,7 +122,7 @@ fn mistake_at(rest: [u8], mistake: Mistake) -> (Size, List<u8>)? {
   }
 }
 
-pub type Markup = plain | elan
+pub type Markup = plain | elan | timed_elan | tagged | json | subtitles
 
 // Returns the text with markup around each line, and without the lines with some numbers, from 1.
 pub fn marked_up(text: [u8], markup: Markup, is_deleted: fn(Int) -> Bool) -> List<u8> {
@@ -140,6 +140,13 @@ fn around_line(number: Int, markup: Markup) -> (Text, Text) {
   match markup {
     :plain => ("", "\n")
     :elan => annotation("ANNOTATION_ID=\"a{number}\"")
+    :timed_elan => {
+      slots = "TIME_SLOT_REF1=\"ts{2 * number - 1}\" TIME_SLOT_REF2=\"ts{2 * number}\""
+      annotation("ANNOTATION_ID=\"a{number}\" {slots}")
+    }
+    :tagged => ("<line speaker=\"elder\" lang=\"ik\">", "</line>\n")
+    :json => ("  \{\"id\": {number}, \"speaker\": \"elder\", \"text\": \"", "\"},\n")
+    :subtitles => ("{number}\n{3 * number},000 --> {3 * number + 2},500\n", "\n\n")
   }
 }
 

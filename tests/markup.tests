@@ -1,5 +1,6 @@
 // What it costs to delete lines from a transcript that has markup around each of them.
 
+import random
 import tinysync { Version, sync }
 import ../bench/samples { Markup, transcript }
 
@@ -24,4 +25,27 @@ test "it does for nearly every transcript" {
   })
 
   expect costs.count(bytes => bytes <= 6000) >= 95
+}
+
+test "whichever lines are deleted, markup makes that at most a few times dearer" {
+  set_time_limit(120s)
+  markup = each(Markup.all.filter(it => it is not :plain))
+  version = each(1, 2)
+  var dearer = 0
+  for seed in 0..60 {
+    var rng = random.new(seed)
+    var text = transcript(seed, 5000 << rng.below(5))
+
+    // With a word on each line, nearly all of the text is markup.
+    if rng.below(3) == 0 { text = text.replace(" ", "\n") }
+
+    // Runs of lines are deleted at random places, and make up a half to a hundredth of the text.
+    (run, odds) = (1 << rng.below(5), [2, 10, 10, 100][rng.below(4)])
+    deleted = List.filled_by(text.count(it => it == '\n') + 2, _ => rng.below(odds) == 0)
+    plain = bytes_for(text, :plain, version, n => deleted[n / run])
+    if bytes_for(text, markup, version, n => deleted[n / run]) > 4 * plain { dearer += 1 }
+  }
+
+  // About one sync in a hundred restarts, whatever its text.
+  expect dearer <= 2
 }
