@@ -38,6 +38,7 @@ These hold in both versions of the messages, unless they name one, and with any 
   it's at most a third more, and for an empty or unrelated text, or a missing passage, at most 5%
   more. These limits are for texts of about those sizes or more, and shorter ones have none.
 - A story that's in the text two or three times costs about what different stories do.
+- Markup around each line makes deleting lines at most a few times dearer than in plain text.
 - At a cost of 20,000, at most 3% of version 2's syncs of 1 MB restart.
 - Once most of its repairs have been single bytes, a version 2 receiver asks for version 1's shorter
   checksum first. A wrong letter among them is then narrowed down once more before it's mended.

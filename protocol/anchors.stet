@@ -7,10 +7,14 @@
 import ./chain { Drift, Sighting, likeliest_chain }
 import ./check { Width }
 import ./questions { PartCount, min_part_size }
+import ./slips { max_run }
 import ./span { Span }
 
 // An anchor that matches more often than this is *common*, as one in markup or a refrain is.
 const max_copies = 8
+
+// A jump in drift this long may be a whole line, whose markup matches as well as the next line's.
+const line_size = 64
 
 // A larger piece has more places for a false match, and more to lose by one.
 pub fn anchor_width(piece_size: Size) -> Width {
@@ -26,8 +30,11 @@ pub fn anchors_of(piece: [u8], count: PartCount) -> List<Int> {
   List.filled_by(count - 1, index => layout.hash_at(piece, layout.cut(index)))
 }
 
-// Returns where each anchor is in the stale piece, or none for one that isn't found. The places
-// are in order. They're only good guesses, which the parts' checks confirm.
+// Returns where each anchor is in the stale piece, if that can be told. The places are in order.
+// They're only good guesses, which the parts' checks confirm.
+//
+// A wrong place costs more than none. It cuts stale text off from the part that needs it, which is
+// then sent again, while an anchor that's left out only takes a finer split.
 pub fn locate(stale: [u8], piece_size: Size, anchors: [Int]) -> List<Size?> {
   require 0 < anchors.size < 1 << 48, piece_size / (anchors.size + 1) >= min_part_size
   claim result.size == anchors.size
@@ -43,7 +50,7 @@ pub fn locate(stale: [u8], piece_size: Size, anchors: [Int]) -> List<Size?> {
     place = layout.find_near(stale, anchor, from, cut + drift)
       else layout.find_near(stale, anchor, from, cut + end_drift)
     if place is some(at) {
-      if (at - cut - drift).abs() > layout.reach { is_doubtful = true }
+      if (at - cut - drift).abs() > min(layout.reach, line_size) { is_doubtful = true }
       (drift, from) = (at - cut, at + 1)
     } else if places.last() is some(none) {
       is_doubtful = true
@@ -127,7 +134,8 @@ fn Layout.find_near(self, stale: [u8], anchor: Int, from: Size, expected: Int) -
   none
 }
 
-// Places the anchors by where they match in the whole piece, or returns none if that places none.
+// Places the anchors by where they match in the whole piece. Returns none if the piece is just a
+// refrain, in which the nearest match is as good as any.
 fn Layout.locate_far(self, stale: [u8], anchors: [Int]) -> List<Size?>? {
   require anchors.size == @count - 1
   claim if result is some(places) { places.size == anchors.size }
@@ -136,10 +144,25 @@ fn Layout.locate_far(self, stale: [u8], anchors: [Int]) -> List<Size?>? {
   end_drift = stale.size - @piece.size()
   likeliest = likeliest_chain(@sightings_of(matches, stale.size), end_drift)
   chain = @without_ambiguous(likeliest, matches, end_drift)
-  if chain.is_empty() { return none }
+  if chain.is_empty() and matches.any(found => is_refrain(stale, found)) { return none }
 
-  var places = List<Size?>.filled(anchors.size, none)
-  for sighting in chain { places[sighting.index] = sighting.at }
+  var places = List<Size?>(), ahead = chain[..], before: Drift = 0, from = 0
+  for index, found in matches {
+    invariant places.size == index
+
+    var place: Size? = none
+    if ahead is [next, ..] and next.index == index {
+      (place, before, ahead) = (next.at, next.drift, ahead[1..])
+    } else if found.size > 1 {
+      (until, after) = ahead.first().map(it => (it.at, it.drift)) else (stale.size, end_drift)
+      only = @find_between(stale, anchors[index], @cut(index), before, after)
+      if only is some(at) and from <= at <= until { place = at }
+    }
+
+    if place is some(at) { from = at }
+    places.push(place)
+  }
+
   places
 }
 
@@ -164,6 +187,18 @@ fn Layout.find_everywhere(self, text: [u8], anchors: [Int]) -> List<List<Size>> 
 }
 
 fn is_common(found: [Size]) -> Bool { found.size > max_copies }
+
+// Whether all the text between two of an anchor's matches then repeats. With markup it doesn't.
+fn is_refrain(stale: [u8], found: [Size]) -> Bool {
+  if not is_common(found) { return false }
+  for i in 1..found.size {
+    size = max(found[i] - found[i - 1], line_size)
+    verse = stale.slice(found[i], found[i] + size) else break
+    if stale.slice(found[i - 1], found[i - 1] + size) == verse { return true }
+  }
+
+  false
+}
 
 // Returns every match of the anchors that aren't common.
 fn Layout.sightings_of(self, matches: [List<Size>], stale_size: Size) -> List<Sighting> {
@@ -192,7 +227,6 @@ fn Layout.without_ambiguous(
   end_drift: Drift,
 ) -> List<Sighting> {
   proved require every sighting in chain { sighting.index < matches.size }
-  claim every sighting in result { sighting.index < matches.size }
 
   var kept = List<Sighting>()
   for i, sighting in chain {
@@ -209,4 +243,28 @@ fn Layout.without_ambiguous(
   }
 
   kept
+}
+
+// Returns the anchor's match whose drift is within a slip of being between these two, if it has
+// just one. Where they're far apart, the anchor may be in a new passage, so no match is trusted.
+fn Layout.find_between(
+  self,
+  stale: [u8],
+  anchor: Int,
+  cut: Size,
+  before: Drift,
+  after: Drift,
+) -> Size? {
+  if (after - before).abs() > @reach + @piece.size() / @count / 8 { return none }
+
+  first = max(cut + min(before, after) - max_run, 0)
+  last = min(cut + max(before, after) + max_run, stale.size - @window)
+  var only: Size? = none
+  for at in first..=last {
+    if @hash_at(stale, at) != anchor { continue }
+    if only is not none { return none }
+    only = at
+  }
+
+  only
 }

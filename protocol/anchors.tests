@@ -70,6 +70,28 @@ test "in a text that repeats, the nearest match is chosen" {
   expect places_in(piece[2..], piece) == [998, 1998, 2998]
 }
 
+test "it still is if a long passage has gone from the refrain" {
+  piece = "aya ya yaŋa! ".repeat(300).bytes[..4000]
+  expect places_in(piece[2..3500], piece) == [998, 1998, 2998]
+}
+
+// Each line has 100 bytes, and begins with the same 50, so every cut falls on markup.
+fn marked_lines() -> List<u8> {
+  var text = List<u8>()
+  for line in 1..=40 { text += noise(0, 50) + noise(line, 50) }
+  text
+}
+
+test "anchors in markup aren't placed once lines have moved, though a match is near" {
+  piece = marked_lines()
+  expect places_in(noise(50, 210) + piece, piece) == [none, none, none]
+}
+
+test "they are if the edits are too small to have moved a line" {
+  piece = marked_lines()
+  expect places_in(noise(50, each(3, 45)) + piece, piece).all(place => place is not none)
+}
+
 test "whatever the anchors, places are in order and inside the piece" (
   stale: List<u8>,
   piece: List<u8>,
