@@ -16,6 +16,9 @@ const max_copies = 8
 // A jump in drift this long may be a whole line, whose markup matches as well as the next line's.
 const line_size = 64
 
+// An anchor that isn't placed is `common` or else `lost`. Only lost ones suggest new text.
+pub type Place = at(Size) | common | lost
+
 // A larger piece has more places for a false match, and more to lose by one.
 pub fn anchor_width(piece_size: Size) -> Width {
   (u64(piece_size).bit_width() * 3 / 2).clamp(10, 56)
@@ -35,13 +38,13 @@ pub fn anchors_of(piece: [u8], count: PartCount) -> List<Int> {
 //
 // A wrong place costs more than none. It cuts stale text off from the part that needs it, which is
 // then sent again, while an anchor that's left out only takes a finer split.
-pub fn locate(stale: [u8], piece_size: Size, anchors: [Int]) -> List<Size?> {
+pub fn locate(stale: [u8], piece_size: Size, anchors: [Int]) -> List<Place> {
   require 0 < anchors.size < 1 << 48, piece_size / (anchors.size + 1) >= min_part_size
   claim result.size == anchors.size
 
   layout = Layout.of(piece_size, anchors.size + 1)
   end_drift = stale.size - piece_size
-  var places = List<Size?>(), drift = 0, from = 0, is_doubtful = false
+  var places = List<Place>(), drift = 0, from = 0, is_doubtful = false
   for index, anchor in anchors {
     invariant places.size == index and from >= 0 and -piece_size <= drift <= stale.size
 
@@ -52,11 +55,11 @@ pub fn locate(stale: [u8], piece_size: Size, anchors: [Int]) -> List<Size?> {
     if place is some(at) {
       if (at - cut - drift).abs() > min(layout.reach, line_size) { is_doubtful = true }
       (drift, from) = (at - cut, at + 1)
-    } else if places.last() is some(none) {
+    } else if places.last() is some(:lost) {
       is_doubtful = true
     }
 
-    places.push(place)
+    places.push(if place is some(at) { :at(at) } else { :lost })
   }
 
   // One lost anchor was probably hit by an edit. But a run of them may have drifted out of reach,
@@ -136,7 +139,7 @@ fn Layout.find_near(self, stale: [u8], anchor: Int, from: Size, expected: Int) -
 
 // Places the anchors by where they match in the whole piece. Returns none if the piece is just a
 // refrain, in which the nearest match is as good as any.
-fn Layout.locate_far(self, stale: [u8], anchors: [Int]) -> List<Size?>? {
+fn Layout.locate_far(self, stale: [u8], anchors: [Int]) -> List<Place>? {
   require anchors.size == @count - 1
   claim if result is some(places) { places.size == anchors.size }
 
@@ -146,20 +149,20 @@ fn Layout.locate_far(self, stale: [u8], anchors: [Int]) -> List<Size?>? {
   chain = @without_ambiguous(likeliest, matches, end_drift)
   if chain.is_empty() and matches.any(found => is_refrain(stale, found)) { return none }
 
-  var places = List<Size?>(), ahead = chain[..], before: Drift = 0, from = 0
+  var places = List<Place>(), ahead = chain[..], before: Drift = 0, from = 0
   for index, found in matches {
     invariant places.size == index
 
-    var place: Size? = none
+    var place: Place = if is_common(found) { :common } else { :lost }
     if ahead is [next, ..] and next.index == index {
-      (place, before, ahead) = (next.at, next.drift, ahead[1..])
+      (place, before, ahead) = (:at(next.at), next.drift, ahead[1..])
     } else if found.size > 1 {
       (until, after) = ahead.first().map(it => (it.at, it.drift)) else (stale.size, end_drift)
       only = @find_between(stale, anchors[index], @cut(index), before, after)
-      if only is some(at) and from <= at <= until { place = at }
+      if only is some(at) and from <= at <= until { place = :at(at) }
     }
 
-    if place is some(at) { from = at }
+    if place is :at(at) { from = at }
     places.push(place)
   }
 

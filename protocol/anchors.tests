@@ -7,7 +7,11 @@ fn noise(seed: Int, size: Size) -> List<u8> {
 
 // The piece is cut every 1,000 bytes.
 fn places_in(stale: [u8], piece: [u8]) -> List<Size?> {
-  locate(stale, piece.size, anchors_of(piece, piece.size / 1000))
+  locate(stale, piece.size, anchors_of(piece, piece.size / 1000)).map(offset_of)
+}
+
+fn offset_of(place: Place) -> Size? {
+  if place is :at(at) { at } else { none }
 }
 
 test "anchors follow the drift of small edits" {
@@ -92,11 +96,17 @@ test "they are if the edits are too small to have moved a line" {
   expect places_in(noise(50, each(3, 45)) + piece, piece).all(place => place is not none)
 }
 
+test "an anchor in markup is told from one in new text" {
+  piece = marked_lines()[..2500] + noise(50, 1500)
+  expect locate(noise(51, 210) + marked_lines(), 4000, anchors_of(piece, 4))
+    == [:common, :common, :lost]
+}
+
 test "whatever the anchors, places are in order and inside the piece" (
   stale: List<u8>,
   piece: List<u8>,
 ) {
   if piece.size < 16 { return }
-  found = locate(stale, piece.size, anchors_of(piece, piece.size / 8)).filter_map(place => place)
+  found = locate(stale, piece.size, anchors_of(piece, piece.size / 8)).filter_map(offset_of)
   expect found.is_sorted() and found.all(at => at < stale.size)
 }

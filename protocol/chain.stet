@@ -13,8 +13,8 @@ data Link { score: Int, last: Size? }
 // Returns the sightings, in order in both texts, whose evidence most outweighs the jumps in drift
 // from the piece's start to its end. The rest are false, or in passages that were moved or copied.
 //
-// This takes time by the square of the sightings, but a split has only about as many anchors as the
-// square root of its piece's size, at most.
+// This takes time by the square of the sightings, but a split's anchors only grow with the square
+// root of its piece's size.
 pub fn likeliest_chain(sightings: [Sighting], end_drift: Drift) -> List<Sighting> {
   claim every sighting in result { sightings.has(sighting) }
 

@@ -1,6 +1,6 @@
 // Turns the answer to a split into parts that the receiver already has, and smaller open pieces.
 
-import ./anchors { locate }
+import ./anchors { Place, locate }
 import ./answers { Division }
 import ./check { Check }
 import ./draft { Draft }
@@ -12,7 +12,8 @@ import ./span {
 import ./wire { max_text_size }
 
 // The parts from `first` up to `end`, and the stale text that seems to correspond to them.
-data Stretch { first: Size, end: Size, stale: Span } where first < end
+// `is_familiar` is as in a Piece.
+data Stretch { first: Size, end: Size, stale: Span, is_familiar: Bool = false } where first < end
 
 // How many bytes of the parts from `first` up to `end` come before this position.
 spec fn size_before(at: Int, whole: Span, count: Size, first: Size, end: Size) -> Int {
@@ -133,14 +134,21 @@ fn between_anchors(middle: Stretch, piece: Piece, anchors: [Int], stale: [u8]) -
     invariant follow_on(stretches, middle)
     invariant stretches.sum(it => it.stale.size()) + rest.stale.size() == middle.stale.size()
 
-    at = piece.stale.start + (places[cut - 1] else continue)
+    :at(offset) = places[cut - 1] else continue
+    at = piece.stale.start + offset
     if at < rest.stale.start or at > rest.stale.end { continue }
-    stretches.push(Stretch { ..rest, end: cut, stale: Span { ..rest.stale, end: at } })
+    is_familiar = are_mostly_common(places[rest.first..cut - 1])
+    stretches.push(Stretch { ..rest, end: cut, stale: Span { ..rest.stale, end: at }, is_familiar })
     rest = Stretch { ..rest, first: cut, stale: Span { ..rest.stale, start: at } }
   }
 
-  stretches.push(rest)
+  is_familiar = are_mostly_common(places[rest.first..rest.end - 1])
+  stretches.push(Stretch { ..rest, is_familiar })
   stretches
+}
+
+fn are_mostly_common(places: [Place]) -> Bool {
+  places.count(it => it is :common) > places.size / 2
 }
 
 // Takes matching parts off both ends of the stretch, and returns what's left of it. A part
@@ -212,7 +220,7 @@ fn trim(
     end -= 1
   }
 
-  if first == end { none } else { Stretch { first, end, stale: rest } }
+  if first == end { none } else { Stretch { ..stretch, first, end, stale: rest } }
 }
 
 fn piece_of(stretch: Stretch, whole: Span, checks: [Check]) -> Piece {
@@ -223,7 +231,7 @@ fn piece_of(stretch: Stretch, whole: Span, checks: [Check]) -> Piece {
   claim result.span.end == whole.cut(stretch.end, checks.size) and result.stale == stretch.stale
   claim result.span.size() > 0 and result.span.is_made_of(whole.parts(checks.size))
 
-  Stretch { first, end, stale } = stretch
+  Stretch { first, end, stale, is_familiar } = stretch
   span = Span { start: whole.cut(first, checks.size), end: whole.cut(end, checks.size) }
   proof run_is_made_of_parts(span, whole, first, end, checks.size)
   Piece {
@@ -231,5 +239,6 @@ fn piece_of(stretch: Stretch, whole: Span, checks: [Check]) -> Piece {
     stale,
     check: if end - first == 1 { checks[first] } else { none },
     part_count: end - first,
+    is_familiar,
   }
 }

@@ -72,6 +72,6 @@ test "a part that matches at the piece's end outranks false anchors inside it" {
 
   // This one is in step with the piece's end, so it's believed.
   text[300..308].copy_from(sample()[2..10])
-  expect locate(text[..100], 400, anchors_of(text, 4)) == [none, none, 2]
+  expect locate(text[..100], 400, anchors_of(text, 4)) == [:lost, :lost, :at(2)]
   expect left_open(text[..100], text) == [(100, 400, 300, false)]
 }

@@ -19,6 +19,9 @@ pub data Piece {
   // How many of the last division's parts this is. It's more than one if anchors were lost.
   part_count: Size = 1,
 
+  // Whether most of those anchors were only too common to place, so that this needn't be new text.
+  is_familiar: Bool = false,
+
   // Whether every part of the last division was damaged, so that this likely holds many edits.
   is_crowded: Bool = false,
 

@@ -17,6 +17,10 @@ const usual_part_count = 4
 // Among many edits, so few parts would all be damaged again.
 const crowded_part_count = 8
 
+// How many parts of a run the receiver is expected to have, if its anchors were just too common. A
+// longer run may have no rare bytes at all, and then no split would help.
+const familiar_part_count = 64
+
 // The most that a repair is expected to cost, with its marks and the byte that it may restore.
 const max_repair_bits = 73
 
@@ -248,7 +252,8 @@ fn expected_bits(piece: Piece, ask: Ask, widths: Widths) -> Int {
   var left_open = max(piece.growth(), 0)
   if ask is :split(count) {
     // A run of parts that lost all its anchors is probably new text, apart from its two ends.
-    left_open = max(left_open, max(size / count, size - 2 * size / piece.part_count))
+    old_parts = if piece.is_familiar { familiar_part_count } else { 2 }
+    left_open = max(left_open, max(size / count, size - old_parts * size / piece.part_count))
   }
 
   overhead_bits(piece, ask, widths) + 8 * left_open

@@ -45,6 +45,8 @@ test "lost anchors are replaced by closer ones, until the text seems to be new" 
   unplaced = Piece { ..piece_of(10_000, 10_000), check: none }
   expect asks([Piece { ..unplaced, part_count: 4 }], easy) == [:split(11)]
   expect asks([Piece { ..unplaced, part_count: 100 }], easy) == [:outright]
+  expect asks([Piece { ..unplaced, part_count: 100, is_familiar: true }], easy) == [:split(299)]
+  expect asks([Piece { ..unplaced, part_count: 299, is_familiar: true }], easy) == [:outright]
 }
 
 test "nothing is asked on the last attempt, or when there are no bits to spare" {
