@@ -87,10 +87,18 @@ const specials: List<(Text, Text)> = [
 pub fn mistaken(text: [u8], seed: Int, count: Size, mistake: Mistake) -> List<u8> {
   var rng = random.stream(seed, 2)
   places = List.filled_by(count, _ => rng.below(text.size + 1)).sorted()
+  flawed(text, places, :wrong_letter(mistake))
+}
+
+// A wrong letter comes at the first chance after its place.
+pub type Flaw = dropped_byte | extra_byte | wrong_letter(Mistake)
+
+// Returns the text with a flaw at each of these places, which are in order.
+pub fn flawed(text: [u8], places: [Int], flaw: Flaw) -> List<u8> {
   var stale = List<u8>(), from = 0
   for place in places {
     for at in max(place, from)..text.size {
-      (right_size, wrong) = mistake_at(text[at..], mistake) else continue
+      (right_size, wrong) = flaw_at(text[at..], flaw) else continue
       stale.extend(text[from..at])
       stale.extend(wrong)
       from = at + right_size
@@ -100,6 +108,14 @@ pub fn mistaken(text: [u8], seed: Int, count: Size, mistake: Mistake) -> List<u8
 
   stale.extend(text[from..])
   stale
+}
+
+fn flaw_at(rest: [u8], flaw: Flaw) -> (Size, List<u8>)? {
+  match flaw {
+    :dropped_byte => (1, [])
+    :extra_byte => (0, ['a'])
+    :wrong_letter(mistake) => mistake_at(rest, mistake)
+  }
 }
 
 // Returns how many of the first bytes the mistake takes, and what it writes for them.

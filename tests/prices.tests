@@ -1,7 +1,7 @@
 // What version 2 costs beside version 1. A sync's price is its bytes, and 64 for each exchange.
 
 import tinysync { Version, sync }
-import ../bench/samples { Mistake }
+import ../bench/samples { Flaw, Mistake }
 
 fn price(corrected: [u8], stale: [u8], version: Version) -> Int {
   outcome = sync(corrected, stale, version: version)
@@ -42,4 +42,27 @@ test "an empty text, an unrelated one or a missing passage costs at most 5% more
   expect percentage(100_000, (text, seed) => samples.transcript(seed + 100, text.size)) <= 105
   expect percentage(100_000, (text, seed) => text[..4500 * seed] + text[4500 * seed + 5000..])
     <= 105
+}
+
+// Every 25th line has this word for aġviq.
+fn numbered_lines(count: Size, word: Str) -> Text {
+  var text = ""
+  for n in 1..=count {
+    text.add("{n}. {if n % 25 == 0 { word } else { "aġviq" }} aŋun iqaluk siḷa\n")
+  }
+
+  text
+}
+
+test "a correction in every 25th line is within version 2's limits" {
+  (word, most) = each(("aġvq", 2034), ("aġviiq", 1863), ("agviq", 7801), ("aġvik", 7319))
+  corrected = numbered_lines(3200, "aġviq")
+  expect corrected.size == 104_493 and price(corrected, numbered_lines(3200, word), 2) <= most
+}
+
+test "a dropped or extra byte at every 1,000th place costs at most half more" {
+  size = each(100_000, 128_000, 160_000, 1_000_000)
+  flaw = each(Flaw.dropped_byte, :extra_byte)
+  places = List.filled_by(size / 1000, i => 1000 * i + 500)
+  expect percentage(size, (text, _) => samples.flawed(text, places, flaw)) <= 150
 }
