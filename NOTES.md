@@ -36,12 +36,18 @@ These hold in both versions of the messages, unless they name one, and with any 
 - With 100 wrong letters in 100 KB, version 2's price is at most 55% of version 1's, and with 300
   plain letters for special ones in 30 KB at most 75%. With 100 dropped or extra bytes in 100 KB
   it's at most a third more, and for an empty or unrelated text, or a missing passage, at most 5%
-  more. These limits are for texts of about those sizes or more, and shorter ones have none.
+  more. These limits are for corrections at random places, in texts of about those sizes or more.
+  Shorter ones have none.
+- With about one correction in every 1,000 bytes, evenly spread through 100 KB or more, version 2's
+  price is on average at most half more than version 1's for dropped or extra bytes, and at most 75%
+  of it for wrong letters.
 - A story that's in the text two or three times costs about what different stories do.
 - Markup around each line makes deleting lines at most a few times dearer than in plain text.
 - At a cost of 20,000, at most 3% of version 2's syncs of 1 MB restart.
 - Once most of its repairs have been single bytes, a version 2 receiver asks for version 1's shorter
-  checksum first. A wrong letter among them is then narrowed down once more before it's mended.
+  checksum first. A wrong letter among them is then narrowed down once more before it's mended. Until
+  it has seen a wrong letter, it may also do so when many pieces are one byte off, so evenly spread
+  changes like g to ġ can take an exchange more than others.
 - A version 1 sender refuses version 2's questions as `:malformed`, as the older build does.
 - Each restart has its own allowance of a quarter more than the text, plus 100 bytes.
 - The pieces that need dividing are sent outright once another round would save less than

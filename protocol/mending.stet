@@ -323,7 +323,7 @@ fn Mending.ask_about(
     attempt: @round.attempt,
     round_trip_bits: 8 * Int(@round_trip_cost),
     spare_bits: 8 * @budget - kept_back,
-    expects_bytes: @tally.suggests_bytes(),
+    outlook: @tally.outlook(pieces, @round_trip_cost),
     room,
   }
 

@@ -6,6 +6,7 @@ import ./limit { Room }
 import ./piece { Piece, open_spans }
 import ./questions { Ask, Question, are_in_version, can_answer, max_mark_bits, min_part_size }
 import ./span { are_inside, sizes_add_up, total_size }
+import ./tally { Outlook }
 import ./wire { Version, max_text_size }
 
 // About what each part of a split adds to its answer.
@@ -35,8 +36,8 @@ pub data Terms {
   // The most that this round may cost beyond the pieces' own bytes.
   spare_bits: Int,
 
-  // Whether most slips so far were dropped or extra bytes, which a plain repair mends for less.
-  expects_bytes: Bool = false,
+  // A plain repair mends a dropped or extra byte for less than a question about a slip.
+  outlook: Outlook = :slips,
   room: Room = :ample,
 }
 
@@ -231,9 +232,10 @@ fn best_repair(piece: Piece, terms: Terms) -> Ask? {
       // A text that's too short for this to pay may still be long enough for a plain repair.
       if 8 * size >= terms.round_trip_bits / 2 + max_thorough_bits { return :thorough }
     } else if piece.is_crowded {
-      // Slips can cancel out, so its size says little about how many it has.
-      return none
-    } else if not terms.expects_bytes or (piece.is_narrowed and not piece.seems_one_edit()) {
+      // Slips can cancel out, so its size says little about how many it has. But evenly spread
+      // bytes leave one in each part, and a plain repair costs a tenth as much as a split.
+      if terms.outlook is :slips { return none }
+    } else if terms.outlook is not :bytes or (piece.is_narrowed and not piece.seems_one_edit()) {
       // Even among bytes, edits that are close together may be one wrong letter.
       return :slip
     }

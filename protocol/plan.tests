@@ -78,7 +78,7 @@ test "version 2 asks about a slip wherever the sizes allow one, and thoroughly f
 }
 
 test "where bytes are expected, version 2 asks about a slip only once a piece is narrowed down" {
-  terms = Terms { ..easy, version: 2, expects_bytes: true }
+  terms = Terms { ..easy, version: 2, outlook: :bytes }
   pieces = [
     piece_of(500, 499),
     Piece { ..piece_of(500, 499), ruled_out: :one_byte },
@@ -86,4 +86,10 @@ test "where bytes are expected, version 2 asks about a slip only once a piece is
   ]
   expect asks(pieces, terms) == [:repair, :split(4), :split(4)]
   expect asks(pieces.map(it => Piece { ..it, is_narrowed: true }), terms) == [:repair, :slip, :slip]
+}
+
+test "version 2 tries a plain repair on a crowded piece, unless it expects other slips" {
+  (outlook, ask) = each<(Outlook, Ask)>((:bytes, :repair), (:unsure, :repair), (:slips, :split(8)))
+  pieces = [499, 498].map(stale_size => Piece { ..piece_of(500, stale_size), is_crowded: true })
+  expect asks(pieces, Terms { ..easy, version: 2, outlook }) == [ask, :split(8)]
 }

@@ -1,5 +1,7 @@
 // What kind of slips the repairs so far have found, which suggests what the open pieces hold.
 
+import ./piece { Piece }
+
 // Expecting a dropped or extra byte saves about a quarter of what it costs when that's wrong.
 const other_slip_weight = 4
 
@@ -8,6 +10,15 @@ const enough_lead = 3
 
 // The lead stops here, so that later repairs can still change the verdict.
 const max_lead = 100
+
+// With fewer pieces open than this, a right guess at their edits saves too little to risk a round.
+const enough_to_guess = 32
+
+// About how many bytes less a plain repair takes than a question about a slip.
+const plain_repair_saving = 4
+
+// What the open pieces are taken to hold: dropped or extra bytes, any slips, or perhaps either.
+pub type Outlook = bytes | slips | unsure
 
 // `lead` is how far the repairs of one dropped or extra byte outweigh the others.
 pub type Tally { lead: Int } where -max_lead <= lead <= max_lead
@@ -18,7 +29,18 @@ pub fn Tally.add(edit self, is_one_byte: Bool) {
   @lead = (@lead + if is_one_byte { 1 } else { -other_slip_weight }).clamp(-max_lead, max_lead)
 }
 
-pub fn Tally.suggests_bytes(self) -> Bool { @lead >= enough_lead }
+fn Tally.suggests_bytes(self) -> Bool { @lead >= enough_lead }
+
+// Evenly spread edits all come up for repair in one round, before the tally has learned anything.
+// So until it has, this guesses from the pieces' sizes. A wrong guess costs a round trip.
+pub fn Tally.outlook(self, open: [Piece], round_trip_cost: u32) -> Outlook {
+  if @suggests_bytes() { return :bytes }
+  if @lead < 0 or open.size < enough_to_guess { return :slips }
+
+  one_off = open.count(piece => piece.seems_one_edit())
+  are_most = 4 * one_off >= 3 * open.size
+  if are_most and plain_repair_saving * one_off >= round_trip_cost { :bytes } else { :unsure }
+}
 
 pub fn differ_by_one_byte(stale: [u8], mended: [u8]) -> Bool {
   lacks_one_byte(stale, mended) or lacks_one_byte(mended, stale)

@@ -1,3 +1,6 @@
+import ./check { Check }
+import ./span { Span }
+
 fn tally_of(stale_words: [Str]) -> Tally {
   var tally = Tally.new()
   for stale in stale_words { tally.add(differ_by_one_byte(stale, "aġviq")) }
@@ -18,4 +21,20 @@ test "a few wrong letters among many bytes don't change the verdict, and many do
   bytes = List<Str>.filled(1000, "aġvq")
   expect tally_of(bytes + List<Str>.filled(5, "agviq")).suggests_bytes()
   expect not tally_of(bytes + List<Str>.filled(30, "agviq")).suggests_bytes()
+}
+
+fn pieces_of(count: Size, stale_size: Size) -> List<Piece> {
+  piece = Piece { span: Span.whole(500), stale: Span.whole(stale_size), check: Check.of("", 0, 16) }
+  List.filled(count, piece)
+}
+
+test "before any repair, bytes are guessed if many pieces, and most of them, are one byte off" {
+  expect Tally.new().outlook(pieces_of(24, 499) + pieces_of(8, 500), 64) == :bytes
+  expect Tally.new().outlook(pieces_of(23, 499) + pieces_of(9, 500), 64) == :unsure
+  expect Tally.new().outlook(pieces_of(31, 499), 64) == :slips
+}
+
+test "they aren't if a round trip costs more than they'd save, or a wrong letter has been seen" {
+  expect Tally.new().outlook(pieces_of(100, 499), 1000) == :unsure
+  expect tally_of(["agviq"]).outlook(pieces_of(100, 499), 64) == :slips
 }
