@@ -16,13 +16,15 @@ These hold in both versions of the messages, unless they name one, and with any 
    every byte that it replied, whether or not the sync worked. The link's own framing isn't counted,
    and README.md gives the ceiling on refused bytes.
 7. No message, however damaged, crashes either end or makes it fill its memory.
-8. Any two builds that speak the same version can sync with each other.
+8. Any two builds that speak the same version can sync with each other, whichever sends.
 9. If the real message follows one that was refused as malformed or of an unknown version, the sync
    goes on exactly as it would have.
 10. In version 2, a changed, dropped or extra letter is mended from checksums, wherever it is, and
     arrives byte for byte.
 11. I can still sync with a village that hasn't upgraded, whichever of us sends.
 12. A sync takes no more exchanges than I allow.
+13. A limit that's too low never becomes no limit.
+14. Each limit on price that I'm promised holds for the texts that it names.
 
 ## Other rules
 - Pieces are compared by short checks, so a sync sometimes builds a draft that fails the whole-text

@@ -86,7 +86,11 @@ both versions and with any `round_trip_cost`. The sender isn't told, and needn't
 
 The limit is on `traffic.exchanges`, so a refused message uses up none of it. The least is 3. A lower
 literal doesn't compile, and a lower variable panics, so pass a number that someone typed through
-`tinysync.ExchangeLimit.of(n)` and refuse it if that's none. In the options, none means no limit.
+`tinysync.ExchangeLimit.of(n)` and refuse it if that's none. The options don't take none, so a caller
+that skips that step doesn't compile. To say "no limit" outright, give `tinysync.no_limit`.
+
+    max_exchanges = tinysync.ExchangeLimit.of(typed) else fail LimitTooLow {}
+    options = tinysync.Options { max_exchanges }
 
 Once two exchanges are left, the receiver has the pieces that are still open sent outright. The last
 exchange is kept for the whole text, in case the draft fails the whole-text checksum, so a hurried

@@ -23,6 +23,9 @@ pub type Traffic = traffic.Traffic
 pub type Problem = wire.Problem
 pub type Version = wire.Version
 
+// The default for `max_exchanges`.
+pub const no_limit: ExchangeLimit = limit.no_limit
+
 pub data Outcome { text: List<u8>, traffic: Traffic }
 
 // Runs both ends in one process, and returns the receiver's new text and the traffic it took.
@@ -43,7 +46,7 @@ pub fn sync(
   }
 
   // It takes no more exchanges than the caller allows.
-  claim if options.max_exchanges is some(most) { succeeds and result.traffic.exchanges <= most }
+  claim succeeds and result.traffic.exchanges <= options.max_exchanges
 
   // One dropped or extra byte is mended in two exchanges, unless the text is very short.
   spec is_repairable =

@@ -182,11 +182,11 @@ test "a wrong repair that passes its check is caught by the checksum, and mended
   // This greeting has the checksum of the corrected text, and the check of the wrong repair.
   wrong = vt.restore_dropped(stale, vt.syndrome_of(corrected)) else panic("there's no repair")
   greeting = wire.Greeting { ..wire.Greeting.of(wrong), checksum: wire.checksum_of(corrected) }
-  max_exchanges = each<ExchangeLimit?>(none, 3, 4, 5)
+  max_exchanges = each<ExchangeLimit>(no_limit, 3, 4, 5)
   var near = Sender.new(copy corrected), far = Receiver.new(stale, Options { max_exchanges })
   run_from(greeting.encode(), edit near, edit far)
   expect far.text == corrected and far.traffic.restarts == 1
-  if max_exchanges is some(most) { expect far.traffic.exchanges <= most }
+  expect far.traffic.exchanges <= max_exchanges
 }
 
 test "a slip that passes a part's check is found by the restart's checks, and mended cheaply" {

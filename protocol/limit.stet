@@ -6,6 +6,10 @@
 // The least is one exchange for the greeting, one for a draft, and one for the whole text.
 pub type ExchangeLimit = Int where it >= 3
 
+// No sync could reach this. It's a number, and not none, because `ExchangeLimit.of` returns none
+// for a limit that's too low.
+pub const no_limit: ExchangeLimit = Int.max_value()
+
 // How many exchanges may still follow a reply. Three or more are as good as no limit.
 pub type Room = ample | two_more | one_more | no_more
 
@@ -18,11 +22,10 @@ pub spec fn Room.earlier(self) -> Room {
   }
 }
 
-pub fn room_after(exchanges: Int, max_exchanges: ExchangeLimit?) -> Room {
+pub fn room_after(exchanges: Int, max_exchanges: ExchangeLimit) -> Room {
   require exchanges >= 0
 
-  most = max_exchanges else return :ample
-  match most - exchanges {
+  match max_exchanges - exchanges {
     ..=0 => :no_more
     1 => :one_more
     2 => :two_more

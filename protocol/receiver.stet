@@ -3,7 +3,7 @@
 part proofs/receiver
 
 import ./check { last_attempt }
-import ./limit { ExchangeLimit, Room, room_after }
+import ./limit { ExchangeLimit, Room, no_limit, room_after }
 import ./mending { Mending, is_mended_at_once, max_overdraft }
 import ./questions { Reply }
 import ./sender { Sender }
@@ -17,9 +17,9 @@ pub data Options {
   // The default is about the size of two packets' headers.
   round_trip_cost: u32 = 64,
 
-  // The most exchanges that a sync may take, or none for no limit. As it comes near, the pieces
-  // that are still open are sent outright, whatever that costs.
-  max_exchanges: ExchangeLimit? = none,
+  // The most exchanges that a sync may take. As it comes near, the pieces that are still open are
+  // sent outright, whatever that costs.
+  max_exchanges: ExchangeLimit = no_limit,
 }
 
 pub type Receiver {
@@ -39,7 +39,7 @@ pub type Receiver {
 
   // Whatever messages arrive, there are no more exchanges than the caller allows, and the questions
   // that are waiting leave time to finish.
-  claim if @options.max_exchanges is some(most) { @traffic.exchanges <= most }
+  claim @traffic.exchanges <= @options.max_exchanges
   claim if @stage is :mending(_, mending) {
     mending.can_end_within(room_after(@traffic.exchanges, @options.max_exchanges))
   }

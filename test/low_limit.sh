@@ -28,5 +28,7 @@ END
 }
 
 expect 'tinysync.ExchangeLimit.of(typed)' 2 'error: type-mismatch'
+expect '2' 2 'error: literal-range'
+expect 'typed' 2 'not a valid ExchangeLimit'
 expect 'tinysync.ExchangeLimit.of(typed) else panic("too low")' 6 'took 5 exchanges'
 expect 'typed' 6 'took 5 exchanges'

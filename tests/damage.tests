@@ -1,6 +1,6 @@
 // What happens when the link, or the other end, can't be trusted.
 
-import tinysync { ExchangeLimit, Options, Receiver, Sender, Traffic, Version }
+import tinysync { ExchangeLimit, Options, Receiver, Sender, Traffic, Version, no_limit }
 import ../bench/samples
 import ../protocol/wire { Greeting }
 
@@ -21,7 +21,12 @@ fn harmed(message: [u8], last: [u8], harm: Harm) -> List<u8> {
 
 // Syncs two texts that need splits, repairs and outright pieces. Messages in both directions are
 // counted together, and the one at `turn` is harmed. Returns the receiver when either end stops.
-fn sync_harming(version: Version, turn: Int, harm: Harm, limit: ExchangeLimit? = none) -> Receiver {
+fn sync_harming(
+  version: Version,
+  turn: Int,
+  harm: Harm,
+  limit: ExchangeLimit = no_limit,
+) -> Receiver {
   corrected = samples.transcript(3, 600)
 
   // Version 2 would mend two wrong bytes from a checksum, and send nothing outright.
@@ -39,7 +44,7 @@ fn sync_harming(version: Version, turn: Int, harm: Harm, limit: ExchangeLimit? =
     }
 
     expect receiver.text == if receiver.is_done() { corrected } else { stale }
-    if limit is some(most) { expect exchange + 1 < most or receiver.is_done() }
+    expect exchange + 1 < limit or receiver.is_done()
     returned = if turn == 2 * exchange + 1 { harmed(reply, last_reply, harm) } else { reply }
     last_message = message
     message = (sender.receive(returned) catch _ { return receiver }) else return receiver

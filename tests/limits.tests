@@ -31,6 +31,12 @@ test "the least limit is 3, and there's no greatest" {
   expect traffic_within(Int.max_value(), transcript, twenty_slips, 1).exchanges == 8
 }
 
+test "leaving the limit out means no limit" {
+  expect Options {} == Options { max_exchanges: tinysync.no_limit }
+  outcome = sync(transcript, twenty_slips)
+  expect outcome.text == transcript.bytes and outcome.traffic.exchanges == 8
+}
+
 test "twenty slips take eight exchanges, and a limit of ten changes no message" {
   var free = Receiver.new(copy twenty_slips.bytes)
   var limited = Receiver.new(copy twenty_slips.bytes, Options { max_exchanges: 10 })

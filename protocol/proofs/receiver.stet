@@ -28,7 +28,7 @@ pub fn reply_alike(edit one: Receiver, edit other: Receiver, message: [u8]) -> B
 
 // Whether two receivers differ only in that this one has a limit on exchanges.
 spec fn Receiver.is_limited_copy_of(self, free: Receiver) -> Bool {
-  free.options == Options { ..@options, max_exchanges: none }
+  free.options == Options { ..@options, max_exchanges: no_limit }
     and @text == free.text
     and @traffic == free.traffic
     and @version == free.version
@@ -43,8 +43,8 @@ pub fn reply_alike_short_of_limit(
   message: [u8],
 ) -> Bool {
   proved require limited.is_limited_copy_of(free)
-  claim if limited.options.max_exchanges is some(most)
-      and most - free.traffic.exchanges >= (if free.stage is :done(_) | :failed { 2 } else { 3 }) {
+  claim if limited.options.max_exchanges - free.traffic.exchanges
+      >= (if free.stage is :done(_) | :failed { 2 } else { 3 }) {
     result and limited.is_limited_copy_of(free)
   }
 
