@@ -1,0 +1,34 @@
+// Syncs over a link that still holds messages from an earlier sync.
+
+import tinysync { Receiver, Sender }
+
+const corrected = List.filled_by(1000, i => "{i + 1}. aġviq aŋun iqaluk siḷa\n").join("")
+
+// Every fiftieth line has g for ġ.
+const stale = corrected.replace("50. aġ", "50. ag").replace("00. aġ", "00. ag")
+
+// The packets that are on their way to one end. From here to the tests is README.md's caller.
+type Link { packets: Deque<List<u8>> = Deque() }
+type LinkDown {}
+
+fn Link.send(edit self, message: [u8]) { @packets.push_back(copy message) }
+
+fn Link.next(edit self) -> List<u8> { @packets.pop_front() else fail LinkDown {} }
+
+fn run(edit sender: Sender, edit receiver: Receiver, edit out: Link, edit back: Link) {
+  out.send(sender.first_message())
+  loop {
+    back.send(receiver.receive(out.next()))
+    message = sender.receive(back.next()) else break
+    out.send(message)
+  }
+}
+
+test "an earlier sync's first message is dropped, and the receiver gets the new text" {
+  version = each(1, 2)
+  var out = Link {}, back = Link {}
+  out.send(Sender.new(copy stale.bytes, version).first_message())
+  var sender = Sender.new(copy corrected.bytes, version), receiver = Receiver.new(copy stale.bytes)
+  run(edit sender, edit receiver, edit out, edit back)
+  expect receiver.is_done() and receiver.text == corrected.bytes
+}
