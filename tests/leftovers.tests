@@ -32,3 +32,25 @@ test "an earlier sync's first message is dropped, and the receiver gets the new 
   run(edit sender, edit receiver, edit out, edit back)
   expect receiver.is_done() and receiver.text == corrected.bytes
 }
+
+test "whatever an earlier sync left on the link, the new one goes as if it hadn't" {
+  texts = [corrected, stale, stale[1..]].map(text => copy text.bytes)
+  var earlier_sender = Sender.new(each(texts), each(1, 2))
+  var earlier_receiver = Receiver.new(each(texts))
+  var messages: List<List<u8>> = [earlier_sender.first_message()], replies = List<List<u8>>()
+  loop {
+    reply = earlier_receiver.receive(messages[replies.size])
+    replies.push(reply)
+    messages.push(earlier_sender.receive(reply) else break)
+  }
+
+  var out = Link {}, back = Link {}
+  for message in messages.last_items(each(0, 1, messages.size)) { out.send(message) }
+  for reply in replies.last_items(each(0, 1, replies.size)) { back.send(reply) }
+
+  version = each(1, 2)
+  var sender = Sender.new(copy corrected.bytes, version), receiver = Receiver.new(copy stale.bytes)
+  run(edit sender, edit receiver, edit out, edit back)
+  expect receiver.is_done() and receiver.text == corrected.bytes
+  expect receiver.traffic == tinysync.sync(corrected, stale, version: version).traffic
+}
