@@ -59,11 +59,15 @@ These hold in both versions of the messages, unless they name one, and with any 
 - An exchange is one message from the sender and the receiver's reply.
 - A restart with one or two exchanges of a limit left asks for the whole text at once (rule 2). If
   that fails the checksum in the last one, the sync fails with `:checksum_mismatch`, even if it has
-  restarted less than twice.
+  restarted less than twice. So a restart under a limit may carry the text twice.
 - Under a limit, rules 4 and 10 hold for a slip that's alone in its text. Scattered slips that are
   still open near the limit are sent outright. A text that only seems to be one slip off spends an
   exchange on finding that out, so under a limit of 4 it's then sent whole.
 - If the caller doesn't deliver messages whole, once and in order, a sync may fail, but the numbered
-  rules still hold.
+  rules still hold. It's the caller who gives up on a message that keeps being refused.
+- A message that's left over from an earlier sync can make both ends report success though their
+  texts differ. The ends don't detect it, and the checksum in rule 1 is then the earlier sender's. The
+  caller guards against it by numbering each sync, as README.md shows.
+- A sender answers for as long as it's asked.
 - A receiver that fails has no reply, so the sender isn't told. The caller has to end its wait.
 - A Sender or a Receiver serves one sync. To try again after a broken link, make new ones.

@@ -21,7 +21,8 @@ Add the package with `stet add DIR village/tinysync`. `sync` runs both ends in o
     }
 
 Over a real link, one village has a `Sender` and the other a `Receiver`. They do no input or output
-themselves. You carry their messages, whole, once and in order, even one that's empty:
+themselves. You carry their messages, whole, once and in order, even one that's empty, and keep out
+any from an earlier sync (see "Numbering each sync"):
 
     var sender = tinysync.Sender.new(copy corrected.bytes)
     var receiver = tinysync.Receiver.new(copy stale.bytes)
@@ -54,6 +55,45 @@ one first:
 
     stet build demo/main.stet -o tmp/demo
     tmp/demo
+
+## Numbering each sync
+**A message that's left over from an earlier sync can make both ends report success though their
+texts differ.** Nothing in a message says which sync it's from, so the ends can't detect that. If an
+old first message reaches a new receiver that already has that text, the receiver is done, and the new
+sender believes its reply. An old reply can stop a new sender in the same way.
+
+To guard against it, give each sync a number, put that before every message in both directions, and
+drop whatever carries another. Use a new number for each try, even after a crash or a broken link.
+Both ends have to know it beforehand: the receiver's village might choose it, and send it when it asks
+for a sync. A receiver mustn't take it from the first message that arrives, which may be the leftover.
+
+Here a `Link` stands for one direction of yours:
+
+    type Link { packets: Deque<List<u8>> = Deque() }
+    type LinkDown {}
+
+    fn Link.send(edit self, number: u32, message: [u8]) {
+      @packets.push_back(concat([number.le_bytes(), message]))
+    }
+
+    // Returns the next message of this sync, and drops what carries another number.
+    fn Link.next(edit self, number: u32) -> List<u8> {
+      loop {
+        packet = @packets.pop_front() else fail LinkDown {}
+        if packet.strip_prefix(number.le_bytes()) is some(message) { return copy message }
+      }
+    }
+
+    fn run(number: u32, edit sender: Sender, edit receiver: Receiver, edit out: Link, edit back: Link) {
+      out.send(number, sender.first_message())
+      loop {
+        back.send(number, receiver.receive(out.next(number)))
+        message = sender.receive(back.next(number)) else break
+        out.send(number, message)
+      }
+    }
+
+The numbers are your own framing, so `traffic` counts neither them nor what you drop.
 
 ## Choosing a version
 A sender speaks version 1 unless it's asked for version 2, which is cheaper for wrong letters. A

@@ -11,26 +11,43 @@ const stale = corrected.replace("50. aġ", "50. ag").replace("00. aġ", "00. ag"
 type Link { packets: Deque<List<u8>> = Deque() }
 type LinkDown {}
 
-fn Link.send(edit self, message: [u8]) { @packets.push_back(copy message) }
+fn Link.send(edit self, number: u32, message: [u8]) {
+  @packets.push_back(concat([number.le_bytes(), message]))
+}
 
-fn Link.next(edit self) -> List<u8> { @packets.pop_front() else fail LinkDown {} }
-
-fn run(edit sender: Sender, edit receiver: Receiver, edit out: Link, edit back: Link) {
-  out.send(sender.first_message())
+// Returns the next message of this sync, and drops what carries another number.
+fn Link.next(edit self, number: u32) -> List<u8> {
   loop {
-    back.send(receiver.receive(out.next()))
-    message = sender.receive(back.next()) else break
-    out.send(message)
+    packet = @packets.pop_front() else fail LinkDown {}
+    if packet.strip_prefix(number.le_bytes()) is some(message) { return copy message }
+  }
+}
+
+fn run(number: u32, edit sender: Sender, edit receiver: Receiver, edit out: Link, edit back: Link) {
+  out.send(number, sender.first_message())
+  loop {
+    back.send(number, receiver.receive(out.next(number)))
+    message = sender.receive(back.next(number)) else break
+    out.send(number, message)
   }
 }
 
 test "an earlier sync's first message is dropped, and the receiver gets the new text" {
   version = each(1, 2)
   var out = Link {}, back = Link {}
-  out.send(Sender.new(copy stale.bytes, version).first_message())
+  out.send(1, Sender.new(copy stale.bytes, version).first_message())
   var sender = Sender.new(copy corrected.bytes, version), receiver = Receiver.new(copy stale.bytes)
-  run(edit sender, edit receiver, edit out, edit back)
+  run(2, edit sender, edit receiver, edit out, edit back)
   expect receiver.is_done() and receiver.text == corrected.bytes
+}
+
+test "if it carries the same number, both ends report success though their texts differ" {
+  version = each(1, 2)
+  var out = Link {}, back = Link {}
+  out.send(1, Sender.new(copy stale.bytes, version).first_message())
+  var sender = Sender.new(copy corrected.bytes, version), receiver = Receiver.new(copy stale.bytes)
+  run(1, edit sender, edit receiver, edit out, edit back)
+  expect receiver.is_done() and receiver.text == stale.bytes
 }
 
 test "whatever an earlier sync left on the link, the new one goes as if it hadn't" {
@@ -45,12 +62,12 @@ test "whatever an earlier sync left on the link, the new one goes as if it hadn'
   }
 
   var out = Link {}, back = Link {}
-  for message in messages.last_items(each(0, 1, messages.size)) { out.send(message) }
-  for reply in replies.last_items(each(0, 1, replies.size)) { back.send(reply) }
+  for message in messages.last_items(each(0, 1, messages.size)) { out.send(1, message) }
+  for reply in replies.last_items(each(0, 1, replies.size)) { back.send(1, reply) }
 
   version = each(1, 2)
   var sender = Sender.new(copy corrected.bytes, version), receiver = Receiver.new(copy stale.bytes)
-  run(edit sender, edit receiver, edit out, edit back)
+  run(2, edit sender, edit receiver, edit out, edit back)
   expect receiver.is_done() and receiver.text == corrected.bytes
   expect receiver.traffic == tinysync.sync(corrected, stale, version: version).traffic
 }
