@@ -13,8 +13,12 @@ import ./span { Span }
 // An anchor that matches more often than this is *common*, as one in markup or a refrain is.
 const max_copies = 8
 
-// A jump in drift this long may be a whole line, whose markup matches as well as the next line's.
-const line_size = 64
+// A shorter stretch that repeats may be just indentation, and not a refrain.
+const min_verse_size = 64
+
+// The usual sizes of a line with its markup. A jump of under half a line stays in the right one.
+const min_line_size = 32
+const max_line_size = 512
 
 // An anchor that isn't placed is `common` or else `lost`. Only lost ones suggest new text.
 pub type Place = at(Size) | common | lost
@@ -53,7 +57,11 @@ pub fn locate(stale: [u8], piece_size: Size, anchors: [Int]) -> List<Place> {
     place = layout.find_near(stale, anchor, from, cut + drift)
       else layout.find_near(stale, anchor, from, cut + end_drift)
     if place is some(at) {
-      if (at - cut - drift).abs() > min(layout.reach, line_size) { is_doubtful = true }
+      jump = (at - cut - drift).abs()
+      if jump > layout.reach or (jump > min_line_size / 2 and layout.recurs(stale, anchor, at)) {
+        is_doubtful = true
+      }
+
       (drift, from) = (at - cut, at + 1)
     } else if places.last() is some(:lost) {
       is_doubtful = true
@@ -63,7 +71,8 @@ pub fn locate(stale: [u8], piece_size: Size, anchors: [Int]) -> List<Place> {
   }
 
   // One lost anchor was probably hit by an edit. But a run of them may have drifted out of reach,
-  // and where the drift jumps, a repeated phrase may have stood in for an anchor in a new passage.
+  // and where the drift jumps, a repeated phrase may have stood in for an anchor in a new passage,
+  // or one line's markup for another's.
   if is_doubtful or (end_drift - drift).abs() > layout.reach {
     return layout.locate_far(stale, anchors) else places
   }
@@ -137,6 +146,15 @@ fn Layout.find_near(self, stale: [u8], anchor: Int, from: Size, expected: Int) -
   none
 }
 
+// Whether the anchor matches again within a line, as one in markup does.
+fn Layout.recurs(self, stale: [u8], anchor: Int, at: Size) -> Bool {
+  for later in at + 1..=min(at + max_line_size, stale.size - @window) {
+    if @hash_at(stale, later) == anchor { return true }
+  }
+
+  false
+}
+
 // Places the anchors by where they match in the whole piece. Returns none if the piece is just a
 // refrain, in which the nearest match is as good as any.
 fn Layout.locate_far(self, stale: [u8], anchors: [Int]) -> List<Place>? {
@@ -195,7 +213,7 @@ fn is_common(found: [Size]) -> Bool { found.size > max_copies }
 fn is_refrain(stale: [u8], found: [Size]) -> Bool {
   if not is_common(found) { return false }
   for i in 1..found.size {
-    size = max(found[i] - found[i - 1], line_size)
+    size = max(found[i] - found[i - 1], min_verse_size)
     verse = stale.slice(found[i], found[i] + size) else break
     if stale.slice(found[i - 1], found[i - 1] + size) == verse { return true }
   }

@@ -91,6 +91,11 @@ test "anchors in markup aren't placed once lines have moved, though a match is n
   expect places_in(noise(50, 210) + piece, piece) == [none, none, none]
 }
 
+test "nor are they if a line was added and another removed, so that the sizes agree" {
+  piece = marked_lines()
+  expect places_in(noise(50, 120) + piece[..3880], piece) == [none, none, none]
+}
+
 test "they are if the edits are too small to have moved a line" {
   piece = marked_lines()
   expect places_in(noise(50, each(3, 45)) + piece, piece).all(place => place is not none)
