@@ -66,3 +66,11 @@ test "a dropped or extra byte at every 1,000th place costs at most half more" {
   places = List.filled_by(size / 1000, i => 1000 * i + 500)
   expect percentage(size, (text, _) => samples.flawed(text, places, flaw)) <= 150
 }
+
+// slow/even_prices.stet has larger sizes and other spacings.
+test "evenly spread corrections are within their limits however the splits line up with them" {
+  size = 4000 * each(25..=50)
+  (flaw, limit) = each<(Flaw, Int)>((:dropped_byte, 150), (:wrong_letter(:plain), 75))
+  places = List.filled_by(size / 1000, i => 1000 * i + 500)
+  expect percentage(size, (text, _) => samples.flawed(text, places, flaw)) <= limit
+}
