@@ -39,7 +39,7 @@ any from an earlier sync (see "Numbering each sync"):
 | `receiver.text` | The old text until `is_done()`, and then the sender's. A sync goes one way, so edits that only the receiver had are lost. |
 | `receiver.traffic` | Bytes `from_sender` and `from_receiver`, their `total()`, `exchanges` (round trips) and `restarts`. `refused` is how many of the bytes in `from_sender` were in messages that the receiver failed on. |
 | `receiver.version` | 1 or 2, from the first message that the receiver accepted, or none before that. It stays the same through restarts, and once the sync is over. |
-| `Options { round_trip_cost: 64 }` | The argument after the texts, in `sync` or `Receiver.new`. It's what a round trip is worth in bytes, so raise it on a slow link to get fewer exchanges for more traffic. In version 1 that makes restarts likelier on large texts: at 20,000, about 9% of syncs of 1 MB restart, and 35% of 10 MB (see "What it costs"). |
+| `Options { round_trip_cost: 64 }` | The argument after the texts, in `sync` or `Receiver.new`. It's what a round trip is worth in bytes, so raise it on a slow link to get fewer exchanges for more traffic. In version 1 that makes restarts likelier on large texts: at 20,000, about 9% of syncs of 1 MB restart, and 33% of 10 MB (see "What it costs"). |
 | `Options { max_exchanges: 6 }` | The most exchanges that the sync may take, from 3 up. There's no limit unless you set one (see "Limiting the exchanges"). |
 | `Problem` | How a call fails. After `:malformed` or `:unknown_version`, only the receiver's traffic has changed, and the sync can go on. `:checksum_mismatch` ends the sync, and the receiver keeps its old text. `:already_over` changes nothing. `sync` never fails. |
 
@@ -165,7 +165,7 @@ and the time for both ends on one core.
 |-|-|-:|-:|
 | 100 KB | none | 23 / 1 / 0.2 ms | 23 / 1 / 0.2 ms |
 | 30 KB | 1 change like g to ġ | 193 / 6 / 0.1 ms | 38 / 2 / 0.4 ms |
-| 30 KB | 300 changes like g to ġ | 10,595 / 8 / 0.6 ms | 6,696 / 8 / 0.6 ms |
+| 30 KB | 300 changes like g to ġ | 10,624 / 8 / 0.6 ms | 6,724 / 8 / 0.6 ms |
 | 100 KB | 100 changes like g to ġ | 5,808 / 9 / 0.5 ms | 2,209 / 9 / 0.9 ms |
 | 100 KB | 100 of k for q, or q for k | 5,424 / 8 / 0.5 ms | 2,216 / 9 / 2.5 ms |
 | 100 KB | 100 dropped special letters | 5,622 / 8 / 0.4 ms | 2,135 / 8 / 0.7 ms |
@@ -174,22 +174,35 @@ and the time for both ends on one core.
 | 100 KB | 100 dropped or extra bytes | 1,400 / 8 / 0.4 ms | 1,832 / 9 / 0.9 ms |
 | 100 KB | a new passage of 5 KB | 5,454 / 5 / 0.4 ms | 5,463 / 5 / 0.3 ms |
 | 100 KB | an unrelated text | 101,087 / 5 / 0.7 ms | 101,209 / 6 / 2.2 ms |
+| 128 KB | 128 changes like g to ġ, evenly spread | 10,036 / 8 / 0.7 ms | 6,010 / 6 / 0.7 ms |
+| 128 KB | 128 dropped bytes, evenly spread | 986 / 4 / 0.5 ms | 988 / 4 / 0.5 ms |
+| a 50 KB story, twice | a new title and note, of 500 bytes each | 1,410 / 5 / 0.4 ms | 1,412 / 5 / 0.4 ms |
+| 100 KB | a tenth of the lines deleted | 1,883 / 7 / 0.6 ms | 1,885 / 7 / 0.6 ms |
+| the same in ELAN's XML, 350 KB | a tenth of the lines deleted | 1,573 / 6 / 3.3 ms | 1,613 / 6 / 3.1 ms |
 | 100 MB | 1 change like g to ġ | 530 / 8 / 0.4 s | 41 / 2 / 1.8 s |
-| 100 MB | 100,000 changes like g to ġ | 7,446,121 / 15 / 1.2 s | 2,669,820 / 16 / 1.6 s |
-| 100 MB | 100,000 dropped or extra bytes | 1,901,417 / 14 / 0.6 s | 2,279,428 / 15 / 1.2 s |
+| 100 MB | 100,000 changes like g to ġ | 7,428,407 / 14 / 1.3 s | 2,685,455 / 15 / 1.5 s |
+| 100 MB | 100,000 dropped or extra bytes | 1,900,938 / 14 / 0.6 s | 2,034,761 / 16 / 0.9 s |
 
-Call a sync's *price* its bytes plus 64 for each exchange. With a wrong letter in every 1,000 bytes,
-version 2's price is 41 to 45% of version 1's at 100 KB, and under 40% at 1 MB. A short text saves
-less, since more of its price is exchanges: it's 50 to 61% at 30 KB, and 56 to 71% at 10 KB.
+Call a sync's *price* its bytes plus 64 for each exchange. With a wrong letter for every 1,000 bytes,
+at random places, version 2's price is on average 41 to 45% of version 1's at 100 KB, and under 40% at
+1 MB. A short text saves less, since more of its price is exchanges: it's 50 to 60% at 30 KB, and 58
+to 72% at 10 KB. If the letters are evenly spread through 100 KB or more, it's up to about 65%.
 
 **Version 1 is the cheaper when every correction is one dropped or extra byte.** Version 2 then
-costs about a fifth more, and up to 40% more if there are only a handful. Version 1 is also a few
-bytes, and sometimes an exchange, cheaper for new passages and unrelated texts, and it usually takes
-less time.
+costs on average about a sixth more for 100 of them at random places, and up to 40% more if there are
+only a handful. With one in every 1,000 bytes, evenly spread through 100 KB or more, it usually costs
+about the same, and at most half more. Version 1 is also a few bytes, and sometimes an exchange,
+cheaper for new passages and unrelated texts, and it usually takes less time.
 
-Nothing is compressed, and a passage that has moved is sent again. Anchors are hard to place in a
-text that's mostly one refrain, so many slips in one can cost several times as much, up to the whole
-text.
+A story that's in the text two or three times costs about what different stories do, and markup around
+each line makes deleting lines at most a few times dearer. Nothing is compressed, and **these still
+cost much more than what's new in them:**
+
+| Kind | Example | Bytes in version 1 | Bytes in version 2 |
+|-|-|-:|-:|
+| A passage that has moved, or gained a copy, is sent again. | 20 KB moved in 100 KB | 20,671 | 20,705 |
+| Anchors are hard to place in a passage that's there more than eight times, as a refrain is. Changes at both ends of such a text, or very many slips in it, can cost all of it or a little more. | a 5 KB story 20 times, with the title and note above | 102,087 | 102,193 |
+| Where the markup is renumbered, every line has changed. | one line added at the top of the XML above, so that each ID goes up by one | 76,224 | 47,961 |
 
 In version 1, raising `round_trip_cost` makes it likelier that a draft fails the whole-text
 checksum, and the sync restarts. The text still arrives right, and at a cost of 20,000 it takes
@@ -197,10 +210,10 @@ about two more exchanges. This is how many syncs restarted, with a slip for ever
 
 | Version | Text | Syncs at each cost | Cost 64 | Cost 2,000 | Cost 20,000 |
 |-|-|-:|-:|-:|-:|
-| 1 | 1 MB | 1,000 | 1% | 8% | 9% |
-| 1 | 10 MB | 400 | 2% | 14% | 35% |
-| 2 | 1 MB | 1,000 | 0.7% | 0.3% | 0.2% |
-| 2 | 10 MB | 400 | 0.8% | 0.5% | 0.3% |
+| 1 | 1 MB | 1,000 | 1% | 9% | 9% |
+| 1 | 10 MB | 400 | 2% | 12% | 33% |
+| 2 | 1 MB | 1,000 | 0.8% | 0.4% | 0.2% |
+| 2 | 10 MB | 400 | 1% | 0.5% | 0.3% |
 
 ## What's proved
 The proofs rely on the claims of Stet's std, cursor and xxh packages, and on there being enough
@@ -255,7 +268,11 @@ Whatever messages arrive, however damaged or hostile:
   need a restart. That depends on the anchors and checks finding what the texts share, and on the
   estimates of cost. The proofs would allow such a text to be sent whole.
 - What a limit on exchanges costs in bytes, within the proved bound on traffic.
+- What repeated stories and markup cost. The tests allow a few syncs in a hundred to be dearer.
 - Version 2's prices beside version 1's, and that it seldom restarts at a high `round_trip_cost`.
+  slow/even_prices.stet, which is run by hand, tries evenly spread corrections at many sizes.
+- A caller that gives a limit under 3 doesn't compile, or panics before its sync begins.
+- The caller in "Numbering each sync" isn't affected by what an earlier sync left on the link.
 - A residue is fooled as seldom as chance says. For one slip in 100 MB that's less than once in 500
   million syncs, which is worked out, and only tested on narrower residues.
 - Finding a slip takes time in proportion to the text, even if that's one letter repeated.

@@ -30,6 +30,8 @@ fn main() {
   measure("100 KB, 5 KB removed", text, concat([text[..40_000], other[..5000], text[40_000..]]))
   measure("100 KB, first 20 KB moved to the end", text, concat([text[80_000..], text[..80_000]]))
 
+  measure_regular_texts()
+
   numbered = List.filled_by(1000, i => "{i + 1}. aġviq aŋun iqaluk siḷa\n").join("")
   plain = numbered.replace("50. aġ", "50. ag").replace("00. aġ", "00. ag")
   measure_limits("32 KB, 20 letters plain", numbered, plain)
@@ -42,6 +44,33 @@ fn main() {
     measure("100 MB, {count} slips of bytes", large, samples.misspelled(large, 1, count, :bytes))
     measure("100 MB, {count} letters plain", large, samples.mistaken(large, 1, count, :plain))
   }
+}
+
+fn measure_regular_texts() {
+  text = samples.transcript(1, 128_000)
+  places = List.filled_by(128, i => 1000 * i + 500)
+  measure("128 KB, 128 bytes dropped evenly", text, samples.flawed(text, places, :dropped_byte))
+  plain = samples.flawed(text, places, :wrong_letter(:plain))
+  measure("128 KB, 128 letters plain, evenly", text, plain)
+
+  for count in [2, 20] {
+    stories = concat(List.filled(count, samples.transcript(0, 100_000 / count)))
+    framed = samples.transcript(2, 500) + stories + samples.transcript(3, 500)
+    measure("100 KB, a story {count} times, title and note", framed, stories)
+  }
+
+  lines = samples.transcript(74, 100_000)
+  for markup in [samples.Markup.plain, :elan] {
+    fewer = samples.marked_up(lines, markup, n => n % 50 < 5)
+    measure("a tenth of the lines deleted, {markup}", fewer, with_markup(lines, markup))
+  }
+
+  renumbered = with_markup(concat(["aġviq\n", lines]), :elan)
+  measure("a line added and the rest renumbered, elan", renumbered, with_markup(lines, :elan))
+}
+
+fn with_markup(text: [u8], markup: samples.Markup) -> List<u8> {
+  samples.marked_up(text, markup, _ => false)
 }
 
 fn measure_limits(name: Str, corrected: [u8], stale: [u8]) {
