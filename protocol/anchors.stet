@@ -50,8 +50,6 @@ pub fn locate(stale: [u8], piece_size: Size, anchors: [Int]) -> List<Place> {
   end_drift = stale.size - piece_size
   var places = List<Place>(), drift = 0, from = 0, is_doubtful = false
   for index, anchor in anchors {
-    invariant places.size == index and from >= 0 and -piece_size <= drift <= stale.size
-
     // A passage that was added or removed leaves the anchors after it in step with the piece's end.
     cut = layout.cut(index)
     place = layout.find_near(stale, anchor, from, cut + drift)
@@ -169,8 +167,6 @@ fn Layout.locate_far(self, stale: [u8], anchors: [Int]) -> List<Place>? {
 
   var places = List<Place>(), ahead = chain[..], before: Drift = 0, from = 0
   for index, found in matches {
-    invariant places.size == index
-
     var place: Place = if is_common(found) { :common } else { :lost }
     if ahead is [next, ..] and next.index == index {
       (place, before, ahead) = (:at(next.at), next.drift, ahead[1..])

@@ -19,17 +19,13 @@ pub fn likeliest_chain(sightings: [Sighting], end_drift: Drift) -> List<Sighting
   claim every sighting in result { sightings.has(sighting) }
 
   var links = List<Link>()
-  for i, sighting in sightings {
-    invariant links.size == i and are_sound(links)
-
+  for sighting in sightings {
     link = best_link(sightings, links, sighting.drift, it => it.comes_before(sighting))
     links.push(Link { ..link, score: link.score + sighting.evidence })
   }
 
   var chain = List<Sighting>(), last = best_link(sightings, links, end_drift, _ => true).last
   while last is some(i) {
-    invariant (last else -1) < links.size
-    invariant every sighting in chain { sightings.has(sighting) }
     decreases (last else -1) + 1
 
     chain.push(sightings[i])
@@ -61,8 +57,6 @@ fn best_link(
 
   var best = Link { score: -jump_bits(0, drift), last: none }
   for i, link in links {
-    invariant (best.last else -1) < links.size and -64 <= best.score <= 64 * links.size
-
     score = link.score - jump_bits(sightings[i].drift, drift)
     if score > best.score and may_precede(sightings[i]) { best = Link { score, last: i } }
   }

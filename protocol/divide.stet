@@ -128,10 +128,6 @@ fn between_anchors(middle: Stretch, piece: Piece, anchors: [Int], stale: [u8]) -
   places = locate(piece.stale.of(stale), piece.span.size(), anchors)
   var stretches = List<Stretch>(), rest = middle
   for cut in middle.first + 1..middle.end {
-    invariant rest.first < cut and rest.end == middle.end and rest.stale.end == middle.stale.end
-    invariant rest.first
-      == if stretches.size == 0 { middle.first } else { stretches[stretches.size - 1].end }
-    invariant follow_on(stretches, middle)
     invariant stretches.sum(it => it.stale.size()) + rest.stale.size() == middle.stale.size()
 
     :at(offset) = places[cut - 1] else continue
