@@ -47,9 +47,9 @@ These hold in both versions of the messages, unless they name one, and with any 
 - Markup around each line makes deleting lines at most a few times dearer than in plain text.
 - At a cost of 20,000, at most 3% of version 2's syncs of 1 MB restart.
 - Once most of its repairs have been single bytes, a version 2 receiver asks for version 1's shorter
-  checksum first. A wrong letter among them is then narrowed down once more before it's mended. Until
-  it has seen a wrong letter, it may also do so when many pieces are one byte off, so evenly spread
-  changes like g to ġ can take an exchange more than others.
+  checksum first. A wrong letter among them is then narrowed down once more before it's mended.
+  Until it has seen a wrong letter, it may also do so when many pieces are one byte off, so evenly
+  spread changes like g to ġ can take an exchange more than others.
 - A version 1 sender refuses version 2's questions as `:malformed`, as the older build does.
 - Each restart has its own allowance of a quarter more than the text, plus 100 bytes.
 - The pieces that need dividing are sent outright once another round would save less than
@@ -66,8 +66,8 @@ These hold in both versions of the messages, unless they name one, and with any 
 - If the caller doesn't deliver messages whole, once and in order, a sync may fail, but the numbered
   rules still hold. It's the caller who gives up on a message that keeps being refused.
 - A message that's left over from an earlier sync can make both ends report success though their
-  texts differ. The ends don't detect it, and the checksum in rule 1 is then the earlier sender's. The
-  caller guards against it by numbering each sync, as README.md shows.
+  texts differ. The ends don't detect it, and the checksum in rule 1 is then the earlier sender's.
+  The caller guards against it by numbering each sync, as README.md shows.
 - A sender answers for as long as it's asked.
 - A receiver that fails has no reply, so the sender isn't told. The caller has to end its wait.
 - A Sender or a Receiver serves one sync. To try again after a broken link, make new ones.

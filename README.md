@@ -59,13 +59,14 @@ one first:
 ## Numbering each sync
 **A message that's left over from an earlier sync can make both ends report success though their
 texts differ.** Nothing in a message says which sync it's from, so the ends can't detect that. If an
-old first message reaches a new receiver that already has that text, the receiver is done, and the new
-sender believes its reply. An old reply can stop a new sender in the same way.
+old first message reaches a new receiver that already has that text, the receiver is done, and the
+new sender believes its reply. An old reply can stop a new sender in the same way.
 
 To guard against it, give each sync a number, put that before every message in both directions, and
 drop whatever carries another. Use a new number for each try, even after a crash or a broken link.
-Both ends have to know it beforehand: the receiver's village might choose it, and send it when it asks
-for a sync. A receiver mustn't take it from the first message that arrives, which may be the leftover.
+Both ends have to know it beforehand: the receiver's village might choose it, and send it when it
+asks for a sync. A receiver mustn't take it from the first message that arrives, which may be the
+leftover.
 
 Here a `Link` stands for one direction of yours:
 
@@ -183,20 +184,21 @@ and the time for both ends on one core.
 | 100 MB | 100,000 changes like g to ġ | 7,428,407 / 14 / 1.3 s | 2,685,455 / 15 / 1.5 s |
 | 100 MB | 100,000 dropped or extra bytes | 1,900,938 / 14 / 0.6 s | 2,034,761 / 16 / 0.9 s |
 
-Call a sync's *price* its bytes plus 64 for each exchange. With a wrong letter for every 1,000 bytes,
-at random places, version 2's price is on average 41 to 45% of version 1's at 100 KB, and under 40% at
-1 MB. A short text saves less, since more of its price is exchanges: it's 50 to 60% at 30 KB, and 58
-to 72% at 10 KB. If the letters are evenly spread through 100 KB or more, it's up to about 65%.
+Call a sync's *price* its bytes plus 64 for each exchange. With a wrong letter for every 1,000
+bytes, at random places, version 2's price is on average 41 to 45% of version 1's at 100 KB, and
+under 40% at 1 MB. A short text saves less, since more of its price is exchanges: it's 50 to 60% at
+30 KB, and 58 to 72% at 10 KB. If the letters are evenly spread through 100 KB or more, it's up to
+about 65%.
 
 **Version 1 is the cheaper when every correction is one dropped or extra byte.** Version 2 then
-costs on average about a sixth more for 100 of them at random places, and up to 40% more if there are
-only a handful. With one in every 1,000 bytes, evenly spread through 100 KB or more, it usually costs
-about the same, and at most half more. Version 1 is also a few bytes, and sometimes an exchange,
-cheaper for new passages and unrelated texts, and it usually takes less time.
+costs on average about a sixth more for 100 of them at random places, and up to 40% more if there
+are only a handful. With one in every 1,000 bytes, evenly spread through 100 KB or more, it usually
+costs about the same, and at most half more. Version 1 is also a few bytes, and sometimes an
+exchange, cheaper for new passages and unrelated texts, and it usually takes less time.
 
-A story that's in the text two or three times costs about what different stories do, and markup around
-each line makes deleting lines at most a few times dearer. Nothing is compressed, and **these still
-cost much more than what's new in them:**
+A story that's in the text two or three times costs about what different stories do, and markup
+around each line makes deleting lines at most a few times dearer. Nothing is compressed, and **these
+still cost much more than what's new in them:**
 
 | Kind | Example | Bytes in version 1 | Bytes in version 2 |
 |-|-|-:|-:|
