@@ -9,22 +9,20 @@ These hold in both versions of the messages, unless they name one, and with any 
    then, and after any failure, it's just as it was.
 2. Over a sound link I end up with the sender's text byte for byte, special letters included.
 3. If our texts are already the same, we finish in one exchange.
-4. One dropped or extra byte is mended from a checksum, wherever it is.
+4. One dropped or extra byte is mended from a checksum, wherever it is, and in version 2 so is a
+   changed, dropped or extra letter. Under a limit, that's for a slip that's alone in its text.
 5. A piece is sent outright when that costs less than more questions, so a sync never costs much
    more than sending the text would.
 6. The traffic that I'm shown is every byte that reached my receiver before the sync was over, and
    every byte that it replied, whether or not the sync worked. The link's own framing isn't counted,
    and README.md gives the ceiling on refused bytes.
 7. No message, however damaged, crashes either end or makes it fill its memory.
-8. Any two builds that speak the same version can sync with each other, whichever sends.
+8. Any two builds that speak the same version can sync with each other, whichever sends. Every
+   build speaks version 1, so that includes a village that hasn't upgraded.
 9. If the real message follows one that was refused as malformed or of an unknown version, the sync
    goes on exactly as it would have.
-10. In version 2, a changed, dropped or extra letter is mended from checksums, wherever it is, and
-    arrives byte for byte.
-11. I can still sync with a village that hasn't upgraded, whichever of us sends.
-12. A sync takes no more exchanges than I allow.
-13. A limit that's too low never becomes no limit.
-14. Each limit on price that I'm promised holds for the texts that it names.
+10. A sync takes no more exchanges than I allow, and a limit that's too low never becomes no limit.
+11. Each limit on price that I'm promised holds for the texts that it names.
 
 ## Other rules
 - Pieces are compared by short checks, so a sync sometimes builds a draft that fails the whole-text
@@ -51,7 +49,6 @@ These hold in both versions of the messages, unless they name one, and with any 
   Until it has seen a wrong letter, it may also do so when many pieces are one byte off, so evenly
   spread changes like g to ġ can take an exchange more than others.
 - A version 1 sender refuses version 2's questions as `:malformed`, as the older build does.
-- Each restart has its own allowance of a quarter more than the text, plus 100 bytes.
 - The pieces that need dividing are sent outright once another round would save less than
   `round_trip_cost` on them. Repairs may well finish in the round that asks for them, so when nothing
   is divided they have to save half of it. So a very short text is sent whole, even if it's just one
@@ -60,14 +57,10 @@ These hold in both versions of the messages, unless they name one, and with any 
 - A restart with one or two exchanges of a limit left asks for the whole text at once (rule 2). If
   that fails the checksum in the last one, the sync fails with `:checksum_mismatch`, even if it has
   restarted less than twice. So a restart under a limit may carry the text twice.
-- Under a limit, rules 4 and 10 hold for a slip that's alone in its text. Scattered slips that are
-  still open near the limit are sent outright. A text that only seems to be one slip off spends an
-  exchange on finding that out, so under a limit of 4 it's then sent whole.
+- A text that only seems to be one slip off spends an exchange on finding that out, so under a limit
+  of 4 it's then sent whole.
 - If the caller doesn't deliver messages whole, once and in order, a sync may fail, but the numbered
   rules still hold. It's the caller who gives up on a message that keeps being refused.
-- A message that's left over from an earlier sync can make both ends report success though their
-  texts differ. The ends don't detect it, and the checksum in rule 1 is then the earlier sender's.
-  The caller guards against it by numbering each sync, as README.md shows.
 - A sender answers for as long as it's asked.
 - A receiver that fails has no reply, so the sender isn't told. The caller has to end its wait.
 - A Sender or a Receiver serves one sync. To try again after a broken link, make new ones.
