@@ -32,9 +32,8 @@ fn main() {
 
   measure_regular_texts()
 
-  numbered = List.filled_by(1000, i => "{i + 1}. aġviq aŋun iqaluk siḷa\n").join("")
-  plain = numbered.replace("50. aġ", "50. ag").replace("00. aġ", "00. ag")
-  measure_limits("32 KB, 20 letters plain", numbered, plain)
+  numbered = samples.numbered_lines(1000)
+  measure_limits("32 KB, 20 letters plain", numbered, samples.respelled(numbered, 50, "agviq"))
   measure_limits("100 KB, 100 letters plain", text, samples.mistaken(text, 1, 100, :plain))
 
   large = samples.transcript(1, 100_000_000)

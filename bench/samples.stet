@@ -43,6 +43,24 @@ fn sentence(words: [Text], edit rng: Rng) -> Text {
   text
 }
 
+// Returns a line for each number from 1 to `count`. They all have the same four words.
+pub fn numbered_lines(count: Size) -> Text {
+  List.filled_by(count, i => "{i + 1}. aġviq aŋun iqaluk siḷa\n").join("")
+}
+
+// Returns the lines with this spelling for aġviq in each one whose number is a multiple of `step`.
+pub fn respelled(lines: Str, step: Size, spelling: Str) -> Text {
+  require step > 0
+
+  var text = ""
+  for i, line in lines.lines() {
+    if (i + 1) % step == 0 { text.add(line.replace("aġviq", spelling)) } else { text.add(line) }
+    text.add("\n")
+  }
+
+  text
+}
+
 // `bytes` drops or adds one byte. `letters` writes one byte for two, as g for ġ does, or the other
 // way round. `mixed` is any change of up to three bytes.
 pub type Slips = bytes | letters | mixed

@@ -10,11 +10,12 @@ trap 'rm -f "$caller"' EXIT
 expect() {
   cat > "$caller" <<END
 import tinysync
+import ../bench/samples
 
 fn main() {
   typed = Env.args()[0].to_int() else panic("not a number")
-  corrected = List.filled_by(1000, i => "{i + 1}. aġviq aŋun iqaluk siḷa\n").join("")
-  stale = corrected.replace("50. aġ", "50. ag").replace("00. aġ", "00. ag")
+  corrected = samples.numbered_lines(1000)
+  stale = samples.respelled(corrected, 50, "agviq")
   Console.print("typed {typed}")
   outcome = tinysync.sync(corrected, stale, tinysync.Options { max_exchanges: $1 })
   Console.print("took {outcome.traffic.exchanges} exchanges")

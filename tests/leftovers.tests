@@ -1,11 +1,7 @@
 // Syncs over a link that still holds messages from an earlier sync.
 
 import tinysync { Receiver, Sender }
-
-const corrected = List.filled_by(1000, i => "{i + 1}. aġviq aŋun iqaluk siḷa\n").join("")
-
-// Every fiftieth line has g for ġ.
-const stale = corrected.replace("50. aġ", "50. ag").replace("00. aġ", "00. ag")
+import ./texts { numbered, twenty_slips }
 
 // The packets that are on their way to one end. From here to the tests is README.md's caller.
 type Link { packets: Deque<List<u8>> = Deque() }
@@ -35,23 +31,25 @@ fn run(number: u32, edit sender: Sender, edit receiver: Receiver, edit out: Link
 test "an earlier sync's first message is dropped, and the receiver gets the new text" {
   version = each(1, 2)
   var out = Link {}, back = Link {}
-  out.send(1, Sender.new(copy stale.bytes, version).first_message())
-  var sender = Sender.new(copy corrected.bytes, version), receiver = Receiver.new(copy stale.bytes)
+  out.send(1, Sender.new(copy twenty_slips.bytes, version).first_message())
+  var sender = Sender.new(copy numbered.bytes, version)
+  var receiver = Receiver.new(copy twenty_slips.bytes)
   run(2, edit sender, edit receiver, edit out, edit back)
-  expect receiver.is_done() and receiver.text == corrected.bytes
+  expect receiver.is_done() and receiver.text == numbered.bytes
 }
 
 test "if it carries the same number, both ends report success though their texts differ" {
   version = each(1, 2)
   var out = Link {}, back = Link {}
-  out.send(1, Sender.new(copy stale.bytes, version).first_message())
-  var sender = Sender.new(copy corrected.bytes, version), receiver = Receiver.new(copy stale.bytes)
+  out.send(1, Sender.new(copy twenty_slips.bytes, version).first_message())
+  var sender = Sender.new(copy numbered.bytes, version)
+  var receiver = Receiver.new(copy twenty_slips.bytes)
   run(1, edit sender, edit receiver, edit out, edit back)
-  expect receiver.is_done() and receiver.text == stale.bytes
+  expect receiver.is_done() and receiver.text == twenty_slips.bytes
 }
 
 test "whatever an earlier sync left on the link, the new one goes as if it hadn't" {
-  texts = [corrected, stale, stale[1..]].map(text => copy text.bytes)
+  texts = [numbered, twenty_slips, twenty_slips[1..]].map(text => copy text.bytes)
   var earlier_sender = Sender.new(each(texts), each(1, 2))
   var earlier_receiver = Receiver.new(each(texts))
   var messages: List<List<u8>> = [earlier_sender.first_message()], replies = List<List<u8>>()
@@ -66,8 +64,9 @@ test "whatever an earlier sync left on the link, the new one goes as if it hadn'
   for reply in replies.last_items(each(0, 1, replies.size)) { back.send(1, reply) }
 
   version = each(1, 2)
-  var sender = Sender.new(copy corrected.bytes, version), receiver = Receiver.new(copy stale.bytes)
+  var sender = Sender.new(copy numbered.bytes, version)
+  var receiver = Receiver.new(copy twenty_slips.bytes)
   run(2, edit sender, edit receiver, edit out, edit back)
-  expect receiver.is_done() and receiver.text == corrected.bytes
-  expect receiver.traffic == tinysync.sync(corrected, stale, version: version).traffic
+  expect receiver.is_done() and receiver.text == numbered.bytes
+  expect receiver.traffic == tinysync.sync(numbered, twenty_slips, version: version).traffic
 }

@@ -2,11 +2,7 @@
 
 import tinysync { ExchangeLimit, Options, Receiver, Sender, Traffic, Version, sync }
 import ../bench/samples { Slips }
-
-const transcript = List.filled_by(1000, i => "{i + 1}. aġviq aŋun iqaluk siḷa\n").join("")
-
-// Every fiftieth line has g for ġ.
-const twenty_slips = transcript.replace("50. aġ", "50. ag").replace("00. aġ", "00. ag")
+import ./texts { numbered, twenty_slips }
 
 // Returns the traffic of a sync, which has to bring the text and keep to the limit.
 fn traffic_within(limit: ExchangeLimit, corrected: [u8], stale: [u8], version: Version) -> Traffic {
@@ -28,44 +24,44 @@ fn conversation(take sender: Sender, edit receiver: Receiver) -> List<List<u8>> 
 test "the least limit is 3, and there's no greatest" {
   expect ExchangeLimit.of(each(Int.min_value(), -1, 0, 1, 2)) is none
   expect ExchangeLimit.of(3) == 3
-  expect traffic_within(Int.max_value(), transcript, twenty_slips, 1).exchanges == 8
+  expect traffic_within(Int.max_value(), numbered, twenty_slips, 1).exchanges == 8
 }
 
 test "leaving the limit out means no limit" {
   expect Options {} == Options { max_exchanges: tinysync.no_limit }
-  outcome = sync(transcript, twenty_slips)
-  expect outcome.text == transcript.bytes and outcome.traffic.exchanges == 8
+  outcome = sync(numbered, twenty_slips)
+  expect outcome.text == numbered.bytes and outcome.traffic.exchanges == 8
 }
 
 test "twenty slips take eight exchanges, and a limit of ten changes no message" {
   var free = Receiver.new(copy twenty_slips.bytes)
   var limited = Receiver.new(copy twenty_slips.bytes, Options { max_exchanges: 10 })
-  sender = Sender.new(copy transcript.bytes)
+  sender = Sender.new(copy numbered.bytes)
   expect conversation(sender, edit limited) == conversation(sender, edit free)
   expect free.traffic.exchanges == 8 and free.traffic.total() == 1453
-  expect free.text == transcript.bytes and limited.text == transcript.bytes
+  expect free.text == numbered.bytes and limited.text == numbered.bytes
 }
 
 test "a lower limit is paid for in bytes" {
   (version, limit, most_bytes) = each((1, 7, 2200), (1, 6, 5700), (1, 3, 32_000), (2, 3, 32_000))
-  expect traffic_within(limit, transcript, twenty_slips, version).total() <= most_bytes
+  expect traffic_within(limit, numbered, twenty_slips, version).total() <= most_bytes
 }
 
 test "a limit of four leaves room to narrow down a wrong word" {
-  stale = transcript.replace("500. aġviq aŋun iqaluk", "500. aġviq aŋun qimmiqpaitlu")
+  stale = numbered.replace("500. aġviq aŋun iqaluk", "500. aġviq aŋun qimmiqpaitlu")
   version = each(1, 2)
-  expect sync(transcript, stale, version: version).traffic.exchanges == 5
-  expect traffic_within(4, transcript, stale, version).total() <= 2100
+  expect sync(numbered, stale, version: version).traffic.exchanges == 5
+  expect traffic_within(4, numbered, stale, version).total() <= 2100
 }
 
 test "the least limit costs nothing if the receiver has all of the text, or none of it" {
-  (stale, exchanges, bytes) = each((transcript, 1, 23), ("", 2, 31_917))
-  traffic = traffic_within(3, transcript, stale, each(1, 2))
+  (stale, exchanges, bytes) = each((numbered, 1, 23), ("", 2, 31_917))
+  traffic = traffic_within(3, numbered, stale, each(1, 2))
   expect traffic.exchanges == exchanges and traffic.total() == bytes
 }
 
 test "a refused message uses up none of the limit" {
-  sender = Sender.new(copy transcript.bytes)
+  sender = Sender.new(copy numbered.bytes)
   var quiet = Receiver.new(copy twenty_slips.bytes, Options { max_exchanges: 6 })
   var pestered = copy quiet
   for _ in 0..7 {
@@ -73,26 +69,26 @@ test "a refused message uses up none of the limit" {
   }
 
   expect conversation(sender, edit pestered) == conversation(sender, edit quiet)
-  expect pestered.text == transcript.bytes and pestered.traffic.refused == 35
+  expect pestered.text == numbered.bytes and pestered.traffic.refused == 35
 }
 
 test "under the least limit, a lone slip is still mended from a checksum" {
   (version, wrong) = each((1, "aġvq"), (1, "aġviiq"), (2, "aġvq"), (2, "agviq"), (2, "aġvik"))
-  stale = transcript.replace("500. aġviq", "500. {wrong}")
-  traffic = traffic_within(3, transcript, stale, version)
+  stale = numbered.replace("500. aġviq", "500. {wrong}")
+  traffic = traffic_within(3, numbered, stale, version)
   expect traffic.exchanges == 2 and traffic.total() <= 48
 }
 
 test "slips that only seem to be one leave time to send the whole text" {
-  stale = transcript.replace("100. aġ", "100. a").replace("900. aġ", "900. aaġ")
-  traffic = traffic_within(3, transcript, stale, each(1, 2))
-  expect traffic.exchanges == 3 and traffic.total() <= transcript.size + 48
+  stale = numbered.replace("100. aġ", "100. a").replace("900. aġ", "900. aaġ")
+  traffic = traffic_within(3, numbered, stale, each(1, 2))
+  expect traffic.exchanges == 3 and traffic.total() <= numbered.size + 48
 }
 
 test "a sync whose checksum never matches fails within the limit, and keeps the old text" {
   limit = each(3..=12)
-  stale = each(transcript, twenty_slips, "")
-  var sender = Sender.new(copy transcript.bytes, each(1, 2))
+  stale = each(numbered, twenty_slips, "")
+  var sender = Sender.new(copy numbered.bytes, each(1, 2))
   var receiver = Receiver.new(copy stale.bytes, Options { max_exchanges: limit })
   var message = sender.first_message()
   message[1] ^= 1
@@ -101,7 +97,7 @@ test "a sync whose checksum never matches fails within the limit, and keeps the 
     message = sender.receive(reply) else panic("the wrong checksum was matched")
   }
 
-  expect message == transcript.bytes
+  expect message == numbered.bytes
   expect receiver.text == stale.bytes and receiver.traffic.exchanges < limit
   expect receiver.receive(message) fails :already_over
 }

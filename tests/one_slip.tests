@@ -4,12 +4,10 @@ import tinysync { Options, Receiver, Sender, Traffic, sync }
 import ../bench/samples
 import ../protocol/vt
 import ../protocol/wire { Greeting, checksum_of }
-
-const line = "aġviq aŋun iqaluk siḷa\n"
-const transcript = line.repeat(1000).into_bytes()
+import ./texts { one_byte_short, refrain, verse }
 
 fn with_line_500(right: Str, wrong: Str) -> List<u8> {
-  concat([line.repeat(499), line.replace(right, wrong), line.repeat(500)])
+  concat([verse.repeat(499), verse.replace(right, wrong), verse.repeat(500)])
 }
 
 fn expect_quick_sync(corrected: [u8], stale: [u8]) {
@@ -26,13 +24,13 @@ test "a wrong, dropped or extra letter takes two exchanges and 48 bytes, whichev
     with_line_500("aŋun", "aun"),
     with_line_500("ḷ", "ł\u{323}"),
     with_line_500("ġ", "g\u{307}"),
-    concat(["ł\u{323}", transcript]),
-    copy transcript[..transcript.size - 4],
-    concat([transcript[..1150], transcript[1151..]]),
+    concat(["ł\u{323}", refrain]),
+    copy refrain[..refrain.size - 4],
+    one_byte_short,
   )
 
-  expect_quick_sync(transcript, other)
-  expect_quick_sync(other, transcript)
+  expect_quick_sync(refrain, other)
+  expect_quick_sync(other, refrain)
 }
 
 test "so does a slip of each size, in each place of a text of 100 bytes" {
@@ -58,22 +56,22 @@ test "so does any slip" (around: List<u8>, place: u16, right: Run, wrong: Run) {
 }
 
 test "identical texts take one exchange, and no more bytes than in version 1" {
-  traffic = sync(transcript, transcript, version: 2).traffic
+  traffic = sync(refrain, refrain, version: 2).traffic
   expect traffic == Traffic { from_sender: 22, from_receiver: 1, exchanges: 1 }
 }
 
 test "a change that's too long to be a slip is still mended" {
-  outcome = sync(transcript, with_line_500("iqaluk", "tuttu"), version: 2)
-  expect outcome.text == transcript and outcome.traffic.refused == 0
+  outcome = sync(refrain, with_line_500("iqaluk", "tuttu"), version: 2)
+  expect outcome.text == refrain and outcome.traffic.refused == 0
   expect outcome.traffic.exchanges
-    <= sync(transcript, with_line_500("iqaluk", "tuttu")).traffic.exchanges
+    <= sync(refrain, with_line_500("iqaluk", "tuttu")).traffic.exchanges
 }
 
 test "one dropped or extra byte is repaired from the same sizes as in version 1" {
   options = Options { round_trip_cost: each(0, 64, 300) }
   shortest = options.round_trip_cost / 2 + 10
   for size in shortest..shortest + 30 {
-    corrected = transcript[..size]
+    corrected = refrain[..size]
     for stale in [copy corrected[1..], concat([corrected, "?"])] {
       outcome = sync(corrected, stale, options, version: 2)
       expect outcome.text == corrected and outcome.traffic.exchanges == 2
@@ -85,7 +83,7 @@ test "one dropped or extra byte is repaired from the same sizes as in version 1"
 }
 
 test "a syndrome's wrong repair isn't taken, even if it passes the greeting's check" {
-  corrected = transcript[..400]
+  corrected = refrain[..400]
   stale = concat([corrected[..100], "??", corrected[103..]])
   wrong = vt.restore_dropped(stale, vt.syndrome_of(corrected)) else panic("there's no repair")
   greeting = Greeting { ..Greeting.of(wrong, 2), checksum: checksum_of(corrected) }

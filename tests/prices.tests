@@ -44,20 +44,11 @@ test "an empty text, an unrelated one or a missing passage costs at most 5% more
     <= 105
 }
 
-// Every 25th line has this word for aġviq.
-fn numbered_lines(count: Size, word: Str) -> Text {
-  var text = ""
-  for n in 1..=count {
-    text.add("{n}. {if n % 25 == 0 { word } else { "aġviq" }} aŋun iqaluk siḷa\n")
-  }
-
-  text
-}
-
 test "a correction in every 25th line is within version 2's limits" {
   (word, most) = each(("aġvq", 2034), ("aġviiq", 1863), ("agviq", 7801), ("aġvik", 7319))
-  corrected = numbered_lines(3200, "aġviq")
-  expect corrected.size == 104_493 and price(corrected, numbered_lines(3200, word), 2) <= most
+  corrected = samples.numbered_lines(3200)
+  stale = samples.respelled(corrected, 25, word)
+  expect corrected.size == 104_493 and price(corrected, stale, 2) <= most
 }
 
 test "a dropped or extra byte at every 1,000th place costs at most half more" {

@@ -2,9 +2,7 @@
 
 import tinysync { Receiver, Sender, Traffic }
 import ../bench/samples
-
-const transcript = "aġviq aŋun iqaluk siḷa\n".repeat(1000).into_bytes()
-const one_byte_short = concat([transcript[..1150], transcript[1151..]])
+import ./texts { one_byte_short, refrain }
 
 fn exchange(message: [u8], edit sender: Sender, edit receiver: Receiver) -> List<u8> {
   sender.receive(receiver.receive(message)) else panic("the sync ended early")
@@ -13,7 +11,7 @@ fn exchange(message: [u8], edit sender: Sender, edit receiver: Receiver) -> List
 // Flips a bit of the greeting's checksum, so that no draft can match it. Runs the first three
 // exchanges, and returns the fourth message, which is the whole text.
 fn last_message_after_flip(edit receiver: Receiver) -> List<u8> {
-  var sender = Sender.new(transcript)
+  var sender = Sender.new(refrain)
   var message = sender.first_message()
   message[1] ^= 1
   for _ in 0..3 { message = exchange(message, edit sender, edit receiver) }
@@ -21,10 +19,10 @@ fn last_message_after_flip(edit receiver: Receiver) -> List<u8> {
 }
 
 test "the message that fails the checksum is counted, and nothing after it is" {
-  var receiver = Receiver.new(transcript)
+  var receiver = Receiver.new(refrain)
   message = last_message_after_flip(edit receiver)
   expect receiver.receive(message) fails :checksum_mismatch
-  expect receiver.text == transcript and receiver.traffic.total() == 27_231
+  expect receiver.text == refrain and receiver.traffic.total() == 27_231
 
   traffic = Traffic {
     from_sender: 27_226,
@@ -49,7 +47,7 @@ test "only the last of several drafts that fail the checksum is refused" {
 }
 
 test "a greeting of an unknown version is counted, and isn't an exchange" {
-  var sender = Sender.new(transcript), receiver = Receiver.new(one_byte_short)
+  var sender = Sender.new(refrain), receiver = Receiver.new(one_byte_short)
   var foreign = sender.first_message()
   foreign[0] = 9
   expect receiver.receive(foreign) fails :unknown_version(9)
@@ -57,19 +55,19 @@ test "a greeting of an unknown version is counted, and isn't an exchange" {
 
   message = exchange(sender.first_message(), edit sender, edit receiver)
   _ = receiver.receive(message)
-  expect receiver.is_done() and receiver.text == transcript
+  expect receiver.is_done() and receiver.text == refrain
   expect receiver.traffic
     == Traffic { from_sender: 47, refused: 22, from_receiver: 2, exchanges: 2 }
 }
 
 test "a message that's cut short is counted, and one that comes after the end isn't" {
-  var sender = Sender.new(transcript), receiver = Receiver.new(one_byte_short)
+  var sender = Sender.new(refrain), receiver = Receiver.new(one_byte_short)
   message = exchange(sender.first_message(), edit sender, edit receiver)
   expect receiver.receive(message[..message.size - 1]) fails :malformed
   expect receiver.traffic == Traffic { from_sender: 24, refused: 2, from_receiver: 1, exchanges: 1 }
 
   _ = receiver.receive(message)
-  expect receiver.is_done() and receiver.text == transcript
+  expect receiver.is_done() and receiver.text == refrain
   traffic = Traffic { from_sender: 27, refused: 2, from_receiver: 2, exchanges: 2 }
   expect receiver.traffic == traffic
   expect receiver.receive(message) fails :already_over
@@ -77,11 +75,11 @@ test "a message that's cut short is counted, and one that comes after the end is
 }
 
 test "refused bytes use up no allowance" {
-  var sender = Sender.new(transcript), receiver = Receiver.new(one_byte_short)
+  var sender = Sender.new(refrain), receiver = Receiver.new(one_byte_short)
   message = exchange(sender.first_message(), edit sender, edit receiver)
   for _ in 0..100 { expect receiver.receive([0; 1000]) fails :malformed }
   _ = receiver.receive(message)
-  expect receiver.is_done() and receiver.text == transcript
+  expect receiver.is_done() and receiver.text == refrain
   expect receiver.traffic
     == Traffic { from_sender: 100_025, refused: 100_000, from_receiver: 2, exchanges: 2 }
 }
@@ -104,7 +102,7 @@ test "a flood before every message of a long sync alters no reply" (seed: u32) {
 }
 
 test "over a sound link, nothing is refused" {
-  outcome = tinysync.sync(transcript, one_byte_short)
-  expect outcome.text == transcript
+  outcome = tinysync.sync(refrain, one_byte_short)
+  expect outcome.text == refrain
   expect outcome.traffic == Traffic { from_sender: 25, refused: 0, from_receiver: 2, exchanges: 2 }
 }
