@@ -2,6 +2,7 @@ import ./bench/samples
 import ./protocol/answers
 import ./protocol/check { Check }
 import ./protocol/vt
+import ./tests/carrier { carry, conversation_from, unmatchable_greeting }
 
 const story = "Aġviq tikitchuq Utqiaġviŋmun. Siḷa alappaaq. Aŋun sikł̣aqaqtuq. Akłaq niġiruq.\n"
 
@@ -183,8 +184,8 @@ test "a wrong repair that passes its check is caught by the checksum, and mended
   wrong = vt.restore_dropped(stale, vt.syndrome_of(corrected)) else panic("there's no repair")
   greeting = wire.Greeting { ..wire.Greeting.of(wrong), checksum: wire.checksum_of(corrected) }
   max_exchanges = each<ExchangeLimit>(no_limit, 3, 4, 5)
-  var near = Sender.new(copy corrected), far = Receiver.new(stale, Options { max_exchanges })
-  run_from(greeting.encode(), edit near, edit far)
+  var far = Receiver.new(stale, Options { max_exchanges })
+  _ = conversation_from(greeting.encode(), Sender.new(copy corrected), edit far)
   expect far.text == corrected and far.traffic.restarts == 1
   expect far.traffic.exchanges <= max_exchanges
 }
@@ -216,33 +217,29 @@ test "the traffic is what crossed the link, and the text changes only at the end
   stale = corrected.replace("ḷ", "l")
   version = each(1, 2)
   var near = Sender.new(copy corrected.bytes, version), far = Receiver.new(copy stale.bytes)
-  var message = near.first_message(), seen = Traffic {}
-  loop {
+  said = carry(near.first_message(), edit near, message => {
     expect far.text == stale.bytes and not far.is_done()
-    reply = far.receive(message)
-    seen.from_sender += message.size
-    seen.from_receiver += reply.size
-    seen.exchanges += 1
-    message = near.receive(reply) else break
+    far.receive(message)
+  })
+
+  seen = Traffic {
+    from_sender: said.sum(it => it.message.size),
+    from_receiver: said.sum(it => it.reply.size),
+    exchanges: said.size,
   }
 
   expect far.text == corrected.bytes and far.is_done()
   expect far.traffic == seen and sync(corrected, stale, version: version).traffic == seen
-  expect far.receive(message) fails :already_over
+  expect far.receive(said[said.size - 1].message) fails :already_over
   expect near.receive([0]) fails :already_over
 }
 
 test "a text that never matches its checksum is never adopted" {
   stale = story.replace("ġ", "g")
-  var near = Sender.new(copy story.bytes, each(1, 2)), far = Receiver.new(copy stale.bytes)
-  var message = near.first_message()
-  message[1] ^= 1
-  expect run_from(message, edit near, edit far) fails :checksum_mismatch
+  near = Sender.new(copy story.bytes, each(1, 2))
+  var far = Receiver.new(copy stale.bytes)
+  message = unmatchable_greeting(near)
+  expect conversation_from(message, near, edit far) fails :checksum_mismatch
   expect far.text == stale.bytes and not far.is_done()
   expect far.receive(message) fails :already_over
-}
-
-fn run_from(first: [u8], edit near: Sender, edit far: Receiver) {
-  var message = copy first
-  loop { message = near.receive(far.receive(message)) else break }
 }

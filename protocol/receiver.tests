@@ -1,13 +1,14 @@
+import ../tests/carrier { carry }
+
 test "refused bytes stop at the ceiling, and accepted ones are still counted" {
   ceiling = 1 << 55
   var sender = Sender.new(copy "aġviq".bytes), receiver = Receiver.new([])
   receiver.traffic = Traffic { from_sender: ceiling - 10, refused: ceiling - 10 }
-  var message = sender.first_message()
-  loop {
+  _ = carry(sender.first_message(), edit sender, message => {
     expect receiver.receive([1; 1000]) fails :malformed
     expect receiver.traffic.refused == ceiling
-    message = sender.receive(receiver.receive(message)) else break
-  }
+    receiver.receive(message)
+  })
 
   expect receiver.text == "aġviq".bytes
   expect receiver.traffic

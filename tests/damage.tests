@@ -1,4 +1,5 @@
-// What happens when the link, or the other end, can't be trusted.
+// What happens when the link, or the other end, can't be trusted. These tests meddle with the
+// replies as well as the messages, so they carry them by hand.
 
 import tinysync { ExchangeLimit, Options, Receiver, Sender, Traffic, Version, no_limit }
 import ../bench/samples

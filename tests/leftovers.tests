@@ -1,6 +1,7 @@
 // Syncs over a link that still holds messages from an earlier sync.
 
 import tinysync { Receiver, Sender }
+import ./carrier { conversation }
 import ./texts { numbered, twenty_slips }
 
 // The packets that are on their way to one end. From here to the tests is README.md's caller.
@@ -49,19 +50,12 @@ test "if it carries the same number, both ends report success though their texts
 }
 
 test "whatever an earlier sync left on the link, the new one goes as if it hadn't" {
-  texts = [numbered, twenty_slips, twenty_slips[1..]].map(text => copy text.bytes)
-  var earlier_sender = Sender.new(each(texts), each(1, 2))
-  var earlier_receiver = Receiver.new(each(texts))
-  var messages: List<List<u8>> = [earlier_sender.first_message()], replies = List<List<u8>>()
-  loop {
-    reply = earlier_receiver.receive(messages[replies.size])
-    replies.push(reply)
-    messages.push(earlier_sender.receive(reply) else break)
-  }
-
+  editions = [numbered, twenty_slips, twenty_slips[1..]].map(text => copy text.bytes)
+  var earlier_receiver = Receiver.new(each(editions))
+  earlier = conversation(Sender.new(each(editions), each(1, 2)), edit earlier_receiver)
   var out = Link {}, back = Link {}
-  for message in messages.last_items(each(0, 1, messages.size)) { out.send(1, message) }
-  for reply in replies.last_items(each(0, 1, replies.size)) { back.send(1, reply) }
+  for exchange in earlier.last_items(each(0, 1, earlier.size)) { out.send(1, exchange.message) }
+  for exchange in earlier.last_items(each(0, 1, earlier.size)) { back.send(1, exchange.reply) }
 
   version = each(1, 2)
   var sender = Sender.new(copy numbered.bytes, version)

@@ -2,6 +2,7 @@
 
 import tinysync { ExchangeLimit, Options, Receiver, Sender, Traffic, Version, sync }
 import ../bench/samples { Slips }
+import ./carrier { carry, conversation, unmatchable_greeting }
 import ./texts { numbered, twenty_slips }
 
 // Returns the traffic of a sync, which has to bring the text and keep to the limit.
@@ -9,16 +10,6 @@ fn traffic_within(limit: ExchangeLimit, corrected: [u8], stale: [u8], version: V
   outcome = sync(corrected, stale, Options { max_exchanges: limit }, version)
   expect outcome.text == corrected and outcome.traffic.exchanges <= limit
   outcome.traffic
-}
-
-// Returns each message and each reply.
-fn conversation(take sender: Sender, edit receiver: Receiver) -> List<List<u8>> {
-  var message = sender.first_message(), said = List<List<u8>>()
-  loop {
-    reply = receiver.receive(message)
-    said += [message, reply]
-    message = sender.receive(reply) else return said
-  }
 }
 
 test "the least limit is 3, and there's no greatest" {
@@ -90,16 +81,15 @@ test "a sync whose checksum never matches fails within the limit, and keeps the 
   stale = each(numbered, twenty_slips, "")
   var sender = Sender.new(copy numbered.bytes, each(1, 2))
   var receiver = Receiver.new(copy stale.bytes, Options { max_exchanges: limit })
-  var message = sender.first_message()
-  message[1] ^= 1
-  loop {
-    reply = receiver.receive(message) catch :checksum_mismatch { break }
-    message = sender.receive(reply) else panic("the wrong checksum was matched")
-  }
+  var last_message = List<u8>()
+  expect carry(unmatchable_greeting(sender), edit sender, message => {
+    last_message = copy message
+    receiver.receive(message)
+  }) fails :checksum_mismatch
 
-  expect message == numbered.bytes
+  expect last_message == numbered.bytes
   expect receiver.text == stale.bytes and receiver.traffic.exchanges < limit
-  expect receiver.receive(message) fails :already_over
+  expect receiver.receive(last_message) fails :already_over
 }
 
 test "every limit is kept, and one with two to spare changes no message" (
@@ -117,7 +107,7 @@ test "every limit is kept, and one with two to spare changes no message" (
   for limit in 3..=free.traffic.exchanges + 3 {
     var limited = Receiver.new(stale, Options { round_trip_cost, max_exchanges: limit })
     said = conversation(Sender.new(corrected, version), edit limited)
-    expect limited.text == corrected and said.size <= 2 * limit
+    expect limited.text == corrected and said.size <= limit
     if limit >= free.traffic.exchanges + 2 { expect said == usual }
   }
 }

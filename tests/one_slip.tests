@@ -4,6 +4,7 @@ import tinysync { Options, Receiver, Sender, Traffic, sync }
 import ../bench/samples
 import ../protocol/vt
 import ../protocol/wire { Greeting, checksum_of }
+import ./carrier { conversation_from }
 import ./texts { one_byte_short, refrain, verse }
 
 fn with_line_500(right: Str, wrong: Str) -> List<u8> {
@@ -87,11 +88,7 @@ test "a syndrome's wrong repair isn't taken, even if it passes the greeting's ch
   stale = concat([corrected[..100], "??", corrected[103..]])
   wrong = vt.restore_dropped(stale, vt.syndrome_of(corrected)) else panic("there's no repair")
   greeting = Greeting { ..Greeting.of(wrong, 2), checksum: checksum_of(corrected) }
-  var sender = Sender.new(copy corrected, version: 2), receiver = Receiver.new(stale)
-  var message = greeting.encode()
-  loop {
-    message = sender.receive(receiver.receive(message)) else break
-  }
-
+  var receiver = Receiver.new(stale)
+  _ = conversation_from(greeting.encode(), Sender.new(copy corrected, version: 2), edit receiver)
   expect receiver.text == corrected and receiver.traffic.restarts == 0
 }

@@ -2,18 +2,17 @@
 
 import tinysync { Receiver, Sender, Traffic }
 import ../bench/samples
+import ./carrier { carry, unmatchable_greeting }
 import ./texts { one_byte_short, refrain }
 
 fn exchange(message: [u8], edit sender: Sender, edit receiver: Receiver) -> List<u8> {
   sender.receive(receiver.receive(message)) else panic("the sync ended early")
 }
 
-// Flips a bit of the greeting's checksum, so that no draft can match it. Runs the first three
-// exchanges, and returns the fourth message, which is the whole text.
+// Runs a sync that can't succeed up to its fourth message, the whole text, and returns that.
 fn last_message_after_flip(edit receiver: Receiver) -> List<u8> {
   var sender = Sender.new(refrain)
-  var message = sender.first_message()
-  message[1] ^= 1
+  var message = unmatchable_greeting(sender)
   for _ in 0..3 { message = exchange(message, edit sender, edit receiver) }
   message
 }
@@ -90,13 +89,12 @@ test "a flood before every message of a long sync alters no reply" (seed: u32) {
   flood = List.filled(10 * corrected.size, u8(0))
   var sender = Sender.new(corrected, each(1, 2))
   var quiet = Receiver.new(stale), flooded = Receiver.new(stale)
-  var message = sender.first_message()
-  loop {
+  _ = carry(sender.first_message(), edit sender, message => {
     expect flooded.receive(flood) fails :malformed | :unknown_version(0)
     reply = quiet.receive(message)
     expect flooded.receive(message) == reply
-    message = sender.receive(reply) else break
-  }
+    reply
+  })
 
   expect flooded.is_done() and flooded.text == corrected
 }

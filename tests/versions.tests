@@ -2,33 +2,25 @@
 
 import codec
 import tinysync { Problem, Receiver, Sender, Traffic }
+import ./carrier { conversation, conversation_from, unmatchable_greeting }
 import ./texts { one_byte_short, refrain }
 
-// Returns each message and each reply, in hex.
-fn run_from(first: [u8], edit sender: Sender, edit receiver: Receiver) -> List<Text> {
-  var message = copy first, said = List<Text>()
-  loop {
-    reply = receiver.receive(message)
-    said += [codec.hex(message), codec.hex(reply)]
-    message = sender.receive(reply) else return said
-  }
-}
-
 test "unasked, both ends speak version 1 as they always have" {
-  var sender = Sender.new(refrain), receiver = Receiver.new(one_byte_short)
+  var receiver = Receiver.new(one_byte_short)
   expect receiver.version is none
-  expect run_from(sender.first_message(), edit sender, edit receiver)
-    == ["01d55230d7378b0305b3db54bd1e1ae8ced923f8d201", "11", "40dc05", "04"]
+  said = conversation(Sender.new(refrain), edit receiver)
+  expect said.map(it => (codec.hex(it.message), codec.hex(it.reply)))
+    == [("01d55230d7378b0305b3db54bd1e1ae8ced923f8d201", "11"), ("40dc05", "04")]
   expect receiver.text == refrain and receiver.version == 1
   expect receiver.traffic == Traffic { from_sender: 25, from_receiver: 2, exchanges: 2 }
 }
 
 test "a receiver speaks the version that it's greeted in" {
   version = each(1, 2)
-  var sender = Sender.new(refrain, version)
+  sender = Sender.new(refrain, version)
   var receiver = Receiver.new(each(refrain, one_byte_short, []))
   expect sender.first_message()[0] == version
-  _ = run_from(sender.first_message(), edit sender, edit receiver)
+  _ = conversation(sender, edit receiver)
   expect receiver.text == refrain and receiver.version == version
 }
 
@@ -39,8 +31,7 @@ test "a first message that's refused sets no version, and a version 1 sender can
   expect receiver.receive(greeting[..5]) fails :malformed
   expect receiver.version is none
 
-  var sender = Sender.new(refrain, version: 1)
-  _ = run_from(sender.first_message(), edit sender, edit receiver)
+  _ = conversation(Sender.new(refrain, version: 1), edit receiver)
   expect receiver.is_done() and receiver.text == refrain and receiver.version == 1
   expect receiver.traffic
     == Traffic { from_sender: 52, refused: 27, from_receiver: 2, exchanges: 2 }
@@ -48,10 +39,10 @@ test "a first message that's refused sets no version, and a version 1 sender can
 
 test "the version lasts through both restarts, and after a failure" {
   version = each(1, 2)
-  var sender = Sender.new(refrain, version), receiver = Receiver.new(one_byte_short)
-  var greeting = sender.first_message()
-  greeting[1] ^= 1
-  expect run_from(greeting, edit sender, edit receiver) fails :checksum_mismatch
+  sender = Sender.new(refrain, version)
+  var receiver = Receiver.new(one_byte_short)
+  greeting = unmatchable_greeting(sender)
+  expect conversation_from(greeting, sender, edit receiver) fails :checksum_mismatch
   expect receiver.traffic.restarts == 2 and receiver.version == version
 
   other = Sender.new(refrain, 3 - version).first_message()
