@@ -2,7 +2,7 @@
 // happen to line up with the gaps, so this tries many sizes, each a twentieth more than the last.
 
 import random
-import tinysync
+import ../bench/costs { price_of, traffic_of }
 import ../bench/samples { Flaw, Mistake }
 
 const sync_count = 3
@@ -37,9 +37,7 @@ fn percentage(texts: [List<u8>], flaw: Flaw, gap: Int, wander: Int) -> Int {
     places = List.filled_by(corrected.size / gap, i => gap * i + gap / 2 + rng.below(wander))
     stale = samples.flawed(corrected, places, flaw)
     for version in 1..=2 {
-      outcome = tinysync.sync(corrected, stale, version: version)
-      if outcome.text != corrected { panic("the texts differ after a sync") }
-      prices[version - 1] += outcome.traffic.total() + 64 * outcome.traffic.exchanges
+      prices[version - 1] += price_of(traffic_of(corrected, stale, version))
     }
   }
 

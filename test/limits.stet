@@ -2,6 +2,7 @@
 // trips are costly, so some of these syncs need the exchange that's kept for the whole text.
 
 import tinysync { Options }
+import ../bench/costs { traffic_of }
 import ../bench/samples
 
 fn main() -> u8 {
@@ -10,12 +11,9 @@ fn main() -> u8 {
     corrected = samples.transcript(seed, 10_000_000)
     stale = samples.misspelled(corrected, seed, 10_000, :mixed)
     for max_exchanges in 3..=8 {
-      outcome = tinysync.sync(corrected, stale, Options { round_trip_cost: 20_000, max_exchanges })
-      if outcome.text != corrected { panic("the texts differ after a sync") }
-      if outcome.traffic.exchanges > max_exchanges { panic("a sync went past its limit") }
-      if outcome.traffic.exchanges == max_exchanges and outcome.traffic.restarts > 0 {
-        restarted += 1
-      }
+      options = Options { round_trip_cost: 20_000, max_exchanges }
+      traffic = traffic_of(corrected, stale, 1, options)
+      if traffic.exchanges == max_exchanges and traffic.restarts > 0 { restarted += 1 }
     }
   }
 

@@ -1,6 +1,7 @@
 // Counts how often version 2 restarts when round trips are costly, and so splits have many parts.
 
 import tinysync { Options }
+import ../bench/costs { traffic_of }
 import ../bench/samples
 
 const sync_count = 400
@@ -10,9 +11,8 @@ fn main() -> u8 {
   for seed in 0..sync_count {
     corrected = samples.transcript(seed, 1_000_000)
     stale = samples.misspelled(corrected, seed, 1000, samples.Slips.all[seed % 3])
-    outcome = tinysync.sync(corrected, stale, Options { round_trip_cost: 20_000 }, version: 2)
-    if outcome.text != corrected { panic("the texts differ after a sync") }
-    if outcome.traffic.restarts > 0 { restarted += 1 }
+    traffic = traffic_of(corrected, stale, 2, Options { round_trip_cost: 20_000 })
+    if traffic.restarts > 0 { restarted += 1 }
   }
 
   Console.print("{restarted} of {sync_count} syncs restarted")

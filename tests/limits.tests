@@ -1,21 +1,16 @@
 // Syncs with a limit on exchanges.
 
-import tinysync { ExchangeLimit, Options, Receiver, Sender, Traffic, Version, sync }
+import tinysync { ExchangeLimit, Options, Receiver, Sender, sync }
+import ../bench/costs { traffic_of }
 import ../bench/samples { Slips }
 import ./carrier { carry, conversation, unmatchable_greeting }
 import ./texts { numbered, twenty_slips }
 
-// Returns the traffic of a sync, which has to bring the text and keep to the limit.
-fn traffic_within(limit: ExchangeLimit, corrected: [u8], stale: [u8], version: Version) -> Traffic {
-  outcome = sync(corrected, stale, Options { max_exchanges: limit }, version)
-  expect outcome.text == corrected and outcome.traffic.exchanges <= limit
-  outcome.traffic
-}
-
 test "the least limit is 3, and there's no greatest" {
   expect ExchangeLimit.of(each(Int.min_value(), -1, 0, 1, 2)) is none
   expect ExchangeLimit.of(3) == 3
-  expect traffic_within(Int.max_value(), numbered, twenty_slips, 1).exchanges == 8
+  greatest = Options { max_exchanges: Int.max_value() }
+  expect traffic_of(numbered, twenty_slips, 1, greatest).exchanges == 8
 }
 
 test "leaving the limit out means no limit" {
@@ -35,19 +30,20 @@ test "twenty slips take eight exchanges, and a limit of ten changes no message" 
 
 test "a lower limit is paid for in bytes" {
   (version, limit, most_bytes) = each((1, 7, 2200), (1, 6, 5700), (1, 3, 32_000), (2, 3, 32_000))
-  expect traffic_within(limit, numbered, twenty_slips, version).total() <= most_bytes
+  traffic = traffic_of(numbered, twenty_slips, version, Options { max_exchanges: limit })
+  expect traffic.total() <= most_bytes
 }
 
 test "a limit of four leaves room to narrow down a wrong word" {
   stale = numbered.replace("500. aġviq aŋun iqaluk", "500. aġviq aŋun qimmiqpaitlu")
   version = each(1, 2)
   expect sync(numbered, stale, version: version).traffic.exchanges == 5
-  expect traffic_within(4, numbered, stale, version).total() <= 2100
+  expect traffic_of(numbered, stale, version, Options { max_exchanges: 4 }).total() <= 2100
 }
 
 test "the least limit costs nothing if the receiver has all of the text, or none of it" {
   (stale, exchanges, bytes) = each((numbered, 1, 23), ("", 2, 31_917))
-  traffic = traffic_within(3, numbered, stale, each(1, 2))
+  traffic = traffic_of(numbered, stale, each(1, 2), Options { max_exchanges: 3 })
   expect traffic.exchanges == exchanges and traffic.total() == bytes
 }
 
@@ -66,13 +62,13 @@ test "a refused message uses up none of the limit" {
 test "under the least limit, a lone slip is still mended from a checksum" {
   (version, wrong) = each((1, "aġvq"), (1, "aġviiq"), (2, "aġvq"), (2, "agviq"), (2, "aġvik"))
   stale = numbered.replace("500. aġviq", "500. {wrong}")
-  traffic = traffic_within(3, numbered, stale, version)
+  traffic = traffic_of(numbered, stale, version, Options { max_exchanges: 3 })
   expect traffic.exchanges == 2 and traffic.total() <= 48
 }
 
 test "slips that only seem to be one leave time to send the whole text" {
   stale = numbered.replace("100. aġ", "100. a").replace("900. aġ", "900. aaġ")
-  traffic = traffic_within(3, numbered, stale, each(1, 2))
+  traffic = traffic_of(numbered, stale, each(1, 2), Options { max_exchanges: 3 })
   expect traffic.exchanges == 3 and traffic.total() <= numbered.size + 48
 }
 

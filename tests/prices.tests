@@ -1,13 +1,7 @@
 // What version 2 costs beside version 1. A sync's price is its bytes, and 64 for each exchange.
 
-import tinysync { Version, sync }
+import ../bench/costs { price_of, traffic_of }
 import ../bench/samples { Flaw, Mistake }
-
-fn price(corrected: [u8], stale: [u8], version: Version) -> Int {
-  outcome = sync(corrected, stale, version: version)
-  expect outcome.text == corrected
-  outcome.traffic.total() + 64 * outcome.traffic.exchanges
-}
 
 // Returns version 2's price for 20 transcripts as a percentage of version 1's, rounded up.
 fn percentage(size: Size, spoil: fn([u8], Int) -> List<u8>) -> Int {
@@ -15,8 +9,8 @@ fn percentage(size: Size, spoil: fn([u8], Int) -> List<u8>) -> Int {
   for seed in 0..20 {
     corrected = samples.transcript(seed, size)
     stale = spoil(corrected, seed)
-    old_price += price(corrected, stale, 1)
-    new_price += price(corrected, stale, 2)
+    old_price += price_of(traffic_of(corrected, stale, 1))
+    new_price += price_of(traffic_of(corrected, stale, 2))
   }
 
   (100 * new_price).ceil_div(old_price)
@@ -48,7 +42,7 @@ test "a correction in every 25th line is within version 2's limits" {
   (word, most) = each(("aġvq", 2034), ("aġviiq", 1863), ("agviq", 7801), ("aġvik", 7319))
   corrected = samples.numbered_lines(3200)
   stale = samples.respelled(corrected, 25, word)
-  expect corrected.size == 104_493 and price(corrected, stale, 2) <= most
+  expect corrected.size == 104_493 and price_of(traffic_of(corrected, stale, 2)) <= most
 }
 
 test "a dropped or extra byte at every 1,000th place costs at most half more" {

@@ -1,19 +1,14 @@
 // What it costs to sync a text that has the same story in it more than once.
 
 import random { Rng }
-import tinysync { Version, sync }
+import tinysync { Version }
+import ../bench/costs { traffic_of }
 import ../bench/samples { transcript }
-
-fn bytes_for(corrected: [u8], stale: [u8], version: Version) -> Int {
-  outcome = sync(corrected, stale, version: version)
-  expect outcome.text == corrected
-  outcome.traffic.total()
-}
 
 test "a title and a closing note around a story that's there twice cost little" {
   stale = transcript(0, 50_000) + transcript(0, 50_000)
   corrected = transcript(2, 100) + stale + transcript(3, 100)
-  expect bytes_for(corrected, stale, each(1, 2)) <= 1000
+  expect traffic_of(corrected, stale, each(1, 2)).total() <= 1000
 }
 
 // In an outline, A is the story, t a title and n a note.
@@ -30,7 +25,7 @@ test "they nearly always do, whether they're added or deleted" {
   version = each(1, 2)
   costs = List.filled_by(100, seed => {
     story = transcript(seed, 50_000)
-    bytes_for(text_of(corrected, story, seed), text_of(stale, story, seed), version)
+    traffic_of(text_of(corrected, story, seed), text_of(stale, story, seed), version).total()
   })
 
   expect costs.count(bytes => bytes <= 3000) >= 95
@@ -58,7 +53,7 @@ fn bytes_for_stories(story_seeds: [Int], seed: Int, version: Version) -> Int {
   stories = story_seeds.map(it => transcript(it, size))
   corrected = edition(stories[..1 + rng.below(3)], edit rng)
   stale = edition(stories[..2 + rng.below(2)], edit rng)
-  bytes_for(corrected, stale, version)
+  traffic_of(corrected, stale, version).total()
 }
 
 test "whatever has changed, a story two or three times costs about what different stories do" {
