@@ -37,13 +37,13 @@ test "a text of 42 bytes is long enough to be repaired, and one of 20 is sent wh
 
 test "scattered corrections are mended" (seed: u32, size: u16, count: u8) {
   corrected = samples.transcript(seed, size / 4)
-  stale = samples.misspelled(corrected, seed, count, each(samples.Slips.all))
+  stale = samples.spoiled(corrected, seed, count, each(samples.random_flaws))
   expect sync(corrected, stale, version: each(1, 2)).text == corrected
 }
 
 test "a correction costs tens of bytes, and all of them share a few round trips" {
   corrected = samples.transcript(1, 100_000)
-  stale = samples.misspelled(corrected, 1, 100, each(samples.Slips.all))
+  stale = samples.spoiled(corrected, 1, 100, each(samples.random_flaws))
 
   // Version 2 may spend an exchange on finding that the whole text is more than one slip off.
   (version, most_exchanges) = each((1, 10), (2, 11))
@@ -54,11 +54,11 @@ test "a correction costs tens of bytes, and all of them share a few round trips"
 
 test "at the default cost, a sync seldom needs a restart" {
   corrected = samples.transcript(1, 10_000)
-  slips = each(samples.Slips.all)
+  flaw = each(samples.random_flaws)
   version = each(1, 2)
   var restarts = 0
   for seed in 0..300 {
-    stale = samples.misspelled(corrected, seed, 100, slips)
+    stale = samples.spoiled(corrected, seed, 100, flaw)
     restarts += sync(corrected, stale, version: version).traffic.restarts
   }
 
@@ -69,7 +69,8 @@ test "no sync costs much more than sending the text" {
   size = each(0, 1, 30, 200, 3000, 30_000)
   corrected = samples.transcript(1, size)
   gap = each(2, 8, 16, 24, 32, 64)
-  stale = each(samples.misspelled(corrected, 1, size / gap, :mixed), samples.transcript(gap, size))
+  stale =
+    each(samples.spoiled(corrected, 1, size / gap, :random_run), samples.transcript(gap, size))
   outcome = sync(corrected, stale, Options { round_trip_cost: each(0, 64) }, each(1, 2))
   expect outcome.text == corrected
   expect outcome.traffic.total() <= size + size / 4 + 100
@@ -115,7 +116,7 @@ test "a passage that's added, removed or moved costs about its own size at most"
 // In each of these, a stock phrase once passed for an anchor, and doubled the traffic or worse.
 test "repeated phrases don't lead the anchors astray" {
   crowded = samples.transcript(167, 100_000)
-  expect sync(crowded, samples.misspelled(crowded, 167, 2000, :bytes)).traffic.total() <= 32_000
+  expect sync(crowded, samples.spoiled(crowded, 167, 2000, :random_byte)).traffic.total() <= 32_000
   moved = samples.transcript(14, 100_000)
   expect sync(moved, concat([moved[80_000..], moved[..80_000]])).traffic.total() <= 21_000
   grown = samples.transcript(186, 100_000)
@@ -137,7 +138,7 @@ test "an empty text is sent as an empty message, which the link has to carry" {
 
 test "costlier round trips mean fewer of them" {
   corrected = samples.transcript(1, 100_000)
-  stale = samples.misspelled(corrected, 1, 20, :mixed)
+  stale = samples.spoiled(corrected, 1, 20, :random_run)
   usual = sync(corrected, stale).traffic
   hurried = sync(corrected, stale, Options { round_trip_cost: 2000 }).traffic
   expect hurried.exchanges <= 5 < usual.exchanges and usual.total() < hurried.total()

@@ -7,22 +7,15 @@ fn main() {
   Console.print("{"case".pad_end(44)}version       bytes  of text  exchanges  restarts       ms")
   for (size, count) in [(10_000, 10), (100_000, 1), (100_000, 100), (100_000, 2000)] {
     corrected = samples.transcript(1, size)
-    for slips in samples.Slips.all {
-      stale = samples.misspelled(corrected, 1, count, slips)
-      measure("{size / 1000} KB, {count} slips of {slips}", corrected, stale)
-    }
+    for flaw in samples.random_flaws { measure_flaws("{size / 1000} KB", corrected, count, flaw) }
   }
 
   text = samples.transcript(1, 100_000)
   other = samples.transcript(2, 100_000)
-  for mistake in samples.Mistake.all {
-    measure("100 KB, 100 letters {mistake}", text, samples.mistaken(text, 1, 100, mistake))
-  }
+  for flaw in samples.wrong_letters { measure_flaws("100 KB", text, 100, flaw) }
 
   short = samples.transcript(1, 30_000)
-  for count in [1, 300] {
-    measure("30 KB, {count} letters plain", short, samples.mistaken(short, 1, count, :plain))
-  }
+  for count in [1, 300] { measure_flaws("30 KB", short, count, :plain_for_special) }
 
   measure("100 KB, identical", text, text)
   measure("100 KB, unrelated", text, other)
@@ -34,22 +27,30 @@ fn main() {
 
   numbered = samples.numbered_lines(1000)
   measure_limits("32 KB, 20 letters plain", numbered, samples.respelled(numbered, 50, "agviq"))
-  measure_limits("100 KB, 100 letters plain", text, samples.mistaken(text, 1, 100, :plain))
+  measure_limits(
+    "100 KB, 100 letters plain",
+    text,
+    samples.spoiled(text, 1, 100, :plain_for_special),
+  )
 
   large = samples.transcript(1, 100_000_000)
   measure("100 MB, identical", large, large)
   measure("100 MB, unrelated", large, samples.transcript(2, large.size))
   for count in [1, 100_000] {
-    measure("100 MB, {count} slips of bytes", large, samples.misspelled(large, 1, count, :bytes))
-    measure("100 MB, {count} letters plain", large, samples.mistaken(large, 1, count, :plain))
+    measure_flaws("100 MB", large, count, :random_byte)
+    measure_flaws("100 MB", large, count, :plain_for_special)
   }
+}
+
+fn measure_flaws(name: Str, text: [u8], count: Size, flaw: samples.Flaw) {
+  measure("{name}, {count} of {flaw}", text, samples.spoiled(text, 1, count, flaw))
 }
 
 fn measure_regular_texts() {
   text = samples.transcript(1, 128_000)
   places = List.filled_by(128, i => 1000 * i + 500)
-  measure("128 KB, 128 bytes dropped evenly", text, samples.flawed(text, places, :dropped_byte))
-  plain = samples.flawed(text, places, :wrong_letter(:plain))
+  measure("128 KB, 128 bytes dropped evenly", text, samples.spoiled_at(text, places, :dropped_byte))
+  plain = samples.spoiled_at(text, places, :plain_for_special)
   measure("128 KB, 128 letters plain, evenly", text, plain)
 
   for count in [2, 20] {

@@ -61,36 +61,33 @@ pub fn respelled(lines: Str, step: Size, spelling: Str) -> Text {
   text
 }
 
-// `bytes` drops or adds one byte. `letters` writes one byte for two, as g for ġ does, or the other
-// way round. `mixed` is any change of up to three bytes.
-pub type Slips = bytes | letters | mixed
+// A way to spoil a text at one place.
+pub type Flaw =
+  // These draw what they drop and add at random.
+  | random_byte         // One byte is dropped or added.
+  | random_one_for_two  // One byte stands for two, or two for one.
+  | random_run          // Up to three bytes stand for up to three.
 
-// Returns the text with up to `count` slips, at random places.
-pub fn misspelled(text: [u8], seed: Int, count: Size, slips: Slips) -> List<u8> {
-  var rng = random.stream(seed, 1)
-  places = List.filled_by(count, _ => rng.below(text.size + 1)).sorted()
-  var stale = List<u8>(), from = 0
-  for at in places {
-    if at < from { continue }
-    coin = rng.below(2)
-    (dropped, added) = match slips {
-      :bytes => (coin, 1 - coin)
-      :letters => (1 + coin, 2 - coin)
-      :mixed => (rng.below(4), rng.below(4))
-    }
+  // These always do the same.
+  | dropped_byte
+  | extra_byte
 
-    stale.extend(text[from..at])
-    for _ in 0..added { stale.push(u8(rng.between('a', 'z'))) }
-    from = min(at + dropped, text.size)
-  }
+  // These are the commonest wrong letters. Each comes at the first chance after its place.
+  | plain_for_special
+  | k_or_q  // Either stands for the other.
+  | dropped_special_letter
+  | swapped_bytes
 
-  stale.extend(text[from..])
-  stale
-}
+pub const random_flaws: List<Flaw> = [:random_byte, :random_one_for_two, :random_run]
 
-// The commonest wrong letters: a plain letter for a special one, k for q or q for k, a special
-// letter that's dropped, and two neighboring bytes that are swapped.
-pub type Mistake = plain | k_or_q | dropped | swapped
+pub const wrong_letters: List<Flaw> = [
+  :plain_for_special,
+  :k_or_q,
+  :dropped_special_letter,
+  :swapped_bytes,
+]
+
+pub type RandomFlaw = Flaw where random_flaws.has(it)
 
 const specials: List<(Text, Text)> = [
   ("ġ", "g"),
@@ -101,25 +98,30 @@ const specials: List<(Text, Text)> = [
   ("ŋ", "n"),
 ]
 
-// Returns the text with up to `count` mistakes, each at the first chance after a random place.
-pub fn mistaken(text: [u8], seed: Int, count: Size, mistake: Mistake) -> List<u8> {
-  var rng = random.stream(seed, 2)
+// Returns the text with up to `count` flaws, at random places.
+pub fn spoiled(text: [u8], seed: Int, count: Size, flaw: Flaw) -> List<u8> {
+  // The figures in the tests and in README.md depend on which stream each flaw has.
+  var rng = random.stream(seed, if random_flaws.has(flaw) { 1 } else { 2 })
   places = List.filled_by(count, _ => rng.below(text.size + 1)).sorted()
-  flawed(text, places, :wrong_letter(mistake))
+  with_flaws(text, places, flaw, edit rng)
 }
 
-// A wrong letter comes at the first chance after its place.
-pub type Flaw = dropped_byte | extra_byte | wrong_letter(Mistake)
-
 // Returns the text with a flaw at each of these places, which are in order.
-pub fn flawed(text: [u8], places: [Int], flaw: Flaw) -> List<u8> {
+pub fn spoiled_at(text: [u8], places: [Int], flaw: Flaw) -> List<u8> {
+  var rng = random.new(0)
+  with_flaws(text, places, flaw, edit rng)
+}
+
+// If a place falls within the last flaw, a random flaw is left out, and any other comes after it.
+fn with_flaws(text: [u8], places: [Int], flaw: Flaw, edit rng: Rng) -> List<u8> {
   var stale = List<u8>(), from = 0
   for place in places {
-    for at in max(place, from)..text.size {
-      (right_size, wrong) = flaw_at(text[at..], flaw) else continue
+    if place < from and random_flaws.has(flaw) { continue }
+    for at in max(place, from)..=text.size {
+      (right_size, wrong) = flaw_at(text[at..], flaw, edit rng) else continue
       stale.extend(text[from..at])
       stale.extend(wrong)
-      from = at + right_size
+      from = min(at + right_size, text.size)
       break
     }
   }
@@ -128,32 +130,38 @@ pub fn flawed(text: [u8], places: [Int], flaw: Flaw) -> List<u8> {
   stale
 }
 
-fn flaw_at(rest: [u8], flaw: Flaw) -> (Size, List<u8>)? {
-  match flaw {
-    :dropped_byte => (1, [])
-    :extra_byte => (0, ['a'])
-    :wrong_letter(mistake) => mistake_at(rest, mistake)
+// Returns how many of the first bytes the flaw takes and what it writes for them, or none if it
+// can't come here.
+fn flaw_at(rest: [u8], flaw: Flaw, edit rng: Rng) -> (Size, List<u8>)? {
+  match (flaw, rest) {
+    (:random_byte, _) => {
+      dropped = rng.below(2)
+      (dropped, random_letters(1 - dropped, edit rng))
+    }
+    (:random_one_for_two, _) => {
+      dropped = 1 + rng.below(2)
+      (dropped, random_letters(3 - dropped, edit rng))
+    }
+    (:random_run, _) => {
+      _ = rng.below(2)  // Without this draw, each seed would give another text.
+      (dropped, added) = (rng.below(4), rng.below(4))
+      (dropped, random_letters(added, edit rng))
+    }
+    (:dropped_byte, [_, ..]) => (1, [])
+    (:extra_byte, [_, ..]) => (0, ['a'])
+    (:plain_for_special | :dropped_special_letter, _) => {
+      (special, plain) = try specials.first_where(it => rest.starts_with(it.0))
+      (special.size, if flaw is :plain_for_special { copy plain.bytes } else { List<u8>() })
+    }
+    (:k_or_q, ['k', ..]) => (1, ['q'])
+    (:k_or_q, ['q', ..]) => (1, ['k'])
+    (:swapped_bytes, [first, second, ..]) if first != second => (2, [second, first])
+    (:dropped_byte | :extra_byte | :k_or_q | :swapped_bytes, _) => none
   }
 }
 
-// Returns how many of the first bytes the mistake takes, and what it writes for them.
-fn mistake_at(rest: [u8], mistake: Mistake) -> (Size, List<u8>)? {
-  match mistake {
-    :plain | :dropped => {
-      (special, plain) = try specials.first_where(it => rest.starts_with(it.0))
-      (special.size, if mistake is :plain { copy plain.bytes } else { List<u8>() })
-    }
-    :k_or_q => match rest {
-      ['k', ..] => (1, ['q'])
-      ['q', ..] => (1, ['k'])
-      else => none
-    }
-    :swapped => if rest is [first, second, ..] and first != second {
-      (2, [second, first])
-    } else {
-      none
-    }
-  }
+fn random_letters(count: Size, edit rng: Rng) -> List<u8> {
+  List.filled_by(count, _ => u8(rng.between('a', 'z')))
 }
 
 pub type Markup = plain | elan | timed_elan | tagged | json | subtitles

@@ -3,17 +3,17 @@
 
 import random
 import ../bench/costs { price_of, traffic_of }
-import ../bench/samples { Flaw, Mistake }
+import ../bench/samples { Flaw }
 
 const sync_count = 3
 
 fn main() -> u8 {
-  flaws = [Flaw.dropped_byte, :extra_byte] + Mistake.all.map(it => Flaw.wrong_letter(it))
+  flaws = [Flaw.dropped_byte, :extra_byte] + samples.wrong_letters
   var size = 100_000, too_dear = 0
   while size <= 1_200_000 {
     texts = List.filled_by(sync_count, seed => samples.transcript(seed, size))
     for flaw in flaws {
-      limit = if flaw is :wrong_letter(_) { 75 } else { 150 }
+      limit = if samples.wrong_letters.has(flaw) { 75 } else { 150 }
       for (gap, wander) in [(800, 1), (1000, 1), (1000, 1000), (1200, 100)] {
         share = percentage(texts, flaw, gap, wander)
         if share <= limit { continue }
@@ -35,7 +35,7 @@ fn percentage(texts: [List<u8>], flaw: Flaw, gap: Int, wander: Int) -> Int {
   var prices = [0, 0], rng = random.new(gap)
   for corrected in texts {
     places = List.filled_by(corrected.size / gap, i => gap * i + gap / 2 + rng.below(wander))
-    stale = samples.flawed(corrected, places, flaw)
+    stale = samples.spoiled_at(corrected, places, flaw)
     for version in 1..=2 {
       prices[version - 1] += price_of(traffic_of(corrected, stale, version))
     }

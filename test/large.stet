@@ -6,11 +6,11 @@ import ../bench/samples
 fn main() -> u8 {
   corrected = samples.transcript(1, 20_000_000)
   passes = [
-    costs_at_most([30, 48], corrected, samples.misspelled(corrected, 1, 1, :bytes)),
+    costs_at_most([30, 48], corrected, samples.spoiled(corrected, 1, 1, :random_byte)),
     costs_at_most(
       [1_200_000, 600_000],
       corrected,
-      samples.misspelled(corrected, 1, 20_000, :mixed),
+      samples.spoiled(corrected, 1, 20_000, :random_run),
     ),
     costs_at_most([20_200_000, 20_200_000], corrected, samples.transcript(2, corrected.size)),
   ]

@@ -9,7 +9,7 @@ fn main() -> u8 {
   var restarted = 0
   for seed in 0..10 {
     corrected = samples.transcript(seed, 10_000_000)
-    stale = samples.misspelled(corrected, seed, 10_000, :mixed)
+    stale = samples.spoiled(corrected, seed, 10_000, :random_run)
     for max_exchanges in 3..=8 {
       options = Options { round_trip_cost: 20_000, max_exchanges }
       traffic = traffic_of(corrected, stale, 1, options)

@@ -10,7 +10,7 @@ fn main() -> u8 {
   var restarted = 0
   for seed in 0..sync_count {
     corrected = samples.transcript(seed, 1_000_000)
-    stale = samples.misspelled(corrected, seed, 1000, samples.Slips.all[seed % 3])
+    stale = samples.spoiled(corrected, seed, 1000, samples.random_flaws[seed % 3])
     traffic = traffic_of(corrected, stale, 2, Options { round_trip_cost: 20_000 })
     if traffic.restarts > 0 { restarted += 1 }
   }

@@ -88,7 +88,7 @@ test "a flip in the next-to-last exchange of a limit is mended in the last" {
 
 test "after refusing a message, each end still accepts the real one" {
   corrected = samples.transcript(3, 5000)
-  stale = samples.misspelled(corrected, 3, 10, :mixed)
+  stale = samples.spoiled(corrected, 3, 10, :random_run)
   version = each(1, 2)
   var sender = Sender.new(corrected, version), receiver = Receiver.new(stale)
   var message = sender.first_message(), refused = 0
@@ -133,7 +133,7 @@ fn Metered.deliver(edit self, message: [u8]) -> List<u8>? {
 // Each message is sent until it gets a reply. A wrong checksum makes the sync end in a mismatch.
 test "the traffic is what a meter on the link shows, whatever arrives" (harms: List<Harm?>) {
   corrected = samples.transcript(3, 600)
-  stale = samples.misspelled(corrected, 3, 3, :mixed)
+  stale = samples.spoiled(corrected, 3, 3, :random_run)
   var sender = Sender.new(corrected, each(1, 2)), link = Metered { receiver: Receiver.new(stale) }
   var message = sender.first_message(), last_message = List<u8>()
   message[1] ^= each(0, 1)

@@ -19,7 +19,7 @@ test "under a limit of 4, a text that only seems one slip off is sent whole, eve
 
 test "a restart under a limit can carry the text twice" {
   corrected = transcript(21, 100_000)
-  stale = samples.misspelled(corrected, 21, 100, :mixed)
+  stale = samples.spoiled(corrected, 21, 100, :random_run)
   options = Options { round_trip_cost: 1000, max_exchanges: 4 }
   expect_cost(traffic_of(corrected, stale, 1, options), 143_832, 4, restarts: 1)
 }

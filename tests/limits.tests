@@ -2,7 +2,7 @@
 
 import tinysync { ExchangeLimit, Options, Receiver, Sender, sync }
 import ../bench/costs { traffic_of }
-import ../bench/samples { Slips }
+import ../bench/samples { RandomFlaw }
 import ./carrier { carry, conversation, unmatchable_greeting }
 import ./texts { numbered, twenty_slips }
 
@@ -92,10 +92,10 @@ test "every limit is kept, and one with two to spare changes no message" (
   seed: u32,
   size: u16,
   count: u8,
-  slips: Slips,
+  flaw: RandomFlaw,
 ) {
   corrected = samples.transcript(seed, size / 16)
-  stale = samples.misspelled(corrected, seed, count / 4, slips)
+  stale = samples.spoiled(corrected, seed, count / 4, flaw)
   version = each(1, 2)
   round_trip_cost = each<u32>(0, 64, 2000)
   var free = Receiver.new(stale, Options { round_trip_cost })

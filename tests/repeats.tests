@@ -36,7 +36,7 @@ fn edition(stories: [List<u8>], edit rng: Rng) -> List<u8> {
   var text = remark(edit rng)
   for story in stories {
     slip_count = rng.below(2) * rng.below(story.size / 500)
-    text += samples.misspelled(story, rng.below(1000), slip_count, :mixed) + remark(edit rng)
+    text += samples.spoiled(story, rng.below(1000), slip_count, :random_run) + remark(edit rng)
   }
 
   text

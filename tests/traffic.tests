@@ -85,7 +85,7 @@ test "refused bytes use up no allowance" {
 
 test "a flood before every message of a long sync alters no reply" (seed: u32) {
   corrected = samples.transcript(seed, 3000)
-  stale = samples.misspelled(corrected, seed, 20, :mixed)
+  stale = samples.spoiled(corrected, seed, 20, :random_run)
   flood = List.filled(10 * corrected.size, u8(0))
   var sender = Sender.new(corrected, each(1, 2))
   var quiet = Receiver.new(stale), flooded = Receiver.new(stale)
