@@ -285,5 +285,12 @@ Whatever messages arrive, however damaged or hostile:
   message takes, or on the working memory beyond the texts above.
 - The SHA-256 that std gives is the standard one, by one known value.
 
-The message formats are described at the top of wire.stet, questions.stet and answers.stet, in
-protocol/, and the residue in slips.stet.
+## Where things are
+| Path | What it has |
+|-|-|
+| tinysync.stet | This is all that callers see, with the claims about a whole sync. |
+| protocol/ | These are the two ends. The message formats are described at the top of wire.stet, questions.stet and answers.stet, and the residue in slips.stet. A module's own tests are beside it. |
+| tests/ | These test whole syncs, a subject to a file, and `stet test` runs them. They share the texts in texts.tests and the loop in carrier.tests. |
+| test/ | These are scripts, which `stet test --scripts` builds and runs. They check what a test can't: texts of many megabytes, real time, and callers that mustn't compile. Stet fixes the folder's name. |
+| slow/ | This has a script that's too slow for test/, so it's run by hand. |
+| bench/ | This has the benchmark. The tests and scripts also use its samples.stet to make texts, and its costs.stet to measure syncs. |

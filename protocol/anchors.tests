@@ -74,7 +74,7 @@ test "in a text that repeats, the nearest match is chosen" {
   expect places_in(piece[2..], piece) == [998, 1998, 2998]
 }
 
-test "it still is if a long passage has gone from the refrain" {
+test "in a refrain that has lost a long passage, the nearest match is chosen" {
   piece = "aya ya yaŋa! ".repeat(300).bytes[..4000]
   expect places_in(piece[2..3500], piece) == [998, 1998, 2998]
 }
@@ -91,12 +91,12 @@ test "anchors in markup aren't placed once lines have moved, though a match is n
   expect places_in(noise(50, 210) + piece, piece) == [none, none, none]
 }
 
-test "nor are they if a line was added and another removed, so that the sizes agree" {
+test "anchors in markup aren't placed if one line was added and one removed, so the sizes agree" {
   piece = marked_lines()
   expect places_in(noise(50, 120) + piece[..3880], piece) == [none, none, none]
 }
 
-test "they are if the edits are too small to have moved a line" {
+test "anchors in markup are placed if the edits are too small to have moved a line" {
   piece = marked_lines()
   expect places_in(noise(50, each(3, 45)) + piece, piece).all(place => place is not none)
 }

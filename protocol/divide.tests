@@ -54,7 +54,7 @@ test "an edit that a repair has failed on isn't offered for repair again" {
   ) == [(100, 200, 1, false)]
 }
 
-test "it's still offered if no repair was tried" {
+test "an edit is offered for repair if none was tried on it" {
   text = sample()
   stale = concat([text[..150], "?", text[152..]])
   expect left_open(stale, text) == [(100, 200, 1, true)]

@@ -34,7 +34,7 @@ test "before any repair, bytes are guessed if many pieces, and most of them, are
   expect Tally.new().outlook(pieces_of(31, 499), 64) == :slips
 }
 
-test "they aren't if a round trip costs more than they'd save, or a wrong letter has been seen" {
+test "bytes aren't guessed if a round trip costs more than they'd save, or after a wrong letter" {
   expect Tally.new().outlook(pieces_of(100, 499), 1000) == :unsure
   expect tally_of(["agviq"]).outlook(pieces_of(100, 499), 64) == :slips
 }

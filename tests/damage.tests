@@ -60,7 +60,7 @@ test "a harmed message leaves the old text or the right one" (turn: Turn, harm: 
   _ = sync_harming(each(1, 2), turn, harm)
 }
 
-test "so does a flip of any one bit" {
+test "a flip of any one bit leaves the old text or the right one" {
   set_time_limit(120s)
   version = each(1, 2)
   exchanges = sync_harming(version, -1, :repeat_last).traffic.exchanges

@@ -39,7 +39,7 @@ test "an earlier sync's first message is dropped, and the receiver gets the new 
   expect receiver.is_done() and receiver.text == numbered.bytes
 }
 
-test "if it carries the same number, both ends report success though their texts differ" {
+test "a leftover with this sync's number makes both ends report success wrongly" {
   version = each(1, 2)
   var out = Link {}, back = Link {}
   out.send(1, Sender.new(copy twenty_slips.bytes, version).first_message())

@@ -22,7 +22,7 @@ test "deleting a tenth of the annotations costs little" {
   expect bytes_to_delete(text, :elan, each(1, 2), n => n % 50 < 5) <= 6000
 }
 
-test "it does for nearly every transcript" {
+test "deleting a tenth of the annotations costs little in nearly every transcript" {
   version = each(1, 2)
   costs = List.filled_by(100, seed => {
     bytes_to_delete(transcript(seed, 100_000), :elan, version, n => n % 50 < 5)

@@ -34,7 +34,7 @@ test "a wrong, dropped or extra letter takes two exchanges and 48 bytes, whichev
   expect_quick_sync(other, refrain)
 }
 
-test "so does a slip of each size, in each place of a text of 100 bytes" {
+test "a slip of each size, in each place of a short text, takes two exchanges and 48 bytes" {
   corrected = each(samples.transcript(1, 100), List.filled(100, u8('a')))
   dropped = each(0..=4)
   added = "????"[..each(0..=4)]
@@ -46,7 +46,12 @@ test "so does a slip of each size, in each place of a text of 100 bytes" {
 
 type Run = List<u8> where it.size <= 4
 
-test "so does any slip" (around: List<u8>, place: u16, right: Run, wrong: Run) {
+test "any one slip takes two exchanges and 48 bytes" (
+  around: List<u8>,
+  place: u16,
+  right: Run,
+  wrong: Run,
+) {
   text = around + samples.transcript(place, 100)
   at = place % (text.size + 1)
   if right == wrong { return }

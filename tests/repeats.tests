@@ -20,7 +20,7 @@ fn text_of(outline: Str, story: [u8], seed: Int) -> List<u8> {
   })
 }
 
-test "they nearly always do, whether they're added or deleted" {
+test "adding or deleting a title and a note around a repeated story nearly always costs little" {
   (stale, corrected) = each(("AA", "tAAn"), ("AA", "tAn"), ("tAAn", "AA"), ("AAA", "tAAAn"))
   version = each(1, 2)
   costs = List.filled_by(100, seed => {

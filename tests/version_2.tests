@@ -35,7 +35,7 @@ const recording: List<(Text, Text)> = [
   ("a361710a31342e2061c4a17669", "04"),
 ]
 
-test "a sender says just what was recorded" {
+test "a version 2 sender says just what was recorded" {
   var sender = Sender.new(word_list(1503), version: 2)
   var said: List<u8>? = sender.first_message()
   for (message, reply) in recording {
@@ -46,7 +46,7 @@ test "a sender says just what was recorded" {
   expect said is none
 }
 
-test "a receiver gives the recorded replies, and ends up with the text" {
+test "a receiver gives version 2's recorded replies, and ends up with the text" {
   corrected = word_list(1503)
   var receiver = Receiver.new(stale_copy(corrected), Options { round_trip_cost: 0 })
   for (message, reply) in recording {
