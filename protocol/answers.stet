@@ -4,9 +4,9 @@
 // outright come first, as they are. The other answers follow in order, as a string of bits that's
 // padded to a whole byte:
 //
-//   repair    the syndrome's sum in 8 bits, and its weight in as many as the piece's last offset
+//   one_byte  the syndrome's sum in 8 bits, and its weight in as many as the piece's last offset
 //   slip      a residue, in 38 bits more than such a weight, and at most 88
-//   thorough  a syndrome as for a repair, and then a residue in 88 bits
+//   thorough  a syndrome as for one_byte, and then a residue in 88 bits
 //   split     an anchor for each cut, and then a check for each part
 
 part proofs/answers
@@ -27,7 +27,7 @@ pub data Division { anchors: List<Int>, checks: List<Check> }
 
 pub type Answer =
   | outright([u8])
-  | repair(Syndrome)
+  | one_byte(Syndrome)
   | slip(Residue)
   | thorough(Syndrome, Residue)
   | split(Division)
@@ -68,7 +68,7 @@ pub fn answer_bits(size: Size, ask: Ask, widths: Widths) -> Int {
 
   match ask {
     :outright => 8 * size
-    :repair => 8 + weight_width(size)
+    :one_byte => 8 + weight_width(size)
     :slip => slip_width(size)
     :thorough => 8 + weight_width(size) + max_width
     :split(count) => (count - 1) * anchor_width(size) + count * widths.for_split(count)
@@ -117,7 +117,7 @@ pub spec fn Round.is_asked_by(
 pub spec fn Answer.suits(self, question: Question) -> Bool {
   match self {
     :outright(bytes) => question.ask is :outright and bytes.size == question.span.size()
-    :repair(_) => question.ask is :repair
+    :one_byte(_) => question.ask is :one_byte
     :slip(_) => question.ask is :slip
     :thorough(_, _) => question.ask is :thorough
     :split(division) => question.ask is :split(count)
@@ -129,7 +129,7 @@ pub spec fn Answer.suits(self, question: Question) -> Bool {
 pub spec fn Answer.is_true_of(self, piece: [u8]) -> Bool {
   match self {
     :outright(bytes) => bytes == piece
-    :repair(syndrome) => has_syndrome(piece, syndrome)
+    :one_byte(syndrome) => has_syndrome(piece, syndrome)
     :thorough(syndrome, residue) =>
       has_syndrome(piece, syndrome) and residue.width == max_width and residue.is_of(piece)
     :slip(residue) => residue.is_of(piece)
@@ -163,7 +163,7 @@ pub fn Round.answer(self, text: [u8]) -> List<u8> {
     piece = question.span.of(text)
     match question.ask {
       :outright => {}
-      :repair => put_syndrome(edit out, piece)
+      :one_byte => put_syndrome(edit out, piece)
       :slip => put_residue(edit out, piece, slip_width(piece.size))
       :thorough => {
         put_syndrome(edit out, piece)
@@ -260,7 +260,7 @@ pub fn Round.read_answers(self, message: [u8]) -> List<Answer> fails Problem {
         answers.push(:outright(message[at..at + size]))
         at += size
       }
-      :repair => answers.push(:repair(read_syndrome(edit input, size)))
+      :one_byte => answers.push(:one_byte(read_syndrome(edit input, size)))
       :slip => answers.push(:slip(read_residue(edit input, slip_width(size))))
       :thorough => {
         syndrome = read_syndrome(edit input, size)

@@ -7,7 +7,7 @@ fn repair_then_outright() -> Round {
     version: 1,
     attempt: 0,
     questions: [
-      Question { span: Span { start: 0, end: 5 }, ask: :repair },
+      Question { span: Span { start: 0, end: 5 }, ask: :one_byte },
       Question { span: Span { start: 6, end: 8 }, ask: :outright },
     ],
   }
@@ -17,7 +17,7 @@ test "answers, worked by hand" {
   message = repair_then_outright().answer(text)
   expect message == ['b', 'c', 53, 4]
   answers = repair_then_outright().read_answers(message)
-  expect answers == [:repair(Syndrome { sum: 53, weight: 4 }), :outright("bc")]
+  expect answers == [:one_byte(Syndrome { sum: 53, weight: 4 }), :outright("bc")]
 }
 
 test "answers of the wrong size, or with an impossible weight or padding, are refused" {
@@ -59,7 +59,7 @@ test "a division reads back" (piece: List<u8>, version: Version, attempt: Attemp
 
 test "the sizes that a plan goes by are those of the answers" {
   size = each(40, 64, 65, 1000)
-  ask = each(Ask.outright, Ask.repair, Ask.slip, Ask.thorough, Ask.split(2), Ask.split(5))
+  ask = each(Ask.outright, Ask.one_byte, Ask.slip, Ask.thorough, Ask.split(2), Ask.split(5))
 
   // Eight answers of any size in bits come to that many bytes.
   question = Question { span: Span.whole(size), ask }

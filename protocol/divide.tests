@@ -23,7 +23,7 @@ fn left_open(
   // What was kept, and what's still open, make up the text.
   for each in open { draft.put(each.span.start, each.span.of(text)) }
   expect draft.finish(stale, text.size) == text
-  open.map(it => (it.span.start, it.span.end, it.growth(), it.seems_one_edit()))
+  open.map(it => (it.span.start, it.span.end, it.growth(), it.may_be_one_byte()))
 }
 
 test "only the parts with edits stay open" {

@@ -126,12 +126,12 @@ pub spec fn Mending.is_one_repair_from(self, stale: [u8], corrected: [u8]) -> Bo
 }
 
 spec fn is_sure_to_mend(ask: Ask, piece: Piece, stale: [u8], bytes: [u8]) -> Bool {
-  (ask is :repair | :thorough and can_repair(piece, stale, bytes))
+  (ask is :one_byte | :thorough and can_undo_byte(piece, stale, bytes))
     or (ask is :thorough and can_undo_slip(piece, stale, bytes, max_width))
 }
 
 // Whether the piece's stale bytes are one byte off from these, which pass its check.
-spec fn can_repair(piece: Piece, stale: [u8], bytes: [u8]) -> Bool {
+spec fn can_undo_byte(piece: Piece, stale: [u8], bytes: [u8]) -> Bool {
   piece.stale.end <= stale.size
     and bytes.size == piece.span.size()
     and is_one_byte_off(stale[piece.stale.start..piece.stale.end], bytes)
@@ -302,8 +302,8 @@ fn Mending.ask_about(
         and piece.may_be_one_slip()
         and is_worth_asking_thoroughly(piece.span.size(), @round_trip_cost) {
       @round.questions[0].ask is :thorough and result.size <= 2
-    } else if piece.seems_one_edit() and is_worth_repairing(piece.span.size(), @round_trip_cost) {
-      @round.questions[0].ask is :repair | :thorough and result.size <= 2
+    } else if piece.may_be_one_byte() and is_worth_repairing(piece.span.size(), @round_trip_cost) {
+      @round.questions[0].ask is :one_byte | :thorough and result.size <= 2
     }
   }
 
@@ -387,7 +387,7 @@ fn apply(
 spec fn yields(answer: Answer, piece: Piece, stale: [u8], bytes: [u8]) -> Bool {
   answer.is_true_of(bytes) and match answer {
     :outright(_) => true
-    :repair(_) => can_repair(piece, stale, bytes)
+    :one_byte(_) => can_undo_byte(piece, stale, bytes)
     :slip(residue) => can_undo_slip(piece, stale, bytes, residue.width)
     :thorough(_, _) => is_sure_to_mend(:thorough, piece, stale, bytes)
     :split(_) => false
@@ -428,27 +428,27 @@ fn settle(
       return []
     }
     :split(division) => return divide(piece, division, stale, edit draft)
-    :repair(syndrome) => repaired(piece, stale, syndrome)
-    :slip(residue) => without_slip(piece, stale, residue)
-    :thorough(syndrome, residue) => thoroughly_repaired(piece, stale, syndrome, residue)
+    :one_byte(syndrome) => undo_byte(piece, stale, syndrome)
+    :slip(residue) => undo_slip(piece, stale, residue)
+    :thorough(syndrome, residue) => undo_thoroughly(piece, stale, syndrome, residue)
   }
 
-  tried: RuledOut = if answer is :repair(_) { :one_byte } else { :one_slip }
+  tried: RuledOut = if answer is :one_byte(_) { :one_byte } else { :one_slip }
   bytes = mended else return [Piece { ..piece, ruled_out: tried }]
-  tally.add(answer is :repair(_) or differ_by_one_byte(piece.stale.of(stale), bytes))
+  tally.add(answer is :one_byte(_) or differ_by_one_byte(piece.stale.of(stale), bytes))
   draft.put(piece.span.start, bytes)
   []
 }
 
 // A piece with several edits usually has a repair too, but a wrong one, which its check catches.
-fn repaired(piece: Piece, stale: [u8], syndrome: Syndrome) -> List<u8>? {
-  require piece.seems_one_edit(), piece.span.size() > 0, piece.stale.end <= stale.size
+fn undo_byte(piece: Piece, stale: [u8], syndrome: Syndrome) -> List<u8>? {
+  require piece.may_be_one_byte(), piece.span.size() > 0, piece.stale.end <= stale.size
   claim if result is some(bytes) {
     bytes.size == piece.span.size() and is_one_byte_off(piece.stale.of(stale), bytes)
   }
 
   claim every bytes: List<u8> {
-    if can_repair(piece, stale, bytes) and has_syndrome(bytes, syndrome) { result == bytes }
+    if can_undo_byte(piece, stale, bytes) and has_syndrome(bytes, syndrome) { result == bytes }
   }
 
   bytes = try vt.repair(piece.stale.of(stale), piece.span.size(), syndrome)
@@ -456,7 +456,7 @@ fn repaired(piece: Piece, stale: [u8], syndrome: Syndrome) -> List<u8>? {
   if check.matches(bytes) { bytes } else { none }
 }
 
-fn without_slip(piece: Piece, stale: [u8], residue: Residue) -> List<u8>? {
+fn undo_slip(piece: Piece, stale: [u8], residue: Residue) -> List<u8>? {
   require piece.may_be_one_slip(), piece.span.size() >= max_run, piece.stale.end <= stale.size
   claim if result is some(bytes) { bytes.size == piece.span.size() }
   claim every bytes: List<u8> {
@@ -472,12 +472,7 @@ fn without_slip(piece: Piece, stale: [u8], residue: Residue) -> List<u8>? {
 
 // The syndrome goes first, since it can't be fooled about one dropped or extra byte. Its repair of
 // any other slip is wrong, and would pass the piece's short check too often without the residue.
-fn thoroughly_repaired(
-  piece: Piece,
-  stale: [u8],
-  syndrome: Syndrome,
-  residue: Residue,
-) -> List<u8>? {
+fn undo_thoroughly(piece: Piece, stale: [u8], syndrome: Syndrome, residue: Residue) -> List<u8>? {
   require piece.may_be_one_slip(), piece.span.size() >= max_run, piece.stale.end <= stale.size
   claim if result is some(bytes) { bytes.size == piece.span.size() }
   claim every bytes: List<u8> {
@@ -489,12 +484,12 @@ fn thoroughly_repaired(
     }
   }
 
-  if piece.seems_one_edit()
-      and repaired(piece, stale, syndrome) is some(bytes)
+  if piece.may_be_one_byte()
+      and undo_byte(piece, stale, syndrome) is some(bytes)
       and Residue.of(bytes, residue.width) == residue {
     proof one_byte_is_a_slip(piece.stale.of(stale), bytes)
     return bytes
   }
 
-  without_slip(piece, stale, residue)
+  undo_slip(piece, stale, residue)
 }

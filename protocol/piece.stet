@@ -43,7 +43,7 @@ pub spec fn has_whole_text(pieces: [Piece]) -> Bool {
 // How many more bytes the sender has than the receiver.
 pub fn Piece.growth(self) -> Int { @span.size() - @stale.size() }
 
-pub fn Piece.seems_one_edit(self) -> Bool {
+pub fn Piece.may_be_one_byte(self) -> Bool {
   @check is not none and @ruled_out is :nothing and @growth().abs() == 1
 }
 

@@ -22,10 +22,10 @@ const crowded_part_count = 8
 // longer run may have no rare bytes at all, and then no split would help.
 const familiar_part_count = 64
 
-// The most that a repair is expected to cost, with its marks and the byte that it may restore.
-const max_repair_bits = 73
+// The most that a one-byte repair is expected to cost, with its marks and the byte it may restore.
+const max_one_byte_bits = 73
 
-// The same for a thorough question, with the four bytes that it may restore.
+// The same for a thorough repair, with the four bytes that it may restore.
 const max_thorough_bits = 188
 
 pub data Terms {
@@ -36,7 +36,7 @@ pub data Terms {
   // The most that this round may cost beyond the pieces' own bytes.
   spare_bits: Int,
 
-  // A plain repair mends a dropped or extra byte for less than a question about a slip.
+  // A one-byte repair mends a dropped or extra byte for less than a question about a slip.
   outlook: Outlook = :slips,
   room: Room = :ample,
 }
@@ -54,7 +54,7 @@ pub spec fn are_about(questions: [Question], pieces: [Piece]) -> Bool {
 
 spec fn can_act_on(ask: Ask, piece: Piece) -> Bool {
   match ask {
-    :repair => piece.seems_one_edit()
+    :one_byte => piece.may_be_one_byte()
     :slip | :thorough => piece.may_be_one_slip()
     :outright | :split(_) => true
   }
@@ -130,13 +130,13 @@ pub fn plan(pieces: [Piece], terms: Terms) -> List<Question> {
   // A lone piece that's one byte off is repaired, unless it's too short to be worth a round trip.
   // In version 2 that's only sure of the whole text, since a part may be asked about a slip.
   claim if pieces is [piece]
-      and piece.seems_one_edit()
+      and piece.may_be_one_byte()
       and (terms.version == 1 or piece.is_whole_text)
       and terms.attempt < last_attempt
       and has_room_to_repair(pieces, terms.room) {
-    result[0].ask is :repair | :thorough
-      or 8 * piece.span.size() < terms.round_trip_bits / 2 + max_repair_bits
-      or terms.spare_bits < if terms.version == 1 { max_repair_bits } else { max_thorough_bits }
+    result[0].ask is :one_byte | :thorough
+      or 8 * piece.span.size() < terms.round_trip_bits / 2 + max_one_byte_bits
+      or terms.spare_bits < if terms.version == 1 { max_one_byte_bits } else { max_thorough_bits }
   }
 
   // In version 2, so is a whole text that may be one slip off.
@@ -229,19 +229,19 @@ fn best_repair(piece: Piece, terms: Terms) -> Ask? {
   size = piece.span.size()
   if terms.version > 1 and size >= min_part_size and piece.may_be_one_slip() {
     if piece.is_whole_text {
-      // A text that's too short for this to pay may still be long enough for a plain repair.
+      // A text that's too short for this to pay may still be long enough for a one-byte repair.
       if 8 * size >= terms.round_trip_bits / 2 + max_thorough_bits { return :thorough }
     } else if piece.is_crowded {
       // Slips can cancel out, so its size says little about how many it has. But evenly spread
-      // bytes leave one in each part, and a plain repair costs a tenth as much as a split.
+      // bytes leave one in each part, and a one-byte repair costs a tenth as much as a split.
       if terms.outlook is :slips { return none }
-    } else if terms.outlook is not :bytes or (piece.is_narrowed and not piece.seems_one_edit()) {
+    } else if terms.outlook is not :bytes or (piece.is_narrowed and not piece.may_be_one_byte()) {
       // Even among bytes, edits that are close together may be one wrong letter.
       return :slip
     }
   }
 
-  if size > 0 and piece.seems_one_edit() { :repair } else { none }
+  if size > 0 and piece.may_be_one_byte() { :one_byte } else { none }
 }
 
 fn outright_bits(piece: Piece) -> Int { 8 * piece.span.size() }

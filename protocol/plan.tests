@@ -11,7 +11,7 @@ fn asks(pieces: [Piece], terms: Terms) -> List<Ask> { plan(pieces, terms).map(it
 
 test "each piece gets the question that suits it, in one batch" {
   pieces = [piece_of(500, 499), piece_of(500, 501), piece_of(500, 500), piece_of(500, 490)]
-  expect asks(pieces, easy) == [:repair, :repair, :split(4), :split(4)]
+  expect asks(pieces, easy) == [:one_byte, :one_byte, :split(4), :split(4)]
 }
 
 test "a piece that's crowded with edits is split more finely" {
@@ -28,16 +28,16 @@ test "pieces are sent outright when another round trip would cost more" {
   expect asks([piece_of(100, 100)], easy) == [:split(4)]
   expect asks([piece_of(100, 100)], costly) == [:outright]
   expect asks([piece_of(100, 100), piece_of(100, 100)], costly) == [:split(5), :split(5)]
-  expect asks([piece_of(100, 99)], costly) == [:repair]
+  expect asks([piece_of(100, 99)], costly) == [:one_byte]
   expect asks([piece_of(50, 49)], costly) == [:outright]
 }
 
 test "splits have to pay for a round trip by themselves, and repairs for half of one" {
   costly = Terms { ..easy, round_trip_bits: 8 * 100 }
-  expect asks([piece_of(5000, 4999), piece_of(100, 100)], costly) == [:repair, :outright]
-  expect asks([piece_of(5000, 4999), piece_of(200, 200)], costly) == [:repair, :split(7)]
-  expect asks([piece_of(20, 19), piece_of(200, 200)], costly) == [:repair, :split(7)]
-  expect asks([piece_of(60, 59), piece_of(40, 40)], costly) == [:repair, :outright]
+  expect asks([piece_of(5000, 4999), piece_of(100, 100)], costly) == [:one_byte, :outright]
+  expect asks([piece_of(5000, 4999), piece_of(200, 200)], costly) == [:one_byte, :split(7)]
+  expect asks([piece_of(20, 19), piece_of(200, 200)], costly) == [:one_byte, :split(7)]
+  expect asks([piece_of(60, 59), piece_of(40, 40)], costly) == [:one_byte, :outright]
   expect asks([piece_of(50, 49), piece_of(100, 100)], costly) == [:outright, :outright]
 }
 
@@ -63,7 +63,7 @@ test "near the limit on exchanges, pieces are sent outright though questions wou
 
 test "two more exchanges are enough to try a repair of the whole text, and one isn't" {
   whole = Piece { ..piece_of(500, 499), is_whole_text: true }
-  expect asks([whole], Terms { ..easy, room: :two_more }) == [:repair]
+  expect asks([whole], Terms { ..easy, room: :two_more }) == [:one_byte]
   expect asks([whole], Terms { ..easy, version: 2, room: :two_more }) == [:thorough]
   expect asks([whole], Terms { ..easy, version: each(1, 2), room: :one_more }) == [:outright]
 }
@@ -84,12 +84,14 @@ test "where bytes are expected, version 2 asks about a slip only once a piece is
     Piece { ..piece_of(500, 499), ruled_out: :one_byte },
     piece_of(500, 500),
   ]
-  expect asks(pieces, terms) == [:repair, :split(4), :split(4)]
-  expect asks(pieces.map(it => Piece { ..it, is_narrowed: true }), terms) == [:repair, :slip, :slip]
+  expect asks(pieces, terms) == [:one_byte, :split(4), :split(4)]
+  expect asks(pieces.map(it => Piece { ..it, is_narrowed: true }), terms)
+    == [:one_byte, :slip, :slip]
 }
 
-test "version 2 tries a plain repair on a crowded piece, unless it expects other slips" {
-  (outlook, ask) = each<(Outlook, Ask)>((:bytes, :repair), (:unsure, :repair), (:slips, :split(8)))
+test "version 2 tries a one-byte repair on a crowded piece, unless it expects other slips" {
+  (outlook, ask) =
+    each<(Outlook, Ask)>((:bytes, :one_byte), (:unsure, :one_byte), (:slips, :split(8)))
   pieces = [499, 498].map(stale_size => Piece { ..piece_of(500, stale_size), is_crowded: true })
   expect asks(pieces, Terms { ..easy, version: 2, outlook }) == [ask, :split(8)]
 }

@@ -18,9 +18,10 @@ pub const min_part_size = 8
 
 pub type PartCount = Int where 2 <= it <= 1 << 48
 
-// `repair` undoes one dropped or extra byte, and `slip` nearly always undoes one slip. `thorough`
+// Three of these are *repairs*, which ask for a checksum that may mend the piece at once.
+// `one_byte` undoes one dropped or extra byte, and `slip` nearly always undoes one slip. `thorough`
 // does both, and is much harder to fool.
-pub type Ask = outright | repair | slip | thorough | split(PartCount)
+pub type Ask = outright | one_byte | slip | thorough | split(PartCount)
 
 // A question covers one part, or several that are next to each other.
 pub data Question { span: Span, ask: Ask }
@@ -31,7 +32,7 @@ pub type Reply = more(List<Question>) | restart(Question) | done
 type Kind = more | restart | done
 
 // `joined` adds a part to the question about the part before it.
-type Mark = settled | split | outright | repair | joined | slip | thorough
+type Mark = settled | split | outright | one_byte | joined | slip | thorough
 
 // A mark, with a split's count.
 type Marking = settled | ask(Ask) | joined
@@ -46,7 +47,7 @@ pub fn Ask.bits(self) -> Int {
 
   match self {
     :outright => Int(Mark.outright) + 1
-    :repair => Int(Mark.repair) + 1
+    :one_byte => Int(Mark.one_byte) + 1
     :slip => Int(Mark.slip) + 1
     :thorough => Int(Mark.thorough) + 1
     :split(count) => Int(Mark.split) + 2 * u64(count - 1).bit_width()
@@ -57,13 +58,12 @@ pub fn Ask.bits(self) -> Int {
 pub fn Ask.parts_left(self) -> Size {
   match self {
     :outright => 0
-    :repair | :slip | :thorough => 1
+    :one_byte | :slip | :thorough => 1
     :split(count) => count
   }
 }
 
-// Whether the answer is a checksum that may mend the piece at once.
-pub fn Ask.is_repair(self) -> Bool { self is :repair | :slip | :thorough }
+pub fn Ask.is_repair(self) -> Bool { self is :one_byte | :slip | :thorough }
 
 pub fn Ask.is_in(self, version: Version) -> Bool { version > 1 or self is not :slip | :thorough }
 
@@ -204,7 +204,7 @@ fn put_ask(edit out: Writer, ask: Ask) {
 
   match ask {
     :outright => put_mark(edit out, :outright)
-    :repair => put_mark(edit out, :repair)
+    :one_byte => put_mark(edit out, :one_byte)
     :slip => put_mark(edit out, :slip)
     :thorough => put_mark(edit out, :thorough)
     :split(count) => {
@@ -349,7 +349,7 @@ fn read_marking(edit input: Reader) -> Marking {
     :settled => :settled
     :split => :ask(:split(read_count(edit input)))
     :outright => :ask(:outright)
-    :repair => :ask(:repair)
+    :one_byte => :ask(:one_byte)
     :slip => :ask(:slip)
     :thorough => :ask(:thorough)
     :joined => :joined
@@ -372,7 +372,7 @@ fn read_count(edit input: Reader) -> PartCount {
 pub fn can_answer(question: Question) -> Bool {
   match question.ask {
     :outright => true
-    :repair => question.span.size() > 0
+    :one_byte => question.span.size() > 0
     :slip | :thorough => question.span.size() >= min_part_size
     :split(count) => question.span.size() / count >= min_part_size
   }

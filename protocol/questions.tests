@@ -5,7 +5,7 @@ fn quarters() -> List<Span> { parts_after([Question { span: whole, ask: :split(4
 test "a reply, worked by hand" {
   reply = Reply.more([
     Question { span: Span { start: 100, end: 300 }, ask: :split(4) },
-    Question { span: Span { start: 300, end: 400 }, ask: :repair },
+    Question { span: Span { start: 300, end: 400 }, ask: :one_byte },
   ])
 
   // From the right: more, settled, split, 3 in gamma code, joined and repair.

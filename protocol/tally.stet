@@ -14,8 +14,8 @@ const max_lead = 100
 // With fewer pieces open than this, a right guess at their edits saves too little to risk a round.
 const enough_to_guess = 32
 
-// About how many bytes less a plain repair takes than a question about a slip.
-const plain_repair_saving = 4
+// About how many bytes less a one-byte repair takes than a question about a slip.
+const one_byte_saving = 4
 
 // What the open pieces are taken to hold: dropped or extra bytes, any slips, or perhaps either.
 pub type Outlook = bytes | slips | unsure
@@ -37,9 +37,9 @@ pub fn Tally.outlook(self, open: [Piece], round_trip_cost: u32) -> Outlook {
   if @suggests_bytes() { return :bytes }
   if @lead < 0 or open.size < enough_to_guess { return :slips }
 
-  one_off = open.count(piece => piece.seems_one_edit())
+  one_off = open.count(piece => piece.may_be_one_byte())
   are_most = 4 * one_off >= 3 * open.size
-  if are_most and plain_repair_saving * one_off >= round_trip_cost { :bytes } else { :unsure }
+  if are_most and one_byte_saving * one_off >= round_trip_cost { :bytes } else { :unsure }
 }
 
 pub fn differ_by_one_byte(stale: [u8], mended: [u8]) -> Bool {

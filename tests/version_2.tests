@@ -58,7 +58,7 @@ test "a receiver gives version 2's recorded replies, and ends up with the text" 
 
 // The residues in these were also worked out with Python's long integers.
 test "the checksums of pieces of each size are as recorded" {
-  (size, slip, thorough, repair) = each(
+  (size, slip, thorough, one_byte) = each(
     (24, "68864c979104", "144cd4c738240028980a908f15", "140c"),
     (100, "91967f71a901", "b7919034e753a1e87670db3b05", "b711"),
     (500, "fbdb0fbdbe2e", "61d7aa0eaf06cf656f022eedf600", "61d700"),
@@ -71,7 +71,7 @@ test "the checksums of pieces of each size are as recorded" {
   var sender = Sender.new(word_list(size), version: 2)
   expect sender.receive([0b100000_1]) == bytes_of(slip)
   expect sender.receive([0b1000000_1]) == bytes_of(thorough)
-  expect sender.receive([0b1000_1]) == bytes_of(repair)
+  expect sender.receive([0b1000_1]) == bytes_of(one_byte)
 }
 
 test "a split in few parts is answered as in version 1, in each attempt" {

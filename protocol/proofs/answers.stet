@@ -13,7 +13,7 @@ spec fn residue_code(piece: [u8], width: ResidueWidth) -> [Int] {
 
 spec fn checksum_code(ask: Ask, piece: [u8]) -> [Int] {
   match ask {
-    :repair => syndrome_code(piece)
+    :one_byte => syndrome_code(piece)
     :slip => residue_code(piece, slip_width(min(piece.size, 1 << 56)))
     :thorough => syndrome_code(piece) + residue_code(piece, max_width)
     :outright | :split(_) => []

@@ -10,7 +10,7 @@ spec fn count_code(count: PartCount) -> [Int] {
 spec fn ask_code(ask: Ask) -> [Int] {
   match ask {
     :outright => unary(Int(Mark.outright))
-    :repair => unary(Int(Mark.repair))
+    :one_byte => unary(Int(Mark.one_byte))
     :slip => unary(Int(Mark.slip))
     :thorough => unary(Int(Mark.thorough))
     :split(count) => unary(Int(Mark.split)) + count_code(count)
