@@ -4,7 +4,7 @@ import ./anchors { Place, locate }
 import ./answers { Division }
 import ./check { Check }
 import ./draft { Draft }
-import ./piece { Piece, has_whole_text, open_size, open_spans, stale_spans }
+import ./piece { Hints, Piece, has_whole_text, open_size, open_spans, stale_spans }
 import ./questions { min_part_size }
 import ./span {
   Span, all_end_by, are_inside, are_runs, cuts_rise, run_is_made_of_parts, total_before, total_size,
@@ -12,7 +12,7 @@ import ./span {
 import ./wire { max_text_size }
 
 // The parts from `first` up to `end`, and the stale text that seems to correspond to them.
-// `is_familiar` is as in a Piece.
+// `is_familiar` is as in a piece's Hints.
 data Stretch { first: Size, end: Size, stale: Span, is_familiar: Bool = false } where first < end
 
 // How many bytes of the parts from `first` up to `end` come before this position.
@@ -96,13 +96,13 @@ fn advise(edit open: List<Piece>, piece: Piece) {
   is_crowded = open_size(open) == piece.span.size()
 
   // This has all of the piece's edits, so a repair that failed on the piece would fail on it too.
-  if open.size == 1 and piece.part_count == 1 and open[0].growth() == piece.growth() {
+  if open.size == 1 and piece.hints.part_count == 1 and open[0].growth() == piece.growth() {
     open[0].ruled_out = piece.ruled_out
-    open[0].is_narrowed = true
+    open[0].hints.spread = :narrowed
   }
 
   if is_crowded {
-    for edit each in open { each.is_crowded = true }
+    for edit each in open { each.hints.spread = :crowded }
   }
 }
 
@@ -234,7 +234,6 @@ fn piece_of(stretch: Stretch, whole: Span, checks: [Check]) -> Piece {
     span,
     stale,
     check: if end - first == 1 { checks[first] } else { none },
-    part_count: end - first,
-    is_familiar,
+    hints: Hints { part_count: end - first, is_familiar },
   }
 }

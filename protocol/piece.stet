@@ -16,21 +16,27 @@ pub data Piece {
   check: Check?,
   ruled_out: RuledOut = :nothing,
 
-  // How many of the last division's parts this is. It's more than one if anchors were lost.
-  part_count: Size = 1,
-
-  // Whether most of those anchors were only too common to place, so that this needn't be new text.
-  is_familiar: Bool = false,
-
-  // Whether every part of the last division was damaged, so that this likely holds many edits.
-  is_crowded: Bool = false,
-
-  // Whether this is all that the last division left, so that its edits are close together.
-  is_narrowed: Bool = false,
-
   // Whether this is the text that the greeting was about.
   is_whole_text: Bool = false,
-} where part_count > 0 and span.end <= max_text_size
+  hints: Hints = Hints {},
+} where span.end <= max_text_size
+
+// What the division that left a piece suggests about it. Hints only steer the choice of question,
+// so a wrong one costs traffic and nothing else.
+pub data Hints {
+  // How many of the division's parts the piece is. It's more than one if anchors weren't placed.
+  part_count: Size = 1,
+
+  // Whether most of those anchors were only too common to place, so that it needn't be new text.
+  is_familiar: Bool = false,
+  spread: Spread = :unknown,
+} where part_count > 0
+
+// How a piece's edits seem to lie.
+pub type Spread =
+  | crowded   // Every part of the division was damaged, so it likely holds many edits.
+  | narrowed  // The rest of what was divided matched, so its edits are close together.
+  | unknown
 
 pub spec fn open_spans(pieces: [Piece]) -> [Span] { pieces.map(piece => piece.span) }
 

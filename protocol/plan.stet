@@ -3,7 +3,7 @@
 import ./answers { Widths, answer_bits }
 import ./check { Attempt, last_attempt }
 import ./limit { Room }
-import ./piece { Piece, open_spans }
+import ./piece { Piece, Spread, open_spans }
 import ./questions { Ask, Question, are_in_version, can_answer, max_mark_bits, min_part_size }
 import ./span { are_inside, sizes_add_up, total_size }
 import ./tally { Outlook }
@@ -36,8 +36,8 @@ pub data Terms {
   // The most that this round may cost beyond the pieces' own bytes.
   spare_bits: Int,
 
-  // A one-byte repair mends a dropped or extra byte for less than a question about a slip.
-  outlook: Outlook = :slips,
+  // What kind of edits the open pieces are taken to hold. Version 2 chooses its repairs by this.
+  outlook: Outlook = :too_few,
   room: Room = :ample,
 }
 
@@ -217,31 +217,49 @@ fn best_question(piece: Piece, terms: Terms, widest: Size) -> Ask? {
   // With one edit, the parts' overhead and the part that's left cost least when they're equal.
   size = piece.span.size()
   balanced = (8 * size / typical_part_bits).isqrt()
-  most = max(widest, if piece.is_crowded { crowded_part_count } else { usual_part_count })
+  is_crowded = piece.hints.spread is :crowded
+  most = max(widest, if is_crowded { crowded_part_count } else { usual_part_count })
 
   // Where anchors were lost, new ones have to be closer together, and in other places.
-  count = max(min(balanced, most), 3 * piece.part_count - 1)
+  count = max(min(balanced, most), 3 * piece.hints.part_count - 1)
   if count >= 2 and size / count >= min_part_size { :split(count) } else { none }
 }
 
-// Returns a question that may mend the piece at once, or none if that's unlikely.
+// Returns the repair that's likeliest to mend the piece, or none if it's better divided.
 fn best_repair(piece: Piece, terms: Terms) -> Ask? {
-  size = piece.span.size()
-  if terms.version > 1 and size >= min_part_size and piece.may_be_one_slip() {
-    if piece.is_whole_text {
-      // A text that's too short for this to pay may still be long enough for a one-byte repair.
-      if 8 * size >= terms.round_trip_bits / 2 + max_thorough_bits { return :thorough }
-    } else if piece.is_crowded {
-      // Slips can cancel out, so its size says little about how many it has. But evenly spread
-      // bytes leave one in each part, and a one-byte repair costs a tenth as much as a split.
-      if terms.outlook is :slips { return none }
-    } else if terms.outlook is not :bytes or (piece.is_narrowed and not piece.may_be_one_byte()) {
-      // Even among bytes, edits that are close together may be one wrong letter.
-      return :slip
-    }
-  }
+  if not can_ask_about_slip(piece, terms.version) { return one_byte_repair(piece) }
+  if piece.is_whole_text { return repair_for_whole_text(piece, terms.round_trip_bits) }
+  repair_for_part(piece.hints.spread, terms.outlook, piece.may_be_one_byte())
+}
 
-  if size > 0 and piece.may_be_one_byte() { :one_byte } else { none }
+fn can_ask_about_slip(piece: Piece, version: Version) -> Bool {
+  version > 1 and piece.span.size() >= min_part_size and piece.may_be_one_slip()
+}
+
+// This is the only repair that version 1 has.
+fn one_byte_repair(piece: Piece) -> Ask? {
+  if piece.span.size() > 0 and piece.may_be_one_byte() { :one_byte } else { none }
+}
+
+// A text that's too short for a thorough repair to pay may be long enough for a one-byte repair.
+fn repair_for_whole_text(piece: Piece, round_trip_bits: Size) -> Ask? {
+  is_long_enough = outright_bits(piece) >= round_trip_bits / 2 + max_thorough_bits
+  if is_long_enough { :thorough } else { one_byte_repair(piece) }
+}
+
+// Version 2's choice for a part that may be one slip off. The first row that matches wins.
+table repair_for_part(spread: Spread, outlook: Outlook, may_be_one_byte: Bool) -> Ask? {
+  // Slips can cancel out, so a crowded part's size says little about how many it has. But evenly
+  // spread bytes leave one in each part, and trying for it costs a tenth as much as a split.
+  :crowded  | :bytes or :unsure               | true  => :one_byte
+  :crowded  | _                               | _     => none
+
+  // A one-byte repair is the cheapest. But edits that are close together may be one wrong letter.
+  _         | :bytes                          | true  => :one_byte
+  :narrowed | :bytes                          | false => :slip
+  :unknown  | :bytes                          | false => none
+
+  _         | :letters or :unsure or :too_few | _     => :slip
 }
 
 fn outright_bits(piece: Piece) -> Int { 8 * piece.span.size() }
@@ -254,8 +272,8 @@ fn expected_bits(piece: Piece, ask: Ask, widths: Widths) -> Int {
   var left_open = max(piece.growth(), 0)
   if ask is :split(count) {
     // A run of parts that lost all its anchors is probably new text, apart from its two ends.
-    old_parts = if piece.is_familiar { familiar_part_count } else { 2 }
-    left_open = max(left_open, max(size / count, size - old_parts * size / piece.part_count))
+    old_parts = if piece.hints.is_familiar { familiar_part_count } else { 2 }
+    left_open = max(left_open, max(size / count, size - old_parts * size / piece.hints.part_count))
   }
 
   overhead_bits(piece, ask, widths) + 8 * left_open

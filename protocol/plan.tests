@@ -1,10 +1,13 @@
 import ./check { Check }
+import ./piece { Hints }
 import ./span { Span }
 
 const easy = Terms { version: 1, attempt: 0, round_trip_bits: 0, spare_bits: 1 << 40 }
 
-fn piece_of(size: Size, stale_size: Size) -> Piece {
-  Piece { span: Span.whole(size), stale: Span.whole(stale_size), check: Check.of("", 0, 16) }
+const crowded = Hints { spread: :crowded }
+
+fn piece_of(size: Size, stale_size: Size, hints: Hints = Hints {}) -> Piece {
+  Piece { span: Span.whole(size), stale: Span.whole(stale_size), check: Check.of("", 0, 16), hints }
 }
 
 fn asks(pieces: [Piece], terms: Terms) -> List<Ask> { plan(pieces, terms).map(it => it.ask) }
@@ -15,7 +18,7 @@ test "each piece gets the question that suits it, in one batch" {
 }
 
 test "a piece that's crowded with edits is split more finely" {
-  expect asks([Piece { ..piece_of(500, 490), is_crowded: true }], easy) == [:split(8)]
+  expect asks([piece_of(500, 490, crowded)], easy) == [:split(8)]
 }
 
 test "a piece is sent outright if it's tiny, or if the receiver has almost none of it" {
@@ -41,12 +44,15 @@ test "splits have to pay for a round trip by themselves, and repairs for half of
   expect asks([piece_of(50, 49), piece_of(100, 100)], costly) == [:outright, :outright]
 }
 
+fn unplaced(part_count: Size, is_familiar: Bool = false) -> Piece {
+  Piece { ..piece_of(10_000, 10_000, Hints { part_count, is_familiar }), check: none }
+}
+
 test "lost anchors are replaced by closer ones, until the text seems to be new" {
-  unplaced = Piece { ..piece_of(10_000, 10_000), check: none }
-  expect asks([Piece { ..unplaced, part_count: 4 }], easy) == [:split(11)]
-  expect asks([Piece { ..unplaced, part_count: 100 }], easy) == [:outright]
-  expect asks([Piece { ..unplaced, part_count: 100, is_familiar: true }], easy) == [:split(299)]
-  expect asks([Piece { ..unplaced, part_count: 299, is_familiar: true }], easy) == [:outright]
+  expect asks([unplaced(4)], easy) == [:split(11)]
+  expect asks([unplaced(100)], easy) == [:outright]
+  expect asks([unplaced(100, is_familiar: true)], easy) == [:split(299)]
+  expect asks([unplaced(299, is_familiar: true)], easy) == [:outright]
 }
 
 test "nothing is asked on the last attempt, or when there are no bits to spare" {
@@ -73,7 +79,7 @@ test "version 2 asks about a slip wherever the sizes allow one, and thoroughly f
   pieces = [496, 499, 500, 504, 505].map(stale_size => piece_of(500, stale_size))
   expect asks(pieces, terms) == [:slip, :slip, :slip, :slip, :split(4)]
   expect asks([Piece { ..piece_of(500, 500), is_whole_text: true }], terms) == [:thorough]
-  expect asks([Piece { ..piece_of(500, 500), is_crowded: true }], terms) == [:split(8)]
+  expect asks([piece_of(500, 500, crowded)], terms) == [:split(8)]
   expect asks([Piece { ..piece_of(500, 500), ruled_out: :one_slip }], terms) == [:split(4)]
 }
 
@@ -85,13 +91,17 @@ test "where bytes are expected, version 2 asks about a slip only once a piece is
     piece_of(500, 500),
   ]
   expect asks(pieces, terms) == [:one_byte, :split(4), :split(4)]
-  expect asks(pieces.map(it => Piece { ..it, is_narrowed: true }), terms)
-    == [:one_byte, :slip, :slip]
+  narrowed = pieces.map(it => Piece { ..it, hints: Hints { spread: :narrowed } })
+  expect asks(narrowed, terms) == [:one_byte, :slip, :slip]
 }
 
-test "version 2 tries a one-byte repair on a crowded piece, unless it expects other slips" {
-  (outlook, ask) =
-    each<(Outlook, Ask)>((:bytes, :one_byte), (:unsure, :one_byte), (:slips, :split(8)))
-  pieces = [499, 498].map(stale_size => Piece { ..piece_of(500, stale_size), is_crowded: true })
+test "version 2 tries a one-byte repair on a crowded piece only if many pieces may hold bytes" {
+  (outlook, ask) = each<(Outlook, Ask)>(
+    (:bytes, :one_byte),
+    (:unsure, :one_byte),
+    (:letters, :split(8)),
+    (:too_few, :split(8)),
+  )
+  pieces = [499, 498].map(stale_size => piece_of(500, stale_size, crowded))
   expect asks(pieces, Terms { ..easy, version: 2, outlook }) == [ask, :split(8)]
 }

@@ -17,8 +17,12 @@ const enough_to_guess = 32
 // About how many bytes less a one-byte repair takes than a question about a slip.
 const one_byte_saving = 4
 
-// What the open pieces are taken to hold: dropped or extra bytes, any slips, or perhaps either.
-pub type Outlook = bytes | slips | unsure
+// The receiver's guess at what kind of edits the open pieces hold.
+pub type Outlook =
+  | bytes    // Nearly all are one dropped or extra byte.
+  | letters  // Repairs have found other slips, such as wrong letters.
+  | unsure   // Many pieces are open, and they may hold either.
+  | too_few  // Too few pieces are open for a guess to be worth its risk.
 
 // `lead` is how far the repairs of one dropped or extra byte outweigh the others.
 pub type Tally { lead: Int } where -max_lead <= lead <= max_lead
@@ -35,7 +39,8 @@ fn Tally.suggests_bytes(self) -> Bool { @lead >= enough_lead }
 // So until it has, this guesses from the pieces' sizes. A wrong guess costs a round trip.
 pub fn Tally.outlook(self, open: [Piece], round_trip_cost: u32) -> Outlook {
   if @suggests_bytes() { return :bytes }
-  if @lead < 0 or open.size < enough_to_guess { return :slips }
+  if @lead < 0 { return :letters }
+  if open.size < enough_to_guess { return :too_few }
 
   one_off = open.count(piece => piece.may_be_one_byte())
   are_most = 4 * one_off >= 3 * open.size

@@ -31,10 +31,10 @@ fn pieces_of(count: Size, stale_size: Size) -> List<Piece> {
 test "before any repair, bytes are guessed if many pieces, and most of them, are one byte off" {
   expect Tally.new().outlook(pieces_of(24, 499) + pieces_of(8, 500), 64) == :bytes
   expect Tally.new().outlook(pieces_of(23, 499) + pieces_of(9, 500), 64) == :unsure
-  expect Tally.new().outlook(pieces_of(31, 499), 64) == :slips
+  expect Tally.new().outlook(pieces_of(31, 499), 64) == :too_few
 }
 
 test "bytes aren't guessed if a round trip costs more than they'd save, or after a wrong letter" {
   expect Tally.new().outlook(pieces_of(100, 499), 1000) == :unsure
-  expect tally_of(["agviq"]).outlook(pieces_of(100, 499), 64) == :slips
+  expect tally_of(["agviq"]).outlook(pieces_of(100, 499), 64) == :letters
 }
