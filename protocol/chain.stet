@@ -1,10 +1,11 @@
 // Chooses among the places where a piece's anchors match, by how well they agree with each other.
 
+import ./search { Drift }
+
 // A place where an anchor matches. `index` is the anchor's position in its list, and `evidence` is
 // how unlikely the match would be by chance, in bits.
 pub data Sighting { index: Size, at: Size, drift: Drift, evidence: Bits }
 
-pub type Drift = Int where -(1 << 56) <= it <= 1 << 56
 pub type Bits = Int where 0 <= it <= 64
 
 // The best chain that leads to some point, by its score and its last sighting.

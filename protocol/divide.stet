@@ -1,10 +1,10 @@
 // Turns the answer to a split into parts that the receiver already has, and smaller open pieces.
 
-import ./anchors { Place, locate }
 import ./answers { Division }
 import ./check { Check }
 import ./draft { Draft }
 import ./piece { Hints, Piece, has_whole_text, open_size, open_spans, stale_spans }
+import ./places { Place, locate }
 import ./questions { min_part_size }
 import ./span {
   Span, all_end_by, are_inside, are_runs, cuts_rise, run_is_made_of_parts, total_before, total_size,

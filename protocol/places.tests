@@ -1,4 +1,5 @@
 import random
+import ./anchors { anchors_of }
 
 fn noise(seed: Int, size: Size) -> List<u8> {
   var rng = random.new(seed)
