@@ -45,6 +45,8 @@ pub fn Layout.of(piece_size: Size, count: PartCount) -> Layout {
   }
 }
 
+pub fn Layout.part_size(self) -> Size { @piece.size() / @count }
+
 pub fn Layout.cut(self, anchor_index: Int) -> Size {
   require 0 <= anchor_index < @count - 1
   claim result + @piece.size() / @count <= @piece.end

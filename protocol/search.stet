@@ -31,9 +31,8 @@ pub data Search {
 pub fn Search.new(stale: [u8], piece_size: Size, anchors: [Int]) -> Search {
   require 0 < anchors.size < 1 << 48, piece_size / (anchors.size + 1) >= min_part_size
 
-  count = anchors.size + 1
-  reach = 4 + (piece_size / count).isqrt()
-  Search { stale, anchors, layout: Layout.of(piece_size, count), reach }
+  layout = Layout.of(piece_size, anchors.size + 1)
+  Search { stale, anchors, layout, reach: 4 + layout.part_size().isqrt() }
 }
 
 // The drift of the piece's end. That of its start is 0.
@@ -57,6 +56,21 @@ pub fn Search.find_near(self, anchor: Int, from: Size, expected: Int) -> Size? {
   }
 
   none
+}
+
+// Returns the match of anchor `index` whose drift is in this range, if it has just one.
+pub fn Search.find_only(self, index: Size, least_drift: Int, most_drift: Int) -> Size? {
+  require index < @anchors.size, least_drift <= 1 << 58, most_drift <= 1 << 58
+
+  cut = @layout.cut(index)
+  var only: Size? = none
+  for at in max(cut + least_drift, 0)..=min(cut + most_drift, @stale.size - @layout.window) {
+    if @layout.hash_at(@stale, at) != @anchors[index] { continue }
+    if only is not none { return none }
+    only = at
+  }
+
+  only
 }
 
 // Whether the anchor matches again within a line, as one in markup does.
