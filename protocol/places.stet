@@ -18,35 +18,62 @@ pub fn locate(stale: [u8], piece_size: Size, anchors: [Int]) -> List<Place> {
   claim result.size == anchors.size
 
   search = Search.new(stale, piece_size, anchors)
-  end_drift = search.end_drift()
-  var places = List<Place>(), drift = 0, from = 0, is_doubtful = false
-  for index, anchor in anchors {
+  near = locate_near(search)
+  if has_lost_run(near) or has_doubtful_jump(near, search) { return locate_far(search) else near }
+
+  near
+}
+
+// Places each anchor at the match that's most nearly in step with the anchor before it.
+fn locate_near(search: Search) -> List<Place> {
+  claim result.size == search.anchors.size
+
+  var places = List<Place>(), drift = 0, from = 0
+  places.reserve(search.anchors.size)
+  for index, anchor in search.anchors {
     // A passage that was added or removed leaves the anchors after it in step with the piece's end.
     cut = search.layout.cut(index)
-    place = search.find_near(anchor, from, cut + drift)
-      else search.find_near(anchor, from, cut + end_drift)
-    if place is some(at) {
-      jump = (at - cut - drift).abs()
-      if jump > search.reach or (jump > min_line_size / 2 and search.recurs(anchor, at)) {
-        is_doubtful = true
-      }
-
+    found = search.find_near(anchor, from, cut + drift)
+      else search.find_near(anchor, from, cut + search.end_drift())
+    if found is some(at) {
+      places.push(:at(at))
       (drift, from) = (at - cut, at + 1)
-    } else if places.last() is some(:lost) {
-      is_doubtful = true
+    } else {
+      places.push(:lost)
     }
-
-    places.push(if place is some(at) { :at(at) } else { :lost })
-  }
-
-  // One lost anchor was probably hit by an edit. But a run of them may have drifted out of reach,
-  // and where the drift jumps, a repeated phrase may have stood in for an anchor in a new passage,
-  // or one line's markup for another's.
-  if is_doubtful or (end_drift - drift).abs() > search.reach {
-    return locate_far(search) else places
   }
 
   places
+}
+
+// One lost anchor was probably hit by an edit, but a run of them may have drifted out of reach.
+fn has_lost_run(places: [Place]) -> Bool {
+  for i in 1..places.size {
+    if places[i - 1] is :lost and places[i] is :lost { return true }
+  }
+
+  false
+}
+
+// Whether the drift jumps suspiciously anywhere from the piece's start to its end.
+fn has_doubtful_jump(places: [Place], search: Search) -> Bool {
+  require places.size == search.anchors.size
+
+  var last_drift = 0
+  for index, place in places {
+    :at(at) = place else continue
+    drift = at - search.layout.cut(index)
+    jump = (drift - last_drift).abs()
+
+    // A repeated phrase may have stood in for an anchor that's in a new passage.
+    if jump > search.reach { return true }
+
+    // One line's markup may have stood in for another's, unless the jump is under half a line.
+    if jump > min_line_size / 2 and search.recurs(search.anchors[index], at) { return true }
+    last_drift = drift
+  }
+
+  (search.end_drift() - last_drift).abs() > search.reach
 }
 
 // Places the anchors by where they match in the whole piece. Returns none if the piece is just a
