@@ -47,87 +47,6 @@ pub const max_overdraft = 3
 // The 64 bytes let a short text have a few too.
 pub fn budget_for(size: Size) -> Int { size + size / 4 + 64 }
 
-// What holds whenever questions are waiting for answers, if the receiver's own text has this size.
-pub spec fn Mending.is_sound(self, text_size: Int) -> Bool {
-  can_answer_all(@round.questions, @size)
-    and are_in_version(@round.questions, @round.version)
-    and are_about(@round.questions, @pieces)
-    and @can_finish_from(@pieces, text_size)
-    and -max_overdraft <= @budget <= budget_for(@size)
-    and can_pay_for(@round, @budget)
-    and splits_pay(@round.questions, @round.widths(), 8 * @round_trip_cost)
-    and (@round.attempt < last_attempt or @is_asking_for_all())
-    and (not has_whole_text(@pieces) or @is_all_open())
-}
-
-// Whether the answers, and then the whole text if their draft is wrong, fit in the exchanges left.
-pub spec fn Mending.can_end_within(self, room: Room) -> Bool {
-  match room {
-    :ample => true
-    :two_more => are_all_outright(@round.questions)
-      or (@is_all_open() and @round.questions is [question] and question.ask.is_repair())
-    :one_more => @is_asking_for_all()
-    :no_more => false
-  }
-}
-
-spec fn Mending.is_all_open(self) -> Bool {
-  @draft.is_empty() and @pieces is [piece] and piece.span == Span.whole(@size)
-}
-
-spec fn Mending.is_asking_for_all(self) -> Bool {
-  @draft.is_empty() and @round.questions == [Question { span: Span.whole(@size), ask: :outright }]
-}
-
-// Whether the draft and these pieces cover the sender's text exactly once, and refer only to stale
-// bytes that exist.
-spec fn Mending.can_finish_from(self, pieces: [Piece], text_size: Int) -> Bool {
-  stale_size = if @failed_draft is some(failed) { failed.size } else { text_size }
-  all_end_by(stale_spans(pieces), stale_size)
-    and @draft.keeps_within(stale_size)
-    and every at: Int {
-      @draft.size_before(at) + total_before(open_spans(pieces), at) == min(at, @size) - min(at, 0)
-    }
-}
-
-// Whether a text of this size, if it's one byte off, is repaired and not just sent.
-spec fn is_worth_repairing(size: Int, round_trip_cost: Int) -> Bool {
-  size >= round_trip_cost / 2 + 10
-}
-
-// The same for one that's a slip off, in version 2.
-spec fn is_worth_asking_thoroughly(size: Int, round_trip_cost: Int) -> Bool {
-  size >= round_trip_cost / 2 + 24
-}
-
-// Whether the first question is sure to mend the text.
-pub spec fn is_mended_at_once(
-  stale: [u8],
-  corrected: [u8],
-  version: Version,
-  round_trip_cost: Int,
-) -> Bool {
-  (is_one_byte_off(stale, corrected) and is_worth_repairing(corrected.size, round_trip_cost))
-    or (version == 2
-      and is_singled_out(stale, corrected, max_width)
-      and is_worth_asking_thoroughly(corrected.size, round_trip_cost))
-}
-
-// Whether all that's left is one repair, which will turn the stale text into the corrected one.
-pub spec fn Mending.is_one_repair_from(self, stale: [u8], corrected: [u8]) -> Bool {
-  @failed_draft is none
-    and @draft.is_empty()
-    and @round.questions is [question]
-    and question.span == Span.whole(@size)
-    and @pieces is [piece]
-    and piece.stale.start == 0
-    and piece.stale.end == stale.size
-    and is_sure_to_mend(question.ask, piece, stale, corrected)
-}
-
-// The bytes in the draft, and the stale bytes that may yet go into it.
-pub spec fn Mending.held(self) -> Int { @draft.size() + total_size(stale_spans(@pieces)) }
-
 // Returns the mending, and the reply to the greeting.
 pub fn Mending.begin(
   greeting: Greeting,
