@@ -137,7 +137,8 @@ pub spec fn Answer.is_true_of(self, piece: [u8]) -> Bool {
   }
 }
 
-pub spec fn piece_of(question: Question, text: [u8]) -> [u8] {
+// The bytes of the text that the question is about.
+pub spec fn asked_bytes(question: Question, text: [u8]) -> [u8] {
   text[min(question.span.start, text.size)..min(question.span.end, text.size)]
 }
 
@@ -234,7 +235,7 @@ pub fn Round.read_answers(self, message: [u8]) -> List<Answer> fails Problem {
   // The sender's answers are accepted, and each piece and checksum arrives as it was.
   claim every text: List<u8> {
     if @is_answered_by(message, text) {
-      succeeds and every i, answer in result { answer.is_true_of(piece_of(@questions[i], text)) }
+      succeeds and every i, answer in result { answer.is_true_of(asked_bytes(@questions[i], text)) }
     }
   }
 
@@ -249,7 +250,7 @@ pub fn Round.read_answers(self, message: [u8]) -> List<Answer> fails Problem {
     invariant every k, answer in answers { answer.suits(@questions[k]) }
     invariant every text: List<u8> {
       if @is_answered_by(message, text) {
-        every k, answer in answers { answer.is_true_of(piece_of(@questions[k], text)) }
+        every k, answer in answers { answer.is_true_of(asked_bytes(@questions[k], text)) }
       }
     }
 

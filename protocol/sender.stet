@@ -51,7 +51,7 @@ internal spec fn Sender.is_told_done(self, reply: [u8]) -> Bool {
   not @is_confirmed and Reply.done.is_said_by(reply, @parts, @text.size)
 }
 
-// Every build understands version 1. One from before version 2 refuses that as :unknown_version.
+// Every receiver accepts version 1. One that hasn't upgraded refuses version 2 as :unknown_version.
 pub fn Sender.new(take text: List<u8>, version: Version = 1) -> Sender {
   whole = Span.whole(text.size)
   Sender { text, version, parts: [whole] }

@@ -74,7 +74,7 @@ pub fn restore_dropped(short: [u8], wanted: Syndrome) -> List<u8>? {
 
   totals = totals_of(short)
   byte = wanted.sum -% totals.sum
-  shift = residue(wanted.weight - totals.weight, short.size + 1)
+  shift = modulo(wanted.weight - totals.weight, short.size + 1)
   proof syndrome_sets_gain(short, wanted, byte, shift)
   place = try find_place(short, totals.rises, shift, (at, later_rises) => {
     gains(short, at, byte, later_rises, shift)
@@ -105,7 +105,7 @@ pub fn remove_extra(long: [u8], wanted: Syndrome) -> List<u8>? {
   size = long.size - 1
   totals = totals_of(long)
   byte = totals.sum -% wanted.sum
-  shift = residue(totals.weight - wanted.weight, size)
+  shift = modulo(totals.weight - wanted.weight, size)
   proof syndrome_sets_loss(long, wanted, byte, shift)
   place = try find_place(long, totals.rises, shift, (at, later_rises) => {
     loses(long, at, byte, later_rises, shift)
@@ -219,7 +219,8 @@ inline fn find_place(text: [u8], rises: Int, shift: Int, fits: fn(Size, Size) ->
   none
 }
 
-fn residue(number: i128, modulus: Size) -> Int {
+// Unlike `%`, this is never negative.
+fn modulo(number: i128, modulus: Size) -> Int {
   require modulus > 0
 
   Int((number % modulus + modulus) % modulus)

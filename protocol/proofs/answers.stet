@@ -44,7 +44,7 @@ spec fn Round.has_pieces(self, message: [u8], text: [u8], count: Int) -> Bool {
 
   every i in 0..count {
     @questions[i].ask is not :outright
-      or has_piece(message, @start_of_piece(i), piece_of(@questions[i], text))
+      or has_piece(message, @start_of_piece(i), asked_bytes(@questions[i], text))
   }
 }
 
@@ -60,14 +60,14 @@ spec fn Round.has_checksums(self, bits: [Int], text: [u8], count: Int) -> Bool {
       or holds(
         bits,
         @start_of_field(i),
-        checksum_code(@questions[i].ask, piece_of(@questions[i], text)),
+        checksum_code(@questions[i].ask, asked_bytes(@questions[i], text)),
       )
   }
 }
 
 proof fn pieces_grow(round: Round, before: [u8], text: [u8], count: Int) {
   require 0 <= count < round.questions.size, round.has_pieces(before, text, count)
-  claim round.has_pieces(before + piece_of(round.questions[count], text), text, count)
+  claim round.has_pieces(before + asked_bytes(round.questions[count], text), text, count)
 }
 
 proof fn fields_follow_pieces(round: Round, count: Int) {
