@@ -48,22 +48,13 @@ pub fn sync(
   // It takes no more exchanges than the caller allows.
   claim succeeds and result.traffic.exchanges <= options.max_exchanges
 
-  // One dropped or extra byte is mended in two exchanges, unless the text is very short.
-  spec is_repairable =
-    vt.is_one_byte_off(stale, corrected) and corrected.size >= options.round_trip_cost / 2 + 10
-  claim if is_repairable {
-    succeeds and result.text == corrected and result.traffic.exchanges == 2
-  }
-
-  claim if options == Options {} and corrected.size >= 42 and vt.is_one_byte_off(stale, corrected) {
-    succeeds and result.text == corrected and result.traffic.exchanges == 2
-  }
-
-  // In version 2, so is any one slip, if it fools neither the 88-bit residue nor the checksum.
+  // One dropped or extra byte is mended in two exchanges, unless the text is very short. In version
+  // 2, so is any one slip, if it fools neither the 88-bit residue nor the checksum.
+  spec is_one_byte = vt.is_one_byte_off(stale, corrected)
   spec is_one_slip = slips.is_singled_out(stale, corrected, 88)
     and wire.checksum_of(stale) != wire.checksum_of(corrected)
-  spec is_quick = is_repairable
-    or (version == 2 and is_one_slip and corrected.size >= options.round_trip_cost / 2 + 24)
+  spec is_quick = (is_one_byte and corrected.size >= shortest_for_byte(options))
+    or (version == 2 and is_one_slip and corrected.size >= shortest_for_slip(options))
   claim if is_quick {
     succeeds
       and result.text == corrected
@@ -106,3 +97,11 @@ pub fn sync(
 
   Outcome { text: far.text, traffic: far.traffic }
 }
+
+// The shortest texts that one repair is sure to mend. `is_worth_repairing`, in protocol/plan.stet,
+// derives the 10 and the 24. They're written out here so that tuning a plan can't move the promise.
+spec fn shortest_for_byte(options: Options) -> Int { options.round_trip_cost / 2 + 10 }
+
+spec fn shortest_for_slip(options: Options) -> Int { options.round_trip_cost / 2 + 24 }
+
+claim shortest_for_byte(Options {}) == 42 and shortest_for_slip(Options {}) == 56

@@ -7,7 +7,10 @@ import ./check { Attempt, last_attempt }
 import ./draft { Draft }
 import ./limit { Room }
 import ./piece { Piece, has_whole_text, open_size, open_spans, stale_spans }
-import ./plan { Terms, are_about, are_all_outright, overhead_of, plan, splits_pay }
+import ./plan {
+  Terms, are_about, are_all_outright, is_worth_repairing, max_one_byte_bits, max_thorough_bits,
+  overhead_of, plan, splits_pay,
+}
 import ./questions {
   Question, Reply, are_in_version, can_answer_all, code_bits_of, max_mark_bits, parts_after,
   parts_are_in_order, parts_of, spans_of,
@@ -195,9 +198,10 @@ fn Mending.ask_about(
       and old @budget == budget_for(@size) {
     if @round.version == 2
         and piece.may_be_one_slip()
-        and is_worth_asking_thoroughly(piece.span.size(), @round_trip_cost) {
+        and is_worth_repairing(piece.span.size(), max_thorough_bits, @round_trip_cost) {
       @round.questions[0].ask is :thorough and result.size <= 2
-    } else if piece.may_be_one_byte() and is_worth_repairing(piece.span.size(), @round_trip_cost) {
+    } else if piece.may_be_one_byte()
+        and is_worth_repairing(piece.span.size(), max_one_byte_bits, @round_trip_cost) {
       @round.questions[0].ask is :one_byte | :thorough and result.size <= 2
     }
   }

@@ -23,10 +23,18 @@ const crowded_part_count = 8
 const familiar_part_count = 64
 
 // The most that a one-byte repair is expected to cost, with its marks and the byte it may restore.
-const max_one_byte_bits = 73
+pub const max_one_byte_bits = 73
 
 // The same for a thorough repair, with the four bytes that it may restore.
-const max_thorough_bits = 188
+pub const max_thorough_bits = 188
+
+// Whether a whole text of this size is sure to get a repair that costs at most this many bits. Its
+// own bits have to cover those and half a round trip, and halving an odd cost in bytes leaves 4
+// bits over. So beyond that half, a one-byte repair needs (73 + 4) / 8 bytes, which rounds up to
+// 10, and a thorough one needs (188 + 4) / 8, which is 24.
+pub spec fn is_worth_repairing(size: Int, repair_bits: Int, round_trip_cost: Int) -> Bool {
+  8 * (size - round_trip_cost / 2) >= repair_bits + 4
+}
 
 pub data Terms {
   version: Version,

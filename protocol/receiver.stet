@@ -164,6 +164,7 @@ pub fn Receiver.receive(edit self, message: [u8]) -> List<u8> fails Problem {
     @is_like(old self)
   }
 
+  // Once the sync is over, every call fails, and so by the claim above it stays over.
   spec was_over = old @stage is :done(_) | :failed
   claim (fails :already_over) == was_over
 
@@ -171,9 +172,6 @@ pub fn Receiver.receive(edit self, message: [u8]) -> List<u8> fails Problem {
   claim if old @stage is :waiting and announces(message, checksum_of(old @text), old @text.size) {
     succeeds and @is_done() and @text == old @text
   }
-
-  // Once it's done, it stays done.
-  claim if (old self).is_done() { fails and @is_done() and @text == old @text }
 
   // Until the sync is over, every byte that arrives is counted, however the call ends. The ceiling
   // is the one that README.md gives.

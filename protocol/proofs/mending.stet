@@ -45,16 +45,6 @@ spec fn Mending.can_finish_from(self, pieces: [Piece], text_size: Int) -> Bool {
     }
 }
 
-// Whether a text of this size, if it's one byte off, is repaired and not just sent.
-spec fn is_worth_repairing(size: Int, round_trip_cost: Int) -> Bool {
-  size >= round_trip_cost / 2 + 10
-}
-
-// The same for one that's a slip off, in version 2.
-spec fn is_worth_asking_thoroughly(size: Int, round_trip_cost: Int) -> Bool {
-  size >= round_trip_cost / 2 + 24
-}
-
 // Whether the first question is sure to mend the text.
 pub spec fn is_mended_at_once(
   stale: [u8],
@@ -62,10 +52,11 @@ pub spec fn is_mended_at_once(
   version: Version,
   round_trip_cost: Int,
 ) -> Bool {
-  (is_one_byte_off(stale, corrected) and is_worth_repairing(corrected.size, round_trip_cost))
+  (is_one_byte_off(stale, corrected)
+      and is_worth_repairing(corrected.size, max_one_byte_bits, round_trip_cost))
     or (version == 2
       and is_singled_out(stale, corrected, max_width)
-      and is_worth_asking_thoroughly(corrected.size, round_trip_cost))
+      and is_worth_repairing(corrected.size, max_thorough_bits, round_trip_cost))
 }
 
 // Whether all that's left is one repair, which will turn the stale text into the corrected one.
