@@ -1,60 +1,169 @@
 # tinysync
-Brings a distant copy of a transcript up to date over a thin link, with no shared history. The two
-ends compare short anchors to divide the text until each piece seems to hold one edit. A
-Varshamov-Tenengolts checksum then restores a dropped byte or removes an extra one, without being
-told where. Version 2 of the messages does the same for any *slip*, which is a run of up to four
-bytes in place of another, such as g for ġ or a missing ŋ. Any other difference is narrowed down and
-sent outright. All of a round's questions go in one message. Texts are plain bytes, so ġ, ł̣, ñ and
-ŋ arrive exactly as they were written.
+tinysync is a Stet package that brings a distant copy of a transcript up to date over a thin link.
+One village has a corrected text, and another has an older copy. The two ends find the differences
+and mend them, usually for a small part of what sending the text would cost. They need no shared
+history. It works best on many small spelling corrections. Texts are plain bytes, so ġ, ł̣, ñ and ŋ
+arrive exactly as they were written.
 
-## Using it
-Add the package with `stet add DIR village/tinysync`. `sync` runs both ends in one process:
+## Syncing two copies
+The village with the corrected text makes a `Sender`, and the other makes a `Receiver`. They do no
+input or output themselves, so your program carries their messages. Add the package to your project
+with `stet add DIR village/tinysync`, where DIR is this folder. This is a whole program:
 
-    import village/tinysync
+```stet
+import village/tinysync { Receiver, Sender }
 
-    fn main() {
-      corrected = "aġviq aŋun iqaluk siḷa\n".repeat(100)
-      stale = corrected[..1150] + corrected[1151..]  // One byte has been dropped.
-      outcome = tinysync.sync(corrected, stale)
-      Console.print("{outcome.text == corrected.bytes}")  // true
-      Console.print("{outcome.traffic.total()} bytes")  // 26 bytes
-    }
+fn main() {
+  corrected = "aġviq aŋun iqaluk siḷa\n".repeat(100)
+  stale = corrected[..1150] + corrected[1151..]  // One byte has been dropped.
 
-Over a real link, one village has a `Sender` and the other a `Receiver`. They do no input or output
-themselves. You carry their messages, whole, once and in order, even one that's empty, and keep out
-any from an earlier sync (see "Numbering each sync"):
+  var sender = Sender.new(copy corrected.bytes)
+  var receiver = Receiver.new(copy stale.bytes)
 
-    var sender = tinysync.Sender.new(copy corrected.bytes)
-    var receiver = tinysync.Receiver.new(copy stale.bytes)
-    var message = sender.first_message()
-    loop {
-      reply = receiver.receive(message)
-      message = sender.receive(reply) else break
-    }
+  // Between two villages, each message and each reply would cross the link here.
+  var message = sender.first_message()
+  loop {
+    reply = receiver.receive(message)
+    message = sender.receive(reply) else break  // It's none once the texts match.
+  }
 
-    Console.print("{receiver.is_done()} after {receiver.traffic.exchanges}")  // true after 2
+  traffic = receiver.traffic
+  Console.print("done: {receiver.is_done()}, same text: {receiver.text == corrected.bytes}")
+  Console.print("{traffic.total()} bytes in {traffic.exchanges} exchanges")
+}
+```
 
-| Name | What it is |
-|-|-|
-| `receiver.text` | The old text until `is_done()`, and then the sender's. A sync goes one way, so edits that only the receiver had are lost. |
-| `receiver.traffic` | Bytes `from_sender` and `from_receiver`, their `total()`, `exchanges` (round trips) and `restarts`. `refused` is how many of the bytes in `from_sender` were in messages that the receiver failed on. |
-| `receiver.version` | 1 or 2, from the first message that the receiver accepted, or none before that. It stays the same through restarts, and once the sync is over. |
-| `Options { round_trip_cost: 64 }` | The argument after the texts, in `sync` or `Receiver.new`. It's what a round trip is worth in bytes, so raise it on a slow link to get fewer exchanges for more traffic. In version 1 that makes restarts likelier on large texts: at 20,000, about 9% of syncs of 1 MB restart, and 33% of 10 MB (see "What it costs"). |
-| `Options { max_exchanges: 6 }` | The most exchanges that the sync may take, from 3 up. There's no limit unless you set one (see "Limiting the exchanges"). |
-| `Problem` | How a call fails. After `:malformed` or `:unknown_version`, only the receiver's traffic has changed, and the sync can go on. `:checksum_mismatch` ends the sync, and the receiver keeps its old text. `:already_over` changes nothing. `sync` never fails. |
+It mends a text of 2,700 bytes, and prints:
 
-The traffic counts every message that the receiver is given until the sync is done or has failed, and
-is then final. A message that fails with `:malformed`, `:unknown_version` or `:checksum_mismatch` is
-refused. It gets no reply, so it isn't an exchange. `refused` stops at 2^55 bytes (32 PiB), and refused
-bytes beyond that are left out of `from_sender` too.
+```text
+done: true, same text: true
+26 bytes in 2 exchanges
+```
 
-Messages aren't encrypted or signed, so use a link whose other end you trust.
+An *exchange* is one message from the sender and the receiver's reply, so it's one round trip. The
+receiver tells you how the sync went:
+- `receiver.text` is the old text until `is_done()` is true, and then it's the sender's. A sync goes
+  one way, so edits that only the receiver had are lost.
+- `receiver.traffic` has the bytes `from_sender` and `from_receiver`, their `total()`, and the
+  numbers of `exchanges` and `restarts`. It counts every message that the receiver is given until
+  the sync is done or has failed, and is then final.
+- `receiver.version` is the version of the first message that it accepted, or none before that. It
+  stays the same through restarts, and once the sync is over.
+
+There are two versions of the messages. Version 1, the default, mends a dropped or extra byte from a
+checksum, without being told where it is. Version 2 does the same for any *slip*, which is a run of
+up to four bytes in place of another, such as g for ġ or a missing ŋ (see "Choosing a version").
+
+`Receiver.new` can take `Options` after the text. Their `round_trip_cost` says how many bytes a
+round trip is worth to you, and `max_exchanges` sets a limit on exchanges (see "Saving round
+trips").
+
+If both texts are in one process, `tinysync.sync(corrected, stale)` runs both ends for you, and
+returns the new `text` and the `traffic`. It never fails.
 
 The demo prints each exchange for a built-in sample, or for two files that you name, the corrected
 one first:
 
     stet build demo/main.stet -o tmp/demo
     tmp/demo
+
+## Over a real link
+Carry each message and each reply whole, once and in order, even one that's empty. Keep out any from
+an earlier sync, since **a leftover can fake a success** (see "Numbering each sync"). Messages
+aren't encrypted or signed, so use a link whose other end you trust. A `Sender` or a `Receiver`
+serves one sync, so make new ones to try again after a broken link.
+
+Either end's `receive` can fail with a `Problem`:
+- After `:malformed` or `:unknown_version`, only the receiver's traffic has changed, and the sync
+  goes on if the real message follows.
+- `:checksum_mismatch` ends the sync, and the receiver keeps its old text.
+- `:already_over` means that the sync had ended, and it changes nothing.
+
+A message that the receiver fails on before the sync is over is *refused*. It gets no reply, so it
+isn't an exchange, and `traffic.refused` says how many of the bytes in `from_sender` were in such
+messages. That count stops at 2^55 bytes (32 PiB), and refused bytes beyond it are left out of
+`from_sender` too.
+
+Your program has to decide when to give up:
+- **Bound your retries.** A sender may accept a damaged reply, and answer a question that wasn't
+  asked. Every answer may then be `:malformed`, however often you deliver it, and so may the real
+  reply. Neither end says that the sync is lost.
+- **A sender answers for as long as it's asked.** Only the receiver limits traffic, so a faulty or
+  hostile one can keep a sender going until you stop it.
+- **A receiver that fails has no reply,** so the sender isn't told, and you have to end its wait.
+
+## What's proved
+The proofs rely on the claims of Stet's std, cursor and xxh packages, and on there being enough
+memory. They cover any two texts, any cost, any limit and either version.
+
+The receiver asks about pieces of the text, or has them sent outright. It builds a draft with the
+help of short checks, and then tests it by the *whole-text checksum*, which is the first 16 bytes of
+a SHA-256. If the draft fails, the sync *restarts*.
+
+Over a sound link, as in `sync`:
+- The sync succeeds, within its limit on exchanges, and `refused` is 0.
+- The receiver ends with a text that has the size and the whole-text checksum of the sender's. That
+  makes it the same *byte for byte* unless two texts share a checksum, which no proof can rule out.
+- Identical texts finish in one exchange.
+- If the only difference is one dropped or extra byte, it's mended exactly, in two exchanges,
+  wherever it is. The text has to have at least `round_trip_cost / 2 + 10` bytes, which is 42 by
+  default.
+- In version 2, the same goes for one slip, in a text of at least `round_trip_cost / 2 + 24` bytes,
+  which is 56 by default. That supposes that the slip fools neither the whole-text checksum nor the
+  *residue*, the 88-bit checksum that finds it.
+- Each of those two repairs takes at most 48 bytes in all, for a text of up to 4 GiB.
+- The traffic is at most a quarter more than the text, plus 100 bytes. Each restart may cost as much
+  again, and there are at most two, so a sync can cost well over the text's size.
+
+Whatever messages arrive, however damaged or hostile:
+- Neither end crashes, and `receive` always returns.
+- The receiver's text changes only to one that has the checksum from the first message that it
+  accepted. This rule is checked on every sync, and the proof is that nothing gets around that
+  check.
+- The receiver's version is that of the first message it accepts, and never changes. It fails with
+  `:unknown_version` exactly when it has none yet, and a message begins with neither 1 nor 2.
+- The receiver's traffic counts each message and each reply once, up to the ceiling on refused
+  bytes. Once the sync is over, nothing changes.
+- A message that the receiver refuses adds its size to `from_sender` and `refused`, and changes
+  nothing else, except that `:checksum_mismatch` ends the sync. A reply that the sender refuses
+  changes nothing.
+- After `:malformed` or `:unknown_version`, the receiver goes on as if that message had never come,
+  and ends with the same text.
+- The receiver's exchanges never pass its limit, though the sync may fail or stay unfinished.
+- A limit changes no reply in a sync that would otherwise succeed two or more exchanges short of it.
+- The receiver's traffic, apart from refused bytes, stays within the bound above. That goes by the
+  size that the sender announced, which may be false.
+- The receiver's new text, and its draft of it, are never longer than its old text plus the bytes
+  that it has accepted.
+- No answer from the sender is more than twice as long as its text. Nothing limits how many answers
+  it gives, and it believes any reply that says that the texts match.
+- The receiver asks for a piece outright whenever that's cheaper than its own estimate for a
+  question, or the question's answer would be as long as the piece.
+- Pieces are divided only if sending them would cost at least as much as their questions, their
+  answers and `round_trip_cost` together. Weighing repairs against a round trip is only tested.
+- After a restart the short checks have more bits, unless an earlier round had 2^36 questions or
+  more.
+
+## What's only tested
+- Texts with several differences are cheap to sync, and at the default `round_trip_cost` they seldom
+  need a restart. That depends on the anchors and checks finding what the texts share, and on the
+  estimates of cost. The proofs would allow such a text to be sent whole.
+- What a limit on exchanges costs in bytes, within the proved bound on traffic.
+- What repeated stories and markup cost. The tests allow a few syncs in a hundred to be dearer.
+- Version 2's prices beside version 1's, and that it seldom restarts at a high `round_trip_cost`.
+  slow/even_prices.stet, which is run by hand, tries evenly spread corrections at many sizes.
+- A caller that gives a limit under 3 doesn't compile, or panics before its sync begins.
+- The program in "Syncing two copies" runs as it's shown.
+- The caller in "Numbering each sync" isn't affected by what an earlier sync left on the link.
+- A residue is fooled as seldom as chance says. For one slip in 100 MB that's less than once in 500
+  million syncs, which is worked out, and only tested on narrower residues.
+- Finding a slip takes time in proportion to the text, even if that's one letter repeated.
+- A restart's checks are different hashes from the ones that were fooled.
+- The bytes of each version don't change from build to build, so that an older build can follow
+  version 1. tests/version_1.tests and tests/version_2.tests have recordings.
+- A size that's only announced takes no memory and no time. Nothing proves a limit on the time that
+  a message takes, or on the working memory beyond the texts above.
+- The SHA-256 that std gives is the standard one, by one known value.
 
 ## Numbering each sync
 **A message that's left over from an earlier sync can make both ends report success though their
@@ -96,6 +205,12 @@ Here a `Link` stands for one direction of yours:
 
 The numbers are your own framing, so `traffic` counts neither them nor what you drop.
 
+## How it works
+The two ends compare short hashes, called *anchors*, to divide the text until each piece seems to
+hold one edit. A Varshamov-Tenengolts checksum then restores a dropped byte or removes an extra one,
+and in version 2 a residue undoes any slip. Any other difference is narrowed down and sent outright.
+All of a round's questions go in one message.
+
 ## Choosing a version
 A sender speaks version 1 unless it's asked for version 2, which is cheaper for wrong letters. A
 receiver needs no telling.
@@ -117,18 +232,22 @@ has no reply, so over a real link you have to carry that refusal back yourself.
 
 That costs one more round trip and about 22 bytes, which the receiver counts as `refused`.
 
-## Limiting the exchanges
-To be sure of when a sync will end, give the receiver a limit, and pay for it in bytes. That works in
-both versions and with any `round_trip_cost`. The sender isn't told, and needn't upgrade.
+## Saving round trips
+`round_trip_cost` is 64 bytes unless you set it. Raise it on a slow link to get fewer exchanges for
+more traffic. In version 1 that makes restarts likelier on large texts (see "What it costs").
+
+To be sure of when a sync will end, give the receiver a limit, and pay for it in bytes. That works
+in both versions and with any `round_trip_cost`. The sender isn't told, and needn't upgrade.
 
     options = tinysync.Options { max_exchanges: 6 }
     outcome = tinysync.sync(corrected, stale, options)
     var receiver = tinysync.Receiver.new(copy stale.bytes, options)
 
-The limit is on `traffic.exchanges`, so a refused message uses up none of it. The least is 3. A lower
-literal doesn't compile, and a lower variable panics, so pass a number that someone typed through
-`tinysync.ExchangeLimit.of(n)` and refuse it if that's none. The options don't take none, so a caller
-that skips that step doesn't compile. To say "no limit" outright, give `tinysync.no_limit`.
+There's no limit unless you set one. It's on `traffic.exchanges`, so a refused message uses up none
+of it. The least is 3. A lower literal doesn't compile, and a lower variable panics, so pass a
+number that someone typed through `tinysync.ExchangeLimit.of(n)` and refuse it if that's none. The
+options don't take none, so a caller that skips that step doesn't compile. To say "no limit"
+outright, give `tinysync.no_limit`.
 
     max_exchanges = tinysync.ExchangeLimit.of(typed) else fail LimitTooLow {}
     options = tinysync.Options { max_exchanges }
@@ -157,10 +276,37 @@ exchanges.
 
 **With a tight limit, raise `round_trip_cost` too,** as in the last two rows. A limit doesn't change
 the early questions, but a higher cost divides the text more finely, so less of it is left to send.
+A limit can still be dear in two ways:
+- **A restart under a limit can carry the text twice.** With one or two exchanges left, it asks for
+  the whole text, though much of that may just have been sent outright. One sync of 100 KB with 100
+  slips takes 143,832 bytes, under a limit of 4 and at a cost of 1,000. In version 1, a higher cost
+  makes such a restart likelier.
+- **Under a limit of 4, a text that only seems to be one slip off is sent whole,** and a higher
+  `round_trip_cost` doesn't help. It seems so if the two sizes are one byte apart, or in version 2
+  from none to four. Trying to mend that one slip takes the exchange that would have divided it.
+  With k for q 20 times in the 32 KB text, at a cost of 1,000, version 2 takes 31,932 bytes, and
+  7,644 under a limit of 5.
 
 ## What it costs
-These are from bench/main.stet, on made-up transcripts. Each cell has the bytes sent, the exchanges,
-and the time for both ends on one core.
+Call a sync's *price* its bytes plus 64 for each exchange. These limits are promised, and tested:
+
+| Differences | Version 2's price is on average at most |
+|-|-|
+| 100 wrong letters at random places in 100 KB | 55% of version 1's |
+| 300 plain letters for special ones, at random places in 30 KB | 75% of version 1's |
+| 100 dropped or extra bytes at random places in 100 KB | a third more than version 1's |
+| an empty or unrelated text, or a missing passage, in 100 KB | 5% more than version 1's |
+| a wrong letter in about every 1,000 bytes, evenly spread through 100 KB | 75% of version 1's |
+| a dropped or extra byte in about every 1,000, evenly spread through 100 KB | half more than version 1's |
+
+They hold for texts of about those sizes or more, and shorter ones have none. Three more promises
+are tested too:
+- A story that's in the text two or three times costs about what different stories do.
+- Markup around each line makes deleting lines at most a few times dearer than in plain text.
+- At a `round_trip_cost` of 20,000, at most 3% of version 2's syncs of 1 MB restart.
+
+The next figures are measured by bench/main.stet, on made-up transcripts. Each cell has the bytes
+sent, the exchanges, and the time for both ends on one core.
 
 | Text | Differences | Version 1 | Version 2 |
 |-|-|-:|-:|
@@ -184,21 +330,18 @@ and the time for both ends on one core.
 | 100 MB | 100,000 changes like g to ġ | 7,428,407 / 14 / 1.3 s | 2,685,455 / 15 / 1.5 s |
 | 100 MB | 100,000 dropped or extra bytes | 1,900,938 / 14 / 0.6 s | 2,034,761 / 16 / 0.9 s |
 
-Call a sync's *price* its bytes plus 64 for each exchange. With a wrong letter for every 1,000
-bytes, at random places, version 2's price is on average 41 to 45% of version 1's at 100 KB, and
-under 40% at 1 MB. A short text saves less, since more of its price is exchanges: it's 50 to 60% at
-30 KB, and 58 to 72% at 10 KB. If the letters are evenly spread through 100 KB or more, it's up to
-about 65%.
+With a wrong letter for every 1,000 bytes, at random places, version 2's price is on average 41 to
+45% of version 1's at 100 KB, and under 40% at 1 MB. A short text saves less, since more of its
+price is exchanges: it's 50 to 60% at 30 KB, and 58 to 72% at 10 KB. If the letters are evenly
+spread through 100 KB or more, it's up to about 65%.
 
 **Version 1 is the cheaper when every correction is one dropped or extra byte.** Version 2 then
 costs on average about a sixth more for 100 of them at random places, and up to 40% more if there
 are only a handful. With one in every 1,000 bytes, evenly spread through 100 KB or more, it usually
-costs about the same, and at most half more. Version 1 is also a few bytes, and sometimes an
-exchange, cheaper for new passages and unrelated texts, and it usually takes less time.
+costs about the same. Version 1 is also a few bytes, and sometimes an exchange, cheaper for new
+passages and unrelated texts, and it usually takes less time.
 
-A story that's in the text two or three times costs about what different stories do, and markup
-around each line makes deleting lines at most a few times dearer. Nothing is compressed, and **these
-still cost much more than what's new in them:**
+Nothing is compressed, and **these still cost much more than what's new in them:**
 
 | Kind | Example | Bytes in version 1 | Bytes in version 2 |
 |-|-|-:|-:|
@@ -216,74 +359,6 @@ about two more exchanges. This is how many syncs restarted, with a slip for ever
 | 1 | 10 MB | 400 | 2% | 12% | 33% |
 | 2 | 1 MB | 1,000 | 0.8% | 0.4% | 0.2% |
 | 2 | 10 MB | 400 | 1% | 0.5% | 0.3% |
-
-## What's proved
-The proofs rely on the claims of Stet's std, cursor and xxh packages, and on there being enough
-memory. They cover any two texts, any cost, any limit and either version.
-
-The receiver builds a draft with the help of short checks, and then tests it by the *whole-text
-checksum*, which is the first 16 bytes of a SHA-256. If the draft fails, the sync *restarts*.
-
-Over a sound link, as in `sync`:
-- The sync succeeds, within its limit on exchanges, and `refused` is 0.
-- The receiver ends with a text that has the size and the whole-text checksum of the sender's. That
-  makes it the same *byte for byte* unless two texts share a checksum, which no proof can rule out.
-- Identical texts finish in one exchange.
-- If the only difference is one dropped or extra byte, it's mended exactly, in two exchanges, wherever
-  it is. The text has to have at least `round_trip_cost / 2 + 10` bytes, which is 42 by default.
-- In version 2, the same goes for one slip, in a text of at least `round_trip_cost / 2 + 24` bytes,
-  which is 56 by default. That supposes that the slip fools neither the whole-text checksum nor the
-  *residue*, the 88-bit checksum that finds it.
-- Each of those two repairs takes at most 48 bytes in all, for a text of up to 4 GiB.
-- The traffic is at most a quarter more than the text, plus 100 bytes. Each restart may cost as much
-  again, and there are at most two, so a sync can cost well over the text's size.
-
-Whatever messages arrive, however damaged or hostile:
-- Neither end crashes, and `receive` always returns.
-- The receiver's text changes only to one that has the checksum from the first message that it
-  accepted. This rule is checked on every sync, and the proof is that nothing gets around that check.
-- The receiver's version is that of the first message it accepts, and never changes. It fails with
-  `:unknown_version` exactly when it has none yet, and a message begins with neither 1 nor 2.
-- The receiver's traffic counts each message and each reply once, up to the ceiling on refused bytes.
-  Once the sync is over, nothing changes.
-- A message that the receiver refuses adds its size to `from_sender` and `refused`, and changes
-  nothing else, except that `:checksum_mismatch` ends the sync. A reply that the sender refuses
-  changes nothing.
-- After `:malformed` or `:unknown_version`, the receiver goes on as if that message had never come,
-  and ends with the same text.
-- The receiver's exchanges never pass its limit, though the sync may fail or stay unfinished.
-- A limit changes no reply in a sync that would otherwise succeed two or more exchanges short of it.
-- The receiver's traffic, apart from refused bytes, stays within the bound above. That goes by the
-  size that the sender announced, which may be false.
-- The receiver's new text, and its draft of it, are never longer than its old text plus the bytes that
-  it has accepted.
-- No answer from the sender is more than twice as long as its text. Nothing limits how many answers
-  it gives, and it believes any reply that says that the texts match.
-- The receiver asks for a piece outright whenever that's cheaper than its own estimate for a question,
-  or the question's answer would be as long as the piece.
-- Pieces are divided only if sending them would cost at least as much as their questions, their
-  answers and `round_trip_cost` together. Weighing repairs against a round trip is only tested.
-- After a restart the short checks have more bits, unless an earlier round had 2^36 questions or more.
-
-## What's only tested
-- Texts with several differences are cheap to sync, and at the default `round_trip_cost` they seldom
-  need a restart. That depends on the anchors and checks finding what the texts share, and on the
-  estimates of cost. The proofs would allow such a text to be sent whole.
-- What a limit on exchanges costs in bytes, within the proved bound on traffic.
-- What repeated stories and markup cost. The tests allow a few syncs in a hundred to be dearer.
-- Version 2's prices beside version 1's, and that it seldom restarts at a high `round_trip_cost`.
-  slow/even_prices.stet, which is run by hand, tries evenly spread corrections at many sizes.
-- A caller that gives a limit under 3 doesn't compile, or panics before its sync begins.
-- The caller in "Numbering each sync" isn't affected by what an earlier sync left on the link.
-- A residue is fooled as seldom as chance says. For one slip in 100 MB that's less than once in 500
-  million syncs, which is worked out, and only tested on narrower residues.
-- Finding a slip takes time in proportion to the text, even if that's one letter repeated.
-- A restart's checks are different hashes from the ones that were fooled.
-- The bytes of each version don't change from build to build, so that an older build can follow
-  version 1. tests/version_1.tests and tests/version_2.tests have recordings.
-- A size that's only announced takes no memory and no time. Nothing proves a limit on the time that a
-  message takes, or on the working memory beyond the texts above.
-- The SHA-256 that std gives is the standard one, by one known value.
 
 ## Where things are
 | Path | What it has |
