@@ -7,8 +7,8 @@ import ./slips { max_run }
 // of its anchor. A jump is scored by its bits, so a smaller ratio is a lead of under six bits.
 const rival_ratio = 64
 
-// A jump in drift may be a new passage, and an anchor in one has only false matches. So a gap is
-// only filled if its jump is so short that at most about one cut in this many would fall in it.
+// A jump in drift may be a new passage, and an anchor in one has only false matches. But a passage
+// that's an eighth of a part long holds a cut only one time in eight, which is worth the risk.
 const new_passage_odds = 8
 
 // A place where an anchor matches. `index` is the anchor's position in its list, and `evidence` is
@@ -166,7 +166,8 @@ fn Sighting.has_rival(self, found: [Size], gap: Gap, reach: Size) -> Bool {
   found.any(at => at != @at and gap.least_drift - margin <= at - cut <= gap.most_drift + margin)
 }
 
-// Places each of the gap's anchors that has several matches, but only one that fits the gap.
+// Places each of the gap's anchors that has several matches, but only one that fits the gap. If the
+// drift jumps far across the gap, no match is trusted.
 fn fill_gap(edit offsets: [Size?], gap: Gap, search: Search, matches: [List<Size>]) {
   require gap.end_index <= offsets.size, offsets.size == matches.size == search.anchors.size
 
